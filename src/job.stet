@@ -1,0 +1,46 @@
+// What the cabinetmaker enters: the parts to cut, the stock on hand and the saw's settings.
+import json { Json }
+import ./length { Length, Side, Unit, inch, millimeter }
+
+// The upper limit only catches a slip of the finger, which would otherwise freeze the screen.
+pub const max_count = 9999
+pub type Count = Int where 1 <= it <= max_count
+
+// Which side of a part the grain has to run along.
+pub table Grain | title: Str     | mark: Str {
+  lengthwise    | "along length" | "↔"
+  widthwise     | "along width"  | "↕"
+  either        | "either way"   | "·"
+}
+
+pub data Part { name: Text, length: Side, width: Side, quantity: Count, grain: Grain }
+
+pub type StockKind = sheet | leftover
+
+// The grain of stock runs along its length, even in a leftover that's wider than it's long.
+pub data Stock { name: Text, length: Side, width: Side, count: Count, kind: StockKind }
+
+pub data Settings {
+  unit: Unit,
+  kerf: Length,  // the blade's width
+  // The smallest offcut that's worth keeping, whichever way it lies.
+  offcut_length: Side,
+  offcut_width: Side,
+}
+
+pub data Job { settings: Settings, parts: List<Part> = [], stock: List<Stock> = [] }
+
+pub Job is Json
+
+pub table default_settings(unit: Unit) -> Settings {
+  :inches      => Settings { unit, kerf: inch / 8, offcut_length: 12 * inch, offcut_width: 4 * inch }
+  :millimeters => Settings { unit, kerf: 3 * millimeter, offcut_length: 300 * millimeter, offcut_width: 100 * millimeter }
+}
+
+// Parts are lettered like a spreadsheet's columns: A to Z, and then AA.
+pub fn part_letter(index: Size) -> Text {
+  last = Char(u8(65 + index % 26))
+  if index < 26 { "{last}" } else { "{part_letter(index / 26 - 1)}{last}" }
+}
+
+expect [0, 25, 26, 701, 702].map(index => part_letter(index)) == ["A", "Z", "AA", "ZZ", "AAA"]
