@@ -1,0 +1,63 @@
+const sheet = Rect.at(0, 0, 12, 8)
+
+type Kerf = Int where 0 <= it <= 2
+type Column = Int where 0 <= it < 12
+type Row = Int where 0 <= it < 8
+type Extent = Int where 1 <= it <= 6
+data Spot { x: Column, y: Row, length: Extent, width: Extent }
+
+fn Spot.rect(self) -> Rect {
+  Rect { left: @x, top: @y, right: min(@x + @length, 12), bottom: min(@y + @width, 8) }
+}
+
+// The spec's words, done slowly: tries the blade at every position, in every order.
+fn can_be_sawn(rects: [Rect], kerf: Int) -> Bool {
+  if rects.size <= 1 { return true }
+  for at in 0..12 {
+    left = rects.filter(rect => rect.right <= at)
+    right = rects.filter(rect => rect.left >= at + kerf)
+    above = rects.filter(rect => rect.bottom <= at)
+    below = rects.filter(rect => rect.top >= at + kerf)
+    for (one, other) in [(left, right), (above, below)] {
+      divides = one.size > 0 and other.size > 0 and one.size + other.size == rects.size
+      if divides and can_be_sawn(one, kerf) and can_be_sawn(other, kerf) { return true }
+    }
+  }
+
+  false
+}
+
+const pinwheel: List<Rect> = [
+  Rect.at(0, 0, 7, 2),
+  Rect.at(8, 0, 4, 5),
+  Rect.at(5, 6, 7, 2),
+  Rect.at(0, 3, 4, 5),
+]
+
+test "a pinwheel can't be sawn, though nothing overlaps" {
+  expect find_sawing(sheet, 1, pinwheel) is none
+  expect find_sawing(sheet, 1, pinwheel[..3]) is not none
+  expect tangled_with(pinwheel[3], pinwheel[..3], 1).size == 3
+}
+
+test "neighbors need the blade's width between them, but the sheet's edge needs none" {
+  halves = [Rect.at(0, 0, 5, 8), Rect.at(6, 0, 6, 8)]
+  expect find_sawing(sheet, 1, halves)?.cuts == [Cut { board: sheet, axis: :x, at: 5 }]
+  expect find_sawing(sheet, 2, halves) is none
+}
+
+test "a piece that hangs over the edge can't be sawn" {
+  expect find_sawing(sheet, 1, [Rect.at(8, 0, 5, 8)]) is none
+}
+
+test "cuts are found exactly when there are any" (spots: List<Spot>, kerf: Kerf) {
+  var rects = List<Rect>()
+  for spot in spots {
+    if rects.size == 7 { break }
+    with_spot = rects + [spot.rect()]
+    is_possible = can_be_sawn(with_spot, kerf)
+    expect (find_sawing(sheet, kerf, with_spot) is not none) == is_possible
+    expect tangled_with(spot.rect(), rects, kerf).is_empty() == is_possible
+    if is_possible { rects = with_spot }
+  }
+}
