@@ -89,3 +89,86 @@ pub fn tangled_with(added: Rect, rects: [Rect], kerf: Length) -> List<Rect> {
   _ = group.remove(group.find(added) else panic("the group was chosen to hold it"))
   group
 }
+
+// Returns the largest places where another piece could lie, with everything still possible to saw.
+// They may overlap one another. `is_wanted` drops the small ones, so it has to accept any rectangle
+// that's larger than one it accepts.
+pub fn gaps(sheet: Rect, rects: [Rect], kerf: Length, is_wanted: fn(Rect) -> Bool) -> List<Rect> {
+  var found = List<Rect>(), tried = Set<Rect>()
+  var waiting = empty_spaces(sheet, rects, kerf, is_wanted)
+  while waiting.pop() is some(space) {
+    if tried.has(space) or found.any(gap => gap.contains(space)) { continue }
+    tried.add(space)
+    tangle = tangled_with(space, rects, kerf)
+    if tangle.is_empty() {
+      found.retain(gap => not space.contains(gap))
+      found.push(space)
+      continue
+    }
+
+    // Every cut that parts these rectangles runs through the space, so only one side of it is
+    // usable.
+    for axis in Axis.all {
+      for band in bands(tangle, axis, kerf) {
+        for side in [space.before(axis, band.start - kerf), space.after(axis, band.end + kerf)] {
+          if not side.is_empty() and is_wanted(side) { waiting.push(side) }
+        }
+      }
+    }
+  }
+
+  found
+}
+
+// Returns the largest rectangles that are a blade's width clear of all of `rects`.
+fn empty_spaces(
+  sheet: Rect,
+  rects: [Rect],
+  kerf: Length,
+  is_wanted: fn(Rect) -> Bool,
+) -> List<Rect> {
+  var spaces: List<Rect> = if is_wanted(sheet) { [sheet] } else { [] }
+
+  // Going in order keeps the list short.
+  for rect in rects.sorted_by(rect => (rect.top, rect.left)) {
+    var sides = List<Rect>()
+    for space in spaces {
+      if space.is_clear_of(rect, kerf) { continue }
+      for axis in Axis.all {
+        sides.push(space.before(axis, rect.start(axis) - kerf))
+        sides.push(space.after(axis, rect.end(axis) + kerf))
+      }
+    }
+
+    spaces.retain(space => space.is_clear_of(rect, kerf))
+    sides.retain(side => not side.is_empty() and is_wanted(side))
+    for side in sides.sorted_by(side => -side.area()) {
+      if not spaces.any(space => space.contains(side)) { spaces.push(side) }
+    }
+  }
+
+  spaces
+}
+
+// Divides the free wood into wanted rectangles that can all be sawn along with `rects`. `choose`
+// says which of the gaps that are left comes next.
+pub fn divide_free_wood(
+  sheet: Rect,
+  rects: [Rect],
+  kerf: Length,
+  is_wanted: fn(Rect) -> Bool,
+  choose: fn([Rect]) -> Rect,
+) -> List<Rect> {
+  var taken = copy rects
+  loop {
+    choices = gaps(sheet, taken, kerf, is_wanted)
+    if choices.is_empty() { return taken.split_off(rects.size) }
+    taken.push(choose(choices))
+  }
+}
+
+pub fn largest(choices: [Rect]) -> Rect {
+  require choices.size > 0
+
+  choices.max_by(choice => choice.area()) else panic("there's at least one")
+}

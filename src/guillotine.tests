@@ -61,3 +61,47 @@ test "cuts are found exactly when there are any" (spots: List<Spot>, kerf: Kerf)
     if is_possible { rects = with_spot }
   }
 }
+
+fn sawable_rects(spots: [Spot], kerf: Kerf) -> List<Rect> {
+  var rects = List<Rect>()
+  for spot in spots {
+    if rects.size < 6 and can_be_sawn(rects + [spot.rect()], kerf) { rects.push(spot.rect()) }
+  }
+
+  rects
+}
+
+test "the hole that would complete a pinwheel is only partly usable" {
+  found = gaps(sheet, pinwheel[..3], 1, _ => true)
+  expect not found.any(gap => gap.contains(pinwheel[3]))
+  expect found.has(Rect.at(0, 3, 7, 2)) and found.has(Rect.at(0, 6, 4, 2))
+}
+
+test "a piece can be added exactly where there's a gap" (
+  spots: List<Spot>,
+  kerf: Kerf,
+  length: Extent,
+  width: Extent,
+) {
+  rects = sawable_rects(spots, kerf)
+  found = gaps(sheet, rects, kerf, gap => gap.length() >= length and gap.width() >= width)
+  for x in 0..=12 - length {
+    for y in 0..=8 - width {
+      piece = Rect.at(x, y, length, width)
+      is_possible =
+        rects.all(rect => rect.is_clear_of(piece, kerf)) and can_be_sawn(rects + [piece], kerf)
+      expect found.any(gap => gap.contains(piece)) == is_possible
+    }
+  }
+}
+
+test "the wood below two short pieces is kept whole" {
+  rects = [Rect.at(0, 0, 3, 8), Rect.at(4, 0, 3, 2), Rect.at(8, 0, 4, 2)]
+  expect divide_free_wood(sheet, rects, 1, _ => true, largest) == [Rect.at(4, 3, 8, 5)]
+}
+
+test "the free wood can be sawn along with the pieces" (spots: List<Spot>, kerf: Kerf) {
+  rects = sawable_rects(spots, kerf)
+  free = divide_free_wood(sheet, rects, kerf, _ => true, largest)
+  expect find_sawing(sheet, kerf, rects + free) is not none
+}
