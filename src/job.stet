@@ -1,5 +1,6 @@
 // What the cabinetmaker enters: the parts to cut, the stock on hand and the saw's settings.
 import json { Json }
+import ./geometry { Rect }
 import ./length { Length, Side, Unit, inch, millimeter }
 
 // The upper limit only catches a slip of the finger, which would otherwise freeze the screen.
@@ -35,6 +36,26 @@ pub Job is Json
 pub table default_settings(unit: Unit) -> Settings {
   :inches      => Settings { unit, kerf: inch / 8, offcut_length: 12 * inch, offcut_width: 4 * inch }
   :millimeters => Settings { unit, kerf: 3 * millimeter, offcut_length: 300 * millimeter, offcut_width: 100 * millimeter }
+}
+
+// Whether the part may lie this way. One that isn't turned has its length along the sheet's grain.
+pub table allows(grain: Grain, is_turned: Bool) -> Bool {
+  :lengthwise | true  => false
+  :widthwise  | false => false
+  _           | _     => true
+}
+
+pub fn Part.rect(self, x: Length, y: Length, is_turned: Bool) -> Rect {
+  if is_turned { Rect.at(x, y, @width, @length) } else { Rect.at(x, y, @length, @width) }
+}
+
+pub fn Part.area(self) -> i128 { i128(@length) * i128(@width) }
+
+pub fn Stock.rect(self) -> Rect { Rect.at(0, 0, @length, @width) }
+
+pub fn Settings.is_worth_keeping(self, offcut: Rect) -> Bool {
+  (offcut.length() >= @offcut_length and offcut.width() >= @offcut_width)
+    or (offcut.width() >= @offcut_length and offcut.length() >= @offcut_width)
 }
 
 // Parts are lettered like a spreadsheet's columns: A to Z, and then AA.

@@ -1,0 +1,59 @@
+// Where the panels lie. Anyone can propose a layout, and src/plan.stet decides whether it can be
+// sawn.
+import json { Json }
+import ./geometry { Rect }
+import ./job { Count, Job, part_letter }
+import ./length { Length }
+
+// One of a part's panels, such as the second door. `part` is a position in the job's parts.
+pub data Panel { part: Size, number: Count }
+
+// One of the sheets in a row of stock. It keeps its number for as long as it has a pin, since the
+// user has chosen that very sheet for its figure.
+pub data SheetId { stock: Size, number: Count }
+
+pub data Placement { panel: Panel, x: Length, y: Length, is_turned: Bool, is_pinned: Bool = false }
+pub data Sheet { id: SheetId, placements: List<Placement> }
+
+pub Sheet is Json
+
+pub fn Panel.label(self) -> Text { "{part_letter(@part)}{@number}" }
+
+pub fn SheetId.title(self, job: Job) -> Text { "{job.stock[@stock].name} #{@number}" }
+pub fn SheetId.rect(self, job: Job) -> Rect { job.stock[@stock].rect() }
+
+pub fn Placement.rect(self, job: Job) -> Rect { job.parts[@panel.part].rect(@x, @y, @is_turned) }
+
+pub fn Sheet.rects(self, job: Job) -> List<Rect> {
+  @placements.map(placement => placement.rect(job))
+}
+
+pub fn Sheet.pins(self) -> List<Placement> { @placements.filter(placement => placement.is_pinned) }
+
+pub fn placed_panels(sheets: [Sheet]) -> List<Panel> {
+  sheets.flat_map(sheet => sheet.placements.map(placement => placement.panel))
+}
+
+// The job's panels that aren't on any of these sheets, in order.
+pub fn unplaced_panels(job: Job, sheets: [Sheet]) -> List<Panel> {
+  placed = Set.of(placed_panels(sheets))
+  var unplaced = List<Panel>()
+  for index, part in job.parts {
+    for number in 1..=part.quantity {
+      panel = Panel { part: index, number }
+      if not placed.has(panel) { unplaced.push(panel) }
+    }
+  }
+
+  unplaced
+}
+
+// The first sheet in this row of stock that isn't among `sheets`, if the row has one.
+pub fn unused_sheet(job: Job, sheets: [Sheet], stock: Size) -> SheetId? {
+  used = Set.of(sheets.map(sheet => sheet.id))
+  for number in 1..=job.stock[stock].count {
+    if not used.has(SheetId { stock, number }) { return SheetId { stock, number } }
+  }
+
+  none
+}

@@ -1,0 +1,149 @@
+// A job with a layout that can be sawn. The screen, the cut list and the saved job all come from a
+// Plan, and `Plan.of` is the only way to make one.
+import ./geometry { Rect }
+import ./guillotine
+import ./job { Job, Part, allows }
+import ./layout { Panel, Placement, Sheet, SheetId, placed_panels, unplaced_panels }
+import ./saw { Sawing }
+
+// `sawings[i]` frees the panels of `sheets[i]`, in the same order, and then its offcuts.
+pub type Plan {
+  pub readonly job: Job,
+  pub readonly sheets: List<Sheet>,
+  pub readonly sawings: List<Sawing>,
+}
+  // Every sheet is one that's on hand, and has cuts that free its panels at their full size.
+  claim @sawings.size == @sheets.size
+  claim every i in 0..@sheets.size { is_cut_by(@job, @sheets[i], @sawings[i]) }
+
+  // No sheet is used twice, and no panel is cut twice.
+  claim has_no_repeats(@sheets.map(sheet => sheet.id))
+  claim has_no_repeats(placed_panels(@sheets))
+
+pub table Flaw   | message: Str {
+  unknown_sheet  | "it uses a sheet that isn't in stock"
+  unknown_panel  | "it has a panel that isn't in the parts list"
+  repeated       | "it has a sheet or a panel twice"
+  against_grain  | "a panel lies against its grain"
+  cannot_be_sawn | "a sheet can't be sawn with edge-to-edge cuts"
+}
+
+// Leaves out any sheet that has nothing on it.
+pub fn Plan.of(job: Job, proposed: [Sheet]) -> Plan fails Flaw {
+  claim if succeeds {
+    result.job == job and result.sheets == proposed.filter(sheet => sheet.placements.size > 0)
+  }
+
+  sheets = proposed.filter(sheet => sheet.placements.size > 0)
+  if not (are_distinct(sheets.map(sheet => sheet.id)) and are_distinct(placed_panels(sheets))) {
+    fail Flaw.repeated
+  }
+
+  var sawings = List<Sawing>()
+  for sheet in sheets { sawings.push(saw_sheet(job, sheet)) }
+  Plan { job, sheets, sawings }
+}
+
+// A plan with nothing placed.
+pub fn Plan.empty(job: Job) -> Plan { Plan { job, sheets: [], sawings: [] } }
+
+fn are_distinct<T: Key + Copy + Owned>(items: [T]) -> Bool {
+  claim if result { has_no_repeats(items) }
+
+  var seen = Set<T>()
+  for item in items {
+    if seen.has(item) { return false }
+    seen.add(item)
+  }
+
+  true
+}
+
+fn saw_sheet(job: Job, sheet: Sheet) -> Sawing fails Flaw {
+  claim if succeeds { is_cut_by(job, sheet, result) }
+
+  stock = job.stock.get(sheet.id.stock) else fail Flaw.unknown_sheet
+  if sheet.id.number > stock.count { fail Flaw.unknown_sheet }
+  for placement in sheet.placements {
+    part = job.parts.get(placement.panel.part) else fail Flaw.unknown_panel
+    if placement.panel.number > part.quantity { fail Flaw.unknown_panel }
+    if not allows(part.grain, placement.is_turned) { fail Flaw.against_grain }
+  }
+
+  rects = sheet.rects(job)
+  guillotine.find_sawing(
+    stock.rect(),
+    job.settings.kerf,
+    rects + find_offcuts(job, stock.rect(), rects),
+  ) else fail Flaw.cannot_be_sawn
+}
+
+// Takes the largest offcut that's worth keeping, then the largest that's left, and so on.
+fn find_offcuts(job: Job, bounds: Rect, rects: [Rect]) -> List<Rect> {
+  guillotine.divide_free_wood(
+    bounds,
+    rects,
+    job.settings.kerf,
+    gap => job.settings.is_worth_keeping(gap),
+    guillotine.largest,
+  )
+}
+
+// The offcuts of the sheet at this position, largest first.
+pub fn Plan.offcuts(self, sheet: Size) -> [Rect] {
+  @sawings[sheet].wanted[@sheets[sheet].placements.size..]
+}
+
+pub fn Plan.all_offcuts(self) -> List<Rect> {
+  var all = List<Rect>()
+  for sheet in 0..@sheets.size { all.extend(@offcuts(sheet)) }
+  all
+}
+
+pub fn Plan.unplaced(self) -> List<Panel> { unplaced_panels(@job, @sheets) }
+
+// Returns the position of the panel's sheet, and where it lies there.
+pub fn Plan.find(self, panel: Panel) -> (Size, Placement)? {
+  for index, sheet in @sheets {
+    if sheet.placements.first_where(placement => placement.panel == panel) is some(placement) {
+      return (index, placement)
+    }
+  }
+
+  none
+}
+
+spec fn has_no_repeats<T: Exact>(items: [T]) -> Bool {
+  every i in 0..items.size {
+    every j in 0..i { items[i] != items[j] }
+  }
+}
+
+spec fn is_cut_by(job: Job, sheet: Sheet, sawing: Sawing) -> Bool {
+  job.stock.get(sheet.id.stock) is some(stock)
+    and sheet.id.number <= stock.count
+    and sawing.sheet == Rect { left: 0, top: 0, right: stock.length, bottom: stock.width }
+    and sawing.kerf == job.settings.kerf
+    and sawing.wanted.size >= sheet.placements.size
+    and every i in 0..sheet.placements.size {
+      is_as_ordered(job, sheet.placements[i], sawing.wanted[i])
+    }
+}
+
+// The piece of wood is a panel that the job calls for, where the layout has it, with the right size
+// and the right side along the grain.
+spec fn is_as_ordered(job: Job, placement: Placement, piece: Rect) -> Bool {
+  part = job.parts.get(placement.panel.part) else return false
+  along_grain = piece.right - piece.left
+  across_grain = piece.bottom - piece.top
+  is_lengthwise = along_grain == part.length and across_grain == part.width
+  is_widthwise = along_grain == part.width and across_grain == part.length
+  placement.panel.number <= part.quantity
+    and piece.left == placement.x
+    and piece.top == placement.y
+    and match part.grain {
+      :lengthwise => is_lengthwise
+      :widthwise => is_widthwise
+      :either => is_lengthwise or is_widthwise
+    }
+}
