@@ -49,6 +49,15 @@ pub fn Part.rect(self, x: Length, y: Length, is_turned: Bool) -> Rect {
   if is_turned { Rect.at(x, y, @width, @length) } else { Rect.at(x, y, @length, @width) }
 }
 
+pub fn Part.fits_lying(self, space: Rect, is_turned: Bool) -> Bool {
+  shape = @rect(0, 0, is_turned)
+  allows(@grain, is_turned) and shape.length() <= space.length() and shape.width() <= space.width()
+}
+
+pub fn Part.fits(self, space: Rect) -> Bool {
+  @fits_lying(space, false) or @fits_lying(space, true)
+}
+
 pub fn Part.area(self) -> i128 { i128(@length) * i128(@width) }
 
 pub fn Stock.rect(self) -> Rect { Rect.at(0, 0, @length, @width) }

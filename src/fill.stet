@@ -1,0 +1,81 @@
+// Puts unplaced panels wherever there's room, without moving any other.
+import ./geometry { Rect }
+import ./guillotine
+import ./job { Job, Part }
+import ./layout { Panel, Placement, Sheet, SheetId, unplaced_panels, unused_sheet }
+import ./plan { Plan }
+
+// Makes a plan of sheets that are known to be sawable, with every panel on it that there's room
+// for.
+pub fn complete(job: Job, take sheets: List<Sheet>) -> Plan {
+  claim result.job == job
+
+  sheets.retain(sheet => sheet.placements.size > 0)
+  unplaced = unplaced_panels(job, sheets)
+  by_part = unplaced.group_by(panel => panel.part).values()
+  for panels in by_part.sorted_by(group => -job.parts[group[0].part].area()) {
+    place_all(job, edit sheets, job.parts[panels[0].part], panels.reversed())
+  }
+
+  // In a fixed order, two layouts that look the same are equal.
+  sheets.sort_by(sheet => (sheet.id.stock, sheet.id.number))
+  for edit sheet in sheets {
+    sheet.placements.sort_by(placement => (placement.panel.part, placement.panel.number))
+  }
+
+  Plan.of(job, sheets) catch flaw { panic("a layout went wrong: {flaw.message}") }
+}
+
+// `waiting` holds panels of this one part, the first of them last.
+fn place_all(job: Job, edit sheets: List<Sheet>, part: Part, take waiting: List<Panel>) {
+  for edit sheet in sheets { fill_sheet(job, edit sheet, part, edit waiting) }
+  while not waiting.is_empty() and fresh_sheet(job, sheets, part) is some(id) {
+    var sheet = Sheet { id, placements: [] }
+    fill_sheet(job, edit sheet, part, edit waiting)
+    sheets.push(sheet)
+  }
+}
+
+// The unused sheet that's cheapest to start on: a leftover if one will do, and then the smallest.
+pub fn fresh_sheet(job: Job, sheets: [Sheet], part: Part) -> SheetId? {
+  var choices = List<SheetId>()
+  for index, stock in job.stock {
+    if part.fits(stock.rect()) and unused_sheet(job, sheets, index) is some(id) { choices.push(id) }
+  }
+
+  choices.min_by(id => (job.stock[id.stock].kind is :sheet, id.rect(job).area()))
+}
+
+// The gaps that would hold the part, if these were the only panels on the sheet.
+pub fn gaps_for(job: Job, part: Part, sheet: SheetId, placements: [Placement]) -> List<Rect> {
+  rects = placements.map(placement => placement.rect(job))
+  if rects.sum(rect => rect.area()) + part.area() > sheet.rect(job).area() { return [] }
+  guillotine.gaps(sheet.rect(job), rects, job.settings.kerf, gap => part.fits(gap))
+}
+
+fn fill_sheet(job: Job, edit sheet: Sheet, part: Part, edit waiting: List<Panel>) {
+  kerf = job.settings.kerf
+  while not waiting.is_empty() {
+    gap = gaps_for(job, part, sheet.id, sheet.placements).min_by(gap => gap.area()) else return
+    is_turned = capacity(gap, part, true, kerf) > capacity(gap, part, false, kerf)
+    shape = part.rect(0, 0, is_turned)
+    for column in 0..how_many(shape.length(), gap.length(), kerf) {
+      for row in 0..how_many(shape.width(), gap.width(), kerf) {
+        panel = waiting.pop() else return
+        x = gap.left + column * (shape.length() + kerf)
+        y = gap.top + row * (shape.width() + kerf)
+        sheet.placements.push(Placement { panel, x, y, is_turned })
+      }
+    }
+  }
+}
+
+fn capacity(gap: Rect, part: Part, is_turned: Bool, kerf: Int) -> i128 {
+  if not part.fits_lying(gap, is_turned) { return 0 }
+  shape = part.rect(0, 0, is_turned)
+  i128(how_many(shape.length(), gap.length(), kerf))
+    * i128(how_many(shape.width(), gap.width(), kerf))
+}
+
+// The last one in a row needs no cut after it.
+fn how_many(size: Int, room: Int, kerf: Int) -> Int { (room + kerf) / (size + kerf) }

@@ -1,0 +1,39 @@
+import ./helpers { AnyPart, AnyStock, any_job, job_of, part, placed, sheet_of, stock }
+import ./job { Grain }
+
+test "the blade's width decides what fits" {
+  expect complete(job_of([part(47, 23, 4)], [stock(95, 47)]), []).unplaced().is_empty()
+  expect complete(job_of([part(47, 23, 4)], [stock(94, 47)]), []).unplaced().size == 2
+}
+
+test "a panel is turned only if its grain allows" {
+  expect complete(job_of([part(20, 60)], [stock(96, 48)]), []).unplaced().size == 1
+  grain = each(Grain.widthwise, Grain.either)
+  expect complete(job_of([part(20, 60, 1, grain)], [stock(96, 48)]), []).unplaced().is_empty()
+}
+
+test "a gap is used first, then a leftover, and then a new sheet" {
+  job = job_of([part(60, 48), part(30, 40, 3)], [stock(96, 48, 3), stock(30, 40, 1, :leftover)])
+  plan = complete(job, [sheet_of([placed(0, 1, 0, 0)])])
+  sheets = [1, 2, 3].map(
+    number => plan.sheets[plan.find(Panel { part: 1, number })?.0 else panic("it's placed")].id
+  )
+  expect sheets == [
+    SheetId { stock: 0, number: 1 },
+    SheetId { stock: 1, number: 1 },
+    SheetId { stock: 0, number: 2 },
+  ]
+}
+
+test "a panel is left off only if there's no room for it" (
+  parts: List<AnyPart>,
+  on_hand: List<AnyStock>,
+) {
+  job = any_job(parts, on_hand)
+  plan = complete(job, [])
+  for panel in plan.unplaced() {
+    left_off = job.parts[panel.part]
+    expect fresh_sheet(job, plan.sheets, left_off) is none
+    expect plan.sheets.all(sheet => gaps_for(job, left_off, sheet.id, sheet.placements).is_empty())
+  }
+}
