@@ -4,6 +4,7 @@ import ./geometry { Rect }
 import ./guillotine
 import ./job { Job, Part, allows }
 import ./layout { Panel, Placement, Sheet, SheetId, placed_panels, unplaced_panels }
+import ./length { millimeter }
 import ./saw { Sawing }
 
 // `sawings[i]` frees the panels of `sheets[i]`, in the same order, and then its offcuts.
@@ -101,6 +102,26 @@ pub fn Plan.all_offcuts(self) -> List<Rect> {
 }
 
 pub fn Plan.unplaced(self) -> List<Panel> { unplaced_panels(@job, @sheets) }
+
+pub fn Plan.whole_sheet_count(self) -> Size {
+  @sheets.count(sheet => @job.stock[sheet.id.stock].kind is :sheet)
+}
+
+pub fn Plan.stock_area(self) -> i128 { @sheets.sum(sheet => sheet.id.rect(@job).area()) }
+
+// Lower is better. First comes placing everything, then fewer whole sheets, fewer pieces of stock
+// and less of it, and then larger offcuts: squaring makes one offcut worth more than its two
+// halves.
+pub fn Plan.score(self) -> (i128, Int, Int, i128, i128) {
+  square_millimeter = i128(millimeter * millimeter)
+  (
+    @unplaced().sum(panel => @job.parts[panel.part].area()),
+    @whole_sheet_count(),
+    @sheets.size,
+    @stock_area(),
+    -@all_offcuts().map(offcut => offcut.area() / square_millimeter).sum(area => area * area),
+  )
+}
 
 // Returns the position of the panel's sheet, and where it lies there.
 pub fn Plan.find(self, panel: Panel) -> (Size, Placement)? {

@@ -1,0 +1,289 @@
+// Searches for a good layout around the pins, by simulated annealing. Each step takes a few panels
+// off a few sheets and puts them back another way. A panel always goes in the corner of a free
+// rectangle, and two cuts divide what's left, so every layout that's tried can be sawn.
+import random { Rng }
+import ./geometry { Axis, Rect }
+import ./guillotine
+import ./job { Job, Part }
+import ./layout { Panel, Placement, Sheet, SheetId, unplaced_panels, unused_sheet }
+
+// A panel in the corner of `space`. Whatever else is in that space was put there after it.
+data Spot { part: Size, is_turned: Bool, space: Rect }
+
+// A sheet that's being packed. `pinned` is its position among the sheets that have pins.
+data Bin { stock: Size, pinned: Size?, spots: List<Spot>, free: List<Rect> }
+
+// Some sheets, the parts of the panels that aren't on them, and how many of each stock are unused.
+data Packing { bins: List<Bin>, waiting: List<Size>, spare: List<Int> }
+
+// `divisions[i]` has ways to divide the wood around the pins of pinned sheet i into rectangles.
+data Problem { job: read Job, divisions: List<List<List<Rect>>>, largest_area: F64 }
+
+const divisions_per_sheet = 24
+const sheets_per_step = 3
+const waiting_per_step = 4
+const work_per_step = 100
+
+// In the units of `Problem.reward`.
+const first_temperature = 0.02
+const last_temperature = 0.0001
+
+// `pinned` has the sheets that have pins, with nothing else on them. `effort` is roughly how
+// many places it may try. It's not a time, so that the same seed always gives the same layout.
+pub fn pack(job: Job, pinned: [Sheet], seed: Int, effort: Size) -> List<Sheet> {
+  var rng = random.new(seed)
+  panels = unplaced_panels(job, pinned)
+  problem = Problem {
+    job,
+    divisions: pinned.map(sheet => divisions_around(job, sheet, edit rng)),
+    largest_area: job.stock.map(stock => float_area(stock.rect())).max_by(area => area)
+      else return [],
+  }
+
+  var packing = Packing {
+    bins: [],
+    waiting: panels.map(panel => panel.part),
+    spare: job.stock.map(stock => stock.count),
+  }
+
+  packing.waiting.retain(part => job.stock.any(stock => job.parts[part].fits(stock.rect())))
+  for index, sheet in pinned {
+    packing.bins.push(Bin {
+      stock: sheet.id.stock,
+      pinned: index,
+      spots: [],
+      free: problem.divisions[index][0],
+    })
+
+    packing.spare[sheet.id.stock] -= 1
+  }
+
+  problem.place_waiting(edit packing, edit rng)
+  var work = 0
+  while work < effort {
+    progress = F64(work) / F64(effort)
+    temperature = first_temperature * (last_temperature / first_temperature).pow(progress)
+    work += problem.try_change(edit packing, temperature, edit rng)
+  }
+
+  to_sheets(job, pinned, panels, packing.bins)
+}
+
+fn float_area(rect: Rect) -> F64 { F64(rect.length()) * F64(rect.width()) }
+
+fn divisions_around(job: Job, sheet: Sheet, edit rng: Rng) -> List<List<Rect>> {
+  var divisions = List<List<Rect>>()
+  for attempt in 0..divisions_per_sheet {
+    divisions.push_unique(
+      guillotine.divide_free_wood(
+        sheet.id.rect(job),
+        sheet.rects(job),
+        job.settings.kerf,
+        gap => job.settings.is_worth_keeping(gap) or job.parts.any(part => part.fits(gap)),
+        gaps => if attempt == 0 { guillotine.largest(gaps) } else { gaps[rng.below(gaps.size)] },
+      )
+    )
+  }
+
+  divisions
+}
+
+// Repacks part of the layout, and keeps the change unless it's worse by more than the heat allows.
+// Returns roughly how much work that was.
+fn Problem.try_change(self, edit packing: Packing, temperature: F64, edit rng: Rng) -> Int {
+  var before = Packing { bins: [], waiting: [], spare: packing.spare }
+  if rng.below(2) == 0
+      and packing.bins.find_min_by(bin => (bin.pinned is not none, bin.spots.size))
+        is some(emptiest) {
+    before.bins.push(packing.bins.swap_remove(emptiest))
+  }
+
+  move_some(edit packing.bins, edit before.bins, 1 + rng.below(sheets_per_step), edit rng)
+  move_some(edit packing.waiting, edit before.waiting, waiting_per_step, edit rng)
+
+  var after = copy before
+  @take_apart(edit after, edit rng)
+  moved_count = after.waiting.size
+  @place_waiting(edit after, edit rng)
+  work = work_per_step
+    + packing.bins.size / 8
+    + after.bins.sum(bin => bin.spots.size + moved_count * (bin.free.size + 1))
+
+  (old_cost, new_cost) = (@cost(before), @cost(after))
+  allowance = -temperature * (1.0 - rng.float()).ln()
+  is_kept =
+    new_cost < old_cost or (new_cost == old_cost and @reward(after) + allowance >= @reward(before))
+  Packing { bins, waiting, spare } = if is_kept { after } else { before }
+  packing.bins.append(bins)
+  packing.waiting.append(waiting)
+  packing.spare = spare
+  work
+}
+
+fn move_some<T: Owned>(edit source: List<T>, edit target: List<T>, count: Int, edit rng: Rng) {
+  for _ in 0..min(count, source.size) { target.push(source.swap_remove(rng.below(source.size))) }
+}
+
+// Takes some panels off each sheet, and returns any sheet that's left bare to the stock.
+fn Problem.take_apart(self, edit packing: Packing, edit rng: Rng) {
+  for edit bin in packing.bins {
+    if rng.below(6) == 0 {
+      for spot in bin.spots { packing.waiting.push(spot.part) }
+      bin.spots.clear()
+      if bin.pinned is some(index) {
+        bin.free = @divisions[index][rng.below(@divisions[index].size)]
+      }
+    }
+
+    for _ in 0..1 + rng.below(2) {
+      space = (rng.choice(bin.spots) else break).space
+      for spot in bin.spots {
+        if space.contains(spot.space) { packing.waiting.push(spot.part) }
+      }
+
+      bin.spots.retain(spot => not space.contains(spot.space))
+      bin.free.retain(free => not space.contains(free))
+      bin.free.push(space)
+    }
+
+    if bin.is_bare() { packing.spare[bin.stock] += 1 }
+  }
+
+  packing.bins.retain(bin => not bin.is_bare())
+}
+
+fn Bin.is_bare(self) -> Bool { @pinned is none and @spots.is_empty() }
+
+// Places the waiting panels, roughly from the largest down. Those that don't fit go on waiting.
+fn Problem.place_waiting(self, edit packing: Packing, edit rng: Rng) {
+  (rule, disorder) = (rng.below(3), rng.float())
+  var queue = replace(edit packing.waiting, []).map(index => {
+    shape = @job.parts[index].rect(0, 0, false)
+    size = match rule {
+      0 => F64(shape.length())
+      1 => F64(shape.width())
+      else => float_area(shape).sqrt()
+    }
+
+    (index, size * (1.0 + disorder * rng.float()))
+  })
+
+  queue.sort_by(((_, size)) => -size)
+
+  for (index, _) in queue {
+    is_placed = @place(edit packing.bins, index, edit rng)
+      or (@open_sheet(edit packing, index, edit rng) and @place(edit packing.bins, index, edit rng))
+    if not is_placed { packing.waiting.push(index) }
+  }
+}
+
+// Starts on any unused sheet that would hold the part.
+fn Problem.open_sheet(self, edit packing: Packing, part: Size, edit rng: Rng) -> Bool {
+  var choices = List<Size>()
+  for index, stock in @job.stock {
+    if packing.spare[index] > 0 and @job.parts[part].fits(stock.rect()) { choices.push(index) }
+  }
+
+  stock = rng.choice(choices) else return false
+  packing.spare[stock] -= 1
+  packing.bins.push(Bin { stock, pinned: none, spots: [], free: [@job.stock[stock].rect()] })
+  true
+}
+
+// Puts a panel where it spoils the least free wood, give or take some chance.
+fn Problem.place(self, edit bins: List<Bin>, index: Size, edit rng: Rng) -> Bool {
+  part = @job.parts[index]
+  var best: (Size, Size, Bool, Axis)? = none, least_loss = F64.infinity()
+  for bin_index, bin in bins {
+    for space_index, space in bin.free {
+      for is_turned in [false, true] {
+        if not part.fits_lying(space, is_turned) { continue }
+        for axis in [Axis.x, Axis.y] {
+          (beside, beyond) = @remainders(space, part, is_turned, axis)
+          loss = (@worth(space) - @worth(beside) - @worth(beyond)) * (1.0 + rng.float())
+          if loss < least_loss {
+            (best, least_loss) = ((bin_index, space_index, is_turned, axis), loss)
+          }
+        }
+      }
+    }
+  }
+
+  (bin_index, space_index, is_turned, axis) = best else return false
+  edit bin = bins[bin_index]
+  space = bin.free.swap_remove(space_index)
+  bin.spots.push(Spot { part: index, is_turned, space })
+  (beside, beyond) = @remainders(space, part, is_turned, axis)
+  for rest in [beside, beyond] {
+    if not rest.is_empty() { bin.free.push(rest) }
+  }
+
+  true
+}
+
+// What's left of `space` when a strip is cut off on `axis`, and the part is cut from that strip.
+fn Problem.remainders(self, space: Rect, part: Part, is_turned: Bool, axis: Axis) -> (Rect, Rect) {
+  panel = part.rect(space.left, space.top, is_turned)
+  strip = space.before(axis, panel.end(axis))
+  kerf = @job.settings.kerf
+  (
+    strip.after(axis.other(), panel.end(axis.other()) + kerf),
+    space.after(axis, panel.end(axis) + kerf),
+  )
+}
+
+// Squaring the area makes one large rectangle worth more than two halves.
+fn Problem.worth(self, free: Rect) -> F64 {
+  if free.is_empty() { 0.0 } else { (float_area(free) / @largest_area).powi(2) }
+}
+
+// What a step may never make worse, the most important first. It follows `Plan.score`.
+fn Problem.cost(self, packing: Packing) -> (i128, Int, Int, i128) {
+  (
+    packing.waiting.sum(part => @job.parts[part].area()),
+    packing.bins.count(bin => @job.stock[bin.stock].kind is :sheet),
+    packing.bins.size,
+    packing.bins.sum(bin => @job.stock[bin.stock].rect().area()),
+  )
+}
+
+// Rewards large offcuts. It also rewards a sheet for being emptier than the others, which is the
+// way to do without it.
+fn Problem.reward(self, packing: Packing) -> F64 {
+  var total = 0.0
+  for bin in packing.bins {
+    var free_share = 0.0
+    for free in bin.free {
+      free_share += float_area(free) / @largest_area
+      if @job.settings.is_worth_keeping(free) { total += @worth(free) }
+    }
+
+    total += free_share * free_share / 2.0
+  }
+
+  total
+}
+
+// Gives each spot one of `panels`, and each bin a sheet, with the fullest first.
+fn to_sheets(job: Job, pinned: [Sheet], panels: [Panel], bins: [Bin]) -> List<Sheet> {
+  var sheets = copy pinned, unused = panels.reversed().group_by(panel => panel.part)
+  for bin in bins.sorted_by(bin => -bin.spots.sum(spot => job.parts[spot.part].area())) {
+    if bin.pinned is none {
+      id = unused_sheet(job, sheets, bin.stock) else panic("a bin is opened only on spare stock")
+      sheets.push(Sheet { id, placements: [] })
+    }
+
+    edit sheet = sheets[bin.pinned else (sheets.size - 1)]
+    for spot in bin.spots.sorted_by(spot => (spot.space.left, spot.space.top)) {
+      panel = unused.get_or_insert(spot.part, []).pop() else panic("there's a panel for each spot")
+      sheet.placements.push(Placement {
+        panel,
+        x: spot.space.left,
+        y: spot.space.top,
+        is_turned: spot.is_turned,
+      })
+    }
+  }
+
+  sheets
+}

@@ -1,0 +1,39 @@
+import ./job { Stock }
+import ./helpers { AnyPart, AnyStock, any_job, job_of, part, placed, sheet_of, stock }
+import ./length { inch }
+import ./plan { Plan }
+
+fn packed(job: Job, pinned: [Sheet] = []) -> Plan { Plan.of(job, pack(job, pinned, 1, 300_000)) }
+
+test "it finds a layout with no waste at all" {
+  parts: List<Part> = [part(60, 30), part(35, 30), part(20, 17), part(75, 8, 2)]
+  plan = packed(job_of(parts, [stock(96, 48, 3)]))
+  expect plan.sheets.size == 1 and plan.unplaced().is_empty()
+}
+
+test "the spare wood is left in one piece" {
+  plan = packed(job_of([part(20, 23, 4), part(10, 48)], [stock(96, 48)]))
+  expect plan.offcuts(0).map(offcut => (offcut.length(), offcut.width()))
+    == [(43 * inch, 48 * inch)]
+}
+
+test "leftovers are used if that saves a sheet, and otherwise kept" {
+  on_hand: List<Stock> = [stock(96, 48, 2), stock(30, 30, 2, :leftover)]
+  expect packed(job_of([part(28, 28, 2)], on_hand)).whole_sheet_count() == 0
+  expect packed(job_of([part(28, 28, 3)], on_hand)).sheets.size == 1
+}
+
+test "it packs all around a pin in the middle of a sheet" {
+  job = job_of([part(31, 15, 9)], [stock(95, 47, 2)])
+  plan = packed(job, [sheet_of([placed(0, 1, 32, 16, is_pinned: true)], 2)])
+  expect plan.sheets.map(sheet => (sheet.id.number, sheet.placements.size)) == [(2, 9)]
+}
+
+test "every layout that it proposes can be sawn" (
+  parts: List<AnyPart>,
+  on_hand: List<AnyStock>,
+  seed: u8,
+) {
+  job = any_job(parts, on_hand)
+  _ = Plan.of(job, pack(job, [], seed, 5000))
+}
