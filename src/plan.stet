@@ -103,6 +103,13 @@ pub fn Plan.all_offcuts(self) -> List<Rect> {
 
 pub fn Plan.unplaced(self) -> List<Panel> { unplaced_panels(@job, @sheets) }
 
+// The sheets that have pins, with nothing else on them.
+pub fn Plan.pinned_sheets(self) -> List<Sheet> {
+  @sheets
+    .map(sheet => Sheet { id: sheet.id, placements: sheet.pins() })
+    .filter(sheet => sheet.placements.size > 0)
+}
+
 pub fn Plan.whole_sheet_count(self) -> Size {
   @sheets.count(sheet => @job.stock[sheet.id.stock].kind is :sheet)
 }
