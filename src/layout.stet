@@ -19,6 +19,8 @@ pub Sheet is Json
 
 pub fn Panel.label(self) -> Text { "{part_letter(@part)}{@number}" }
 
+pub fn labels(panels: [Panel]) -> Text { panels.map(panel => panel.label()).join(", ") }
+
 pub fn SheetId.title(self, job: Job) -> Text { "{job.stock[@stock].name} #{@number}" }
 pub fn SheetId.rect(self, job: Job) -> Rect { job.stock[@stock].rect() }
 

@@ -1,0 +1,153 @@
+// Changes that the user makes by hand. Each gives a new plan or is refused. Panels that aren't
+// pinned make way where they have to, and pinned ones never do.
+import ./fill
+import ./guillotine
+import ./job { Job, allows }
+import ./layout { Panel, Placement, Sheet, SheetId }
+import ./plan { Plan }
+
+pub type Refusal =
+  | off_the_sheet
+  | against_grain
+  | too_close(List<Panel>)       // it would overlap these pins, or leave no room for the blade
+  | no_cut_between(List<Panel>)  // it would lock together with these pins
+  | would_move_pin(Panel)
+
+pub fn Refusal.message(self) -> Text {
+  match self {
+    :off_the_sheet => "It doesn't fit on this sheet that way round."
+    :against_grain =>
+      "Turning it would put it against its grain. Press e to change the part's grain."
+    :too_close(pins) => "Pinned {layout.labels(pins)} would be in the way."
+    :no_cut_between(pins) => "No edge-to-edge cut would free it from pinned {layout.labels(pins)}."
+    :would_move_pin(pin) => "Pinned {pin.label()} couldn't stay where it is. Unpin it first."
+  }
+}
+
+// Why the panel can't lie here along with `others`, which have to be possible to saw.
+fn refusal(job: Job, sheet: SheetId, others: [Placement], placement: Placement) -> Refusal? {
+  rect = placement.rect(job)
+  kerf = job.settings.kerf
+  if not allows(job.parts[placement.panel.part].grain, placement.is_turned) {
+    return :against_grain
+  }
+
+  if not sheet.rect(job).contains(rect) { return :off_the_sheet }
+
+  touching = others.filter(other => not other.rect(job).is_clear_of(rect, kerf))
+  if not touching.is_empty() { return :too_close(touching.map(other => other.panel)) }
+
+  tangle = guillotine.tangled_with(rect, others.map(other => other.rect(job)), kerf)
+  if tangle.is_empty() { return none }
+  :no_cut_between(others.filter(other => tangle.has(other.rect(job))).map(other => other.panel))
+}
+
+// Adds to `kept` each of the candidates that can stay, giving the largest the first chance.
+fn keep_what_fits(
+  job: Job,
+  sheet: SheetId,
+  take kept: List<Placement>,
+  candidates: [Placement],
+) -> List<Placement> {
+  // Usually they all can, and one look at the whole sheet is much quicker than one for each panel.
+  all = kept + candidates
+  follows_grain =
+    all.all(placement => allows(job.parts[placement.panel.part].grain, placement.is_turned))
+  rects = all.map(placement => placement.rect(job))
+  if follows_grain
+      and guillotine.find_sawing(sheet.rect(job), job.settings.kerf, rects) is not none {
+    return all
+  }
+
+  for candidate in candidates.sorted_by(candidate => -candidate.rect(job).area()) {
+    if refusal(job, sheet, kept, candidate) is none { kept.push(candidate) }
+  }
+
+  kept
+}
+
+// The other panels on a sheet, which may be an unused one.
+pub fn neighbors(plan: Plan, sheet: SheetId, panel: Panel) -> List<Placement> {
+  found = plan.sheets.first_where(used => used.id == sheet) else return []
+  found.placements.filter(placement => placement.panel != panel)
+}
+
+// What the sheet would hold if the panel were put down here.
+pub fn make_room(plan: Plan, sheet: SheetId, placement: Placement) -> List<Placement>
+    fails Refusal {
+  job = plan.job
+  others = neighbors(plan, sheet, placement.panel)
+  pins = others.filter(other => other.is_pinned)
+  if refusal(job, sheet, pins, placement) is some(reason) { fail reason }
+
+  rect = placement.rect(job)
+  loose = others.filter(
+    other => not other.is_pinned and other.rect(job).is_clear_of(rect, job.settings.kerf)
+  )
+  keep_what_fits(job, sheet, pins + [placement], loose)
+}
+
+// Puts the panel here. Any that have to make way go wherever there's room.
+pub fn put_down(plan: Plan, sheet: SheetId, placement: Placement) -> Plan fails Refusal {
+  var sheets = plan.sheets.filter(other => other.id != sheet)
+  for edit other in sheets {
+    other.placements.retain(each => each.panel != placement.panel)
+  }
+
+  sheets.push(Sheet { id: sheet, placements: make_room(plan, sheet, placement) })
+  fill.complete(plan.job, sheets)
+}
+
+// Carries the layout over to an edited job, whose parts and stock are in the same positions.
+pub fn change_job(sheets: [Sheet], job: Job) -> Plan fails Refusal {
+  var carried = List<Sheet>()
+  for sheet in sheets {
+    is_wanted = sheet.placements.map(placement => {
+      sheet.id.number <= job.stock[sheet.id.stock].count
+        and placement.panel.number <= job.parts[placement.panel.part].quantity
+    })
+
+    var pins = List<Placement>(), loose = List<Placement>()
+    for index, placement in sheet.placements {
+      if not placement.is_pinned {
+        if is_wanted[index] { loose.push(placement) }
+      } else if is_wanted[index] and refusal(job, sheet.id, pins, placement) is none {
+        pins.push(placement)
+      } else {
+        fail Refusal.would_move_pin(placement.panel)
+      }
+    }
+
+    carried.push(Sheet { id: sheet.id, placements: keep_what_fits(job, sheet.id, pins, loose) })
+  }
+
+  fill.complete(job, carried)
+}
+
+// The part's panels go with it, pinned or not.
+pub fn remove_part(plan: Plan, index: Size) -> Plan {
+  var job = plan.job, sheets = plan.sheets
+  _ = job.parts.remove(index)
+  for edit sheet in sheets {
+    sheet.placements.retain(placement => placement.panel.part != index)
+    for edit placement in sheet.placements {
+      if placement.panel.part > index { placement.panel.part -= 1 }
+    }
+  }
+
+  fill.complete(job, sheets)
+}
+
+pub fn remove_stock(plan: Plan, index: Size) -> Plan fails Refusal {
+  if plan.pinned_sheets().first_where(sheet => sheet.id.stock == index) is some(sheet) {
+    fail Refusal.would_move_pin(sheet.placements[0].panel)
+  }
+
+  var job = plan.job, sheets = plan.sheets.filter(sheet => sheet.id.stock != index)
+  _ = job.stock.remove(index)
+  for edit sheet in sheets {
+    if sheet.id.stock > index { sheet.id.stock -= 1 }
+  }
+
+  fill.complete(job, sheets)
+}
