@@ -1,0 +1,106 @@
+// Says why a part's panels aren't placed.
+import ./fill
+import ./job { Job, Part, Stock }
+import ./layout { Panel, Placement, Sheet, labels }
+import ./plan { Plan }
+import ./search
+
+pub type Reason =
+  | no_stock
+  | too_large
+  | only_against_grain
+  | not_packed  // there's room, as there can be in a job file that was edited by hand
+  | pins_in_the_way(List<Panel>)
+  // with the pins on the sheets that are large enough, which may not help
+  | stock_is_full(List<Panel>)
+
+// The unplaced panels of one part.
+pub data Shortfall { part: Size, panels: List<Panel>, reason: Reason }
+
+pub fn Reason.message(self) -> Text {
+  match self {
+    :no_stock => "there's no stock yet"
+    :too_large => "larger than any stock"
+    :only_against_grain => "would fit only against its grain"
+    :not_packed => "there's room, so repack"
+    :pins_in_the_way(pins) =>
+      "pinned {labels(pins)} {if pins.size == 1 { "is" } else { "are" }} in the way"
+    :stock_is_full([]) => "no room left: repack or add stock"
+    :stock_is_full(pins) => "no room left around pinned {labels(pins)}: repack, unpin or add stock"
+  }
+}
+
+pub fn shortfalls(plan: Plan) -> List<Shortfall> {
+  plan.unplaced()
+    .group_by(panel => panel.part)
+    .map((part, panels) => { Shortfall { part, panels, reason: reason_for(plan, part) } })
+}
+
+fn reason_for(plan: Plan, index: Size) -> Reason {
+  job = plan.job
+  part = job.parts[index]
+  if job.stock.is_empty() { return :no_stock }
+  if not job.stock.any(stock => part.fits(stock.rect())) {
+    any_way = Part { ..part, grain: :either }
+    return if job.stock.any(stock => any_way.fits(stock.rect())) {
+      :only_against_grain
+    } else {
+      :too_large
+    }
+  }
+
+  large_enough = plan.sheets.filter(sheet => part.fits(sheet.id.rect(job)))
+  if fill.fresh_sheet(job, plan.sheets, part) is not none
+      or large_enough.any(sheet => has_room(job, part, sheet, sheet.placements)) {
+    return :not_packed
+  }
+
+  in_the_way = large_enough.flat_map(sheet => pins_in_the_way(job, index, sheet))
+  if not in_the_way.is_empty() { return :pins_in_the_way(in_the_way.map(pin => pin.panel)) }
+  :stock_is_full(large_enough.flat_map(sheet => sheet.pins()).map(pin => pin.panel))
+}
+
+fn has_room(job: Job, part: Part, sheet: Sheet, placements: [Placement]) -> Bool {
+  not fill.gaps_for(job, part, sheet.id, placements).is_empty()
+}
+
+// If the pins alone leave no room for the part, returns ones that it would be enough to release,
+// with none to spare. Otherwise returns them all if the part would fit in with the rest but for
+// them.
+fn pins_in_the_way(job: Job, index: Size, sheet: Sheet) -> List<Placement> {
+  part = job.parts[index]
+  pins = sheet.pins()
+  if pins.is_empty() { return [] }
+  if has_room(job, part, sheet, pins) {
+    return if would_fit_unpinned(job, index, sheet) { pins } else { [] }
+  }
+
+  var harmless = List<Placement>(), blocking = List<Placement>()
+  for pin in pins {
+    if has_room(job, part, sheet, harmless + [pin]) {
+      harmless.push(pin)
+    } else {
+      blocking.push(pin)
+    }
+  }
+
+  blocking
+}
+
+// This runs after every change, so it's only a quick look.
+const effort = 50_000
+
+// Whether a search can fit this sheet's panels on it, along with one more of the part.
+fn would_fit_unpinned(job: Job, index: Size, sheet: Sheet) -> Bool {
+  indexes = sheet.placements.map(placement => placement.panel.part) + [index]
+  parts = indexes.map(each => Part { ..job.parts[each], quantity: 1 })
+  if parts.sum(part => part.area()) > sheet.id.rect(job).area() { return false }
+
+  trial = Job {
+    settings: job.settings,
+    parts,
+    stock: [Stock { ..job.stock[sheet.id.stock], count: 1 }],
+  }
+
+  search.pack(trial, [], 0, effort).sum(packed => packed.placements.size) == parts.size
+}
