@@ -6,7 +6,8 @@ import io
 import screen_io { ScreenIo }
 import terminal
 import extra/term_ui as ui
-import ./job { Job }
+import ./fill
+import ./plan { Plan }
 import ./sample
 import ./view
 
@@ -17,9 +18,9 @@ data Options is cli.Cli {}
 const time_to_stop = 5s
 
 // Takes over the terminal, runs the view until it ends, and then puts the terminal back.
-fn run_on_screen(edit job: Job) -> ui.Ending {
+fn run_on_screen(edit plan: Plan) -> ui.Ending {
   (ending, received) = terminal.full_screen(time_to_stop, screen => with ScreenIo = screen.io() {
-    ui.run(edit job, (edit draft, edit provider) => with ui.View = edit provider {
+    ui.run(edit plan, (edit draft, edit provider) => with ui.View = edit provider {
       view.show(draft)
     })
   })
@@ -31,8 +32,8 @@ fn run_on_screen(edit job: Job) -> ui.Ending {
 
 fn main() -> u8 {
   _ = cli.read<Options>("plywood") catch e { return cli.report(e) }
-  var job = sample.cabinets()
-  ending = run_on_screen(edit job) catch e {
+  var plan = fill.complete(sample.cabinets(), [])
+  ending = run_on_screen(edit plan) catch e {
     return io.report(1, "plywood: can't use the terminal: {e}")
   }
 
