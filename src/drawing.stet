@@ -141,7 +141,8 @@ fn draw_block(edit frame: Frame, block: Block, cells: Rect) {
   frame.put(cells.left, last_row, "▁".repeat(room), block.style)
   frame.put(cells.right - 1, last_row, "▕", on_edge)
 
-  label = block.label.first_where(choice => display_width(choice) <= room) else return
+  label = block.label.first_where(choice => display_width(choice) <= room)
+    else return draw_upright_label(edit frame, block, cells)
   var lines = [label] + block.details.filter(line => display_width(line) <= room)
   lines.truncate(max(cells.width() - 1, 1))
   for index, line in lines {
@@ -149,6 +150,15 @@ fn draw_block(edit frame: Frame, block: Block, cells: Rect) {
     column = cells.left + (room - display_width(line)) / 2
     frame.put(column, row, line, if row == last_row { on_edge } else { block.style })
   }
+}
+
+// For a strip that's too narrow for a label, such as a rail that runs across the sheet.
+fn draw_upright_label(edit frame: Frame, block: Block, cells: Rect) {
+  label = block.label.first_where(
+    choice => choice.char_count() < cells.width() and not choice.has(' ')
+  ) else return
+  top = cells.top + (cells.width() - label.char_count()) / 2
+  for index, char in label.char_list() { frame.put(cells.left, top + index, "{char}", block.style) }
 }
 
 fn Picture.draw_blade(self, edit frame: Frame, cut: Cut, scale: Scale) {

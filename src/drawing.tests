@@ -32,3 +32,9 @@ type Inches = Int where 1 <= it <= 200
 test "it can be drawn at any scale" (inches: Inches) {
   expect door_and_rail().draw(inches * inch, 0).rows >= 2
 }
+
+test "a narrow strip's label reads downward" {
+  plan = Plan.of(job_of([part(5, 48)], [stock(96, 48)]), [sheet_of([placed(0, 1, 0, 0)])])
+  lines = planned_sheet(plan, 0, _ => :plain).draw(3 * inch, 0).text().lines().map(line => "{line}")
+  expect lines[4].starts_with("▕A▕") and lines[5].starts_with("▕1▕")
+}

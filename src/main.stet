@@ -7,7 +7,8 @@ import screen_io { ScreenIo }
 import terminal
 import extra/term_ui as ui
 import ./fill
-import ./plan { Plan }
+import ./app { App }
+import ./repack
 import ./sample
 import ./view
 
@@ -18,10 +19,11 @@ data Options is cli.Cli {}
 const time_to_stop = 5s
 
 // Takes over the terminal, runs the view until it ends, and then puts the terminal back.
-fn run_on_screen(edit plan: Plan) -> ui.Ending {
+fn run_on_screen(edit app: App) -> ui.Ending {
   (ending, received) = terminal.full_screen(time_to_stop, screen => with ScreenIo = screen.io() {
-    ui.run(edit plan, (edit draft, edit provider) => with ui.View = edit provider {
-      view.show(draft)
+    options = ui.Options { uses_mouse: false, uses_alt: false }
+    ui.run(edit app, options, (edit draft, edit provider) => with ui.View = edit provider {
+      view.show(edit draft)
     })
   })
 
@@ -32,8 +34,8 @@ fn run_on_screen(edit plan: Plan) -> ui.Ending {
 
 fn main() -> u8 {
   _ = cli.read<Options>("plywood") catch e { return cli.report(e) }
-  var plan = fill.complete(sample.cabinets(), [])
-  ending = run_on_screen(edit plan) catch e {
+  var app = App.new(fill.complete(sample.cabinets(), []), repack.full_effort)
+  ending = run_on_screen(edit app) catch e {
     return io.report(1, "plywood: can't use the terminal: {e}")
   }
 

@@ -77,10 +77,9 @@ fn pins_in_the_way(job: Job, index: Size, sheet: Sheet) -> List<Placement> {
 
   var harmless = List<Placement>(), blocking = List<Placement>()
   for pin in pins {
-    if has_room(job, part, sheet, harmless + [pin]) {
-      harmless.push(pin)
-    } else {
-      blocking.push(pin)
+    harmless.push(pin)
+    if not has_room(job, part, sheet, harmless) {
+      blocking.push(harmless.remove(harmless.size - 1))
     }
   }
 

@@ -1,12 +1,13 @@
 // Repacks everything that isn't pinned.
-import parallel
 import ./fill
 import ./layout { Sheet }
 import ./plan { Plan }
 import ./search
 
-// About a third of a second for each search.
-pub const full_effort = 24_000_000
+const search_count = 3
+
+// With this effort, a repack takes about half a second.
+pub const full_effort = 12_000_000
 
 // Returns the best of several searches. Another `seed` may find another layout.
 pub fn repack(plan: Plan, seed: Size, effort: Size) -> Plan {
@@ -15,11 +16,11 @@ pub fn repack(plan: Plan, seed: Size, effort: Size) -> Plan {
 
   job = plan.job
   pinned = plan.pinned_sheets()
-  found = parallel.map([0, 1, 2, 3], index => {
-    fill.complete(job, search.pack(job, pinned, seed * 4 + index, effort))
+  found = List.filled_by(search_count, index => {
+    fill.complete(job, search.pack(job, pinned, seed * search_count + index, effort))
   })
 
-  best = found.min_by(candidate => candidate.score()) else panic("there were four searches")
+  best = found.min_by(candidate => candidate.score()) else panic("there was a search")
   if not (keeps_pins(best.sheets, plan.sheets) and keeps_pins(plan.sheets, best.sheets)) {
     panic("the search changed a pin")
   }

@@ -1,27 +1,102 @@
 // What the screen shows, and what each key does.
-import extra/term_ui as ui
-import ./drawing
-import ./gallery
-import ./job { part_letter }
-import ./plan { Plan }
+//
+// All of this runs again after every key, so it changes the state only inside a handler.
+part parts_view
 
-pub fn show(plan: Plan) {
-  ui.row(() => {
-    ui.panel(
-      "Parts",
-      width: :fixed(40),
-      height: :fill,
-      () => for index, part in plan.job.parts {
-        size = plan.job.settings.unit.show_size(part.length, part.width)
-        ui.label("{part_letter(index)} {part.name}, {size} {part.grain.mark}, {part.quantity}")
-      },
-    )
-    ui.canvas((edit frame) => {
-      bounds = plan.sawings.map(sawing => sawing.sheet)
-      gallery.draw(edit frame, bounds, 0, index => drawing.planned_sheet(plan, index, _ => :plain))
-    })
+import extra/term_ui as ui
+import extra/tui { Frame, Run, Style }
+import ./app { App }
+import ./drawing { Picture }
+import ./gallery
+import ./geometry { Rect }
+import ./job { Job, part_letter }
+import ./layout
+import ./plan { Plan }
+import ./summary
+
+const muted = Style { dim: true }
+const bold = Style { bold: true }
+const alarming = Style { color: :red, bold: true }
+
+pub fn show(edit app: App) {
+  ui.intercept_keys(_ => {
+    app.notice = none
+    false
   })
 
-  if ui.is_pressed(:char('q'), help: "quit") { ui.quit() }
+  ui.with_size((columns, _) => ui.row(height: :fill, () => {
+    ui.column(width: :fixed((columns * 3 / 8).clamp(42, 60)), () => {
+      parts_table(edit app)
+      unplaced_parts(app)
+    })
+
+    ui.column(width: :fill, () => {
+      ui.label(" {summary.one_line(app.plan())}", style: bold)
+      ui.canvas((edit frame) => draw_parts(edit frame, app))
+    })
+  }))
+
+  status_line(app)
+  parts_keys(edit app)
+  common_keys(edit app)
   ui.key_help()
 }
+
+fn common_keys(edit app: App) {
+  if ui.is_pressed(:char('r'), help: "repack") { app.repack() }
+  if ui.is_pressed(:char('u'), help: "undo") { app.undo() }
+  if ui.is_pressed(:char('U')) { app.redo() }
+  if ui.is_pressed(:char('z')) { app.is_zoomed = not app.is_zoomed }
+  if ui.is_pressed(:char('q'), help: "quit") { ui.quit() }
+}
+
+fn status_line(app: App) {
+  if app.notice is some(notice) {
+    return ui.text(
+      notice.text,
+      style: if notice.is_warning { alarming } else { Style { color: :green } },
+    )
+  }
+
+  ui.label(describe_selection(app))
+}
+
+// The selected part comes first, so that its reason can be read however long the list is.
+fn unplaced_parts(app: App) {
+  if app.shortfalls().is_empty() { return }
+  count = app.shortfalls().sum(shortfall => shortfall.panels.size)
+  in_order = app.shortfalls().sorted_by(shortfall => shortfall.part != app.selected.part)
+  ui.panel(
+    "Not placed: {count.with_noun("panel", "panels")}",
+    height: :at_most(10),
+    border_style: alarming,
+    () => {
+      for shortfall in in_order.first_items(10) {
+        name = app.plan().job.parts[shortfall.part].name
+        ui.styled_text([
+          Run {
+            text: "{part_letter(shortfall.part)} {name} ×{shortfall.panels.size}: ",
+            style: alarming,
+          },
+          Run { text: shortfall.reason.message() },
+        ])
+      }
+    },
+  )
+}
+
+// Draws all of the sheets, or only the one at `focus` if the view is zoomed.
+fn draw_sheets(
+  edit frame: Frame,
+  app: App,
+  sheets: [Rect],
+  focus: Size,
+  picture_of: fn(Size) -> Picture,
+) {
+  if sheets.is_empty() { return frame.put(1, 1, "Nothing is on a sheet yet.", muted) }
+  if not app.is_zoomed { return gallery.draw(edit frame, sheets, focus, picture_of) }
+  gallery.draw(edit frame, sheets[focus..focus + 1], 0, _ => picture_of(focus))
+  frame.put(11, frame.rows - 1, "sheet {focus + 1} of {sheets.size}, z for all", muted)
+}
+
+fn sheet_bounds(plan: Plan) -> List<Rect> { plan.sawings.map(sawing => sawing.sheet) }

@@ -1,0 +1,114 @@
+// The state of the interface, and what the user can do to it. It knows nothing of keys or cells.
+import ./arrange
+import ./history { History }
+import ./layout { Panel, Placement }
+import ./plan { Plan }
+import ./reasons { Shortfall, shortfalls }
+import ./repack { repack }
+
+// What one undo brings back. The shortfalls are too slow to work out for every frame.
+pub data Version { plan: Frozen<Plan>, shortfalls: List<Shortfall> }
+
+pub data Notice { text: Text, is_warning: Bool = false }
+
+pub type App {
+  history: History<Frozen<Version>>,
+  effort: Size,
+  repack_count: Size = 0,
+  // means nothing if there are no parts
+  pub readonly selected: Panel = Panel { part: 0, number: 1 },
+  pub notice: Notice? = none,
+  pub is_zoomed: Bool = false,
+}
+
+// `effort` is how hard a repack searches.
+pub fn App.new(take plan: Plan, effort: Size) -> App {
+  App { history: History.new(version_of(plan)), effort }
+}
+
+fn version_of(take plan: Plan) -> Frozen<Version> {
+  Frozen.of(Version { shortfalls: shortfalls(plan), plan: Frozen.of(plan) })
+}
+
+pub fn App.plan(self) -> read Plan { @history.current.plan.value }
+pub fn App.shortfalls(self) -> [Shortfall] { @history.current.shortfalls }
+
+pub fn App.say(edit self, text: Str) { @notice = Notice { text } }
+pub fn App.warn(edit self, text: Str) { @notice = Notice { text, is_warning: true } }
+
+fn App.commit(edit self, take plan: Plan) {
+  if plan != @plan() { @history.record(version_of(plan)) }
+  @keep_selection_in_range()
+}
+
+fn App.keep_selection_in_range(edit self) {
+  parts = @plan().job.parts
+  if parts.is_empty() { return }
+  part = min(@selected.part, parts.size - 1)
+  @selected = Panel { part, number: min(@selected.number, parts[part].quantity) }
+}
+
+pub fn App.undo(edit self) {
+  if @history.undo() { @say("Undone. U redoes it.") } else { @warn("There's nothing to undo.") }
+  @keep_selection_in_range()
+}
+
+pub fn App.redo(edit self) {
+  if @history.redo() { @say("Redone.") } else { @warn("There's nothing to redo.") }
+  @keep_selection_in_range()
+}
+
+pub fn App.select_part(edit self, part: Size) {
+  if part != @selected.part { @selected = Panel { part, number: 1 } }
+}
+
+// Selects the next panel or the one before, going on to the next part after a part's last.
+pub fn App.step_panel(edit self, is_forward: Bool) {
+  parts = @plan().job.parts
+  Panel { part, number } = @selected
+  if part >= parts.size { return }
+  @selected = if is_forward and number < parts[part].quantity {
+    Panel { part, number: number + 1 }
+  } else if is_forward {
+    Panel { part: (part + 1) % parts.size, number: 1 }
+  } else if number > 1 {
+    Panel { part, number: number - 1 }
+  } else {
+    previous = (part + parts.size - 1) % parts.size
+    Panel { part: previous, number: parts[previous].quantity }
+  }
+}
+
+// The position of the selected panel's sheet, or of the first sheet if it isn't placed.
+pub fn App.selected_sheet(self) -> Size { @plan().find(@selected)?.0 else 0 }
+
+// Selects a panel on the sheet that's this many further on.
+pub fn App.step_sheet(edit self, by: Int) {
+  sheets = @plan().sheets
+  if sheets.is_empty() { return }
+  @selected = sheets[(@selected_sheet() + by).floor_mod(sheets.size)].placements[0].panel
+}
+
+pub fn App.toggle_pin(edit self) {
+  (index, placement) =
+    @plan().find(@selected) else return @warn("Only a panel that's on a sheet can be pinned.")
+  toggled = Placement { ..placement, is_pinned: not placement.is_pinned }
+  plan = arrange.put_down(@plan(), @plan().sheets[index].id, toggled) catch _ {
+    panic("a panel can always stay where it is")
+  }
+
+  @commit(plan)
+  @say(
+    "{@selected.label()} is {if toggled.is_pinned { "pinned. r repacks around it" } else { "unpinned" }}."
+  )
+}
+
+// Keeps the layout that's there if the search finds only a worse one.
+pub fn App.repack(edit self) {
+  if @plan().job.parts.is_empty() { return @warn("There are no parts to pack.") }
+  found = repack(@plan(), @repack_count, @effort)
+  @repack_count += 1
+  if found.score() > @plan().score() { return @say("No better layout was found.") }
+  @commit(found)
+  @say("Repacked.")
+}

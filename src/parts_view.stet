@@ -1,0 +1,81 @@
+// The parts table, and the keys that act on a panel.
+part of view
+
+const part_columns = [
+  ui.TableColumn { title: "", width: :fit },
+  ui.TableColumn { title: "Part" },
+  ui.TableColumn { title: "Length × width", width: :fit },
+  ui.TableColumn { title: "", width: :fixed(1) },
+  ui.TableColumn { title: "Qty", width: :fit, align: :right },
+]
+
+fn parts_table(edit app: App) {
+  ui.panel("Parts, in {app.plan().job.settings.unit.name}", height: :fill, () => {
+    count = app.plan().job.parts.size
+    selected = ui.table_list(
+      "parts",
+      part_columns,
+      count,
+      app.selected.part,
+      takes_focus: false,
+      (row, column) => { part_cell(app, row, column) },
+    )
+    app.select_part(selected)
+  })
+}
+
+fn part_cell(app: App, row: Size, column: Size) {
+  part = app.plan().job.parts[row]
+  missing = app.shortfalls().first_where(shortfall => shortfall.part == row)?.panels.size else 0
+  style = if missing > 0 { alarming } else { Style {} }
+  match column {
+    0 => ui.label(part_letter(row), style: drawing.part_style(row))
+    1 => ui.label(part.name, style: style)
+    2 => ui.label(app.plan().job.settings.unit.show_size(part.length, part.width), style: style)
+    3 => ui.label(part.grain.mark, style: style)
+    else => {
+      quantity = if missing > 0 {
+        "{part.quantity - missing}/{part.quantity}"
+      } else {
+        "{part.quantity}"
+      }
+
+      ui.label(quantity, style: style, align: :right)
+    }
+  }
+}
+
+fn draw_parts(edit frame: Frame, app: App) {
+  plan = app.plan()
+  draw_sheets(edit frame, app, sheet_bounds(plan), app.selected_sheet(), index => {
+    drawing.planned_sheet(plan, index, placement => if placement.panel == app.selected {
+      :selected
+    } else {
+      :plain
+    })
+  })
+}
+
+fn describe_selection(app: App) -> Text {
+  job = app.plan().job
+  part = job.parts.get(app.selected.part) else return ""
+  name = "{app.selected.label()} {part.name}"
+  (index, placement) = app.plan().find(app.selected) else return "{name} isn't placed."
+  "{name}: {describe_place(job, app.plan().sheets[index].id, placement)}"
+}
+
+fn describe_place(job: Job, sheet: layout.SheetId, placement: layout.Placement) -> Text {
+  unit = job.settings.unit
+  var text = "{sheet.title(job)}, {unit.show(placement.x)} from the left, {unit.show(placement.y)} from the top"
+  if placement.is_turned { text.add(", turned") }
+  if placement.is_pinned { text.add(", pinned") }
+  text
+}
+
+fn parts_keys(edit app: App) {
+  if ui.is_pressed(:left) { app.step_panel(false) }
+  if ui.is_pressed(:right) { app.step_panel(true) }
+  if ui.is_pressed(:char('[')) { app.step_sheet(-1) }
+  if ui.is_pressed(:char(']')) { app.step_sheet(1) }
+  if ui.is_pressed(:char('p'), help: "pin") { app.toggle_pin() }
+}
