@@ -1,7 +1,12 @@
 // The state of the interface, and what the user can do to it. It knows nothing of keys or cells.
+part app_moving
+
 import ./arrange
+import ./carry { Carry, Outlook }
+import ./geometry { Axis }
 import ./history { History }
-import ./layout { Panel, Placement }
+import ./layout { Panel, Placement, labels }
+import ./length { Side, inch, millimeter }
 import ./plan { Plan }
 import ./reasons { Shortfall, shortfalls }
 import ./repack { repack }
@@ -11,10 +16,14 @@ pub data Version { plan: Frozen<Plan>, shortfalls: List<Shortfall> }
 
 pub data Notice { text: Text, is_warning: Bool = false }
 
+pub type Mode = browsing | moving(Move)
+
 pub type App {
   history: History<Frozen<Version>>,
   effort: Size,
   repack_count: Size = 0,
+  step_level: Size = 2,
+  pub readonly mode: Mode = :browsing,
   // means nothing if there are no parts
   pub readonly selected: Panel = Panel { part: 0, number: 1 },
   pub notice: Notice? = none,
@@ -35,6 +44,8 @@ pub fn App.shortfalls(self) -> [Shortfall] { @history.current.shortfalls }
 
 pub fn App.say(edit self, text: Str) { @notice = Notice { text } }
 pub fn App.warn(edit self, text: Str) { @notice = Notice { text, is_warning: true } }
+
+pub fn App.cancel(edit self) { @mode = :browsing }
 
 fn App.commit(edit self, take plan: Plan) {
   if plan != @plan() { @history.record(version_of(plan)) }

@@ -20,7 +20,7 @@ fn parts_table(edit app: App) {
       takes_focus: false,
       (row, column) => { part_cell(app, row, column) },
     )
-    app.select_part(selected)
+    if app.mode is :browsing { app.select_part(selected) }
   })
 }
 
@@ -72,10 +72,14 @@ fn describe_place(job: Job, sheet: layout.SheetId, placement: layout.Placement) 
   text
 }
 
+const parts_hints = "↑↓ part|←→ panel|m move|t turn|p pin"
+
 fn parts_keys(edit app: App) {
   if ui.is_pressed(:left) { app.step_panel(false) }
   if ui.is_pressed(:right) { app.step_panel(true) }
   if ui.is_pressed(:char('[')) { app.step_sheet(-1) }
   if ui.is_pressed(:char(']')) { app.step_sheet(1) }
-  if ui.is_pressed(:char('p'), help: "pin") { app.toggle_pin() }
+  if ui.is_pressed(:char('p')) { app.toggle_pin() }
+  if ui.is_pressed(:char('m')) or ui.is_pressed(:enter) { app.pick_up() }
+  if ui.is_pressed(:char('t')) { app.turn() }
 }

@@ -1,14 +1,14 @@
 // What the screen shows, and what each key does.
 //
 // All of this runs again after every key, so it changes the state only inside a handler.
-part parts_view
+part moving_view, parts_view
 
 import extra/term_ui as ui
-import extra/tui { Frame, Run, Style }
-import ./app { App }
+import extra/tui { Frame, Key, Run, Style }
+import ./app { App, Move }
 import ./drawing { Picture }
 import ./gallery
-import ./geometry { Rect }
+import ./geometry { Axis, Rect }
 import ./job { Job, part_letter }
 import ./layout
 import ./plan { Plan }
@@ -24,6 +24,15 @@ pub fn show(edit app: App) {
     false
   })
 
+  // These come first, so that a table doesn't take the arrows from a panel that's being moved.
+  match app.mode {
+    :moving(_) => moving_keys(edit app)
+    :browsing => {
+      parts_keys(edit app)
+      common_keys(edit app)
+    }
+  }
+
   ui.with_size((columns, _) => ui.row(height: :fill, () => {
     ui.column(width: :fixed((columns * 3 / 8).clamp(42, 60)), () => {
       parts_table(edit app)
@@ -32,22 +41,41 @@ pub fn show(edit app: App) {
 
     ui.column(width: :fill, () => {
       ui.label(" {summary.one_line(app.plan())}", style: bold)
-      ui.canvas((edit frame) => draw_parts(edit frame, app))
+      ui.canvas((edit frame) => {
+        if app.mode is :moving(move) {
+          draw_move(edit frame, app, move)
+        } else {
+          draw_parts(edit frame, app)
+        }
+      })
     })
   }))
 
   status_line(app)
-  parts_keys(edit app)
-  common_keys(edit app)
-  ui.key_help()
+  if app.mode is :moving(_) { return moving_hints(app) }
+  hints(parts_hints)
+  hints("r repack|u undo|z zoom|q quit")
+}
+
+// A row of keys and what they do, written as "a add|d delete".
+fn hints(text: Str) {
+  var runs = List<Run>()
+  for hint in text.split('|') {
+    (key, action) = hint.cut(' ')
+    runs.push(Run { text: key, style: Style { color: :cyan, bold: true } })
+    runs.push(Run { text: " {action else ""}  " })
+  }
+
+  tui.trim_row_end(edit runs)
+  ui.styled_text(runs, wraps: false)
 }
 
 fn common_keys(edit app: App) {
-  if ui.is_pressed(:char('r'), help: "repack") { app.repack() }
-  if ui.is_pressed(:char('u'), help: "undo") { app.undo() }
+  if ui.is_pressed(:char('r')) { app.repack() }
+  if ui.is_pressed(:char('u')) { app.undo() }
   if ui.is_pressed(:char('U')) { app.redo() }
   if ui.is_pressed(:char('z')) { app.is_zoomed = not app.is_zoomed }
-  if ui.is_pressed(:char('q'), help: "quit") { ui.quit() }
+  if ui.is_pressed(:char('q')) { ui.quit() }
 }
 
 fn status_line(app: App) {
@@ -58,7 +86,11 @@ fn status_line(app: App) {
     )
   }
 
-  ui.label(describe_selection(app))
+  if app.mode is :moving(move) {
+    describe_move(app, move)
+  } else {
+    ui.label(describe_selection(app))
+  }
 }
 
 // The selected part comes first, so that its reason can be read however long the list is.

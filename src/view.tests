@@ -1,6 +1,6 @@
 // These tests type into the view with no terminal, and read its screen.
 import ./fill
-import ./helpers { job_of, part, stock }
+import ./helpers { job_of, part, placed, stock }
 import ./sample
 
 const down = "\x1b[B"
@@ -50,4 +50,52 @@ test "a part that isn't placed stays in view with its reason" {
   expect screen.contains("Not placed: 2 panels")
     and screen.contains("B Part ×2: larger than any stock")
   expect screen.contains("0/2")
+}
+
+const escape = "\x1b"
+
+fn Tester.selected_placement(self) -> layout.Placement {
+  @app.plan().find(@app.selected)?.1 else panic("it's placed")
+}
+
+fn three_doors() -> Job { job_of([part(30, 20, 3, :either)], [stock(96, 48, 2)]) }
+
+test "a panel is moved, put down and pinned, and that's one step to undo" {
+  var tester = start(three_doors())
+  first = copy tester.app.plan()
+  expect tester.press("m" + right + right).contains("Moving A1: Ply #1, 2 from the left")
+  expect tester.app.plan() == first
+  _ = tester.press("LLLLLJJJJJp")
+  expect tester.selected_placement() == placed(0, 1, 66, 28, is_pinned: true)
+  _ = tester.press("u")
+  expect tester.app.plan() == first
+}
+
+test "Esc puts a carried panel back" {
+  var tester = start(three_doors())
+  first = copy tester.app.plan()
+  expect tester.press("m]").contains("Ply #2")
+  expect not tester.press(escape).contains("Ply #2") and tester.app.plan() == first
+}
+
+test "a loose panel makes way, and a pinned one is named and doesn't" {
+  var tester = start(three_doors())
+  expect tester.press("m" + down).contains("A2 would make way")
+  expect tester.press("p").contains("A2 made way")
+  before = copy tester.app.plan()
+  screen = tester.press(right + "mHHHHKKKK\r")
+  expect screen.contains("Pinned A1 would be in the way") and tester.app.plan() == before
+}
+
+test "t turns a panel where there's room, and picks it up where there isn't" {
+  var tester = start(three_doors())
+  expect tester.press("t").contains("Moving A1")
+  _ = tester.press(escape)
+  expect not tester.press(left + "t").contains("Moving") and tester.selected_placement().is_turned
+}
+
+test "a door can't be turned against its grain" {
+  var tester = start(job_of([part(30, 20)], [stock(96, 48)]))
+  expect tester.press("t").contains("against its grain")
+    and not tester.selected_placement().is_turned
 }
