@@ -1,8 +1,9 @@
 // The state of the interface, and what the user can do to it. It knows nothing of keys or cells.
-part app_moving
+part app_editing, app_moving
 
 import ./arrange
 import ./carry { Carry, Outlook }
+import ./form { Answer, Form }
 import ./geometry { Axis }
 import ./history { History }
 import ./layout { Panel, Placement, labels }
@@ -16,7 +17,8 @@ pub data Version { plan: Frozen<Plan>, shortfalls: List<Shortfall> }
 
 pub data Notice { text: Text, is_warning: Bool = false }
 
-pub type Mode = browsing | moving(Move)
+pub type Mode = browsing | moving(Move) | editing(Editing)
+pub type Tab = parts | stock
 
 pub type App {
   history: History<Frozen<Version>>,
@@ -26,6 +28,8 @@ pub type App {
   pub readonly mode: Mode = :browsing,
   // means nothing if there are no parts
   pub readonly selected: Panel = Panel { part: 0, number: 1 },
+  pub selected_stock: Size = 0,
+  pub tab: Tab = :parts,
   pub notice: Notice? = none,
   pub is_zoomed: Bool = false,
 }
@@ -53,8 +57,13 @@ fn App.commit(edit self, take plan: Plan) {
 }
 
 fn App.keep_selection_in_range(edit self) {
+  @selected_stock = min(@selected_stock, max(@stock_row_count() - 1, 0))
   parts = @plan().job.parts
-  if parts.is_empty() { return }
+  if parts.is_empty() {
+    @selected = Panel { part: 0, number: 1 }
+    return
+  }
+
   part = min(@selected.part, parts.size - 1)
   @selected = Panel { part, number: min(@selected.number, parts[part].quantity) }
 }

@@ -34,6 +34,7 @@ fn describe_move(app: App, move: Move) {
     "Moving {app.selected.label()}: {describe_place(app.plan().job, move.carry.sheet, move.carry.placement)}",
     style: bold,
   )
+  if app.notice is some(notice) { return show_notice(notice) }
   match move.outlook {
     :fits([]) => ui.label("It fits here.", style: Style { color: :green })
     :fits(moved) =>

@@ -12,6 +12,10 @@ const part_columns = [
 fn parts_table(edit app: App) {
   ui.panel("Parts, in {app.plan().job.settings.unit.name}", height: :fill, () => {
     count = app.plan().job.parts.size
+    if count == 0 {
+      return ui.text("Press a to add a part, and 2 to enter your stock.")
+    }
+
     selected = ui.table_list(
       "parts",
       part_columns,
@@ -72,8 +76,6 @@ fn describe_place(job: Job, sheet: layout.SheetId, placement: layout.Placement) 
   text
 }
 
-const parts_hints = "↑↓ part|←→ panel|m move|t turn|p pin"
-
 fn parts_keys(edit app: App) {
   if ui.is_pressed(:left) { app.step_panel(false) }
   if ui.is_pressed(:right) { app.step_panel(true) }
@@ -82,4 +84,7 @@ fn parts_keys(edit app: App) {
   if ui.is_pressed(:char('p')) { app.toggle_pin() }
   if ui.is_pressed(:char('m')) or ui.is_pressed(:enter) { app.pick_up() }
   if ui.is_pressed(:char('t')) { app.turn() }
+  if ui.is_pressed(:char('a')) { app.add_part() }
+  if ui.is_pressed(:char('e')) { app.edit_part() }
+  if ui.is_pressed(:char('d')) { app.remove_part() }
 }

@@ -1,14 +1,15 @@
 // What the screen shows, and what each key does.
 //
 // All of this runs again after every key, so it changes the state only inside a handler.
-part moving_view, parts_view
+part form_view, moving_view, parts_view, stock_view
 
 import extra/term_ui as ui
 import extra/tui { Frame, Key, Run, Style }
-import ./app { App, Move }
+import ./app { App, Editing, Move, Notice, Tab }
 import ./drawing { Picture }
 import ./gallery
 import ./geometry { Axis, Rect }
+import ./inventory
 import ./job { Job, part_letter }
 import ./layout
 import ./plan { Plan }
@@ -17,44 +18,95 @@ import ./summary
 const muted = Style { dim: true }
 const bold = Style { bold: true }
 const alarming = Style { color: :red, bold: true }
+const key_style = Style { color: :cyan, bold: true }
+
+table title_of(tab: Tab) -> Str {
+  :parts => "Parts"
+  :stock => "Stock"
+}
+
+table hints_for(tab: Tab) -> Str {
+  :parts => "↑↓ part|←→ panel|m move|t turn|p pin|a add|e edit|d delete"
+  :stock => "↑↓ row|a add|e edit|d delete"
+}
 
 pub fn show(edit app: App) {
+  // The keys come first, so that a table doesn't take the arrows from a panel that's being moved.
+  handle_keys(edit app)
+
+  header(app)
+  ui.with_size((columns, _) => ui.row(height: :fill, () => {
+    ui.column(width: :fixed((columns * 3 / 8).clamp(42, 60)), () => {
+      match app.tab {
+        :parts => parts_table(edit app)
+        :stock => stock_table(edit app)
+      }
+
+      unplaced_parts(app)
+    })
+
+    ui.canvas((edit frame) => match app.tab {
+      :parts => if app.mode is :moving(move) {
+        draw_move(edit frame, app, move)
+      } else {
+        draw_parts(edit frame, app)
+      }
+      :stock => draw_stock(edit frame, app)
+    })
+  }))
+
+  footer(app)
+  if app.mode is :editing(editing) { form_dialog(edit app, editing) }
+}
+
+fn handle_keys(edit app: App) {
   ui.intercept_keys(_ => {
     app.notice = none
     false
   })
 
-  // These come first, so that a table doesn't take the arrows from a panel that's being moved.
-  match app.mode {
-    :moving(_) => moving_keys(edit app)
-    :browsing => {
-      parts_keys(edit app)
-      common_keys(edit app)
+  if app.mode is :moving(_) { return moving_keys(edit app) }
+  common_keys(edit app)
+  match app.tab {
+    :parts => parts_keys(edit app)
+    :stock => stock_keys(edit app)
+  }
+}
+
+fn header(app: App) {
+  ui.row(() => {
+    for index, tab in Tab.all {
+      ui.label(
+        " {index + 1} {title_of(tab)} ",
+        style: if tab == app.tab { Style { ..key_style, reverse: true } } else { Style {} },
+      )
     }
+
+    ui.label(summary.one_line(app.plan()), style: bold, align: :right, width: :fill)
+  })
+}
+
+fn footer(app: App) {
+  if app.mode is :moving(move) {
+    describe_move(app, move)
+    return moving_hints(app)
   }
 
-  ui.with_size((columns, _) => ui.row(height: :fill, () => {
-    ui.column(width: :fixed((columns * 3 / 8).clamp(42, 60)), () => {
-      parts_table(edit app)
-      unplaced_parts(app)
+  if app.notice is some(notice) {
+    show_notice(notice)
+  } else {
+    ui.label(match app.tab {
+      :parts => describe_selection(app)
+      :stock => describe_stock(app)
     })
+  }
 
-    ui.column(width: :fill, () => {
-      ui.label(" {summary.one_line(app.plan())}", style: bold)
-      ui.canvas((edit frame) => {
-        if app.mode is :moving(move) {
-          draw_move(edit frame, app, move)
-        } else {
-          draw_parts(edit frame, app)
-        }
-      })
-    })
-  }))
+  hints(hints_for(app.tab))
+  hints("r repack|u undo|z zoom|o options|q quit")
+}
 
-  status_line(app)
-  if app.mode is :moving(_) { return moving_hints(app) }
-  hints(parts_hints)
-  hints("r repack|u undo|z zoom|q quit")
+fn show_notice(notice: Notice) {
+  ui.text(notice.text, style: if notice.is_warning { alarming } else { Style { color: :green } })
 }
 
 // A row of keys and what they do, written as "a add|d delete".
@@ -62,7 +114,7 @@ fn hints(text: Str) {
   var runs = List<Run>()
   for hint in text.split('|') {
     (key, action) = hint.cut(' ')
-    runs.push(Run { text: key, style: Style { color: :cyan, bold: true } })
+    runs.push(Run { text: key, style: key_style })
     runs.push(Run { text: " {action else ""}  " })
   }
 
@@ -71,26 +123,16 @@ fn hints(text: Str) {
 }
 
 fn common_keys(edit app: App) {
+  for index, tab in Tab.all {
+    if ui.is_pressed(:char(Char(u8(49 + index)))) { app.tab = tab }
+  }
+
+  if ui.is_pressed(:char('o')) { app.edit_settings() }
   if ui.is_pressed(:char('r')) { app.repack() }
   if ui.is_pressed(:char('u')) { app.undo() }
   if ui.is_pressed(:char('U')) { app.redo() }
   if ui.is_pressed(:char('z')) { app.is_zoomed = not app.is_zoomed }
   if ui.is_pressed(:char('q')) { ui.quit() }
-}
-
-fn status_line(app: App) {
-  if app.notice is some(notice) {
-    return ui.text(
-      notice.text,
-      style: if notice.is_warning { alarming } else { Style { color: :green } },
-    )
-  }
-
-  if app.mode is :moving(move) {
-    describe_move(app, move)
-  } else {
-    ui.label(describe_selection(app))
-  }
 }
 
 // The selected part comes first, so that its reason can be read however long the list is.

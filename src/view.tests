@@ -99,3 +99,39 @@ test "a door can't be turned against its grain" {
   expect tester.press("t").contains("against its grain")
     and not tester.selected_placement().is_turned
 }
+
+const clear = "\x15"
+
+test "a job is typed in from nothing" {
+  var tester = start(job_of([], []))
+  expect tester.press("aDoor\t30 1/2\t15\t2\t" + right + "\r")
+    .contains("A Door ×2: there's no stock yet")
+  expect tester.app.plan().job.parts[0].grain == :widthwise
+  screen = tester.press("2aOak\t96\t48\t3\r")
+  expect tester.app.plan().unplaced().is_empty() and screen.contains("96 × 48           3    2")
+  expect screen.contains("Oak offcut") and screen.contains("+1")
+}
+
+test "a bad answer keeps the form open at that field" {
+  var tester = start(three_doors())
+  expect tester.press("aShelf\tlong\t10\r").contains("Length: write a length like")
+  expect tester.press(clear + "20\r").contains("B Shelf") and tester.app.mode is :browsing
+}
+
+test "an edit that would move a pin is refused" {
+  var tester = start(three_doors())
+  expect tester.press("pe\t" + clear + "99\r").contains("Pinned A1 couldn't stay")
+  expect tester.press(escape + "2d").contains("Pinned A1 couldn't stay")
+  expect tester.app.plan().job == three_doors()
+}
+
+test "a deleted part comes back with undo" {
+  var tester = start(three_doors())
+  expect tester.press("d").contains("Press a to add a part")
+  expect tester.press("u").contains("[A1]")
+}
+
+test "the options change the unit" {
+  var tester = start(three_doors())
+  expect tester.press("o" + right + "\r").contains("762 × 508")
+}

@@ -1,0 +1,82 @@
+// Adding, changing and removing parts and stock.
+part of app
+
+// `problem` says why the form was last refused.
+pub data Editing { form: Form, problem: Text = "" }
+
+fn App.open(edit self, take opened: Form) { @mode = :editing(Editing { form: opened }) }
+
+pub fn App.add_part(edit self) { @open(form.for_part(@plan().job, @plan().job.parts.size)) }
+pub fn App.add_stock(edit self) { @open(form.for_stock(@plan().job, @plan().job.stock.size)) }
+pub fn App.edit_settings(edit self) { @open(form.for_settings(@plan().job.settings)) }
+
+pub fn App.edit_part(edit self) { @open(form.for_part(@plan().job, @selected.part)) }
+
+pub fn App.edit_stock(edit self) {
+  if @is_offcut_selected() { return @warn(offcut_warning) }
+  @open(form.for_stock(@plan().job, @selected_stock))
+}
+
+const offcut_warning =
+  "That offcut comes from this layout. Press o to set the smallest one to keep."
+
+// The stock table has the stock on hand, and then the job's offcuts.
+pub fn App.stock_row_count(self) -> Size { @plan().job.stock.size + @plan().all_offcuts().size }
+
+fn App.is_offcut_selected(self) -> Bool {
+  @plan().job.stock.size <= @selected_stock < @stock_row_count()
+}
+
+pub fn App.answer(edit self, field: Size, take answer: Answer) {
+  if edit @mode is :editing(editing) { editing.form.fields[field].answer = answer }
+}
+
+// Closes the form if it's accepted. Otherwise returns the field to correct, if one is to blame.
+pub fn App.submit(edit self) -> Size? {
+  :editing(editing) = copy @mode else return none
+  filled = editing.form
+  job = filled.apply(@plan().job) catch bad {
+    @mode = :editing(Editing {
+      form: filled,
+      problem: "{filled.fields[bad.field].label}: {bad.message}.",
+    })
+
+    return bad.field
+  }
+
+  plan = arrange.change_job(@plan().sheets, job) catch reason {
+    @mode = :editing(Editing { form: filled, problem: reason.message() })
+    return none
+  }
+
+  @mode = :browsing
+  match filled.subject {
+    :part(index) => @select_part(index)
+    :stock(index) => @selected_stock = index
+    :settings => {}
+  }
+
+  if plan.sheets != @plan().sheets {
+    @say("Panels went wherever there was room. r looks for a better layout.")
+  }
+
+  @commit(plan)
+  none
+}
+
+pub fn App.remove_part(edit self) {
+  name = (@plan().job.parts.get(@selected.part) else return).name
+  @say("Removed {name}. u brings it back.")
+  @commit(arrange.remove_part(@plan(), @selected.part))
+}
+
+pub fn App.remove_stock(edit self) {
+  if @is_offcut_selected() { return @warn(offcut_warning) }
+  name = (@plan().job.stock.get(@selected_stock) else return).name
+  plan = arrange.remove_stock(@plan(), @selected_stock) catch reason {
+    return @warn(reason.message())
+  }
+
+  @say("Removed {name}. u brings it back.")
+  @commit(plan)
+}
