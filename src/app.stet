@@ -1,5 +1,5 @@
 // The state of the interface, and what the user can do to it. It knows nothing of keys or cells.
-part app_editing, app_moving
+part app_attempts, app_editing, app_moving
 
 import ./arrange
 import ./carry { Carry, Outlook }
@@ -8,20 +8,24 @@ import ./geometry { Axis }
 import ./history { History }
 import ./layout { Panel, Placement, labels }
 import ./length { Side, inch, millimeter }
-import ./plan { Plan }
+import ./plan { Plan, Score }
 import ./reasons { Shortfall, shortfalls }
 import ./repack { repack }
+import ./summary
 
-// What one undo brings back. The shortfalls are too slow to work out for every frame.
-pub data Version { plan: Frozen<Plan>, shortfalls: List<Shortfall> }
+// A plan, with the facts about it that are too slow to work out for every frame.
+pub data Attempt { plan: Frozen<Plan>, shortfalls: List<Shortfall>, score: Score }
+
+// What one undo brings back. All of its attempts are for the same job.
+pub data Version { in_use: Frozen<Attempt>, attempts: List<Frozen<Attempt>> = [] }
 
 pub data Notice { text: Text, is_warning: Bool = false }
 
 pub type Mode = browsing | moving(Move) | editing(Editing)
-pub type Tab = parts | stock
+pub type Tab = parts | stock | attempts
 
 pub type App {
-  history: History<Frozen<Version>>,
+  history: History<Version>,
   effort: Size,
   repack_count: Size = 0,
   step_level: Size = 2,
@@ -29,34 +33,55 @@ pub type App {
   // means nothing if there are no parts
   pub readonly selected: Panel = Panel { part: 0, number: 1 },
   pub selected_stock: Size = 0,
-  pub tab: Tab = :parts,
+  pub selected_attempt: Size = 0,
+  pub attempt_sheet: Int = 0,  // counts round the sheets of the attempt that's shown
+  pub readonly tab: Tab = :parts,
   pub notice: Notice? = none,
   pub is_zoomed: Bool = false,
 }
 
 // `effort` is how hard a repack searches.
 pub fn App.new(take plan: Plan, effort: Size) -> App {
-  App { history: History.new(version_of(plan)), effort }
+  App { history: History.new(Version { in_use: attempt_of(plan) }), effort }
 }
 
-fn version_of(take plan: Plan) -> Frozen<Version> {
-  Frozen.of(Version { shortfalls: shortfalls(plan), plan: Frozen.of(plan) })
+fn attempt_of(take plan: Plan) -> Frozen<Attempt> {
+  Frozen.of(Attempt { shortfalls: shortfalls(plan), score: plan.score(), plan: Frozen.of(plan) })
 }
 
-pub fn App.plan(self) -> read Plan { @history.current.plan.value }
-pub fn App.shortfalls(self) -> [Shortfall] { @history.current.shortfalls }
+pub fn Attempt.unplaced_count(self) -> Int { @shortfalls.sum(shortfall => shortfall.panels.size) }
+
+pub fn App.plan(self) -> read Plan { @history.current.in_use.plan.value }
+pub fn App.shortfalls(self) -> [Shortfall] { @history.current.in_use.shortfalls }
+
+pub fn App.switch_to(edit self, tab: Tab) {
+  @tab = tab
+  @selected_attempt = @position_in_use()
+}
 
 pub fn App.say(edit self, text: Str) { @notice = Notice { text } }
 pub fn App.warn(edit self, text: Str) { @notice = Notice { text, is_warning: true } }
 
 pub fn App.cancel(edit self) { @mode = :browsing }
 
+// Attempts at another job can't be compared with this one, so editing the job drops them.
 fn App.commit(edit self, take plan: Plan) {
-  if plan != @plan() { @history.record(version_of(plan)) }
+  attempts: List<Frozen<Attempt>> = if plan.job == @plan().job {
+    @history.current.attempts
+  } else {
+    []
+  }
+
+  @record(Version { in_use: attempt_of(plan), attempts })
+}
+
+fn App.record(edit self, take version: Version) {
+  if version != @history.current { @history.record(version) }
   @keep_selection_in_range()
 }
 
 fn App.keep_selection_in_range(edit self) {
+  @selected_attempt = @position_in_use()
   @selected_stock = min(@selected_stock, max(@stock_row_count() - 1, 0))
   parts = @plan().job.parts
   if parts.is_empty() {
@@ -121,14 +146,4 @@ pub fn App.toggle_pin(edit self) {
   @say(
     "{@selected.label()} is {if toggled.is_pinned { "pinned. r repacks around it" } else { "unpinned" }}."
   )
-}
-
-// Keeps the layout that's there if the search finds only a worse one.
-pub fn App.repack(edit self) {
-  if @plan().job.parts.is_empty() { return @warn("There are no parts to pack.") }
-  found = repack(@plan(), @repack_count, @effort)
-  @repack_count += 1
-  if found.score() > @plan().score() { return @say("No better layout was found.") }
-  @commit(found)
-  @say("Repacked.")
 }

@@ -116,10 +116,12 @@ pub fn Plan.whole_sheet_count(self) -> Size {
 
 pub fn Plan.stock_area(self) -> i128 { @sheets.sum(sheet => sheet.id.rect(@job).area()) }
 
+pub type Score = (i128, Int, Int, i128, i128)
+
 // Lower is better. First comes placing everything, then fewer whole sheets, fewer pieces of stock
 // and less of it, and then larger offcuts: squaring makes one offcut worth more than its two
 // halves.
-pub fn Plan.score(self) -> (i128, Int, Int, i128, i128) {
+pub fn Plan.score(self) -> Score {
   square_millimeter = i128(millimeter * millimeter)
   (
     @unplaced().sum(panel => @job.parts[panel.part].area()),

@@ -1,11 +1,11 @@
 // What the screen shows, and what each key does.
 //
 // All of this runs again after every key, so it changes the state only inside a handler.
-part form_view, moving_view, parts_view, stock_view
+part attempts_view, form_view, moving_view, parts_view, stock_view
 
 import extra/term_ui as ui
 import extra/tui { Frame, Key, Run, Style }
-import ./app { App, Editing, Move, Notice, Tab }
+import ./app { App, Attempt, Editing, Move, Notice, Tab }
 import ./drawing { Picture }
 import ./gallery
 import ./geometry { Axis, Rect }
@@ -21,13 +21,15 @@ const alarming = Style { color: :red, bold: true }
 const key_style = Style { color: :cyan, bold: true }
 
 table title_of(tab: Tab) -> Str {
-  :parts => "Parts"
-  :stock => "Stock"
+  :parts    => "Parts"
+  :stock    => "Stock"
+  :attempts => "Attempts"
 }
 
 table hints_for(tab: Tab) -> Str {
-  :parts => "↑↓ part|←→ panel|m move|t turn|p pin|a add|e edit|d delete"
-  :stock => "↑↓ row|a add|e edit|d delete"
+  :parts    => "↑↓ part|←→ panel|m move|t turn|p pin|a add|e edit|d delete"
+  :stock    => "↑↓ row|a add|e edit|d delete"
+  :attempts => "↑↓ look at an attempt|Enter use it|d delete"
 }
 
 pub fn show(edit app: App) {
@@ -40,6 +42,7 @@ pub fn show(edit app: App) {
       match app.tab {
         :parts => parts_table(edit app)
         :stock => stock_table(edit app)
+        :attempts => attempts_table(edit app)
       }
 
       unplaced_parts(app)
@@ -52,6 +55,7 @@ pub fn show(edit app: App) {
         draw_parts(edit frame, app)
       }
       :stock => draw_stock(edit frame, app)
+      :attempts => draw_attempt(edit frame, app)
     })
   }))
 
@@ -70,6 +74,7 @@ fn handle_keys(edit app: App) {
   match app.tab {
     :parts => parts_keys(edit app)
     :stock => stock_keys(edit app)
+    :attempts => attempts_keys(edit app)
   }
 }
 
@@ -98,6 +103,7 @@ fn footer(app: App) {
     ui.label(match app.tab {
       :parts => describe_selection(app)
       :stock => describe_stock(app)
+      :attempts => describe_attempt(app)
     })
   }
 
@@ -124,7 +130,7 @@ fn hints(text: Str) {
 
 fn common_keys(edit app: App) {
   for index, tab in Tab.all {
-    if ui.is_pressed(:char(Char(u8(49 + index)))) { app.tab = tab }
+    if ui.is_pressed(:char(Char(u8(49 + index)))) { app.switch_to(tab) }
   }
 
   if ui.is_pressed(:char('o')) { app.edit_settings() }
@@ -137,9 +143,10 @@ fn common_keys(edit app: App) {
 
 // The selected part comes first, so that its reason can be read however long the list is.
 fn unplaced_parts(app: App) {
-  if app.shortfalls().is_empty() { return }
-  count = app.shortfalls().sum(shortfall => shortfall.panels.size)
-  in_order = app.shortfalls().sorted_by(shortfall => shortfall.part != app.selected.part)
+  shown = app.shown()
+  count = shown.unplaced_count()
+  if count == 0 { return }
+  in_order = shown.shortfalls.sorted_by(shortfall => shortfall.part != app.selected.part)
   ui.panel(
     "Not placed: {count.with_noun("panel", "panels")}",
     height: :at_most(10),

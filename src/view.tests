@@ -135,3 +135,35 @@ test "the options change the unit" {
   var tester = start(three_doors())
   expect tester.press("o" + right + "\r").contains("762 × 508")
 }
+
+const up = "\x1b[A"
+
+test "attempts are compared, and an earlier one is taken up again" {
+  var tester = start(sample.cabinets())
+  first = copy tester.app.plan()
+  expect tester.press("r").contains("Attempt 2 is better")
+  second = copy tester.app.plan()
+  expect tester.press("3").contains("▶★2")
+  expect tester.press(up).contains("Attempt 1: ") and tester.app.plan() == second
+  expect tester.press("\r").contains("▶ 1") and tester.app.plan() == first
+  expect tester.press("d").contains("in use") and tester.app.attempts().size == 2
+  _ = tester.press(down + "d")
+  expect tester.app.attempts().size == 1
+}
+
+test "repacking never makes the layout worse" {
+  var tester = start(sample.cabinets())
+  for _ in 0..6 {
+    before = tester.app.plan().score()
+    _ = tester.press("r")
+    expect tester.app.plan().score() <= before
+  }
+}
+
+test "editing the job drops the attempts, and undo brings them back" {
+  var tester = start(sample.cabinets())
+  _ = tester.press("rd")
+  expect tester.app.attempts().size == 1
+  _ = tester.press("u")
+  expect tester.app.attempts().size == 2
+}
