@@ -11,6 +11,7 @@ import ./length { Side, inch, millimeter }
 import ./plan { Plan, Score }
 import ./reasons { Shortfall, shortfalls }
 import ./repack { repack }
+import ./steps { all_steps }
 import ./summary
 
 // A plan, with the facts about it that are too slow to work out for every frame.
@@ -22,7 +23,7 @@ pub data Version { in_use: Frozen<Attempt>, attempts: List<Frozen<Attempt>> = []
 pub data Notice { text: Text, is_warning: Bool = false }
 
 pub type Mode = browsing | moving(Move) | editing(Editing)
-pub type Tab = parts | stock | attempts
+pub type Tab = parts | stock | attempts | cuts
 
 pub type App {
   history: History<Version>,
@@ -33,6 +34,7 @@ pub type App {
   // means nothing if there are no parts
   pub readonly selected: Panel = Panel { part: 0, number: 1 },
   pub selected_stock: Size = 0,
+  pub selected_cut: Size = 0,
   pub selected_attempt: Size = 0,
   pub attempt_sheet: Int = 0,  // counts round the sheets of the attempt that's shown
   pub readonly tab: Tab = :parts,
@@ -77,10 +79,12 @@ fn App.commit(edit self, take plan: Plan) {
 
 fn App.record(edit self, take version: Version) {
   if version != @history.current { @history.record(version) }
-  @keep_selection_in_range()
+  @reset_selections()
 }
 
-fn App.keep_selection_in_range(edit self) {
+// After a change, each table's selection has to name a row that's there.
+fn App.reset_selections(edit self) {
+  @selected_cut = 0
   @selected_attempt = @position_in_use()
   @selected_stock = min(@selected_stock, max(@stock_row_count() - 1, 0))
   parts = @plan().job.parts
@@ -95,12 +99,12 @@ fn App.keep_selection_in_range(edit self) {
 
 pub fn App.undo(edit self) {
   if @history.undo() { @say("Undone. U redoes it.") } else { @warn("There's nothing to undo.") }
-  @keep_selection_in_range()
+  @reset_selections()
 }
 
 pub fn App.redo(edit self) {
   if @history.redo() { @say("Redone.") } else { @warn("There's nothing to redo.") }
-  @keep_selection_in_range()
+  @reset_selections()
 }
 
 pub fn App.select_part(edit self, part: Size) {
@@ -146,4 +150,22 @@ pub fn App.toggle_pin(edit self) {
   @say(
     "{@selected.label()} is {if toggled.is_pinned { "pinned. r repacks around it" } else { "unpinned" }}."
   )
+}
+
+pub fn App.step_cut(edit self, by: Int) {
+  if 0 <= @selected_cut + by < all_steps(@plan()).size { @selected_cut += by }
+}
+
+// Goes to the next cut or the last one before this that starts a sheet.
+pub fn App.step_cut_sheet(edit self, is_forward: Bool) {
+  var starts = List<Size>()
+  for index, step in all_steps(@plan()) {
+    if step.cut == 0 { starts.push(index) }
+  }
+
+  @selected_cut = if is_forward {
+    starts.first_where(start => start > @selected_cut) else return
+  } else {
+    starts.last_where(start => start < @selected_cut) else return
+  }
 }

@@ -1,7 +1,7 @@
 // What the screen shows, and what each key does.
 //
 // All of this runs again after every key, so it changes the state only inside a handler.
-part attempts_view, form_view, moving_view, parts_view, stock_view
+part attempts_view, cuts_view, form_view, moving_view, parts_view, stock_view
 
 import extra/term_ui as ui
 import extra/tui { Frame, Key, Run, Style }
@@ -13,6 +13,7 @@ import ./inventory
 import ./job { Job, part_letter }
 import ./layout
 import ./plan { Plan }
+import ./steps { Step, all_steps }
 import ./summary
 
 const muted = Style { dim: true }
@@ -24,12 +25,14 @@ table title_of(tab: Tab) -> Str {
   :parts    => "Parts"
   :stock    => "Stock"
   :attempts => "Attempts"
+  :cuts     => "Cuts"
 }
 
 table hints_for(tab: Tab) -> Str {
   :parts    => "↑↓ part|←→ panel|m move|t turn|p pin|a add|e edit|d delete"
   :stock    => "↑↓ row|a add|e edit|d delete"
   :attempts => "↑↓ look at an attempt|Enter use it|d delete"
+  :cuts     => "↓→ next cut|↑← cut before|[] sheet"
 }
 
 pub fn show(edit app: App) {
@@ -43,6 +46,7 @@ pub fn show(edit app: App) {
         :parts => parts_table(edit app)
         :stock => stock_table(edit app)
         :attempts => attempts_table(edit app)
+        :cuts => cuts_table(edit app)
       }
 
       unplaced_parts(app)
@@ -56,6 +60,7 @@ pub fn show(edit app: App) {
       }
       :stock => draw_stock(edit frame, app)
       :attempts => draw_attempt(edit frame, app)
+      :cuts => draw_cut(edit frame, app)
     })
   }))
 
@@ -75,6 +80,7 @@ fn handle_keys(edit app: App) {
     :parts => parts_keys(edit app)
     :stock => stock_keys(edit app)
     :attempts => attempts_keys(edit app)
+    :cuts => cuts_keys(edit app)
   }
 }
 
@@ -100,10 +106,11 @@ fn footer(app: App) {
   if app.notice is some(notice) {
     show_notice(notice)
   } else {
-    ui.label(match app.tab {
+    ui.text(match app.tab {
       :parts => describe_selection(app)
       :stock => describe_stock(app)
       :attempts => describe_attempt(app)
+      :cuts => describe_cut(app)
     })
   }
 
@@ -176,8 +183,12 @@ fn draw_sheets(
 ) {
   if sheets.is_empty() { return frame.put(1, 1, "Nothing is on a sheet yet.", muted) }
   if not app.is_zoomed { return gallery.draw(edit frame, sheets, focus, picture_of) }
-  gallery.draw(edit frame, sheets[focus..focus + 1], 0, _ => picture_of(focus))
-  frame.put(11, frame.rows - 1, "sheet {focus + 1} of {sheets.size}, z for all", muted)
+  draw_one_sheet(edit frame, picture_of(focus), "sheet {focus + 1} of {sheets.size}, z for all")
+}
+
+fn draw_one_sheet(edit frame: Frame, picture: Picture, caption: Str) {
+  gallery.draw(edit frame, [picture.bounds], 0, _ => picture)
+  frame.put(11, frame.rows - 1, caption, muted)
 }
 
 fn sheet_bounds(plan: Plan) -> List<Rect> { plan.sawings.map(sawing => sawing.sheet) }
