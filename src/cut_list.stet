@@ -1,0 +1,94 @@
+// The printable cut list: plain text, with a drawing and numbered cuts for each sheet.
+import printf { replace_control_chars }
+import unicode
+import ./drawing
+import ./inventory
+import ./job { part_letter }
+import ./layout { labels }
+import ./plan { Plan }
+import ./reasons { shortfalls }
+import ./steps { Step }
+import ./summary
+
+const drawing_columns = 76
+const drawing_rows = 30
+
+pub fn write(plan: Plan) -> Text {
+  unit = plan.job.settings.unit
+  var sections: List<Text> = [
+    """
+      CUT LIST: {summary.one_line(plan)}
+      Sizes are length × width in {unit.name}. One that starts with ~ is rounded.
+      The blade is {unit.show(plan.job.settings.kerf)} wide, and runs just beyond each measure.
+      In the drawings the grain runs left to right, * is a pin and # is scrap.
+      """,
+    missing_section(plan),
+    parts_section(plan),
+  ]
+  for index in 0..plan.sheets.size { sections.push(sheet_section(plan, index)) }
+  sections.push(stock_section(plan))
+  sections.filter(section => not section.is_empty()).join("\n\n") + "\n"
+}
+
+// This comes first, so that nobody starts sawing without having seen it.
+fn missing_section(plan: Plan) -> Text {
+  lines = shortfalls(plan).map(shortfall => {
+    name = replace_control_chars(plan.job.parts[shortfall.part].name)
+    "{name} ({labels(shortfall.panels)}): {shortfall.reason.message()}"
+  })
+
+  if lines.is_empty() { "" } else { "NOT PLACED\n{lines.join("\n")}" }
+}
+
+fn parts_section(plan: Plan) -> Text {
+  var rows: List<List<Text>> = [["", "Part", "Size", "Qty", "Grain"]]
+  for index, part in plan.job.parts {
+    size = plan.job.settings.unit.show_size(part.length, part.width)
+    rows.push([part_letter(index), part.name, size, "{part.quantity}", part.grain.title])
+  }
+
+  "PARTS\n{lined_up(rows)}"
+}
+
+fn sheet_section(plan: Plan, index: Size) -> Text {
+  var rows: List<List<Text>> = [["", "Cut", "Piece", "Which", "At", "Frees"]]
+  for cut in 0..plan.sawings[index].cuts.size {
+    step = Step { sheet: index, cut }.instruction(plan)
+    rows.push([
+      "{cut + 1}",
+      step.verb,
+      step.piece,
+      step.source,
+      step.measure,
+      step.frees.join(", "),
+    ])
+  }
+
+  cuts = if rows.size == 1 { "It needs no cuts." } else { lined_up(rows) }
+  "SHEET {index + 1} OF {plan.sheets.size}\n{plain_drawing(plan, index)}\n\n{cuts}"
+}
+
+// Uses characters that any printer has.
+fn plain_drawing(plan: Plan, index: Size) -> Text {
+  picture = drawing.planned_sheet(plan, index, _ => :plain)
+  longest = plan.sawings.map(sawing => sawing.sheet.length()).max() else panic("there's this sheet")
+  scale = max(longest.ceil_div(drawing_columns), picture.bounds.width().ceil_div(2 * drawing_rows))
+  var text = picture.draw(scale, drawing_columns).text()
+  for (fancy, plain) in [("▕", "|"), ("▁", "_"), ("░", "#"), ("·", "."), (drawing.pin_mark, "*")] {
+    text = text.replace(fancy, plain)
+  }
+
+  text.trim_end()
+}
+
+fn stock_section(plan: Plan) -> Text {
+  var rows: List<List<Text>> = [["Stock", "Size", "Qty", "Kind"]]
+  for stock in inventory.stock_left(plan) {
+    size = plan.job.settings.unit.show_size(stock.length, stock.width)
+    rows.push([stock.name, size, "{stock.count}", stock.kind.name])
+  }
+
+  "STOCK LEFT, with the grain along each length\n{if rows.size == 1 { "None." } else { lined_up(rows) }}"
+}
+
+fn lined_up(rows: [List<Text>]) -> Text { unicode.format_table(rows, []).trim_end() }
