@@ -1,0 +1,81 @@
+// A job's folder, which holds:
+//
+//     job.json       the job, its layouts and the stock that's left after it
+//     cut-list.txt   the cut list for that job.json
+//     unsaved.json   only after an interruption: the work that hadn't been saved
+import io
+import json { Json }
+import ./cut_list
+import ./inventory
+import ./job { Job, Stock }
+import ./layout { Sheet }
+import ./plan { Flaw, Plan }
+
+// A plan, and other attempts at the same job.
+pub data Work { plan: Plan, attempts: List<Plan> = [] }
+
+// Lengths are in nanometers. `job.stock` is the stock before the job is cut.
+data SavedJob {
+  job: Job,
+  layout: List<Sheet>,
+  attempts: List<List<Sheet>>,
+  stock_left: List<Stock>,
+}
+
+SavedJob is Json { is_saved = true }
+
+pub data Unreadable { message: Text }
+
+// Whenever this stops, the folder has the old job or the new, and no cut list but that job's. A cut
+// list for another layout could ruin a sheet, so the old one goes first.
+pub fn save(folder: Path, work: Work) {
+  (job_text, list_text) = (encode(work), cut_list.write(work.plan))
+  io.remove("{folder}/cut-list.txt")
+  io.save("{folder}/job.json", job_text)
+  io.save("{folder}/cut-list.txt", list_text)
+  drop_unsaved(folder)
+}
+
+pub fn keep_unsaved(folder: Path, work: Work) { io.save("{folder}/unsaved.json", encode(work)) }
+pub fn drop_unsaved(folder: Path) { io.remove("{folder}/unsaved.json") }
+
+pub fn load(folder: Path) -> Work? { read_work("{folder}/job.json") }
+pub fn load_unsaved(folder: Path) -> Work? { read_work("{folder}/unsaved.json") }
+
+// A job with no parts yet, which has the settings of the one in `folder` and the stock that it
+// left.
+pub fn job_after(folder: Path) -> Job? {
+  saved = try read_saved("{folder}/job.json")
+  Job { settings: saved.job.settings, stock: saved.stock_left }
+}
+
+pub fn encode(work: Work) -> Text {
+  json.pretty(json.encode(SavedJob {
+    job: work.plan.job,
+    layout: work.plan.sheets,
+    attempts: work.attempts.map(attempt => attempt.sheets),
+    stock_left: inventory.stock_left(work.plan),
+  }))
+}
+
+// The file may have been edited, so each of its layouts is checked like any other.
+fn read_work(path: Path) -> Work? {
+  saved = try read_saved(path)
+  Work {
+    plan: checked(path, saved.job, saved.layout),
+    attempts: saved.attempts.map(sheets => checked(path, saved.job, sheets)),
+  }
+}
+
+fn checked(path: Path, job: Job, sheets: [Sheet]) -> Plan {
+  Plan.of(job, sheets) catch flaw {
+    fail Unreadable { message: "{path.display()} has a bad layout: {flaw.message}" }
+  }
+}
+
+fn read_saved(path: Path) -> SavedJob? {
+  bytes = io.read(path) catch io.Error { reason: :missing, .. } { return none }
+  json.decode_saved<SavedJob>(bytes) catch e {
+    fail Unreadable { message: "{path.display()} isn't a saved job: {e}" }
+  }
+}

@@ -1,0 +1,56 @@
+import sim
+import system { FakeDisk }
+import ./fill
+import ./helpers { AnyPart, AnyStock, any_job, job_of, part, stock }
+
+with Fs, Disk, FileInfo, FileControl = FakeDisk.new()
+
+fn doors(quantity: Int) -> Work {
+  Work { plan: fill.complete(job_of([part(60, 48, quantity)], [stock(96, 48, 3)]), []) }
+}
+
+test "a job comes back as it was saved" (parts: List<AnyPart>, on_hand: List<AnyStock>) {
+  job = any_job(parts, on_hand)
+  work = Work { plan: fill.complete(job, []), attempts: [Plan.empty(job)] }
+  io.make_folders("job")
+  expect load("job") is none
+  save("job", work)
+  expect load("job") == work
+}
+
+test "however often a job is saved and opened, its offcut is added once" {
+  io.make_folders("job")
+  save("job", doors(1))
+  for _ in 0..3 { save("job", load("job") else panic("it was saved")) }
+  expect job_after("job")?.stock
+    == [stock(96, 48, 2), Stock { ..stock(35, 48, 1, :leftover), name: "Ply offcut" }]
+}
+
+test "a file that's damaged, or whose layout can't be sawn, is refused" {
+  io.make_folders("job")
+  good = encode(doors(1))
+  io.save(
+    "job/job.json",
+    each(
+      "shopping list",
+      good[..50],
+      good.replace(`"x": 0`, `"x": 1000000000`),
+      good.replace(`"part": 0`, `"part": 7`),
+    ),
+  )
+  expect load("job") fails Unreadable { .. }
+}
+
+test "whatever fails in a save, the job is whole and the cut list isn't another job's" {
+  io.make_folders("job")
+  save("job", doors(1))
+  simulate(() => sim.with_crashes(() => {
+    save("job", doors(2)) catch _ {}
+  }))
+
+  Disk.restart(Sim.below(9))
+
+  work = load("job") else panic("the job is gone")
+  expect work == doors(1) or work == doors(2)
+  if Fs.files.get("job/cut-list.txt") is some(list) { expect list == cut_list.write(work.plan) }
+}
