@@ -1,5 +1,5 @@
 // The state of the interface, and what the user can do to it. It knows nothing of keys or cells.
-part app_attempts, app_editing, app_moving
+part app_attempts, app_editing, app_moving, app_saving
 
 import ./arrange
 import ./carry { Carry, Outlook }
@@ -12,6 +12,7 @@ import ./plan { Plan, Score }
 import ./reasons { Shortfall, shortfalls }
 import ./repack { repack }
 import ./steps { all_steps }
+import ./storage { Work }
 import ./summary
 
 // A plan, with the facts about it that are too slow to work out for every frame.
@@ -22,11 +23,12 @@ pub data Version { in_use: Frozen<Attempt>, attempts: List<Frozen<Attempt>> = []
 
 pub data Notice { text: Text, is_warning: Bool = false }
 
-pub type Mode = browsing | moving(Move) | editing(Editing)
+pub type Mode = browsing | moving(Move) | editing(Editing) | quitting
 pub type Tab = parts | stock | attempts | cuts
 
 pub type App {
   history: History<Version>,
+  saved: Version,  // or the version that a new job started as
   effort: Size,
   repack_count: Size = 0,
   step_level: Size = 2,
@@ -43,8 +45,9 @@ pub type App {
 }
 
 // `effort` is how hard a repack searches.
-pub fn App.new(take plan: Plan, effort: Size) -> App {
-  App { history: History.new(Version { in_use: attempt_of(plan) }), effort }
+pub fn App.new(work: Work, effort: Size) -> App {
+  first = version_of(work)
+  App { history: History.new(first), saved: first, effort }
 }
 
 fn attempt_of(take plan: Plan) -> Frozen<Attempt> {

@@ -1,45 +1,128 @@
-// plywood
+// plywood [JOB] [--stock-from EARLIER | --metric | --demo]
 //
-// Shows a screen on the terminal until the user quits.
+// Opens a job's folder, and shows the planner until the user quits.
 import cli
 import io
 import screen_io { ScreenIo }
+import system
 import terminal
 import extra/term_ui as ui
-import ./fill
 import ./app { App }
+import ./fill
+import ./job { Job, default_settings }
 import ./repack
 import ./sample
+import ./storage { Unreadable, Work }
 import ./view
 
-// Lays out cabinet parts on sheet stock.
-data Options is cli.Cli {}
+// Lays out cabinet parts on sheet stock. JOB is the folder that the job is saved in, which is
+// plywood-job unless you name another. Press ? inside for the keys.
+data Options {
+  job: cli.File?,
+  stock_from: cli.File?,  // start a new job with the stock and offcuts that this one left
+  metric: Bool,           // start a new job in millimeters
+  demo: Bool,             // start a new job with two sample cabinets
+}
+
+Options is cli.Cli { job as "JOB", stock_from as "--stock-from EARLIER" }
+
+type Failure { message: Text }
 
 // How long the program has to finish after a signal such as SIGTERM.
 const time_to_stop = 5s
 
+fn Options.start_count(self) -> Int {
+  [@stock_from is not none, @metric, @demo].count(is_given => is_given)
+}
+
+fn new_job(options: Options) -> Job {
+  if options.stock_from is some(earlier) {
+    return storage.job_after(earlier.path())
+      else fail Failure { message: "there's no saved job in {earlier.text()}" }
+  }
+
+  if options.demo { return sample.cabinets() }
+  Job { settings: default_settings(if options.metric { :millimeters } else { :inches }) }
+}
+
+fn open(folder: Path, options: Options) -> App {
+  saved = storage.load(folder)
+  if saved is not none and options.start_count() > 0 {
+    fail Failure {
+      message: "{folder.display()} already has a job: leave out the option, or name a new folder",
+    }
+  }
+
+  var app =
+    App.new(saved else Work { plan: fill.complete(new_job(options), []) }, repack.full_effort)
+  if storage.load_unsaved(folder) is some(unsaved) { app.recover(unsaved) }
+  app
+}
+
 // Takes over the terminal, runs the view until it ends, and then puts the terminal back.
-fn run_on_screen(edit app: App) -> ui.Ending {
+fn run_on_screen(edit app: App, folder: Path) -> ui.Ending {
   (ending, received) = terminal.full_screen(time_to_stop, screen => with ScreenIo = screen.io() {
     options = ui.Options { uses_mouse: false, uses_alt: false }
     ui.run(edit app, options, (edit draft, edit provider) => with ui.View = edit provider {
-      view.show(edit draft)
+      view.show(edit draft, folder)
     })
-  })
+  }) catch e {
+    fail Failure { message: "can't use the terminal: {e}" }
+  }
 
   // If a signal stopped the program, it exits by that signal once main has returned.
   if received is some(signal) { Signals.exit_with_signal(signal) }
   ending
 }
 
-fn main() -> u8 {
-  _ = cli.read<Options>("plywood") catch e { return cli.report(e) }
-  var app = App.new(fill.complete(sample.cabinets(), []), repack.full_effort)
-  ending = run_on_screen(edit app) catch e {
-    return io.report(1, "plywood: can't use the terminal: {e}")
+fn plan_in(folder: Path, options: Options) -> ui.Ending {
+  // With two copies on one job, the later save would wipe out the earlier.
+  _lock = io.lock("{folder}/", 0s) catch io.Error { reason: :busy, .. } {
+    fail Failure { message: "{folder.display()} is already open in another window" }
   }
 
-  // Save the user's work however it ended, but act on what they chose only after a quit.
+  var app = open(folder, options)
+  ending = run_on_screen(edit app, folder)
+
+  // Someone who quits has been asked about their changes. Someone who's interrupted hasn't.
+  if ending is :interrupted and app.has_unsaved_changes() {
+    storage.keep_unsaved(folder, app.work())
+    io.print_error("plywood: your unsaved work will be there when you open this job again")
+  } else {
+    storage.drop_unsaved(folder)
+  }
+
+  ending
+}
+
+fn main() -> u8 {
+  options = cli.read<Options>("plywood") catch e { return cli.report(e) }
+  if options.start_count() > 1 {
+    return cli.report(cli.invalid("plywood", "give only one of --stock-from, --metric and --demo"))
+  }
+
+  folder: Path = if options.job is some(named) { named.path() } else { "plywood-job" }
+  run(folder, options) catch e {
+    message = match e {
+      Failure(failure) => failure.message
+      Unreadable(unreadable) => unreadable.message
+      io.Error(reason) => reason.unquoted()
+    }
+
+    io.report(1, "plywood: {system.unquoted_line(message)}")
+  }
+}
+
+// A folder that's made here is removed again if nothing was saved in it.
+fn run(folder: Path, options: Options) -> u8 {
+  is_new = not io.exists(folder)
+  io.make_folders(folder)
+  ending = plan_in(folder, options) catch e {
+    if is_new { _ = io.remove_folder_if_empty(folder) }
+    fail e
+  }
+
+  if is_new { _ = io.remove_folder_if_empty(folder) }
   match ending {
     :quit => 0
     :interrupted => 130  // as a shell reports Ctrl-C

@@ -1,37 +1,102 @@
-// These tests run the real main on a fake terminal. Time is simulated, so waiting takes no time.
-import sockets { FakeSignals }
-import system { FakeEnv, FakeLog, FakeStdin, FakeStdout }
-import unix { FakeTerminal }
-
-with Env = FakeEnv.new(),
-  Log = FakeLog.new(),
-  Signals = FakeSignals.new(),
-  Stdin = FakeStdin { input: [], stays_open: true },
-  Stdout, Console = FakeStdout.new(),
-  Terminal = FakeTerminal.new()
-
-test "q quits, and the terminal is put back" {
-  // If the q were lost, the program would rightly keep running.
-  run_as_written()
-  Stdin.after(2s, "q")
-  expect main() == 0 and Terminal.mode is :normal
-  expect Stdout.out.contains("Parts")
+// These tests run the real main on a simulated machine.
+import extra/tui
+import server/scenarios {
+  HostProcess, becomes_true, read_file, run_command, start_command, write_file,
 }
 
-test "Ctrl-C isn't a success" {
-  run_as_written()
-  Stdin.after(1s, "\x03")
-  expect main() == 130
+fn with_machine(scene: fn()) { scenarios.run(main, autostart: false, scene) }
+
+fn screen(planner: HostProcess) -> Text {
+  var pane = tui.Pane.new(80, 24, 0)
+  _ = pane.push(planner.terminal_output().bytes)
+  pane.frame(0).text()
 }
 
-test "the terminal is put back after SIGTERM" {
-  run_as_written()  // If the signal were lost, the program would rightly keep running.
-  Signals.after(1s, :term)
-  _ = main()
-  expect Terminal.mode is :normal and Signals.exit_signal == :term
+// Types the keys, and waits for the screen to show the text.
+fn press(planner: HostProcess, keys: Str, expected: Str) {
+  planner.type_text(keys)
+  expect becomes_true(2s, () => screen(planner).contains(expected))
 }
 
-test "it says so if there's no terminal" {
-  Terminal.attached = false
-  expect main() == 1 and Log.lines.any(line => line.contains("can't use the terminal"))
+fn start(arguments: Str) -> HostProcess {
+  planner = start_command(arguments, has_terminal: true)
+  expect becomes_true(2s, () => screen(planner).contains("1 Parts"))
+  planner
+}
+
+fn quit(planner: HostProcess, keys: Str) {
+  planner.type_text(keys)
+  expect planner.wait_for_exit(2s) == 0
+}
+
+const enter_a_job = "2aOak\t96\t48\t2\r1aDoor\t60\t48\r"
+
+test "a job is saved with its cut list, and the next one starts with its offcut" with scenarios {
+  with_machine(() => {
+    first = start("kitchen")
+    press(first, enter_a_job + "s", "Saved, with 1 offcut added to stock")
+    quit(first, "q")
+    expect read_file("kitchen/cut-list.txt") is some(list) and list.contains("60 from the left")
+
+    again = start("kitchen")
+    press(again, "s", "A Door")
+    quit(again, "q")
+
+    next = start("shelves --stock-from kitchen")
+    press(next, "2", "Oak offcut     35 7/8 × 48       1    1")
+    expect screen(next).contains("96 × 48           1    1") and screen(next).count("Oak") == 3
+    quit(next, "q")
+  })
+}
+
+test "quitting asks about unsaved changes" with scenarios {
+  with_machine(() => {
+    discarding = start("kitchen")
+    press(discarding, enter_a_job + "q", "Save before you quit?")
+    quit(discarding, "n")
+    expect read_file("kitchen/job.json") is none
+
+    quit(start("kitchen"), enter_a_job + "qy")
+    expect read_file("kitchen/job.json") is not none
+  })
+}
+
+test "work that's interrupted is there next time, and the saved job is left alone" with scenarios {
+  with_machine(() => {
+    first = start("kitchen")
+    press(first, enter_a_job + "s", "Saved")
+    saved = read_file("kitchen/job.json")
+    press(first, "p", "is pinned")
+    if each(true, false) { first.type_text("\x03") } else { first.signal(:hup) }
+    expect first.wait_for_exit(10s) != 0 and read_file("kitchen/job.json") == saved
+
+    second = start("kitchen")
+    expect screen(second).contains("◆A1") and screen(second).contains("unsaved work from last time")
+    quit(second, "uq")
+    expect read_file("kitchen/unsaved.json") is none
+  })
+}
+
+test "a job can be open in only one window at a time" with scenarios {
+  with_machine(() => {
+    first = start("kitchen")
+    expect run_command("kitchen").stderr.contains("already open")
+    press(first, enter_a_job + "s", "Saved")
+    quit(first, "q")
+  })
+}
+
+test "it refuses to start where it would lose something" with scenarios {
+  with_machine(() => {
+    quit(start("kitchen --demo"), "sq")
+    expect run_command("kitchen --demo").stderr.contains("already has a job")
+    expect run_command("new --stock-from nowhere").stderr.contains("no saved job in nowhere")
+    expect run_command("new --demo --metric").exit_code == 2
+    expect run_command("kitchen").stderr.contains("can't use the terminal")
+
+    write_file("kitchen/job.json", "shopping list")
+    refused = run_command("kitchen")
+    expect refused.exit_code == 1 and refused.stderr.contains("isn't a saved job")
+    expect read_file("kitchen/job.json") == "shopping list"
+  })
 }

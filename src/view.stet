@@ -35,9 +35,10 @@ table hints_for(tab: Tab) -> Str {
   :cuts     => "↓→ next cut|↑← cut before|[] sheet"
 }
 
-pub fn show(edit app: App) {
+// `folder` is where the job is saved.
+pub fn show(edit app: App, folder: Path) {
   // The keys come first, so that a table doesn't take the arrows from a panel that's being moved.
-  handle_keys(edit app)
+  handle_keys(edit app, folder)
 
   header(app)
   ui.with_size((columns, _) => ui.row(height: :fill, () => {
@@ -65,17 +66,30 @@ pub fn show(edit app: App) {
   }))
 
   footer(app)
-  if app.mode is :editing(editing) { form_dialog(edit app, editing) }
+  match app.mode {
+    :editing(editing) => form_dialog(edit app, editing)
+    :quitting => quit_dialog(edit app, folder)
+    :browsing | :moving(_) => {}
+  }
 }
 
-fn handle_keys(edit app: App) {
+fn quit_dialog(edit app: App, folder: Path) {
+  ui.dialog("quit", "Save before you quit?", () => {
+    hints("y save and quit|n don't save|Esc go back")
+    if ui.is_pressed(:char('y')) and app.save(folder) { ui.quit() }
+    if ui.is_pressed(:char('n')) { ui.quit() }
+    if ui.is_pressed(:escape) { app.cancel() }
+  })
+}
+
+fn handle_keys(edit app: App, folder: Path) {
   ui.intercept_keys(_ => {
     app.notice = none
     false
   })
 
   if app.mode is :moving(_) { return moving_keys(edit app) }
-  common_keys(edit app)
+  common_keys(edit app, folder)
   match app.tab {
     :parts => parts_keys(edit app)
     :stock => stock_keys(edit app)
@@ -115,7 +129,12 @@ fn footer(app: App) {
   }
 
   hints(hints_for(app.tab))
-  hints("r repack|u undo|z zoom|o options|q quit")
+  ui.row(() => {
+    hints("r repack|u undo|z zoom|o options|s save|q quit")
+    if app.has_unsaved_changes() {
+      ui.label("unsaved", style: Style { color: :yellow }, align: :right, width: :fill)
+    }
+  })
 }
 
 fn show_notice(notice: Notice) {
@@ -135,7 +154,7 @@ fn hints(text: Str) {
   ui.styled_text(runs, wraps: false)
 }
 
-fn common_keys(edit app: App) {
+fn common_keys(edit app: App, folder: Path) {
   for index, tab in Tab.all {
     if ui.is_pressed(:char(Char(u8(49 + index)))) { app.switch_to(tab) }
   }
@@ -145,7 +164,10 @@ fn common_keys(edit app: App) {
   if ui.is_pressed(:char('u')) { app.undo() }
   if ui.is_pressed(:char('U')) { app.redo() }
   if ui.is_pressed(:char('z')) { app.is_zoomed = not app.is_zoomed }
-  if ui.is_pressed(:char('q')) { ui.quit() }
+  if ui.is_pressed(:char('s')) { _ = app.save(folder) }
+  if ui.is_pressed(:char('q')) {
+    if app.has_unsaved_changes() { app.ask_before_quitting() } else { ui.quit() }
+  }
 }
 
 // The selected part comes first, so that its reason can be read however long the list is.

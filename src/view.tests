@@ -1,7 +1,12 @@
 // These tests type into the view with no terminal, and read its screen.
+import io
+import system { FakeDisk }
 import ./fill
 import ./helpers { job_of, part, placed, stock }
 import ./sample
+import ./storage { Work }
+
+with Fs, Disk, FileInfo, FileControl = FakeDisk.new()
 
 const down = "\x1b[B"
 const right = "\x1b[C"
@@ -10,13 +15,16 @@ const left = "\x1b[D"
 type Tester { app: App, session: ui.Session }
 
 fn start(job: Job, size: (Int, Int) = (80, 24)) -> Tester {
-  Tester { app: App.new(fill.complete(job, []), 20_000), session: ui.Session.new(size) }
+  Tester {
+    app: App.new(Work { plan: fill.complete(job, []) }, 20_000),
+    session: ui.Session.new(size),
+  }
 }
 
 // Returns the screen after these keys.
 fn Tester.press(edit self, keys: Str) -> Text {
   @session.send_keys(keys, uses_alt: false)
-  @session.render((edit provider) => with ui.View = edit provider { show(edit @app) }).text()
+  @session.render((edit provider) => with ui.View = edit provider { show(edit @app, "job") }).text()
 }
 
 test "the parts are listed beside the sheets" {
@@ -176,4 +184,14 @@ test "the cuts are stepped through in order, sheet by sheet" {
   expect tester.press(" ").contains("✓A1")
   expect tester.press("]").contains("Ply #2") and tester.press(right).contains("Step 3 of 3")
   expect tester.press("[").contains("Step 1 of 3")
+}
+
+test "a save that fails says so, and doesn't quit" {
+  io.make_folders("job")
+  var tester = start(three_doors())
+  Fs.free_bytes = 0
+  screen = tester.press("pqy")
+  expect screen.contains("Not saved")
+    and screen.contains("unsaved")
+    and not tester.session.has_quit()
 }

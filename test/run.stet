@@ -25,11 +25,10 @@ fn main() {
     input_permit: exec.any_input(),
   }
 
-  // To pass arguments, write "{program} ARG" in place of `program`.
-  :started(child) = exec.start(program, options) else panic("it didn't start")
+  :started(child) = exec.start("{program} kitchen", options) else panic("it didn't start")
   terminal = Exec.stream(child, :input) else panic("it has no terminal")
   var screen = tui.Pane.new(80, 24, 0)
-  wait_for(terminal, edit screen, "Door")
+  wait_for(terminal, edit screen, "Press a to add a part")
   terminal.add("q".bytes)
 
   // Read to the end, since it can't end while the terminal's buffer is full.

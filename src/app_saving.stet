@@ -1,0 +1,39 @@
+// Saving, and keeping track of what isn't saved.
+part of app
+
+fn version_of(work: Work) -> Version {
+  Version {
+    in_use: attempt_of(work.plan),
+    attempts: work.attempts.map(attempt => attempt_of(attempt)),
+  }
+}
+
+pub fn App.work(self) -> Work {
+  Work { plan: @plan(), attempts: @history.current.attempts.map(attempt => attempt.plan.value) }
+}
+
+pub fn App.has_unsaved_changes(self) -> Bool { @history.current != @saved }
+
+// Takes up the work of a run that was interrupted, as a change that can be undone.
+pub fn App.recover(edit self, work: Work) {
+  @record(version_of(work))
+  if @has_unsaved_changes() {
+    @say("This is unsaved work from last time. s saves it, and u undoes it.")
+  }
+}
+
+// Returns whether it succeeded.
+pub fn App.save(edit self, folder: Path) -> Bool {
+  @mode = :browsing
+  storage.save(folder, @work()) catch e {
+    @warn("Not saved: {e}")
+    return false
+  }
+
+  @saved = @history.current
+  offcuts = @plan().all_offcuts().size.with_noun("offcut", "offcuts")
+  @say("Saved, with {offcuts} added to stock. Print {folder.display()}/cut-list.txt")
+  true
+}
+
+pub fn App.ask_before_quitting(edit self) { @mode = :quitting }
