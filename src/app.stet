@@ -23,7 +23,7 @@ pub data Version { in_use: Frozen<Attempt>, attempts: List<Frozen<Attempt>> = []
 
 pub data Notice { text: Text, is_warning: Bool = false }
 
-pub type Mode = browsing | moving(Move) | editing(Editing) | quitting
+pub type Mode = browsing | moving(Move) | editing(Editing) | helping | quitting
 pub type Tab = parts | stock | attempts | cuts
 
 pub type App {
@@ -67,6 +67,7 @@ pub fn App.switch_to(edit self, tab: Tab) {
 pub fn App.say(edit self, text: Str) { @notice = Notice { text } }
 pub fn App.warn(edit self, text: Str) { @notice = Notice { text, is_warning: true } }
 
+pub fn App.show_help(edit self) { @mode = :helping }
 pub fn App.cancel(edit self) { @mode = :browsing }
 
 // Attempts at another job can't be compared with this one, so editing the job drops them.

@@ -1,7 +1,7 @@
 // What the screen shows, and what each key does.
 //
 // All of this runs again after every key, so it changes the state only inside a handler.
-part attempts_view, cuts_view, form_view, moving_view, parts_view, stock_view
+part attempts_view, cuts_view, form_view, help_view, moving_view, parts_view, stock_view
 
 import extra/term_ui as ui
 import extra/tui { Frame, Key, Run, Style }
@@ -68,6 +68,7 @@ pub fn show(edit app: App, folder: Path) {
   footer(app)
   match app.mode {
     :editing(editing) => form_dialog(edit app, editing)
+    :helping => help_dialog(edit app)
     :quitting => quit_dialog(edit app, folder)
     :browsing | :moving(_) => {}
   }
@@ -130,7 +131,7 @@ fn footer(app: App) {
 
   hints(hints_for(app.tab))
   ui.row(() => {
-    hints("r repack|u undo|z zoom|o options|s save|q quit")
+    hints("r repack|u undo|z zoom|o options|s save|? help|q quit")
     if app.has_unsaved_changes() {
       ui.label("unsaved", style: Style { color: :yellow }, align: :right, width: :fill)
     }
@@ -159,6 +160,7 @@ fn common_keys(edit app: App, folder: Path) {
     if ui.is_pressed(:char(Char(u8(49 + index)))) { app.switch_to(tab) }
   }
 
+  if ui.is_pressed(:char('?')) { app.show_help() }
   if ui.is_pressed(:char('o')) { app.edit_settings() }
   if ui.is_pressed(:char('r')) { app.repack() }
   if ui.is_pressed(:char('u')) { app.undo() }

@@ -195,3 +195,9 @@ test "a save that fails says so, and doesn't quit" {
     and screen.contains("unsaved")
     and not tester.session.has_quit()
 }
+
+test "? lists the keys" {
+  var tester = start(three_doors())
+  expect tester.press("?").contains("undo and redo")
+    and not tester.press("?").contains("undo and redo")
+}
