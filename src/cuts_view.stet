@@ -25,7 +25,7 @@ fn cuts_table(edit app: App) {
         step = steps[row]
         style = if row < app.selected_cut { muted } else if step.cut == 0 { bold } else { Style {} }
         text = match column {
-          0 => "{step.cut + 1}"
+          0 => "{step.sheet + 1}.{step.cut + 1}"
           1 => step.instruction(plan).verb
           else => step.instruction(plan).measure
         }

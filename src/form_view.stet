@@ -22,7 +22,7 @@ fn form_dialog(edit app: App, editing: Editing) {
     }
 
     ui.text(editing.problem, style: alarming)
-    hints("Tab next field|←→ choose|Ctrl-U clear|Enter accept|Esc cancel")
+    hints("Tab next|←→ choose|Ctrl-U clear|Enter accept|Esc cancel")
     if ui.is_pressed(:escape) { app.cancel() }
     if ui.is_pressed(:enter) { is_submitted = true }
     if is_submitted and app.submit() is some(field) { ui.focus(editing.form.fields[field].label) }

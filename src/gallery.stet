@@ -37,7 +37,7 @@ fn caption(shown: [Size], total: Size) -> Text {
     "sheets {shown[0]}–{shown[shown.size - 1]}"
   }
 
-  "grain ↔   {which} of {total}, [ ] for more"
+  "grain ↔   {which} of {total}, [] more"
 }
 
 // The largest drawings that take no more pages than barely legible ones would.

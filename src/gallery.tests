@@ -19,7 +19,7 @@ test "one sheet fills the width" {
 
 test "sheets shrink so that they all show" {
   text = screen((100, 30), List.filled(4, full_sheet), 0)
-  expect text.contains("Sheet 1") and text.contains("Sheet 4") and not text.contains("for more")
+  expect text.contains("Sheet 1") and text.contains("Sheet 4") and not text.contains("more")
 }
 
 test "too many to read are shown a page at a time" {

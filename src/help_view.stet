@@ -8,6 +8,7 @@ const help_rows: List<(Text, Text)> = [
   ("← →", "choose a panel, such as the second door"),
   ("[ ]", "go to another sheet"),
   ("m", "move the panel: arrows, and then Enter, or p to pin it"),
+  ("H J K L", "while moving, slide to the next edge, as Shift-arrows do"),
   ("t", "turn it, if its grain allows"),
   ("p", "pin it where it is, or unpin it"),
   ("r", "repack whatever isn't pinned; press again for another try"),

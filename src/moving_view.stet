@@ -72,8 +72,6 @@ fn moving_keys(edit app: App) {
 
 fn moving_hints(app: App) {
   unit = app.plan().job.settings.unit
-  hints(
-    "←↓↑→ move {unit.show(app.step())} {unit.symbol}|HJKL slide to an edge|+- step|[] sheet|t turn|z zoom"
-  )
-  hints("Enter put down|p put down and pin|Esc cancel")
+  step = "{unit.show(app.step())}{unit.symbol}"
+  hints("←↓↑→ {step}|+- step|HJKL slide|[] sheet|t turn|Enter drop|p pin|Esc back")
 }
