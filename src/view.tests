@@ -2,7 +2,7 @@
 import io
 import system { FakeDisk }
 import ./fill
-import ./helpers { job_of, part, placed, stock }
+import ./helpers { AnyPart, AnyStock, any_job, job_of, part, placed, stock }
 import ./sample
 import ./storage { Work }
 
@@ -200,4 +200,63 @@ test "? lists the keys" {
   var tester = start(three_doors())
   expect tester.press("?").contains("undo and redo")
     and not tester.press("?").contains("undo and redo")
+}
+
+// Things that a user might do, in any order, whatever is on the screen.
+table Action    | keys: Str {
+  next_part     | "\x1b[B"
+  next_panel    | "\x1b[C"
+  previous      | "\x1b[A"
+  pick_up       | "m"
+  slide_right   | "mL\r"
+  slide_down    | "mJ\x1b[B\r"
+  nudge_and_pin | "m\x1b[C\x1b[Bp"
+  to_next_sheet | "m]\r"
+  turn          | "t"
+  pin           | "p"
+  repack        | "r"
+  undo          | "u"
+  redo          | "U"
+  add           | "aNew\t25\t13 1/8\t2\r"
+  resize        | "e\t\x1533\r"
+  fewer         | "e\t\t\t\x151\r"
+  wider_blade   | "o\t\x152\r"
+  delete        | "d"
+  accept        | "\r"
+  cancel        | "\x1b"
+  next_sheet    | "]"
+  zoom          | "z"
+  parts         | "1"
+  stock         | "2"
+  attempts      | "3"
+  cuts          | "4"
+}
+
+type Columns = Int where 1 <= it <= 140
+type Rows = Int where 1 <= it <= 50
+
+test "whatever is typed, repacking keeps the pins, nothing goes missing and undo goes all the way back" (
+  parts: List<AnyPart>,
+  on_hand: List<AnyStock>,
+  actions: List<Action>,
+  size: (Columns, Rows),
+) {
+  set_time_limit(120s)
+  var tester = start(any_job(parts, on_hand), size)
+  first = tester.app.work()
+  for action in actions.first_items(30) {
+    before = copy tester.app.plan()
+    was_browsing = tester.app.mode is :browsing
+    _ = tester.press(action.keys)
+
+    plan = tester.app.plan()
+    if action is :repack and was_browsing { expect plan.pinned_sheets() == before.pinned_sheets() }
+    explained = tester.app.shortfalls().sum(shortfall => shortfall.panels.size)
+    expect layout.placed_panels(plan.sheets).size + explained
+      == plan.job.parts.sum(row => row.quantity)
+  }
+
+  _ = tester.press(escape)
+  _ = tester.press("u".repeat(100))
+  expect tester.app.work() == first and not tester.app.has_unsaved_changes()
 }
