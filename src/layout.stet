@@ -52,10 +52,10 @@ pub fn unplaced_panels(job: Job, sheets: [Sheet]) -> List<Panel> {
 
 // The first sheet in this row of stock that isn't among `sheets`, if the row has one.
 pub fn unused_sheet(job: Job, sheets: [Sheet], stock: Size) -> SheetId? {
-  used = Set.of(sheets.map(sheet => sheet.id))
-  for number in 1..=job.stock[stock].count {
-    if not used.has(SheetId { stock, number }) { return SheetId { stock, number } }
+  var is_used = List.filled(job.stock[stock].count, false)
+  for sheet in sheets {
+    if sheet.id.stock == stock { is_used[sheet.id.number - 1] = true }
   }
 
-  none
+  SheetId { stock, number: 1 + try is_used.find(false) }
 }
