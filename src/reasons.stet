@@ -72,8 +72,11 @@ fn pins_in_the_way(job: Job, index: Size, sheet: Sheet) -> List<Placement> {
   pins = sheet.pins()
   if pins.is_empty() { return [] }
   if has_room(job, part, sheet, pins) {
-    return if would_fit_unpinned(job, index, sheet) { pins } else { [] }
+    return if would_fit_unpinned(job, index, sheet, sheet.placements) { pins } else { [] }
   }
+
+  // If no other spot for the pinned panels would help, then it's more stock that's needed.
+  if not would_fit_unpinned(job, index, sheet, pins) { return [] }
 
   var harmless = List<Placement>(), blocking = List<Placement>()
   for pin in pins {
@@ -89,9 +92,9 @@ fn pins_in_the_way(job: Job, index: Size, sheet: Sheet) -> List<Placement> {
 // This runs after every change, so it's only a quick look.
 const effort = 50_000
 
-// Whether a search can fit this sheet's panels on it, along with one more of the part.
-fn would_fit_unpinned(job: Job, index: Size, sheet: Sheet) -> Bool {
-  indexes = sheet.placements.map(placement => placement.panel.part) + [index]
+// Whether a search can fit these panels anywhere on the sheet, along with one more of the part.
+fn would_fit_unpinned(job: Job, index: Size, sheet: Sheet, placements: [Placement]) -> Bool {
+  indexes = placements.map(placement => placement.panel.part) + [index]
   parts = indexes.map(each => Part { ..job.parts[each], quantity: 1 })
   if parts.sum(part => part.area()) > sheet.id.rect(job).area() { return false }
 

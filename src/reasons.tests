@@ -49,3 +49,8 @@ test "every unplaced panel has a reason" (parts: List<AnyPart>, on_hand: List<An
   expect found.flat_map(shortfall => shortfall.panels) == plan.unplaced()
   expect found.all(shortfall => shortfall.reason is not :not_packed)
 }
+
+test "a pin isn't blamed if there's no spot for it that would help" {
+  expect messages([part(60, 40, 2)], [placed(0, 1, 0, 0, is_pinned: true)])
+    == ["no room left around pinned A1: repack, unpin or add stock"]
+}
