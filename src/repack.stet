@@ -6,7 +6,7 @@ import ./search
 
 const search_count = 3
 
-// With this effort, a repack takes about half a second.
+// With this effort, a small job takes about half a second.
 pub const full_effort = 12_000_000
 
 // Returns the best of several searches. Another `seed` may find another layout.
@@ -16,8 +16,11 @@ pub fn repack(plan: Plan, seed: Size, effort: Size) -> Plan {
 
   job = plan.job
   pinned = plan.pinned_sheets()
+
+  // A larger job gets longer, up to as long as someone would wait at the keyboard.
+  scale = (job.parts.sum(part => part.quantity) / 30).clamp(1, 4)
   found = List.filled_by(search_count, index => {
-    fill.complete(job, search.pack(job, pinned, seed * search_count + index, effort))
+    fill.complete(job, search.pack(job, pinned, seed * search_count + index, effort * scale))
   })
 
   best = found.min_by(candidate => candidate.score()) else panic("there was a search")
