@@ -19,3 +19,29 @@
 5. My stock adds up. Saving takes away the sheets that the job uses and adds its offcuts once,
    however often I save.
 6. I don't lose work. Undo brings back exactly what I had, and a save that fails leaves a whole job.
+
+## Other rules
+- A better layout leaves less area unplaced, then uses fewer whole sheets, then fewer pieces of stock,
+  then less stock, and then has larger offcuts. So leftovers are used when that saves a sheet.
+- If a repack finds only a worse layout, it's kept as an attempt and the layout stays as it was.
+- Going back to an attempt brings back the pins that it had. Editing the parts, the stock or the
+  options drops the attempts, and undo restores them.
+- After any change, panels that aren't placed go wherever there's room, on a new sheet if need be.
+- Dropping a panel pushes unpinned ones out of its way. A pin that's in the way refuses the drop.
+- A pinned panel can be moved or turned by hand, and stays pinned.
+- An edit that a pin couldn't survive is refused. Deleting a part deletes its pins with it.
+- A sheet with a pin keeps its number, as in "Maple ply #3". A repack may renumber the others.
+- Parts are lettered by position, so deleting one changes the letters of those after it.
+- The grain of stock runs along its length. An offcut's length is its side along the grain, even if
+  that's the shorter one.
+- No blade width is needed at a sheet's edge, and nothing is allowed for trimming a factory edge. A
+  cut may shave off less than the blade's width.
+- A new job has a 1/8 in blade and keeps offcuts from 12 × 4 in, or 3 mm and 300 × 100 mm.
+- A length is at most 100 m, and a row's quantity at most 9,999, to catch slips. A length that can't
+  be kept exactly, such as 1/3 in, is refused, and so is an improper fraction, such as 231/2.
+- A saved job reopens with the stock that it started with. Its own offcuts are for the next job.
+- Quitting asks about unsaved changes. After Ctrl-C or a signal they're set aside in unsaved.json, and
+  come back as a change that can be undone. Undo doesn't otherwise outlast the program.
+- A save that fails may leave no cut list, but never one for another layout.
+- A job can be open in one window at a time. A job file that's damaged, or whose layout can't be
+  sawn, is refused and left alone.
