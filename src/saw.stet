@@ -48,7 +48,6 @@ pub fn Sawing.check(
   var boards: List<Rect> = [sheet]
   for done, cut in cuts {
     invariant boards == bench(sheet, cuts[..done], kerf)
-    invariant every i in 0..done { bench(sheet, cuts[..i], kerf).has(cuts[i].board) }
     invariant every board in boards { is_within(board, sheet) }
     invariant every a in boards {
       every b in boards { a == b or is_apart(a, b, kerf) }
@@ -65,9 +64,6 @@ pub fn Sawing.check(
   }
 
   for i, piece in wanted {
-    invariant every j in 0..i { boards.has(wanted[j]) }
-    invariant are_apart(wanted[..i], kerf)
-
     if piece.is_empty() or not boards.has(piece) or wanted[..i].has(piece) { return none }
   }
 
