@@ -154,6 +154,7 @@ fn draw_block(edit frame: Frame, block: Block, cells: Rect) {
 
 // For a strip that's too narrow for a label, such as a rail that runs across the sheet.
 fn draw_upright_label(edit frame: Frame, block: Block, cells: Rect) {
+  if cells.length() < 2 { return }  // Its one column is its edge.
   label = block.label.first_where(
     choice => choice.char_count() < cells.width() and not choice.has(' ')
   ) else return
