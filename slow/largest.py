@@ -1,0 +1,19 @@
+#!/usr/bin/env python3
+"""Runs very large jobs, and the most that one row can ask for, through the built program.
+
+Set PROGRAM to the program's full path.
+"""
+import os
+import sys
+import tempfile
+
+sys.path.insert(0, os.path.join(os.path.dirname(os.path.abspath(__file__)), "..", "test"))
+from planner import random_parts, work_through
+
+with tempfile.TemporaryDirectory() as folder:
+    os.chdir(folder)
+    work_through("house", random_parts(400, 40), sheet_count=200, pin_count=100)
+    work_through("short-of-stock", random_parts(400, 40), sheet_count=10, pin_count=40, all_fit=False)
+    work_through("small-parts", random_parts(400, 5), sheet_count=10, pin_count=100)
+    work_through("tiles", [((1, 1), 9999, "either")], sheet_count=10, pin_count=5)
+    work_through("many-sheets", [((90, 40), 9999, "lengthwise")], sheet_count=9999, pin_count=5)
