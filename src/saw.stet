@@ -8,8 +8,23 @@ import ./length { Length }
 // blade may hang over the board's edge, to shave off less than its own width.
 pub data Cut { board: Rect, axis: Axis, at: Int }
 
-pub fn Cut.near_side(self) -> Rect { @board.before(@axis, @at) }
-pub fn Cut.far_side(self, kerf: Length) -> Rect { @board.after(@axis, @at + kerf) }
+// The claims on a Sawing rest on these two, so each says just which wood it has.
+pub fn Cut.near_side(self) -> Rect {
+  claim every x: Int, y: Int {
+    has_point(result, x, y) == (has_point(@board, x, y) and (if @axis is :x { x } else { y }) < @at)
+  }
+
+  @board.before(@axis, @at)
+}
+
+pub fn Cut.far_side(self, kerf: Length) -> Rect {
+  claim every x: Int, y: Int {
+    has_point(result, x, y)
+      == (has_point(@board, x, y) and (if @axis is :x { x } else { y }) >= @at + kerf)
+  }
+
+  @board.after(@axis, @at + kerf)
+}
 
 // Cuts that turn `sheet` into the `wanted` pieces and some scrap.
 pub type Sawing {
@@ -75,6 +90,10 @@ pub spec fn bench(sheet: Rect, cuts: [Cut], kerf: Length) -> [Rect] {
   last = cuts.last() else return [sheet]
   others = bench(sheet, cuts[..cuts.size - 1], kerf).filter(board => board != last.board)
   others + [last.near_side(), last.far_side(kerf)]
+}
+
+pub spec fn has_point(rect: Rect, x: Int, y: Int) -> Bool {
+  rect.left <= x < rect.right and rect.top <= y < rect.bottom
 }
 
 pub spec fn is_within(inner: Rect, outer: Rect) -> Bool {
