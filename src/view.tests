@@ -3,6 +3,7 @@ import io
 import system { FakeDisk }
 import ./fill
 import ./helpers { AnyPart, AnyStock, any_job, job_of, part, placed, stock }
+import ./job { default_settings }
 import ./sample
 import ./storage { Work }
 
@@ -200,6 +201,68 @@ test "? lists the keys" {
   var tester = start(three_doors())
   expect tester.press("?").contains("undo and redo")
     and not tester.press("?").contains("undo and redo")
+}
+
+// A new job in inches, with this many 96 × 48 sheets and no parts.
+fn start_with_sheets(count: Int, size: (Int, Int) = (80, 24)) -> Tester {
+  var tester = start(Job { settings: default_settings(:inches) }, size)
+  _ = tester.press("2aPly\t96\t48\t{count}\r1")
+  tester
+}
+
+// The keys that take a carried panel to this spot.
+fn to_spot(x: Size, y: Size) -> Text { "HHHHKKKK" + right.repeat(x) + down.repeat(y) }
+
+fn Tester.pin_door_in_the_middle(edit self) {
+  _ = @press("aDoor\t30\t20\rm" + to_spot(30, 12) + "p")
+  expect @selected_placement() == placed(0, 1, 30, 12, is_pinned: true)
+}
+
+// What the screen's list of unplaced parts says, with its rows joined by spaces.
+fn unplaced_list(screen: Str) -> Text {
+  below_title = screen.cut_text("╭ Not placed").1 else return ""
+  rows = below_title.cut_text("╰").0.lines().filter(line => line.starts_with("│"))
+  rows.map(row => row.trim_prefix("│").cut_text("│").0.trim()).join(" ")
+}
+
+test "a pin isn't in the way of a part that a repack has room for" {
+  var tester = start_with_sheets(1)
+  screen = tester.press("aDoor\t30\t20\rpaShelf\t30\t20\raTop\t90\t24\r")
+  expect unplaced_list(screen)
+    == "C Top ×1: no room left around pinned A1: repack, unpin or add stock"
+  _ = tester.press("r")
+  expect tester.app.plan().unplaced().is_empty()
+  expect tester.app.plan().find(layout.Panel { part: 0, number: 1 })?.1
+    == placed(0, 1, 0, 0, is_pinned: true)
+}
+
+test "a pin that leaves no room by itself is in the way, before and after a repack" {
+  var tester = start_with_sheets(1)
+  tester.pin_door_in_the_middle()
+  expect unplaced_list(tester.press("aTop\t80\t24\r")) == "B Top ×1: pinned A1 is in the way"
+  expect unplaced_list(tester.press("r")) == "B Top ×1: pinned A1 is in the way"
+}
+
+test "the screen and the cut list advise a repack if another sheet could be cleared" {
+  io.make_folders("job")
+  var tester = start_with_sheets(2)
+  tester.pin_door_in_the_middle()
+  _ = tester.press("aShelf\t30\t20\rm]" + to_spot(30, 12) + "\r")
+  expect tester.app.plan().sheets[1].placements == [placed(1, 1, 30, 12)]
+  expect unplaced_list(tester.press("aTop\t80\t24\rs"))
+    == "C Top ×1: pinned A1 is in the way: repack or unpin"
+  expect io.read_text("job/cut-list.txt")
+    .contains("\nTop (C1): pinned A1 is in the way: repack or unpin\n")
+  _ = tester.press("r")
+  expect tester.app.plan().unplaced().is_empty()
+}
+
+test "a pin that only spoils the fit of the others is named, but isn't in the way" {
+  var tester = start_with_sheets(1)
+  screen = tester.press("aPanel\t47\t23\t4\rm" + to_spot(10, 0) + "pr")
+  expect tester.selected_placement() == placed(0, 1, 10, 0, is_pinned: true)
+  expect unplaced_list(screen)
+    == "A Panel ×1: no room left around pinned A1: repack, unpin or add stock"
 }
 
 // Things that a user might do, in any order, whatever is on the screen.
