@@ -1,4 +1,9 @@
+import ./arrange
+import ./guillotine
 import ./helpers { AnyPart, AnyStock, any_job, job_of, part, placed, sheet_of, stock }
+import ./job { Grain }
+import ./layout { SheetId }
+import ./repack { repack }
 
 // The reason for each part that's short, once everything that fits has been added to this sheet.
 fn messages(parts: [Part], take placements: List<Placement> = []) -> List<Text> {
@@ -53,4 +58,102 @@ test "every unplaced panel has a reason" (parts: List<AnyPart>, on_hand: List<An
 test "a pin isn't blamed if there's no spot for it that would help" {
   expect messages([part(60, 40, 2)], [placed(0, 1, 0, 0, is_pinned: true)])
     == ["no room left around pinned A1: repack, unpin or add stock"]
+}
+
+type Twelfths = Int where 0 <= it <= 12
+type Inches = Int where 6 <= it <= 48
+type SheetNumber = Int where 1 <= it <= 3
+
+// A panel that's put down by hand, some way across and down its sheet.
+data Drop {
+  length: Inches,
+  width: Inches,
+  sheet: SheetNumber,
+  across: Twelfths,
+  down: Twelfths,
+  is_pinned: Bool,
+}
+
+data LargePart { half_length: Inches, width: Inches, is_pair: Bool, grain: Grain }
+
+// Some panels are put down and pinned, and then a part is added.
+fn arranged(drops: [Drop], sheet_count: SheetNumber, added: LargePart) -> Plan {
+  var job = job_of(drops.map(drop => part(drop.length, drop.width)), [stock(96, 48, sheet_count)])
+  var plan = fill.complete(job, [])
+  for index, drop in drops {
+    sheet = SheetId { stock: 0, number: 1 + (drop.sheet + index) % sheet_count }
+    (x, y) = ((96 - drop.length) * drop.across / 12, (48 - drop.width) * drop.down / 12)
+    plan = arrange.put_down(plan, sheet, placed(index, 1, x, y, drop.is_pinned)) catch _ {
+      continue  // The program refuses a drop on top of a pin.
+    }
+  }
+
+  job.parts.push(
+    part(2 * added.half_length, added.width, if added.is_pair { 2 } else { 1 }, added.grain)
+  )
+  fill.complete(job, plan.sheets)
+}
+
+// Whether the part could be sawn from this sheet along with `kept`, done slowly: tries it against
+// the sheet's edges and against each of those panels.
+fn fits_beside(job: Job, wanted: Part, sheet: SheetId, kept: [Placement]) -> Bool {
+  rects = kept.map(placement => placement.rect(job))
+  kerf = job.settings.kerf
+  for is_turned in [false, true] {
+    if not wanted.fits_lying(sheet.rect(job), is_turned) { continue }
+    for x in rects.map(rect => rect.right + kerf) + [0] {
+      for y in rects.map(rect => rect.bottom + kerf) + [0] {
+        pieces = rects + [wanted.rect(x, y, is_turned)]
+        if guillotine.find_sawing(sheet.rect(job), kerf, pieces) is not none { return true }
+      }
+    }
+  }
+
+  false
+}
+
+fn names(message: Str, pin: Placement) -> Bool {
+  message.words().any(word => word.trim_suffix(",").trim_suffix(":") == pin.panel.label())
+}
+
+test "a part whose reason gives no advice to repack can't be placed by repacking" (
+  drops: List<Drop>,
+  sheet_count: SheetNumber,
+  added: LargePart,
+) {
+  plan = arranged(drops.first_items(6), sheet_count, added)
+  for shortfall in shortfalls(plan) {
+    if shortfall.reason.message().contains("repack") { continue }
+    repacked = repack(plan, 0, 2000)
+    expect repacked.sheets.all(sheet => {
+      sheet.placements.all(each => each.is_pinned or each.panel.part != shortfall.part)
+    })
+  }
+}
+
+test "a pin is in the way only where the pins alone leave no room" (
+  drops: List<Drop>,
+  sheet_count: SheetNumber,
+  added: LargePart,
+) {
+  plan = arranged(drops.first_items(6), sheet_count, added)
+  job = plan.job
+  for shortfall in shortfalls(plan) {
+    (wanted, message) = (job.parts[shortfall.part], shortfall.reason.message())
+    if not fits_beside(job, wanted, SheetId { stock: 0, number: 1 }, []) { continue }
+    if not message.contains("in the way") {
+      expect plan.sheets.all(sheet => sheet.pins().all(pin => names(message, pin)))
+      continue
+    }
+
+    for sheet in plan.sheets {
+      others = sheet.pins().filter(pin => not names(message, pin))
+      if others.size == sheet.pins().size { continue }
+      expect not fits_beside(job, wanted, sheet.id, sheet.pins())
+      expect fits_beside(job, wanted, sheet.id, others)
+    }
+
+    expect message.ends_with(" in the way: repack or unpin")
+      == plan.sheets.any(sheet => fits_beside(job, wanted, sheet.id, sheet.pins()))
+  }
 }
