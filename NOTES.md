@@ -1,5 +1,10 @@
 # Notes
 
+## Open questions
+- **Which pins are named when some are in the way on one sheet, and others only may be spoiling the
+  fit on another?** Here it's just those that are in the way, as in `pinned A1 is in the way: repack
+  or unpin`, so that nobody gives up a pin for nothing.
+
 ## Rules that must always hold
 1. I can saw every layout that I'm shown: each cut runs edge to edge across the piece in hand, and
    the blade never takes anything off a panel.
@@ -11,6 +16,8 @@
 5. My stock adds up. Saving takes away the sheets that the job uses and adds its offcuts once,
    however often I save.
 6. I don't lose work. Undo brings back exactly what I had, and a save that fails leaves a whole job.
+7. If I'm told that a pin is in the way, with no advice to repack, then repacking alone can't place
+   that part.
 
 ## Other rules
 - Stock passes from one saved job to the next job that's started from it. Two jobs that start from

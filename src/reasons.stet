@@ -10,7 +10,8 @@ pub type Reason =
   | too_large
   | only_against_grain
   | not_packed  // there's room, as there can be in a job file that was edited by hand
-  | pins_in_the_way(List<Panel>)
+  // a repack may help if another sheet would have room with its unpinned panels lifted
+  | pins_in_the_way(pins: List<Panel>, repack_may_help: Bool)
   // with the pins on the sheets that are large enough, which may not help
   | stock_is_full(List<Panel>)
 
@@ -23,8 +24,10 @@ pub fn Reason.message(self) -> Text {
     :too_large => "larger than any stock"
     :only_against_grain => "would fit only against its grain"
     :not_packed => "there's room, so repack"
-    :pins_in_the_way(pins) =>
-      "pinned {labels(pins)} {if pins.size == 1 { "is" } else { "are" }} in the way"
+    :pins_in_the_way(pins, repack_may_help) => {
+      advice = if repack_may_help { ": repack or unpin" } else { "" }
+      "pinned {labels(pins)} {if pins.size == 1 { "is" } else { "are" }} in the way{advice}"
+    }
     :stock_is_full([]) => "no room left: repack or add stock"
     :stock_is_full(pins) => "no room left around pinned {labels(pins)}: repack, unpin or add stock"
   }
@@ -55,8 +58,13 @@ fn reason_for(plan: Plan, index: Size) -> Reason {
     return :not_packed
   }
 
-  in_the_way = large_enough.flat_map(sheet => pins_in_the_way(job, index, sheet))
-  if not in_the_way.is_empty() { return :pins_in_the_way(in_the_way.map(pin => pin.panel)) }
+  // No repack can put the part on a sheet where the pins alone leave no room for it.
+  blocked = large_enough.filter(sheet => not has_room(job, part, sheet, sheet.pins()))
+  in_the_way = blocked.flat_map(sheet => pins_in_the_way(job, index, sheet))
+  if not in_the_way.is_empty() {
+    return :pins_in_the_way(in_the_way.map(pin => pin.panel), blocked.size < large_enough.size)
+  }
+
   :stock_is_full(large_enough.flat_map(sheet => sheet.pins()).map(pin => pin.panel))
 }
 
@@ -64,19 +72,14 @@ fn has_room(job: Job, part: Part, sheet: Sheet, placements: [Placement]) -> Bool
   not fill.gaps_for(job, part, sheet.id, placements).is_empty()
 }
 
-// If the pins alone leave no room for the part, returns ones that it would be enough to release,
-// with none to spare. Otherwise returns them all if the part would fit in with the rest but for
-// them.
+// For a sheet whose pins alone leave no room for the part, returns ones that it would be enough to
+// release, with none to spare.
 fn pins_in_the_way(job: Job, index: Size, sheet: Sheet) -> List<Placement> {
   part = job.parts[index]
   pins = sheet.pins()
-  if pins.is_empty() { return [] }
-  if has_room(job, part, sheet, pins) {
-    return if would_fit_unpinned(job, index, sheet, sheet.placements) { pins } else { [] }
-  }
 
   // If no other spot for the pinned panels would help, then it's more stock that's needed.
-  if not would_fit_unpinned(job, index, sheet, pins) { return [] }
+  if not would_fit_unpinned(job, index, sheet) { return [] }
 
   var harmless = List<Placement>(), blocking = List<Placement>()
   for pin in pins {
@@ -92,9 +95,10 @@ fn pins_in_the_way(job: Job, index: Size, sheet: Sheet) -> List<Placement> {
 // This runs after every change, so it's only a quick look.
 const effort = 50_000
 
-// Whether a search can fit these panels anywhere on the sheet, along with one more of the part.
-fn would_fit_unpinned(job: Job, index: Size, sheet: Sheet, placements: [Placement]) -> Bool {
-  indexes = placements.map(placement => placement.panel.part) + [index]
+// Whether a search can fit the sheet's pinned panels anywhere on it, along with one more of the
+// part.
+fn would_fit_unpinned(job: Job, index: Size, sheet: Sheet) -> Bool {
+  indexes = sheet.pins().map(pin => pin.panel.part) + [index]
   parts = indexes.map(each => Part { ..job.parts[each], quantity: 1 })
   if parts.sum(part => part.area()) > sheet.id.rect(job).area() { return false }
 

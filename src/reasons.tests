@@ -40,7 +40,32 @@ test "every pin that has to go is named" {
 
 test "a pin that only spoils the fit of the others is named too" {
   expect messages([part(47, 23, 4)], [placed(0, 1, 10, 0, is_pinned: true)])
-    == ["pinned A1 is in the way"]
+    == ["no room left around pinned A1: repack, unpin or add stock"]
+}
+
+// The reason for an 80 × 24 top, with a door pinned in the middle of the first sheet.
+fn message_with_second_sheet(take second: Stock, take placement: Placement) -> Text {
+  job = job_of([part(30, 20), part(30, 20), part(80, 24)], [stock(96, 48), second])
+  plan = fill.complete(job, [
+    sheet_of([placed(0, 1, 30, 12, is_pinned: true)]),
+    Sheet { id: SheetId { stock: 1, number: 1 }, placements: [placement] },
+  ])
+  shortfalls(plan)[0].reason.message()
+}
+
+test "a repack isn't advised if the other sheet is too small, or has a pin in the way too" {
+  expect message_with_second_sheet(stock(79, 48), placed(1, 1, 30, 12)) == "pinned A1 is in the way"
+  expect message_with_second_sheet(stock(96, 48), placed(1, 1, 30, 12, is_pinned: true))
+    == "pinned A1, B1 are in the way"
+}
+
+test "a pin on a sheet that a repack could use isn't named with one that's in the way" {
+  job = job_of([part(30, 20, 3), part(80, 24)], [stock(96, 48, 2)])
+  plan = fill.complete(job, [
+    sheet_of([placed(0, 1, 30, 12, is_pinned: true)]),
+    sheet_of([placed(0, 2, 0, 0, is_pinned: true), placed(0, 3, 0, 21)], 2),
+  ])
+  expect shortfalls(plan)[0].reason.message() == "pinned A1 is in the way: repack or unpin"
 }
 
 test "a pin isn't blamed for a sheet that would be full anyway" {
