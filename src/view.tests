@@ -265,6 +265,57 @@ test "a pin that only spoils the fit of the others is named, but isn't in the wa
     == "A Panel ×1: no room left around pinned A1: repack, unpin or add stock"
 }
 
+// Adds parts B to J.
+fn Tester.add_nine_sides(edit self) {
+  for length in reverse 72..=80 { _ = @press("aWardrobe left side panel\t{length}\t24\r") }
+}
+
+// How many parts the list shows, and how many more it says there are.
+fn parts_accounted_for(list: Str) -> Int {
+  listed = list.count(" ×")
+  (before, some(after)) = list.cut_text(" more part") else return listed
+  expect after.contains("select") and after.ends_with("its reason")
+  listed + (before.words().last()?.to_int() else panic("it says how many"))
+}
+
+test "each of nine unplaced parts shows its reason when it's selected, and all are counted" {
+  var tester = start_with_sheets(1)
+  tester.pin_door_in_the_middle()
+  tester.add_nine_sides()
+  for index in reverse 1..=9 {
+    list = unplaced_list(tester.press(""))
+    expect list.contains(
+      "{part_letter(index)} Wardrobe left side panel ×1: pinned A1 is in the way"
+    )
+    expect parts_accounted_for(list) == 9
+    _ = tester.press(up)
+  }
+}
+
+test "a tall screen lists all nine unplaced parts with their reasons" {
+  var tester = start_with_sheets(1, (200, 60))
+  tester.pin_door_in_the_middle()
+  tester.add_nine_sides()
+  list = unplaced_list(tester.press(""))
+  expect list.count("Wardrobe left side panel ×1: pinned A1 is in the way") == 9
+  expect not list.contains("more")
+}
+
+// Such as "A1, A2, A3".
+fn first_pins(count: Size) -> Text { List.filled_by(count, index => "A{index + 1}").join(", ") }
+
+test "a reason with forty pins is read whole" {
+  var tester = start_with_sheets(1)
+  _ = tester.press("aTile\t11\t9\t40\r" + ("p" + right).repeat(40))
+  tester.add_nine_sides()
+  reason = "no room left around pinned {first_pins(40)}: repack, unpin or add stock"
+  for index in reverse 1..=9 {
+    expect unplaced_list(tester.press(""))
+      .starts_with("{part_letter(index)} Wardrobe left side panel ×1: {reason}")
+    _ = tester.press(up)
+  }
+}
+
 // Things that a user might do, in any order, whatever is on the screen.
 table Action    | keys: Str {
   next_part     | "\x1b[B"
