@@ -2,8 +2,8 @@
 import io
 import system { FakeDisk }
 import ./fill
-import ./helpers { AnyPart, AnyStock, any_job, job_of, part, placed, stock }
-import ./job { default_settings }
+import ./helpers { AnyPart, AnyStock, any_job, job_of, part, placed, sheet_of, stock }
+import ./job { Part, Stock, default_settings }
 import ./sample
 import ./storage { Work }
 
@@ -313,6 +313,87 @@ test "a reason with forty pins is read whole" {
     expect unplaced_list(tester.press(""))
       .starts_with("{part_letter(index)} Wardrobe left side panel ×1: {reason}")
     _ = tester.press(up)
+  }
+}
+
+table Name | piece: Str | repeats: Size {
+  short    | "Top"      | 1
+  words    | "Side "    | 12
+  unbroken | "x"        | 150
+  wide     | "棚板"     | 40
+  lines    | "a\n\t"    | 30
+  endless  | "Long "    | 800
+}
+
+fn Name.text(self) -> Text { @piece.repeat(@repeats) }
+
+data Unplaced { name: Name, is_too_large: Bool }
+type PinCount = Int where 1 <= it <= 500
+type RoomyColumns = Int where 80 <= it <= 200
+type RoomyRows = Int where 24 <= it <= 60
+
+// Part A is small panels that are all pinned, and none of the other parts has room beside them.
+fn start_crowded(pin_count: PinCount, others: [Unplaced], size: (Int, Int)) -> Tester {
+  parts = others.map(other => {
+    Part { ..part(if other.is_too_large { 97 } else { 96 }, 48), name: other.name.text() }
+  })
+
+  pins = List.filled_by(pin_count, index => {
+    placed(0, index + 1, index % 24 * 4, index / 24 * 2, is_pinned: true)
+  })
+
+  job = job_of([part(3, 1, pin_count)] + parts, [
+    Stock { ..stock(96, 48), name: others[0].name.text() },
+  ])
+  Tester {
+    app: App.new(Work { plan: fill.complete(job, [sheet_of(pins)]) }, 0),
+    session: ui.Session.new(size),
+  }
+}
+
+// What the list says of each part, after its name.
+fn listed_reasons(list: Str) -> List<Text> {
+  list.split_text(" ×1: ").list()[1..].map(rest => Text(rest))
+}
+
+test "whatever is unplaced, the selected part's reason can be read, and the rest are counted" (
+  pin_count: PinCount,
+  first: Unplaced,
+  rest: List<Unplaced>,
+  selected: u8,
+  tab: Tab,
+  size: (RoomyColumns, RoomyRows),
+) {
+  set_time_limit(120s)
+  others = [first] + rest.first_items(40)
+  var tester = start_crowded(pin_count, others, size)
+  row = selected % (others.size + 1)
+  parts_screen = tester.press(down.repeat(row))
+  screen = tester.press("{Int(tab) + 1}")
+  list = unplaced_list(screen)
+  expect parts_accounted_for(list) == others.size
+
+  // The parts table still shows the selected row, and others to go to.
+  table_rows = parts_screen.cut_text("╰").0.lines().filter(line => line.contains(" × "))
+  expect table_rows.count(line => line.contains("↔")) >= min(others.size + 1, 3)
+  expect table_rows.any(line => line.starts_with("│{part_letter(row)} "))
+
+  around = "no room left around pinned "
+  advice = ": repack, unpin or add stock"
+  whole = around + first_pins(pin_count) + advice
+  for index, said in listed_reasons(list) {
+    if said.starts_with(whole) or said.starts_with("larger than any stock") { continue }
+
+    // Only the selected part's reason is shortened, and only if it would cover much of the screen.
+    expect index == 0 and row > 0 and whole.size > size.0 * size.1 / 3
+    named = said.cut_text(" and ").0.count(", ") + 1
+    more = (pin_count - named).with_noun("more pin", "more pins")
+    expect said.starts_with("{around}{first_pins(named)} and {more}{advice}")
+  }
+
+  if row > 0 {
+    expect list.starts_with("{part_letter(row)} ")
+    expect listed_reasons(list)[0].starts_with(around) != others[row - 1].is_too_large
   }
 }
 
