@@ -18,6 +18,8 @@
 6. I don't lose work. Undo brings back exactly what I had, and a save that fails leaves a whole job.
 7. If I'm told that a pin is in the way, with no advice to repack, then repacking alone can't place
    that part.
+8. From 80 by 24 up, I can read on the screen why any part isn't placed, with the pins that it
+   concerns, by selecting it. Only a reason that's too long for the screen is shortened.
 
 ## Other rules
 - Stock passes from one saved job to the next job that's started from it. Two jobs that start from
@@ -29,6 +31,11 @@
 - Going back to an attempt brings back the pins that it had. Editing the parts, the stock or the
   options drops the attempts, and undo restores them.
 - After any change, panels that aren't placed go wherever there's room, on a new sheet if need be.
+- The list of unplaced parts takes up to half of the table's height, or more if its first part needs
+  it, and always leaves the table three rows. If the selected part's reason doesn't fit there, the
+  list goes right across the screen, and the drawing shrinks. Only then is the reason shortened.
+- While any part is unplaced, long part names are cut short in that list and at the foot, and the
+  message at the foot has at most three rows.
 - Dropping a panel pushes unpinned ones out of its way. A pin that's in the way refuses the drop.
 - A pinned panel can be moved or turned by hand, and stays pinned.
 - An edit that a pin couldn't survive is refused. Deleting a part deletes its pins with it.

@@ -63,7 +63,10 @@ fn draw_parts(edit frame: Frame, app: App) {
 fn describe_selection(app: App) -> Text {
   job = app.plan().job
   part = job.parts.get(app.selected.part) else return ""
-  name = "{app.selected.label()} {part.name}"
+
+  // While the foot's height is limited, a long name would push out what's said about the panel.
+  part_name = if app.shortfalls().is_empty() { part.name } else { short_name(part.name, 50) }
+  name = "{app.selected.label()} {part_name}"
   (index, placement) = app.plan().find(app.selected) else return "{name} isn't placed."
   "{name}: {describe_place(job, app.plan().sheets[index].id, placement)}"
 }

@@ -18,19 +18,34 @@ pub type Reason =
 // The unplaced panels of one part.
 pub data Shortfall { part: Size, panels: List<Panel>, reason: Reason }
 
-pub fn Reason.message(self) -> Text {
+pub fn Reason.pins(self) -> [Panel] {
+  match self {
+    :pins_in_the_way(pins, _) | :stock_is_full(pins) => pins
+    :no_stock | :too_large | :only_against_grain | :not_packed => []
+  }
+}
+
+// Any pins after the first `max_pins` are only counted.
+pub fn Reason.message(self, max_pins: Size = Size.largest()) -> Text {
   match self {
     :no_stock => "there's no stock yet"
     :too_large => "larger than any stock"
     :only_against_grain => "would fit only against its grain"
     :not_packed => "there's room, so repack"
     :pins_in_the_way(pins, repack_may_help) => {
+      verb = if pins.size == 1 { "is" } else { "are" }
       advice = if repack_may_help { ": repack or unpin" } else { "" }
-      "pinned {labels(pins)} {if pins.size == 1 { "is" } else { "are" }} in the way{advice}"
+      "pinned {list_pins(pins, max_pins)} {verb} in the way{advice}"
     }
     :stock_is_full([]) => "no room left: repack or add stock"
-    :stock_is_full(pins) => "no room left around pinned {labels(pins)}: repack, unpin or add stock"
+    :stock_is_full(pins) =>
+      "no room left around pinned {list_pins(pins, max_pins)}: repack, unpin or add stock"
   }
+}
+
+fn list_pins(pins: [Panel], max_pins: Size) -> Text {
+  if pins.size <= max_pins { return labels(pins) }
+  "{labels(pins[..max_pins])} and {(pins.size - max_pins).with_noun("more pin", "more pins")}"
 }
 
 pub fn shortfalls(plan: Plan) -> List<Shortfall> {

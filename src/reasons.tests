@@ -85,6 +85,14 @@ test "a pin isn't blamed if there's no spot for it that would help" {
     == ["no room left around pinned A1: repack, unpin or add stock"]
 }
 
+test "a shortened reason counts the pins that it leaves out, and keeps its advice" {
+  reason = Reason.pins_in_the_way([1, 2, 3].map(number => Panel { part: 0, number }), true)
+  expect reason.message(max_pins: 1) == "pinned A1 and 2 more pins are in the way: repack or unpin"
+  expect reason.message(max_pins: 2)
+    == "pinned A1, A2 and 1 more pin are in the way: repack or unpin"
+  expect reason.message(max_pins: 3) == "pinned A1, A2, A3 are in the way: repack or unpin"
+}
+
 type Twelfths = Int where 0 <= it <= 12
 type Inches = Int where 6 <= it <= 48
 type SheetNumber = Int where 1 <= it <= 3

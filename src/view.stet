@@ -1,8 +1,16 @@
 // What the screen shows, and what each key does.
 //
 // All of this runs again after every key, so it changes the state only inside a handler.
-part attempts_view, cuts_view, form_view, help_view, moving_view, parts_view, stock_view
+part attempts_view
+part cuts_view
+part form_view
+part help_view
+part moving_view
+part parts_view
+part stock_view
+part unplaced_view
 
+import printf { replace_control_chars }
 import extra/term_ui as ui
 import extra/tui { Frame, Key, Run, Style }
 import ./app { App, Attempt, Editing, Move, Notice, Tab }
@@ -13,6 +21,7 @@ import ./inventory
 import ./job { Job, part_letter }
 import ./layout
 import ./plan { Plan }
+import ./reasons { Shortfall }
 import ./steps { Step, all_steps }
 import ./summary
 
@@ -41,8 +50,23 @@ pub fn show(edit app: App, folder: Path) {
   handle_keys(edit app, folder)
 
   header(app)
-  ui.with_size((columns, _) => ui.row(height: :fill, () => {
-    ui.column(width: :fixed((columns * 3 / 8).clamp(42, 60)), () => {
+  ui.with_size((columns, rows) => body(edit app, columns, rows))
+  footer(app)
+  match app.mode {
+    :editing(editing) => form_dialog(edit app, editing)
+    :helping => help_dialog(edit app)
+    :quitting => quit_dialog(edit app, folder)
+    :browsing | :moving(_) => {}
+  }
+}
+
+// The unplaced parts go under the table, or right across the screen if the selected part's reason
+// needs that.
+fn body(edit app: App, columns: Size, rows: Size) {
+  table_columns = (columns * 3 / 8).clamp(42, 60)
+  under_table = list_unplaced(app, table_columns, rows)
+  ui.row(height: :fill, () => {
+    ui.column(width: :fixed(table_columns), () => {
       match app.tab {
         :parts => parts_table(edit app)
         :stock => stock_table(edit app)
@@ -50,7 +74,7 @@ pub fn show(edit app: App, folder: Path) {
         :cuts => cuts_table(edit app)
       }
 
-      unplaced_parts(app)
+      if under_table.is_whole { unplaced_panel(app, under_table) }
     })
 
     ui.canvas((edit frame) => match app.tab {
@@ -63,15 +87,9 @@ pub fn show(edit app: App, folder: Path) {
       :attempts => draw_attempt(edit frame, app)
       :cuts => draw_cut(edit frame, app)
     })
-  }))
+  })
 
-  footer(app)
-  match app.mode {
-    :editing(editing) => form_dialog(edit app, editing)
-    :helping => help_dialog(edit app)
-    :quitting => quit_dialog(edit app, folder)
-    :browsing | :moving(_) => {}
-  }
+  if not under_table.is_whole { unplaced_panel(app, list_unplaced(app, columns, rows)) }
 }
 
 fn quit_dialog(edit app: App, folder: Path) {
@@ -113,28 +131,29 @@ fn header(app: App) {
 }
 
 fn footer(app: App) {
-  if app.mode is :moving(move) {
-    describe_move(app, move)
-    return moving_hints(app)
-  }
+  // A long message mustn't crowd out the unplaced parts.
+  ui.column(height: if app.shown().shortfalls.is_empty() { :auto } else { :at_most(3) }, () => {
+    status(app)
+  })
 
-  if app.notice is some(notice) {
-    show_notice(notice)
-  } else {
-    ui.text(match app.tab {
-      :parts => describe_selection(app)
-      :stock => describe_stock(app)
-      :attempts => describe_attempt(app)
-      :cuts => describe_cut(app)
-    })
-  }
-
+  if app.mode is :moving(_) { return moving_hints(app) }
   hints(hints_for(app.tab))
   ui.row(() => {
     hints("r repack|u undo|z zoom|o options|s save|? help|q quit")
     if app.has_unsaved_changes() {
       ui.label("unsaved", style: Style { color: :yellow }, align: :right, width: :fill)
     }
+  })
+}
+
+fn status(app: App) {
+  if app.mode is :moving(move) { return describe_move(app, move) }
+  if app.notice is some(notice) { return show_notice(notice) }
+  ui.text(match app.tab {
+    :parts => describe_selection(app)
+    :stock => describe_stock(app)
+    :attempts => describe_attempt(app)
+    :cuts => describe_cut(app)
   })
 }
 
@@ -170,31 +189,6 @@ fn common_keys(edit app: App, folder: Path) {
   if ui.is_pressed(:char('q')) {
     if app.has_unsaved_changes() { app.ask_before_quitting() } else { ui.quit() }
   }
-}
-
-// The selected part comes first, so that its reason can be read however long the list is.
-fn unplaced_parts(app: App) {
-  shown = app.shown()
-  count = shown.unplaced_count()
-  if count == 0 { return }
-  in_order = shown.shortfalls.sorted_by(shortfall => shortfall.part != app.selected.part)
-  ui.panel(
-    "Not placed: {count.with_noun("panel", "panels")}",
-    height: :at_most(10),
-    border_style: alarming,
-    () => {
-      for shortfall in in_order.first_items(10) {
-        name = app.plan().job.parts[shortfall.part].name
-        ui.styled_text([
-          Run {
-            text: "{part_letter(shortfall.part)} {name} ×{shortfall.panels.size}: ",
-            style: alarming,
-          },
-          Run { text: shortfall.reason.message() },
-        ])
-      }
-    },
-  )
 }
 
 // Draws all of the sheets, or only the one at `focus` if the view is zoomed.

@@ -351,6 +351,26 @@ fn start_crowded(pin_count: PinCount, others: [Unplaced], size: (Int, Int)) -> T
   }
 }
 
+test "a reason goes right across the screen before it's shortened, however long the name is" {
+  var tester = start_crowded(
+    130,
+    List.filled(9, Unplaced { name: each(Name.all), is_too_large: false }),
+    (80, 24),
+  )
+  expect unplaced_list(tester.press(down)).ends_with(
+    " ×1: no room left around pinned {first_pins(130)}: repack, unpin or add stock 8 more parts: select one for its reason"
+  )
+}
+
+test "a reason that's too long for the screen counts its other pins, and the cut list has them all" {
+  io.make_folders("job")
+  var tester = start_crowded(500, [Unplaced { name: :short, is_too_large: false }], (80, 24))
+  expect unplaced_list(tester.press("")) == "1 more part: select it for its reason"
+  expect unplaced_list(tester.press(down + "s"))
+    == "B Top ×1: no room left around pinned {first_pins(146)} and 354 more pins: repack, unpin or add stock"
+  expect io.read_text("job/cut-list.txt").contains("pinned {first_pins(500)}: repack")
+}
+
 // What the list says of each part, after its name.
 fn listed_reasons(list: Str) -> List<Text> {
   list.split_text(" ×1: ").list()[1..].map(rest => Text(rest))
