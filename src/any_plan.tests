@@ -1,0 +1,130 @@
+// Generated plans as a user would leave them: in either unit, with any blade and sizes of stock,
+// and with panels that have been moved, turned, pinned and repacked.
+import ./arrange
+import ./carry
+import ./fill
+import ./job { Grain, Job, Part, Settings, Stock, StockKind }
+import ./layout { Panel, Placement }
+import ./length { Unit, inch, millimeter }
+import ./plan { Plan }
+import ./repack { repack }
+
+// Sizes are whole numbers of ticks, so that exact fits are common. The last two rulers are for
+// sizes that were typed in one unit and are shown, rounded, in the other.
+pub table Ruler | unit: Unit   | tick: Int       | real_blade: Int {
+  inches        | :inches      | inch            | inch / 8
+  sixteenths    | :inches      | 17 * inch / 16  | 98 * inch / 1000
+  millimeters   | :millimeters | 25 * millimeter | 3 * millimeter
+  decimals      | :millimeters | 25_050_000      | 2_400_000
+  as_inches     | :inches      | 25 * millimeter | 3 * millimeter
+  as_metric     | :millimeters | 65 * inch / 64  | inch / 8
+}
+
+pub type Blade = real | one_tick | three_ticks | knife
+
+type PartSide = Int where 1 <= it <= 48
+type StockSide = Int where 20 <= it <= 96
+type OffcutSide = Int where 1 <= it <= 24
+type Few = Int where 1 <= it <= 3
+type Twelfths = Int where 0 <= it <= 12
+
+pub data PartRow { length: PartSide, width: PartSide, quantity: Few, grain: Grain }
+pub data StockRow { length: StockSide, width: StockSide, count: Few, kind: StockKind }
+
+pub data AnyJob {
+  ruler: Ruler,
+  blade: Blade,
+  smallest_offcut: (OffcutSide, OffcutSide),
+  parts: [PartRow; 2],
+  more_parts: List<PartRow>,
+  stock: StockRow,
+  more_stock: List<StockRow>,
+}
+
+// Each row of stock has a name of its own, such as "Ply 0".
+pub fn AnyJob.job(self) -> Job {
+  tick = @ruler.tick
+  kerf = match @blade {
+    :real => @ruler.real_blade
+    :one_tick => tick
+    :three_ticks => 3 * tick
+    :knife => 0
+  }
+
+  (offcut_length, offcut_width) = (@smallest_offcut.0 * tick, @smallest_offcut.1 * tick)
+  var job = Job { settings: Settings { unit: @ruler.unit, kerf, offcut_length, offcut_width } }
+  for row in @parts[..] + @more_parts.first_items(4) {
+    PartRow { length, width, quantity, grain } = row
+    job.parts.push(Part {
+      name: "Part",
+      length: length * tick,
+      width: width * tick,
+      quantity,
+      grain,
+    })
+  }
+
+  for index, row in [@stock] + @more_stock.first_items(2) {
+    StockRow { length, width, count, kind } = row
+    job.stock.push(Stock {
+      name: "Ply {index}",
+      length: length * tick,
+      width: width * tick,
+      count,
+      kind,
+    })
+  }
+
+  job
+}
+
+// A panel that's put down some way across and down a sheet. The numbers count round the choices.
+pub data AnyDrop {
+  part: u8,
+  number: u8,
+  sheet: u8,
+  across: Twelfths,
+  down: Twelfths,
+  is_turned: Bool,
+  is_pinned: Bool,
+}
+
+// Fails if the program refuses the drop, as it does on top of a pin.
+pub fn AnyDrop.apply(self, plan: Plan) -> Plan {
+  (job, sheets) = (plan.job, carry.destinations(plan))
+  index = @part % job.parts.size
+  part = job.parts[index]
+  sheet = sheets[@sheet % sheets.size]
+  is_turned = if part.grain is :either { @is_turned } else { part.grain is :widthwise }
+  (bounds, shape) = (sheet.rect(job), part.rect(0, 0, is_turned))
+
+  // Like the arrow keys, it moves in steps that can be measured in the job's unit.
+  step = if job.settings.unit is :inches { inch / 16 } else { millimeter }
+  arrange.put_down(plan, sheet, Placement {
+    panel: Panel { part: index, number: 1 + @number % part.quantity },
+    x: along(bounds.length() - shape.length(), @across, step),
+    y: along(bounds.width() - shape.width(), @down, step),
+    is_turned,
+    is_pinned: @is_pinned,
+  })
+}
+
+fn along(room: Int, twelfths: Twelfths, step: Int) -> Int {
+  if room <= 0 { 0 } else if twelfths == 12 { room } else { room * twelfths / 12 / step * step }
+}
+
+pub data AnyPlan { job: AnyJob, drops: [AnyDrop; 3], is_repacked: Bool, later_drops: List<AnyDrop> }
+
+pub fn AnyPlan.plan(self) -> Plan {
+  var plan = fill.complete(@job.job(), [])
+  for drop in @drops {
+    plan = drop.apply(plan) catch _ { continue }
+  }
+
+  if @is_repacked { plan = repack(plan, 0, 1000) }
+  for drop in @later_drops.first_items(6) {
+    plan = drop.apply(plan) catch _ { continue }
+  }
+
+  plan
+}
