@@ -4,7 +4,7 @@ import ./arrange
 import ./carry
 import ./fill
 import ./job { Grain, Job, Part, Settings, Stock, StockKind }
-import ./layout { Panel, Placement }
+import ./layout { Panel, Placement, SheetId }
 import ./length { Unit, inch, millimeter }
 import ./plan { Plan }
 import ./repack { repack }
@@ -89,8 +89,8 @@ pub data AnyDrop {
   is_pinned: Bool,
 }
 
-// Fails if the program refuses the drop, as it does on top of a pin.
-pub fn AnyDrop.apply(self, plan: Plan) -> Plan {
+// It's never against the grain, but it may hang over the sheet's edge or land on a pin.
+pub fn AnyDrop.target(self, plan: Plan) -> (SheetId, Placement) {
   (job, sheets) = (plan.job, carry.destinations(plan))
   index = @part % job.parts.size
   part = job.parts[index]
@@ -100,13 +100,21 @@ pub fn AnyDrop.apply(self, plan: Plan) -> Plan {
 
   // Like the arrow keys, it moves in steps that can be measured in the job's unit.
   step = if job.settings.unit is :inches { inch / 16 } else { millimeter }
-  arrange.put_down(plan, sheet, Placement {
+  placement = Placement {
     panel: Panel { part: index, number: 1 + @number % part.quantity },
     x: along(bounds.length() - shape.length(), @across, step),
     y: along(bounds.width() - shape.width(), @down, step),
     is_turned,
     is_pinned: @is_pinned,
-  })
+  }
+
+  (sheet, placement)
+}
+
+// A drop that the program refuses leaves the plan as it was.
+pub fn AnyDrop.apply(self, plan: Plan) -> Plan {
+  (sheet, placement) = @target(plan)
+  arrange.put_down(plan, sheet, placement) catch _ { plan }
 }
 
 fn along(room: Int, twelfths: Twelfths, step: Int) -> Int {
@@ -117,14 +125,10 @@ pub data AnyPlan { job: AnyJob, drops: [AnyDrop; 3], is_repacked: Bool, later_dr
 
 pub fn AnyPlan.plan(self) -> Plan {
   var plan = fill.complete(@job.job(), [])
-  for drop in @drops {
-    plan = drop.apply(plan) catch _ { continue }
-  }
+  for drop in @drops { plan = drop.apply(plan) }
 
   if @is_repacked { plan = repack(plan, 0, 1000) }
-  for drop in @later_drops.first_items(6) {
-    plan = drop.apply(plan) catch _ { continue }
-  }
+  for drop in @later_drops.first_items(6) { plan = drop.apply(plan) }
 
   plan
 }

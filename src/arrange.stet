@@ -3,7 +3,7 @@
 import ./fill
 import ./guillotine
 import ./job { Job, allows }
-import ./layout { Panel, Placement, Sheet, SheetId }
+import ./layout { Panel, Placement, Sheet, SheetId, has_same_pins_except, lies_on }
 import ./plan { Plan }
 
 pub type Refusal =
@@ -49,6 +49,9 @@ fn keep_what_fits(
   take kept: List<Placement>,
   candidates: [Placement],
 ) -> List<Placement> {
+  claim every placement in old kept { result.has(placement) }
+  claim every placement in result { (old kept).has(placement) or candidates.has(placement) }
+
   // Usually they all can, and one look at the whole sheet is much quicker than one for each panel.
   all = kept + candidates
   follows_grain =
@@ -68,6 +71,10 @@ fn keep_what_fits(
 
 // The other panels on a sheet, which may be an unused one.
 pub fn neighbors(plan: Plan, sheet: SheetId, panel: Panel) -> List<Placement> {
+  claim every other: Placement {
+    result.has(other) == (lies_on(plan.sheets, sheet, other) and other.panel != panel)
+  }
+
   found = plan.sheets.first_where(used => used.id == sheet) else return []
   found.placements.filter(placement => placement.panel != panel)
 }
@@ -75,6 +82,14 @@ pub fn neighbors(plan: Plan, sheet: SheetId, panel: Panel) -> List<Placement> {
 // What the sheet would hold if the panel were put down here.
 pub fn make_room(plan: Plan, sheet: SheetId, placement: Placement) -> List<Placement>
     fails Refusal {
+  claim if succeeds {
+    result.has(placement) and every pin: Placement {
+      if pin.is_pinned and pin != placement {
+        result.has(pin) == (lies_on(plan.sheets, sheet, pin) and pin.panel != placement.panel)
+      }
+    }
+  }
+
   job = plan.job
   others = neighbors(plan, sheet, placement.panel)
   pins = others.filter(other => other.is_pinned)
@@ -89,13 +104,37 @@ pub fn make_room(plan: Plan, sheet: SheetId, placement: Placement) -> List<Place
 
 // Puts the panel here. Any that have to make way go wherever there's room.
 pub fn put_down(plan: Plan, sheet: SheetId, placement: Placement) -> Plan fails Refusal {
+  claim if succeeds {
+    result.job == plan.job and lies_on(result.sheets, sheet, placement)
+  }
+
+  claim if succeeds {
+    has_same_pins_except(result.sheets, plan.sheets, placement.panel)
+  }
+
   var sheets = plan.sheets.filter(other => other.id != sheet)
-  for edit other in sheets {
-    other.placements.retain(each => each.panel != placement.panel)
+  lift(edit sheets, placement.panel)
+  prove every id: SheetId, pin: Placement {
+    lies_on(sheets, id, pin)
+      == (id != sheet and pin.panel != placement.panel and lies_on(plan.sheets, id, pin))
   }
 
   sheets.push(Sheet { id: sheet, placements: make_room(plan, sheet, placement) })
+  prove has_same_pins_except(sheets, plan.sheets, placement.panel)
   fill.complete(plan.job, sheets)
+}
+
+fn lift(edit sheets: List<Sheet>, panel: Panel) {
+  claim every id: SheetId, other: Placement {
+    lies_on(sheets, id, other) == (other.panel != panel and lies_on(old sheets, id, other))
+  }
+
+  for edit sheet in sheets { sheet.placements.retain(each => each.panel != panel) }
+  prove sheets.size == (old sheets).size
+  prove every i in 0..sheets.size {
+    sheets[i].id == (old sheets)[i].id
+      and sheets[i].placements == (old sheets)[i].placements.filter(each => each.panel != panel)
+  }
 }
 
 // Carries the layout over to an edited job, whose parts and stock are in the same positions.

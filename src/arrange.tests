@@ -1,3 +1,4 @@
+import ./any_plan { AnyDrop, AnyPlan }
 import ./helpers { job_of, part, placed, sheet_of, stock }
 import ./length { inch }
 
@@ -89,4 +90,25 @@ test "removing a row leaves the later rows' panels where they were" {
   plan = remove_stock(remove_part(Plan.of(job, [sheet]), 0), 0)
   expect plan.sheets == [sheet_of([placed(0, 1, 50, 9, is_pinned: true)])]
   expect plan.job == job_of([part(30, 20)], [stock(96, 48)])
+}
+
+// The claims say what an accepted change does to the pins, and refusing them all would meet those.
+test "a drop is refused only if it couldn't be sawn with just the pins" (
+  drawn: AnyPlan,
+  drop: AnyDrop,
+) {
+  plan = drawn.plan()
+  (id, placement) = drop.target(plan)
+  there = plan.sheets.filter(sheet => sheet.id == id).flat_map(sheet => sheet.pins())
+  needed = Sheet { id, placements: there.filter(pin => pin.panel != placement.panel) + [placement] }
+  if is_plan(plan.job, [needed]) {
+    expect put_down(plan, id, placement) succeeds
+  } else {
+    expect put_down(plan, id, placement) fails _
+  }
+}
+
+fn is_plan(job: Job, sheets: [Sheet]) -> Bool {
+  _ = Plan.of(job, sheets) catch _ { return false }
+  true
 }

@@ -2,7 +2,9 @@
 import ./geometry { Rect }
 import ./guillotine
 import ./job { Job, Part }
-import ./layout { Panel, Placement, Sheet, SheetId, unplaced_panels, unused_sheet }
+import ./layout {
+  Panel, Placement, Sheet, SheetId, has_panels_of, has_pins_of, unplaced_panels, unused_sheet,
+}
 import ./plan { Plan }
 
 // Makes a plan of sheets that are known to be sawable, with every panel on it that there's room
@@ -10,24 +12,39 @@ import ./plan { Plan }
 pub fn complete(job: Job, take sheets: List<Sheet>) -> Plan {
   claim result.job == job
 
+  // It moves nothing, and pins nothing.
+  claim has_panels_of(result.sheets, old sheets)
+  claim has_pins_of(old sheets, result.sheets)
+
   sheets.retain(sheet => sheet.placements.size > 0)
   unplaced = unplaced_panels(job, sheets)
   by_part = unplaced.group_by(panel => panel.part).values()
   for panels in by_part.sorted_by(group => -job.parts[group[0].part].area()) {
+    invariant has_panels_of(sheets, old sheets) and has_pins_of(old sheets, sheets)
+
     place_all(job, edit sheets, job.parts[panels[0].part], panels.reversed())
   }
 
-  // In a fixed order, two layouts that look the same are equal.
+  prove has_panels_of(sheets, old sheets) and has_pins_of(old sheets, sheets)
+  put_in_order(edit sheets)
+  prove has_panels_of(sheets, old sheets) and has_pins_of(old sheets, sheets)
+  Plan.of(job, sheets) catch flaw { panic("a layout went wrong: {flaw.message}") }
+}
+
+// In a fixed order, two layouts that look the same are equal.
+fn put_in_order(edit sheets: List<Sheet>) {
+  claim has_panels_of(sheets, old sheets) and has_panels_of(old sheets, sheets)
+
   sheets.sort_by(sheet => (sheet.id.stock, sheet.id.number))
   for edit sheet in sheets {
     sheet.placements.sort_by(placement => (placement.panel.part, placement.panel.number))
   }
-
-  Plan.of(job, sheets) catch flaw { panic("a layout went wrong: {flaw.message}") }
 }
 
 // `waiting` holds panels of this one part, the first of them last.
 fn place_all(job: Job, edit sheets: List<Sheet>, part: Part, take waiting: List<Panel>) {
+  claim has_panels_of(sheets, old sheets) and has_pins_of(old sheets, sheets)
+
   for edit sheet in sheets { fill_sheet(job, edit sheet, part, edit waiting) }
   while not waiting.is_empty() and fresh_sheet(job, sheets, part) is some(id) {
     var sheet = Sheet { id, placements: [] }
@@ -54,6 +71,12 @@ pub fn gaps_for(job: Job, part: Part, sheet: SheetId, placements: [Placement]) -
 }
 
 fn fill_sheet(job: Job, edit sheet: Sheet, part: Part, edit waiting: List<Panel>) {
+  claim sheet.id == old sheet.id
+  claim every placement in old sheet.placements { sheet.placements.has(placement) }
+  claim every placement in sheet.placements {
+    if placement.is_pinned { (old sheet.placements).has(placement) }
+  }
+
   kerf = job.settings.kerf
   while not waiting.is_empty() {
     gap = gaps_for(job, part, sheet.id, sheet.placements).min_by(gap => gap.area()) else return

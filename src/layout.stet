@@ -59,3 +59,34 @@ pub fn unused_sheet(job: Job, sheets: [Sheet], stock: Size) -> SheetId? {
 
   SheetId { stock, number: 1 + try is_used.find(false) }
 }
+
+// The panel is on that very sheet, at that spot and that way round, and is pinned or not as it
+// says.
+pub spec fn lies_on(sheets: [Sheet], id: SheetId, placement: Placement) -> Bool {
+  any sheet in sheets { sheet.id == id and sheet.placements.has(placement) }
+}
+
+// Each panel in `earlier` is just as it was.
+pub spec fn has_panels_of(sheets: [Sheet], earlier: [Sheet]) -> Bool {
+  every was in earlier {
+    every placement in was.placements { lies_on(sheets, was.id, placement) }
+  }
+}
+
+// Each panel that's pinned in `earlier` is just as it was.
+pub spec fn has_pins_of(sheets: [Sheet], earlier: [Sheet]) -> Bool {
+  every was in earlier {
+    every placement in was.placements {
+      if placement.is_pinned { lies_on(sheets, was.id, placement) }
+    }
+  }
+}
+
+// No other panel has been pinned or unpinned, and no other pin has moved.
+pub spec fn has_same_pins_except(sheets: [Sheet], earlier: [Sheet], panel: Panel) -> Bool {
+  every id: SheetId, pin: Placement {
+    if pin.is_pinned and pin.panel != panel {
+      lies_on(sheets, id, pin) == lies_on(earlier, id, pin)
+    }
+  }
+}

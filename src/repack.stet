@@ -1,6 +1,6 @@
 // Repacks everything that isn't pinned.
 import ./fill
-import ./layout { Sheet }
+import ./layout { Sheet, has_pins_of }
 import ./plan { Plan }
 import ./search
 
@@ -38,16 +38,4 @@ fn keeps_pins(sheets: [Sheet], earlier: [Sheet]) -> Bool {
     not placement.is_pinned
       or sheets.any(sheet => sheet.id == was.id and sheet.placements.has(placement))
   }))
-}
-
-// Each panel that's pinned in `earlier` is pinned on the same sheet, at the same spot and the same
-// way round.
-pub spec fn has_pins_of(sheets: [Sheet], earlier: [Sheet]) -> Bool {
-  every was in earlier {
-    every placement in was.placements {
-      if placement.is_pinned {
-        any sheet in sheets { sheet.id == was.id and sheet.placements.has(placement) }
-      }
-    }
-  }
 }
