@@ -3,7 +3,7 @@
 import ./fill
 import ./guillotine
 import ./job { Job, allows }
-import ./layout { Panel, Placement, Sheet, SheetId, has_same_pins_except, lies_on }
+import ./layout { Panel, Placement, Sheet, SheetId, has_same_pins, has_same_pins_except, lies_on }
 import ./plan { Plan }
 
 pub type Refusal =
@@ -139,45 +139,93 @@ fn lift(edit sheets: List<Sheet>, panel: Panel) {
 
 // Carries the layout over to an edited job, whose parts and stock are in the same positions.
 pub fn change_job(sheets: [Sheet], job: Job) -> Plan fails Refusal {
+  claim if succeeds { result.job == job and has_same_pins(result.sheets, sheets) }
+
   var carried = List<Sheet>()
-  for sheet in sheets {
-    is_wanted = sheet.placements.map(placement => {
-      sheet.id.number <= job.stock[sheet.id.stock].count
-        and placement.panel.number <= job.parts[placement.panel.part].quantity
-    })
+  for sheet in sheets { carried.push(carry_over(sheet, job)) }
+  prove has_same_pins(carried, sheets)
+  fill.complete(job, carried)
+}
 
-    var pins = List<Placement>(), loose = List<Placement>()
-    for index, placement in sheet.placements {
-      if not placement.is_pinned {
-        if is_wanted[index] { loose.push(placement) }
-      } else if is_wanted[index] and refusal(job, sheet.id, pins, placement) is none {
-        pins.push(placement)
-      } else {
-        fail Refusal.would_move_pin(placement.panel)
-      }
+fn carry_over(sheet: Sheet, job: Job) -> Sheet fails Refusal {
+  claim if succeeds {
+    result.id == sheet.id and every pin: Placement {
+      if pin.is_pinned { result.placements.has(pin) == sheet.placements.has(pin) }
     }
-
-    carried.push(Sheet { id: sheet.id, placements: keep_what_fits(job, sheet.id, pins, loose) })
   }
 
-  fill.complete(job, carried)
+  is_wanted = sheet.placements.map(placement => {
+    sheet.id.number <= job.stock[sheet.id.stock].count
+      and placement.panel.number <= job.parts[placement.panel.part].quantity
+  })
+
+  var pins = List<Placement>(), loose = List<Placement>()
+  for index, placement in sheet.placements {
+    invariant pins == sheet.placements[..index].filter(each => each.is_pinned)
+    invariant every each in loose { not each.is_pinned }
+
+    if not placement.is_pinned {
+      if is_wanted[index] { loose.push(placement) }
+    } else if is_wanted[index] and refusal(job, sheet.id, pins, placement) is none {
+      pins.push(placement)
+    } else {
+      fail Refusal.would_move_pin(placement.panel)
+    }
+  }
+
+  Sheet { id: sheet.id, placements: keep_what_fits(job, sheet.id, pins, loose) }
 }
 
 // The part's panels go with it, pinned or not.
 pub fn remove_part(plan: Plan, index: Size) -> Plan {
+  claim result.job.parts == plan.job.parts[..index] + plan.job.parts[index + 1..]
+  claim result.job.stock == plan.job.stock and result.job.settings == plan.job.settings
+  claim has_pins_without_part(result.sheets, plan.sheets, index)
+
   var job = plan.job, sheets = plan.sheets
   _ = job.parts.remove(index)
-  for edit sheet in sheets {
-    sheet.placements.retain(placement => placement.panel.part != index)
-    for edit placement in sheet.placements {
-      if placement.panel.part > index { placement.panel.part -= 1 }
-    }
+  for edit sheet in sheets { sheet.placements = without_part(sheet.placements, index) }
+  prove sheets.size == plan.sheets.size
+  prove every i in 0..sheets.size {
+    sheets[i].id == plan.sheets[i].id
+      and is_without_part(sheets[i].placements, plan.sheets[i].placements, index)
   }
 
+  prove has_pins_without_part(sheets, plan.sheets, index)
   fill.complete(job, sheets)
 }
 
+fn without_part(take placements: List<Placement>, index: Size) -> List<Placement> {
+  claim is_without_part(result, old placements, index)
+
+  placements.retain(placement => placement.panel.part != index)
+  spec kept = placements
+  for edit placement in placements {
+    if placement.panel.part > index { placement.panel.part -= 1 }
+  }
+
+  prove placements.size == kept.size
+  prove every i in 0..kept.size {
+    has_moved_up(placements[i].panel.part, kept[i].panel.part, index)
+      and placements[i] == with_part(kept[i], placements[i].panel.part)
+  }
+
+  placements
+}
+
 pub fn remove_stock(plan: Plan, index: Size) -> Plan fails Refusal {
+  claim fails == any sheet in plan.sheets {
+    sheet.id.stock == index and sheet.placements.any(placement => placement.is_pinned)
+  }
+
+  claim if succeeds {
+    result.job.stock == plan.job.stock[..index] + plan.job.stock[index + 1..]
+      and result.job.parts == plan.job.parts
+      and result.job.settings == plan.job.settings
+  }
+
+  claim if succeeds { has_pins_without_stock(result.sheets, plan.sheets, index) }
+
   if plan.pinned_sheets().first_where(sheet => sheet.id.stock == index) is some(sheet) {
     fail Refusal.would_move_pin(sheet.placements[0].panel)
   }
@@ -189,4 +237,39 @@ pub fn remove_stock(plan: Plan, index: Size) -> Plan fails Refusal {
   }
 
   fill.complete(job, sheets)
+}
+
+// Where the row that was at `was` is, once the row at `removed` has gone.
+spec fn has_moved_up(now: Int, was: Int, removed: Int) -> Bool {
+  if was < removed { now == was } else { was > removed and now == was - 1 }
+}
+
+// The pins are just those of the other parts, and only their letters have changed.
+pub spec fn has_pins_without_part(sheets: [Sheet], earlier: [Sheet], removed: Int) -> Bool {
+  every id: SheetId, pin: Placement, part: Size {
+    if pin.is_pinned and has_moved_up(part, pin.panel.part, removed) {
+      lies_on(earlier, id, pin) == lies_on(sheets, id, with_part(pin, part))
+    }
+  }
+}
+
+spec fn is_without_part(placements: [Placement], earlier: [Placement], removed: Int) -> Bool {
+  every was: Placement, part: Size {
+    if has_moved_up(part, was.panel.part, removed) {
+      earlier.has(was) == placements.has(with_part(was, part))
+    }
+  }
+}
+
+spec fn with_part(placement: Placement, part: Size) -> Placement {
+  Placement { ..placement, panel: Panel { ..placement.panel, part } }
+}
+
+// The pins are just those that there were on the other rows of stock, on the same sheets.
+pub spec fn has_pins_without_stock(sheets: [Sheet], earlier: [Sheet], removed: Int) -> Bool {
+  every id: SheetId, pin: Placement, stock: Size {
+    if pin.is_pinned and has_moved_up(stock, id.stock, removed) {
+      lies_on(earlier, id, pin) == lies_on(sheets, SheetId { ..id, stock }, pin)
+    }
+  }
 }

@@ -1,4 +1,4 @@
-import ./any_plan { AnyDrop, AnyPlan }
+import ./any_plan { AnyDrop, AnyJob, AnyPlan }
 import ./helpers { job_of, part, placed, sheet_of, stock }
 import ./length { inch }
 
@@ -111,4 +111,23 @@ test "a drop is refused only if it couldn't be sawn with just the pins" (
 fn is_plan(job: Job, sheets: [Sheet]) -> Bool {
   _ = Plan.of(job, sheets) catch _ { return false }
   true
+}
+
+type Row = part(u8) | stock(u8) | settings
+
+test "an edit is refused only if the pins couldn't stay" (drawn: AnyPlan, row: Row, other: AnyJob) {
+  plan = drawn.plan()
+  entered = AnyJob { ..other, ruler: drawn.job.ruler }.job()
+  var job = copy plan.job
+  match row {
+    :part(index) => job.parts[index % plan.job.parts.size] = entered.parts[0]
+    :stock(index) => job.stock[index % plan.job.stock.size] = entered.stock[0]
+    :settings => job.settings = entered.settings
+  }
+
+  if is_plan(job, plan.pinned_sheets()) {
+    expect change_job(plan.sheets, job).pinned_sheets() == plan.pinned_sheets()
+  } else {
+    expect change_job(plan.sheets, job) fails :would_move_pin(_)
+  }
 }

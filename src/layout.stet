@@ -82,6 +82,11 @@ pub spec fn has_pins_of(sheets: [Sheet], earlier: [Sheet]) -> Bool {
   }
 }
 
+// No panel has been pinned or unpinned, and no pin has moved.
+pub spec fn has_same_pins(sheets: [Sheet], earlier: [Sheet]) -> Bool {
+  has_pins_of(sheets, earlier) and has_pins_of(earlier, sheets)
+}
+
 // No other panel has been pinned or unpinned, and no other pin has moved.
 pub spec fn has_same_pins_except(sheets: [Sheet], earlier: [Sheet], panel: Panel) -> Bool {
   every id: SheetId, pin: Placement {

@@ -3,7 +3,7 @@
 import ./geometry { Rect }
 import ./guillotine
 import ./job { Job, Part, allows }
-import ./layout { Panel, Placement, Sheet, SheetId, placed_panels, unplaced_panels }
+import ./layout { Panel, Placement, Sheet, SheetId, has_same_pins, placed_panels, unplaced_panels }
 import ./length { millimeter }
 import ./saw { Sawing }
 
@@ -105,6 +105,11 @@ pub fn Plan.unplaced(self) -> List<Panel> { unplaced_panels(@job, @sheets) }
 
 // The sheets that have pins, with nothing else on them.
 pub fn Plan.pinned_sheets(self) -> List<Sheet> {
+  claim has_same_pins(result, @sheets)
+  claim every sheet in result {
+    sheet.placements.size > 0 and sheet.placements.all(placement => placement.is_pinned)
+  }
+
   @sheets
     .map(sheet => Sheet { id: sheet.id, placements: sheet.pins() })
     .filter(sheet => sheet.placements.size > 0)
