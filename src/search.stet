@@ -5,7 +5,7 @@ import random { Rng }
 import ./geometry { Axis, Rect }
 import ./guillotine
 import ./job { Job, Part }
-import ./layout { Panel, Placement, Sheet, SheetId, unplaced_panels, unused_sheet }
+import ./layout { Panel, Placement, Sheet, SheetId, has_same_pins, unplaced_panels, unused_sheet }
 
 // A panel in the corner of `space`. Whatever else is in that space was put there after it.
 data Spot { part: Size, is_turned: Bool, space: Rect }
@@ -31,13 +31,15 @@ const last_temperature = 0.0001
 // `pinned` has the sheets that have pins, with nothing else on them. `effort` is roughly how
 // many places it may try. It's not a time, so that the same seed always gives the same layout.
 pub fn pack(job: Job, pinned: [Sheet], seed: Int, effort: Size) -> List<Sheet> {
+  claim has_same_pins(result, pinned)
+
   var rng = random.new(seed)
   panels = unplaced_panels(job, pinned)
   problem = Problem {
     job,
     divisions: pinned.map(sheet => divisions_around(job, sheet, edit rng)),
     largest_area: job.stock.map(stock => float_area(stock.rect())).max_by(area => area)
-      else return [],
+      else return copy pinned,
   }
 
   var packing = Packing {
@@ -266,6 +268,8 @@ fn Problem.reward(self, packing: Packing) -> F64 {
 
 // Gives each spot one of `panels`, and each bin a sheet, with the fullest first.
 fn to_sheets(job: Job, pinned: [Sheet], panels: [Panel], bins: [Bin]) -> List<Sheet> {
+  claim has_same_pins(result, pinned)
+
   var sheets = copy pinned, unused = panels.reversed().group_by(panel => panel.part)
   for bin in bins.sorted_by(bin => -bin.spots.sum(spot => job.parts[spot.part].area())) {
     if bin.pinned is none {
