@@ -6,7 +6,7 @@ import ./carry { Carry, Outlook }
 import ./form { Answer, Form }
 import ./geometry { Axis }
 import ./history { History }
-import ./layout { Panel, Placement, labels }
+import ./layout { Panel, Placement, Sheet, has_same_pins, has_same_pins_except, labels }
 import ./length { Side, inch, millimeter }
 import ./plan { Plan, Score }
 import ./reasons { Shortfall, shortfalls }
@@ -43,6 +43,23 @@ pub type App {
   pub notice: Notice? = none,
   pub is_zoomed: Bool = false,
 }
+  // No other action moves a pin, releases one or adds one. The first five say which pins they may
+  // change, and the rest bring back a whole layout.
+  claim every pub method except [
+    toggle_pin,
+    put_down,
+    turn,
+    remove_part,
+    remove_stock,
+    use_attempt,
+    recover,
+    undo,
+    redo,
+  ] {
+    has_same_pins(sheets_in_use(@history), sheets_in_use(old @history))
+  }
+
+spec fn sheets_in_use(history: History<Version>) -> [Sheet] { history.current.in_use.plan.sheets }
 
 // `effort` is how hard a repack searches.
 pub fn App.new(work: Work, effort: Size) -> App {
@@ -51,6 +68,8 @@ pub fn App.new(work: Work, effort: Size) -> App {
 }
 
 fn attempt_of(take plan: Plan) -> Frozen<Attempt> {
+  claim result.plan.value == old plan
+
   Frozen.of(Attempt { shortfalls: shortfalls(plan), score: plan.score(), plan: Frozen.of(plan) })
 }
 
@@ -72,6 +91,8 @@ pub fn App.cancel(edit self) { @mode = :browsing }
 
 // Attempts at another job can't be compared with this one, so editing the job drops them.
 fn App.commit(edit self, take plan: Plan) {
+  claim @plan() == old plan
+
   attempts: List<Frozen<Attempt>> = if plan.job == @plan().job {
     @history.current.attempts
   } else {
@@ -82,6 +103,8 @@ fn App.commit(edit self, take plan: Plan) {
 }
 
 fn App.record(edit self, take version: Version) {
+  claim @history.current == old version
+
   if version != @history.current { @history.record(version) }
   @reset_selections()
 }
@@ -143,6 +166,8 @@ pub fn App.step_sheet(edit self, by: Int) {
 }
 
 pub fn App.toggle_pin(edit self) {
+  claim has_same_pins_except(@plan().sheets, old @plan().sheets, old @selected)
+
   (index, placement) =
     @plan().find(@selected) else return @warn("Only a panel that's on a sheet can be pinned.")
   toggled = Placement { ..placement, is_pinned: not placement.is_pinned }

@@ -65,12 +65,18 @@ pub fn App.submit(edit self) -> Size? {
 }
 
 pub fn App.remove_part(edit self) {
+  claim @plan() == old @plan()
+    or arrange.has_pins_without_part(@plan().sheets, old @plan().sheets, old @selected.part)
+
   name = (@plan().job.parts.get(@selected.part) else return).name
   @say("Removed {name}. u brings it back.")
   @commit(arrange.remove_part(@plan(), @selected.part))
 }
 
 pub fn App.remove_stock(edit self) {
+  claim @plan() == old @plan()
+    or arrange.has_pins_without_stock(@plan().sheets, old @plan().sheets, old @selected_stock)
+
   if @is_offcut_selected() { return @warn(offcut_warning) }
   name = (@plan().job.stock.get(@selected_stock) else return).name
   plan = arrange.remove_stock(@plan(), @selected_stock) catch reason {

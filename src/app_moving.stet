@@ -52,6 +52,8 @@ pub fn App.carry_to_next_sheet(edit self, is_forward: Bool) {
 // A panel that's lying on a sheet turns where it is if there's room. Otherwise it's picked up, for
 // the user to find a place.
 pub fn App.turn(edit self) {
+  claim has_same_pins_except(@plan().sheets, old @plan().sheets, old @selected)
+
   was_lying = @held() is none and @plan().find(@selected) is not none
   var held = @held() else @selected_as_carry() else return
   held.turn(@plan()) catch reason { return @warn(reason.message()) }
@@ -62,6 +64,12 @@ pub fn App.turn(edit self) {
 
 // A panel that was pinned stays pinned in its new place.
 pub fn App.put_down(edit self, pins_it: Bool) {
+  claim if old @held() is some(carried) {
+    has_same_pins_except(@plan().sheets, old @plan().sheets, carried.placement.panel)
+  } else {
+    @plan() == old @plan()
+  }
+
   held = @held() else return
   placement = Placement { ..held.placement, is_pinned: pins_it or held.placement.is_pinned }
   plan = arrange.put_down(@plan(), held.sheet, placement) catch reason {
