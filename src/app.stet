@@ -59,6 +59,16 @@ pub type App {
     has_same_pins(sheets_in_use(@history), sheets_in_use(old @history))
   }
 
+  // Whatever an action does to the job, the layout or the attempts is one step to undo.
+  claim every pub method except [undo, redo] {
+    @history == old @history
+      or (@history.past == old @history.past + [old @history.current]
+        and @history.future.is_empty())
+  }
+
+  // Only a save can make the work count as saved.
+  claim every pub method except [save] { @saved == old @saved }
+
 spec fn sheets_in_use(history: History<Version>) -> [Sheet] { history.current.in_use.plan.sheets }
 
 // `effort` is how hard a repack searches.
@@ -125,11 +135,25 @@ fn App.reset_selections(edit self) {
 }
 
 pub fn App.undo(edit self) {
+  claim if (old @history.past).is_empty() {
+    @history == old @history
+  } else {
+    @history.past + [@history.current] == old @history.past
+      and @history.future == old @history.future + [old @history.current]
+  }
+
   if @history.undo() { @say("Undone. U redoes it.") } else { @warn("There's nothing to undo.") }
   @reset_selections()
 }
 
 pub fn App.redo(edit self) {
+  claim if (old @history.future).is_empty() {
+    @history == old @history
+  } else {
+    @history.future + [@history.current] == old @history.future
+      and @history.past == old @history.past + [old @history.current]
+  }
+
   if @history.redo() { @say("Redone.") } else { @warn("There's nothing to redo.") }
   @reset_selections()
 }

@@ -24,6 +24,10 @@ pub fn App.recover(edit self, work: Work) {
 
 // Returns whether it succeeded.
 pub fn App.save(edit self, folder: Path) -> Bool {
+  claim @history == old @history
+  claim if result { storage.save returned _ }
+  claim @saved == if result { @history.current } else { old @saved }
+
   @mode = :browsing
   storage.save(folder, @work()) catch e {
     @warn("Not saved: {e}")
