@@ -1,9 +1,11 @@
 // These tests type into the view with no terminal, and read its screen.
 import io
 import system { FakeDisk }
+import ./any_plan { AnyPlan }
 import ./fill
 import ./helpers { AnyPart, AnyStock, any_job, job_of, part, placed, sheet_of, stock }
 import ./job { Part, Stock, default_settings }
+import ./reasons
 import ./sample
 import ./storage { Work }
 
@@ -474,4 +476,95 @@ test "whatever is typed, repacking keeps the pins, nothing goes missing and undo
   _ = tester.press(escape)
   _ = tester.press("u".repeat(100))
   expect tester.app.work() == first and not tester.app.has_unsaved_changes()
+}
+
+// An arrow is three bytes, and any other key that an Action sends is one.
+fn single_keys(keys: Str) -> List<Text> {
+  var singles = List<Text>(), at = 0
+  while at < keys.size {
+    size = if keys[at..].starts_with("\x1b[") { 3 } else { 1 }
+    singles.push(keys[at..at + size])
+    at += size
+  }
+
+  singles
+}
+
+// Undo as the user sees it: all that they've had, in order, and which of those they have now.
+type Timeline { works: List<Work>, now: Size = 0, saved: Work }
+
+// Presses the keys one at a time, and compares the program with the timeline after each.
+fn Timeline.follow(edit self, edit tester: Tester, keys: Str) {
+  for key in single_keys(keys) {
+    command = if tester.app.mode is :browsing { key[..] } else { "" }
+    _ = tester.press(key)
+    work = tester.app.work()
+    match command {
+      "u" => if @now > 0 { @now -= 1 }
+      "U" => if @now + 1 < @works.size { @now += 1 }
+      "s" => @saved = @works[@now]
+      else => if work != @works[@now] {
+        @now += 1
+        @works = @works[..@now] + [copy work]
+      }
+    }
+
+    expect work == @works[@now]
+    expect tester.app.shortfalls() == reasons.shortfalls(work.plan)
+    expect tester.app.has_unsaved_changes() == (work != @saved)
+  }
+}
+
+type Few = Int where 0 <= it <= 3
+
+type Doing =
+  | any_action(Action)
+  | pin_and_repack
+  | use_attempt(rows_up: Few)
+  | delete_attempt(rows_up: Few)
+  | undo(Few)
+  | redo(Few)
+  | save
+
+test "undo and redo go back and forth through exactly what there was, attempts included" (
+  drawn: AnyPlan,
+  doings: [Doing; 10],
+) {
+  set_time_limit(120s)
+  io.make_folders("job")
+  first = Work { plan: drawn.plan() }
+  var tester = Tester { app: App.new(first, 1000), session: ui.Session.new((80, 24)) }
+  var timeline = Timeline { works: [first], saved: first }
+
+  // There are soon several attempts, since each has other pins.
+  for doing in [Doing.pin_and_repack, :pin_and_repack] + doings[..] {
+    match doing {
+      :any_action(action) => timeline.follow(edit tester, action.keys)
+      :pin_and_repack => timeline.follow(edit tester, "{escape}1{right}pr")
+      :use_attempt(rows_up) => {
+        timeline.follow(edit tester, "{escape}3{up.repeat(rows_up)}")
+        (listed, chosen) = (tester.app.attempts(), tester.app.shown())
+        timeline.follow(edit tester, "\r")
+        expect tester.app.plan() == chosen.plan.value and tester.app.attempts() == listed
+      }
+      :delete_attempt(rows_up) => {
+        timeline.follow(edit tester, "{escape}3{up.repeat(rows_up)}")
+        (listed, chosen) = (tester.app.attempts(), tester.app.shown())
+        in_use = copy tester.app.plan()
+        timeline.follow(edit tester, "d")
+        expect tester.app.plan() == in_use
+        expect tester.app.attempts()
+          == listed.filter(each => each != chosen or each.plan.value == in_use)
+      }
+      :undo(count) => timeline.follow(edit tester, escape + "u".repeat(count))
+      :redo(count) => timeline.follow(edit tester, escape + "U".repeat(count))
+      :save => {
+        timeline.follow(edit tester, escape + "s")
+        expect storage.load("job") == tester.app.work()
+      }
+    }
+  }
+
+  count = timeline.works.size
+  timeline.follow(edit tester, escape + "u".repeat(count) + "U".repeat(count))
 }
