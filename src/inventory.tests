@@ -1,3 +1,4 @@
+import ./any_plan { AnyPlan }
 import ./fill
 import ./helpers { AnyPart, AnyStock, any_job, job_of, part, stock }
 
@@ -29,4 +30,62 @@ test "no wood appears from nowhere, and no untouched sheet is lost" (
   expect left.filter(row => row.name == "Ply").sum(row => row.count) + plan.sheets.size
     == job.stock.sum(row => row.count)
   expect left.count(row => row.name == "Ply offcut") == plan.all_offcuts().size
+}
+
+// What's lying around once this sheet is sawn and its panels are taken away, scrap included.
+fn wood_left_over(plan: Plan, index: Size) -> List<Rect> {
+  (job, sheet) = (plan.job, plan.sheets[index])
+  var bench: List<Rect> = [sheet.id.rect(job)]
+  for cut in plan.sawings[index].cuts {
+    board = bench.remove(bench.find(cut.board) else panic("it's on the bench"))
+    beyond = cut.at + job.settings.kerf
+    bench.extend(match cut.axis {
+      :x => [Rect { ..board, right: cut.at }, Rect { ..board, left: beyond }]
+      :y => [Rect { ..board, bottom: cut.at }, Rect { ..board, top: beyond }]
+    })
+  }
+
+  bench.filter(piece => not sheet.rects(job).has(piece))
+}
+
+fn in_order(rows: [Stock]) -> List<Stock> {
+  rows.sorted_by(row => (row.name[..], row.length, row.width))
+}
+
+test "the stock that's left is the uncut sheets, and each piece on the bench that's worth keeping" (
+  drawn: AnyPlan,
+) {
+  plan = drawn.plan()
+  settings = plan.job.settings
+  least_long = max(settings.offcut_length, settings.offcut_width)
+  least_short = min(settings.offcut_length, settings.offcut_width)
+
+  var expected = List<Stock>()
+  for index, row in plan.job.stock {
+    var uncut = 0
+    for number in 1..=row.count {
+      at = plan.sheets.find_where(
+        sheet => sheet.id.stock == index and sheet.id.number == number
+      ) else {
+        uncut += 1
+        continue
+      }
+
+      for piece in wood_left_over(plan, at) {
+        (length, width) = (piece.right - piece.left, piece.bottom - piece.top)
+        if max(length, width) < least_long or min(length, width) < least_short { continue }
+        expected.push(Stock {
+          name: "Ply {index} offcut",
+          length,
+          width,
+          count: 1,
+          kind: :leftover,
+        })
+      }
+    }
+
+    if uncut > 0 { expected.push(Stock { ..row, count: uncut }) }
+  }
+
+  expect in_order(stock_left(plan)) == in_order(expected)
 }

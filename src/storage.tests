@@ -1,5 +1,6 @@
 import sim
 import system { FakeDisk }
+import ./any_plan { AnyPlan }
 import ./fill
 import ./helpers { AnyPart, AnyStock, any_job, job_of, part, stock }
 
@@ -24,6 +25,22 @@ test "however often a job is saved and opened, its offcut is added once" {
   for _ in 0..3 { save("job", load("job") else panic("it was saved")) }
   expect job_after("job")?.stock
     == [stock(96, 48, 2), Stock { ..stock(35, 48, 1, :leftover), name: "Ply offcut" }]
+}
+
+test "pins and hand moves come back, and the next job gets the stock that the last save left" (
+  drawn: AnyPlan,
+) {
+  plan = drawn.plan()
+  earlier = fill.complete(plan.job, [])
+  work = Work { plan, attempts: [earlier] }
+  io.make_folders("job")
+  save("job", Work { plan: earlier })
+  for _ in 0..2 {
+    save("job", work)
+    expect load("job") == work
+    expect job_after("job")
+      == Job { settings: plan.job.settings, stock: inventory.stock_left(plan) }
+  }
 }
 
 test "a file that's damaged, or whose layout can't be sawn, is refused" {
