@@ -1,3 +1,5 @@
+import ./any_plan { AnyPlan }
+import ./geometry { Rect }
 import ./helpers { job_of, part, placed, sheet_of, stock }
 import ./job { Part, Stock }
 
@@ -32,4 +34,182 @@ test "a name can't send codes to the printer" {
   )
   text = write(Plan.of(job, [sheet_of([placed(0, 1, 0, 0)])]))
   expect not text.has('\x1b') and not text.has('\x0c') and text.contains("It needs no cuts.")
+}
+
+// The rest of this file saws on paper. It reads only the printed words, with its own arithmetic.
+
+// A printed length in nanometers, and how far out it may be if it's marked as rounded.
+data Reading { length: Int, doubt: Int }
+
+table Scale   | one: Int   | rounding: Int {
+  inches      | 25_400_000 | 25_400_000 / 128 + 1
+  millimeters | 1_000_000  | 50_000
+}
+
+fn whole(digits: Str) -> Int { digits.to_int() else panic("\"{digits}\" isn't a number") }
+
+fn Scale.read(self, text: Str) -> Reading {
+  var length = 0
+  for word in text.trim_prefix("~").words() {
+    length += match (word.cut('/'), word.cut('.')) {
+      ((above, some(below)), _) => @one * whole(above) / whole(below)
+      (_, (units, some(places))) => @one * whole(units + places) / Int(10).pow(places.size)
+      else => @one * whole(word)
+    }
+  }
+
+  Reading { length, doubt: if text.starts_with("~") { @rounding } else { 0 } }
+}
+
+// A piece of wood, where it was in its sheet, and how far out rounding may have put its edges.
+data Piece { rect: Rect, doubt: Int = 0 }
+
+fn Piece.is_at(self, rect: Rect) -> Bool {
+  [
+    @rect.left - rect.left,
+    @rect.top - rect.top,
+    @rect.right - rect.right,
+    @rect.bottom - rect.bottom,
+  ].all(error => error.abs() <= @doubt)
+}
+
+// Whether it's the size that a text such as "24 × 11 1/2" gives, along the grain and then across.
+fn Piece.measures(self, size: Str, scale: Scale) -> Bool {
+  (along, some(across)) = size.cut_text(" × ") else return false
+  [
+    (scale.read(along), @rect.right - @rect.left),
+    (scale.read(across), @rect.bottom - @rect.top),
+  ].all(((said, real)) => (said.length - real).abs() <= said.doubt + 2 * @doubt)
+}
+
+// Returns the two sides of a cut that's just beyond `measure` from this edge, each with its name.
+fn Piece.saw(self, edge: Str, measure: Reading, blade: Reading) -> List<(Text, Piece)> {
+  Rect { left, top, right, bottom } = @rect
+  (kept, lost) = (measure.length, measure.length + blade.length)
+  (first, second) = match edge {
+    "left" => (Rect { ..@rect, right: left + kept }, Rect { ..@rect, left: left + lost })
+    "right" => (Rect { ..@rect, right: right - lost }, Rect { ..@rect, left: right - kept })
+    "top" => (Rect { ..@rect, bottom: top + kept }, Rect { ..@rect, top: top + lost })
+    else => (Rect { ..@rect, bottom: bottom - lost }, Rect { ..@rect, top: bottom - kept })
+  }
+
+  is_rip = edge is "top" | "bottom"
+  expect 0 < kept <= 2 * @doubt + measure.doubt + if is_rip { bottom - top } else { right - left }
+  doubt = @doubt + measure.doubt + blade.doubt
+  [
+    (if is_rip { "top" } else { "left" }, Piece { rect: first, doubt }),
+    (if is_rip { "bottom" } else { "right" }, Piece { rect: second, doubt }),
+  ]
+}
+
+fn between(text: Str, start: Str, end: Str) -> Str {
+  (text.cut_text(start).1 else panic("the list has no \"{start}\"")).cut_text(end).0
+}
+
+// The cells of each row below a table's heading.
+fn rows_of(lines: Str) -> List<List<Text>> {
+  lines.lines()[1..].map(line => {
+    line.split_text("  ").map(cell => Text(cell.trim())).filter(cell => not cell.is_empty())
+  })
+}
+
+// Follows one sheet's cuts. `marks` has the name and place of each piece that's meant to come out
+// of it. Returns those pieces as they came off the saw.
+fn saw_on_paper(
+  sheet: Rect,
+  cuts: Str,
+  marks: [(Text, Rect)],
+  blade: Reading,
+  scale: Scale,
+) -> List<(Text, Piece)> {
+  if cuts == "It needs no cuts." {
+    expect marks.map(mark => mark.1) == [sheet]
+    return [(marks[0].0, Piece { rect: sheet })]
+  }
+
+  var bench = Map<Text, Piece>(), freed = List<(Text, Piece)>(), waiting = copy marks
+  bench["whole sheet"] = Piece { rect: sheet }
+  for index, row in rows_of(cuts) {
+    [number, verb, size, which, at, ..] = row else panic("a row has too few cells")
+    piece = bench.swap_remove(which) else panic("there's no {which} on the bench")
+    (measure, some(edge)) = at.cut_text(" from the ") else panic("there's no edge to measure from")
+    expect whole(number) == index + 1 and piece.measures(size, scale)
+    expect verb == if edge is "top" | "bottom" { "Rip" } else { "Crosscut" }
+
+    var labels = (row.get(5) else "").words().map(word => Text(word.trim_suffix(",")))
+    for (name, side) in piece.saw(edge, scale.read(measure), blade) {
+      if labels.first() is some(label)
+          and waiting.find_where(mark => mark.0 == label and side.is_at(mark.1)) is some(found) {
+        _ = waiting.remove(found)
+        freed.push((labels.remove(0), side))
+      } else {
+        bench["{name} of cut {number}"] = side
+      }
+    }
+
+    expect labels == []
+  }
+
+  expect waiting == []
+  freed
+}
+
+test "following the printed words frees each panel under its label, from its place on its sheet" (
+  drawn: AnyPlan,
+) {
+  plan = drawn.plan()
+  text = write(plan)
+  scale = Scale.from_name(between(text, "length × width in ", ".")) else panic("there's no unit")
+  blade = scale.read(between(text, "The blade is ", " wide"))
+  parts = rows_of(between(text, "\nPARTS\n", "\n\n"))
+  var stock_left = rows_of(between(text, "along each length\n", "\n\n"))
+  var accounted_for = List<Text>()
+
+  expect text.count("\nSHEET ") == plan.sheets.size
+  for index, sheet in plan.sheets {
+    stock = plan.job.stock[sheet.id.stock]
+    bounds = Rect { left: 0, top: 0, right: stock.length, bottom: stock.width }
+    section = text.cut_text("\nSHEET {index + 1} OF {plan.sheets.size}\n").1
+      else panic("a sheet is missing")
+    expect Piece { rect: bounds }.measures(
+      between(section, "{stock.name} #{sheet.id.number}, ", "\n").trim_chars("_"),
+      scale,
+    )
+
+    marks = sheet.placements.map(placement => (placement.panel.label(), placement.rect(plan.job)))
+      + plan.offcuts(index).map(offcut => (Text("offcut"), offcut))
+    freed = saw_on_paper(bounds, between(section, "\n\n", "\n\n"), marks, blade, scale)
+    for (label, piece) in freed {
+      if label == "offcut" {
+        stock_left.remove(
+          stock_left.find_where(row => {
+            row[0] == "{stock.name} offcut" and piece.measures(row[1], scale) and row[2] == "1"
+          }) else panic("an offcut isn't in the stock that's left")
+        )
+        continue
+      }
+
+      [_, _, size, _, grain] =
+        parts.first_where(row => label.starts_with(row[0])) else panic("no such part")
+      turned = size.split_text(" × ").list().reversed().join(" × ")
+      expect (grain != "along width" and piece.measures(size, scale))
+        or (grain != "along length" and piece.measures(turned, scale))
+      accounted_for.push(label)
+    }
+  }
+
+  expect stock_left.all(row => not row[0].ends_with("offcut"))
+
+  // Every panel that the table of parts calls for is either sawn or said to be missing, just once.
+  if text.contains("NOT PLACED") {
+    for line in between(text, "NOT PLACED\n", "\n\n").lines() {
+      accounted_for.append(between(line, "(", ")").split_text(", ").map(label => Text(label)))
+    }
+  }
+
+  expect accounted_for.sorted()
+    == parts.flat_map(row => List.filled_by(whole(row[3]), index => "{row[0]}{index + 1}"))
+
+  // Nothing is rounded if everything was typed in whole steps of the job's own unit.
+  if drawn.job.ruler is :inches | :millimeters | :decimals { expect text.count("~") == 1 }
 }

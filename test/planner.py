@@ -1,7 +1,7 @@
 """Types into the built program, $PROGRAM, on a pseudo-terminal, and checks what it saves.
 
 `check` saws each sheet on paper, following only the printed cut list, and makes sure that this gives
-the job's panels and the offcuts that were added to stock.
+each panel under its label and from its place, and the offcuts that were added to stock.
 """
 import fcntl
 import json
@@ -17,10 +17,10 @@ import time
 from collections import Counter
 from fractions import Fraction
 
-INCH = 25_400_000
+INCH, MILLIMETER = 25_400_000, 1_000_000
+UNITS = {"inches": INCH, "millimeters": MILLIMETER}
 RIGHT, DOWN = "\x1b[C", "\x1b[B"
 WIDEN_BLADE = "o\t\x155/32\r"
-OPPOSITE = {"left": "right", "right": "left", "top": "bottom", "bottom": "top"}
 
 
 def run(arguments, keys):
@@ -45,53 +45,76 @@ def run(arguments, keys):
     print(f"{arguments[0]}: {time.monotonic() - started:.1f} s")
 
 
-def inches(text):
-    return sum(Fraction(word) for word in text.split()) * INCH
+def letter(index):
+    return (letter(index // 26 - 1) if index >= 26 else "") + chr(65 + index % 26)
 
 
-def saw(sheet, rows, kerf):
-    """Returns the sizes of the pieces that these rows of a cut list leave."""
-    bench = {"whole sheet": sheet}
+def saw(sheet, rows, kerf, read):
+    """Follows these rows of a cut list. For each that frees something, returns its labels, and the
+    sides of that cut which are never picked up again, as (x, y, length, width).
+    """
+    bench = {"whole sheet": (0, 0, *sheet)}
+    freed = []
     for row in rows:
-        number, verb, size, which, at = re.split(r"  +", row)[:5]
-        piece = bench.pop(which)
-        assert piece == tuple(map(inches, size.split(" × "))), row
+        number, verb, size, which, at, *frees = re.split(r"  +", row)
+        x, y, length, width = bench.pop(which)
+        assert (length, width) == tuple(map(read, size.split(" × "))), row
         measure, edge = at.split(" from the ")
-        kept = inches(measure)
-        length, width = piece
         assert (verb == "Rip") == (edge in ("top", "bottom")), row
+        whole = width if verb == "Rip" else length
+        kept = read(measure)
+        assert 0 < kept < whole, row
+        near, far = (kept, whole - kept - kerf)[::1 if edge in ("top", "left") else -1]
         if verb == "Rip":
-            sides = (length, kept), (length, width - kept - kerf)
+            sides = {"top": (x, y, length, near), "bottom": (x, y + near + kerf, length, far)}
         else:
-            sides = (kept, width), (length - kept - kerf, width)
-        assert sides[0][0] <= length and sides[0][1] <= width, row
-        bench[f"{edge} of cut {number}"], bench[f"{OPPOSITE[edge]} of cut {number}"] = sides
-    return list(bench.values())
+            sides = {"left": (x, y, near, width), "right": (x + near + kerf, y, far, width)}
+        bench.update((f"{name} of cut {number}", side) for name, side in sides.items())
+        if frees:
+            freed.append((frees[0].split(", "), [f"{name} of cut {number}" for name in sides]))
+
+    return [(labels, [bench[name] for name in names if name in bench]) for labels, names in freed]
 
 
 def check(folder):
     with open(f"{folder}/job.json") as file:
         saved = json.load(file)
     with open(f"{folder}/cut-list.txt", encoding="utf-8") as file:
-        sections = file.read().split("\nSTOCK LEFT")[0].split("\nSHEET ")[1:]
+        heading, *sections = file.read().split("\nSTOCK LEFT")[0].split("\nSHEET ")
+
+    unit = UNITS[re.search(r"length × width in (\w+)", heading)[1]]
+    def read(text):
+        return sum(Fraction(word) for word in text.split()) * unit
 
     job = saved["job"]
-    assert len(sections) == len(saved["layout"])
-    sawn = Counter()
-    needed = Counter(
+    kerf = read(re.search(r"The blade is (.*) wide", heading)[1])
+    assert len(sections) == len(saved["layout"]) and kerf == job["settings"]["kerf"]
+    offcuts = Counter(
         (stock["length"], stock["width"]) for stock in saved["stock_left"] if stock["name"] == "Ply offcut"
     )
     for section, sheet in zip(sections, saved["layout"]):
+        panels = {}
+        for placement in sheet["placements"]:
+            panel = placement["panel"]
+            part = job["parts"][panel["part"]]
+            assert part["grain"] != ("lengthwise" if placement["is_turned"] else "widthwise")
+            size = (part["length"], part["width"])[::-1 if placement["is_turned"] else 1]
+            panels[f"{letter(panel['part'])}{panel['number']}"] = (placement["x"], placement["y"], *size)
+
         stock = job["stock"][sheet["id"]["stock"]]
         rows = [line for line in section.splitlines()[1:] if line[:1].isdigit()]
-        sawn.update(saw((stock["length"], stock["width"]), rows, job["settings"]["kerf"]))
-        for placement in sheet["placements"]:
-            part = job["parts"][placement["panel"]["part"]]
-            size = (part["length"], part["width"])
-            assert part["grain"] != ("lengthwise" if placement["is_turned"] else "widthwise")
-            needed[size[::-1] if placement["is_turned"] else size] += 1
+        for labels, sides in saw((stock["length"], stock["width"]), rows, kerf, read):
+            for label in sorted(labels, key=lambda label: label == "offcut"):
+                if label == "offcut":
+                    side = next(side for side in sides if offcuts[side[2:]] > 0)
+                    offcuts[side[2:]] -= 1
+                else:
+                    side = panels.pop(label)
+                assert side in sides, (label, side, sides)
+                sides.remove(side)
+        assert not panels, panels
 
-    assert not needed - sawn, needed - sawn
+    assert not any(offcuts.values()), offcuts
     return saved
 
 
