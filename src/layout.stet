@@ -38,10 +38,27 @@ pub fn placed_panels(sheets: [Sheet]) -> List<Panel> {
 
 // The job's panels that aren't on any of these sheets, in order.
 pub fn unplaced_panels(job: Job, sheets: [Sheet]) -> List<Panel> {
+  claim every panel: Panel {
+    result.has(panel) == (is_called_for(job, panel) and not is_placed(sheets, panel))
+  }
+
   placed = Set.of(placed_panels(sheets))
   var unplaced = List<Panel>()
+  prove every panel: Panel { placed.has(panel) == is_placed(sheets, panel) }
   for index, part in job.parts {
+    invariant every panel: Panel {
+      unplaced.has(panel)
+        == (panel.part < index and is_called_for(job, panel) and not placed.has(panel))
+    }
+
     for number in 1..=part.quantity {
+      invariant every panel: Panel {
+        unplaced.has(panel)
+          == ((panel.part < index or (panel.part == index and panel.number < number))
+            and is_called_for(job, panel)
+            and not placed.has(panel))
+      }
+
       panel = Panel { part: index, number }
       if not placed.has(panel) { unplaced.push(panel) }
     }
@@ -58,6 +75,14 @@ pub fn unused_sheet(job: Job, sheets: [Sheet], stock: Size) -> SheetId? {
   }
 
   SheetId { stock, number: 1 + try is_used.find(false) }
+}
+
+pub spec fn is_called_for(job: Job, panel: Panel) -> Bool {
+  job.parts.get(panel.part) is some(part) and panel.number <= part.quantity
+}
+
+pub spec fn is_placed(sheets: [Sheet], panel: Panel) -> Bool {
+  any sheet in sheets { sheet.placements.any(placement => placement.panel == panel) }
 }
 
 // The panel is on that very sheet, at that spot and that way round, and is pinned or not as it

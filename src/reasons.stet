@@ -1,7 +1,7 @@
 // Says why a part's panels aren't placed.
 import ./fill
 import ./job { Job, Part, Stock }
-import ./layout { Panel, Placement, Sheet, labels }
+import ./layout { Panel, Placement, Sheet, is_called_for, is_placed, labels }
 import ./plan { Plan }
 import ./search
 
@@ -49,6 +49,15 @@ fn list_pins(pins: [Panel], max_pins: Size) -> Text {
 }
 
 pub fn shortfalls(plan: Plan) -> List<Shortfall> {
+  // No panel goes missing: each that isn't on a sheet is listed under its own part, and no other
+  // is.
+  claim every panel: Panel {
+    (is_called_for(plan.job, panel) and not is_placed(plan.sheets, panel))
+      == any shortfall in result { shortfall.panels.has(panel) }
+  }
+
+  claim every shortfall in result { shortfall.panels.all(panel => panel.part == shortfall.part) }
+
   plan.unplaced()
     .group_by(panel => panel.part)
     .map((part, panels) => { Shortfall { part, panels, reason: reason_for(plan, part) } })
