@@ -1,4 +1,5 @@
 // These tests run the real main on a simulated machine.
+import sim
 import extra/tui
 import server/scenarios {
   HostProcess, becomes_true, read_file, run_command, start_command, write_file,
@@ -98,5 +99,29 @@ test "it refuses to start where it would lose something" with scenarios {
     refused = run_command("kitchen")
     expect refused.exit_code == 1 and refused.stderr.contains("isn't a saved job")
     expect read_file("kitchen/job.json") == "shopping list"
+  })
+}
+
+// The sample job on the real screen, but with an effort that makes every repack panic.
+fn main_with_faulty_repack() -> u8 {
+  work = Work { plan: fill.complete(sample.cabinets(), []) }
+  var app = App.new(work, repack.full_effort + 1)
+  io.make_folders("kitchen") catch _ { return 1 }
+  ending = run_on_screen(edit app, "kitchen") catch _ { return 1 }
+  if ending is :quit { 0 } else { 1 }
+}
+
+test "a repack that panics says so, and neither ends the program nor loses the work"
+    with scenarios {
+  sim.allow_panics(1)
+  scenarios.run(main_with_faulty_repack, autostart: false, () => {
+    planner = start("")
+    press(planner, "p", "is pinned")
+    press(planner, "r", "A bug stopped the last change")
+    press(planner, "s", "Saved")
+    expect read_file("kitchen/cut-list.txt") is some(list) and list.contains("*A1")
+    press(planner, "u", "Undone")
+    expect not screen(planner).contains("◆A1")
+    quit(planner, "Uq")
   })
 }

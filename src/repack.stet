@@ -11,8 +11,12 @@ pub const full_effort = 12_000_000
 
 // Returns the best of several searches. Another `seed` may find another layout.
 pub fn repack(plan: Plan, seed: Size, effort: Size) -> Plan {
+  require effort <= full_effort
   claim result.job == plan.job
   claim has_same_pins(result.sheets, plan.sheets)
+
+  // A proof would have to show that every layout which the search proposes can be sawn.
+  tested claim never panics
 
   // A larger job gets longer, up to as long as someone would wait at the keyboard.
   scale = (plan.job.parts.sum(part => part.quantity) / 30).clamp(1, 4)
