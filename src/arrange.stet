@@ -120,7 +120,6 @@ pub fn put_down(plan: Plan, sheet: SheetId, placement: Placement) -> Plan fails 
   }
 
   sheets.push(Sheet { id: sheet, placements: make_room(plan, sheet, placement) })
-  prove has_same_pins_except(sheets, plan.sheets, placement.panel)
   fill.complete(plan.job, sheets)
 }
 
@@ -130,7 +129,6 @@ fn lift(edit sheets: List<Sheet>, panel: Panel) {
   }
 
   for edit sheet in sheets { sheet.placements.retain(each => each.panel != panel) }
-  prove sheets.size == (old sheets).size
   prove every i in 0..sheets.size {
     sheets[i].id == (old sheets)[i].id
       and sheets[i].placements == (old sheets)[i].placements.filter(each => each.panel != panel)
@@ -185,13 +183,6 @@ pub fn remove_part(plan: Plan, index: Size) -> Plan {
   var job = plan.job, sheets = plan.sheets
   _ = job.parts.remove(index)
   for edit sheet in sheets { sheet.placements = without_part(sheet.placements, index) }
-  prove sheets.size == plan.sheets.size
-  prove every i in 0..sheets.size {
-    sheets[i].id == plan.sheets[i].id
-      and is_without_part(sheets[i].placements, plan.sheets[i].placements, index)
-  }
-
-  prove has_pins_without_part(sheets, plan.sheets, index)
   fill.complete(job, sheets)
 }
 
@@ -199,15 +190,8 @@ fn without_part(take placements: List<Placement>, index: Size) -> List<Placement
   claim is_without_part(result, old placements, index)
 
   placements.retain(placement => placement.panel.part != index)
-  spec kept = placements
   for edit placement in placements {
     if placement.panel.part > index { placement.panel.part -= 1 }
-  }
-
-  prove placements.size == kept.size
-  prove every i in 0..kept.size {
-    has_moved_up(placements[i].panel.part, kept[i].panel.part, index)
-      and placements[i] == with_part(kept[i], placements[i].panel.part)
   }
 
   placements

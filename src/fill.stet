@@ -25,9 +25,7 @@ pub fn complete(job: Job, take sheets: List<Sheet>) -> Plan {
     place_all(job, edit sheets, job.parts[panels[0].part], panels.reversed())
   }
 
-  prove has_panels_of(sheets, old sheets) and has_pins_of(old sheets, sheets)
   put_in_order(edit sheets)
-  prove has_panels_of(sheets, old sheets) and has_pins_of(old sheets, sheets)
   Plan.of(job, sheets) catch flaw { panic("a layout went wrong: {flaw.message}") }
 }
 

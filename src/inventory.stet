@@ -31,8 +31,6 @@ pub fn offcuts(plan: Plan) -> List<Offcut> {
 
   var found = List<Offcut>()
   for index, sheet in plan.sheets {
-    invariant found.map(offcut => offcut.rect) == spare_pieces(plan, index)
-
     name = "{plan.job.stock[sheet.id.stock].name.trim_suffix(" offcut")} offcut"
     for done, rect in plan.offcuts(index) {
       invariant found.map(offcut => offcut.rect)

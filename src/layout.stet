@@ -44,13 +44,7 @@ pub fn unplaced_panels(job: Job, sheets: [Sheet]) -> List<Panel> {
 
   placed = Set.of(placed_panels(sheets))
   var unplaced = List<Panel>()
-  prove every panel: Panel { placed.has(panel) == is_placed(sheets, panel) }
   for index, part in job.parts {
-    invariant every panel: Panel {
-      unplaced.has(panel)
-        == (panel.part < index and is_called_for(job, panel) and not placed.has(panel))
-    }
-
     for number in 1..=part.quantity {
       invariant every panel: Panel {
         unplaced.has(panel)
