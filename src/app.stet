@@ -6,7 +6,7 @@ import ./carry { Carry, Outlook }
 import ./form { Answer, Form }
 import ./geometry { Axis }
 import ./history { History }
-import ./layout { Panel, Placement, Sheet, has_same_pins, has_same_pins_except, labels }
+import ./layout { Panel, Placement, Sheet, has_same_pins, has_same_pins_except, labels, lies_on }
 import ./length { Side, inch, millimeter }
 import ./plan { Plan, Score }
 import ./reasons { Shortfall, shortfalls }
@@ -191,6 +191,14 @@ pub fn App.step_sheet(edit self, by: Int) {
 
 pub fn App.toggle_pin(edit self) {
   claim has_same_pins_except(@plan().sheets, old @plan().sheets, old @selected)
+
+  // The panel itself stays where it is.
+  claim if (old self).plan().find(old @selected) is some((index, was)) {
+    lies_on(@plan().sheets, (old self).plan().sheets[index].id, Placement {
+      ..was,
+      is_pinned: not was.is_pinned,
+    })
+  }
 
   (index, placement) =
     @plan().find(@selected) else return @warn("Only a panel that's on a sheet can be pinned.")

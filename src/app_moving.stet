@@ -70,6 +70,14 @@ pub fn App.put_down(edit self, pins_it: Bool) {
     @plan() == old @plan()
   }
 
+  // Unless it's refused, the panel is where it was carried to, and a pin is still a pin.
+  claim if old @held() is some(carried) and @mode is :browsing {
+    lies_on(@plan().sheets, carried.sheet, Placement {
+      ..carried.placement,
+      is_pinned: pins_it or carried.placement.is_pinned,
+    })
+  }
+
   held = @held() else return
   placement = Placement { ..held.placement, is_pinned: pins_it or held.placement.is_pinned }
   plan = arrange.put_down(@plan(), held.sheet, placement) catch reason {

@@ -82,6 +82,16 @@ test "a panel is moved, put down and pinned, and that's one step to undo" {
   expect tester.app.plan() == first
 }
 
+test "a pin that's turned or moved by hand stays pinned, until p releases it where it lies" {
+  var tester = start(job_of([part(30, 20, 1, :either)], [stock(96, 48)]))
+  _ = tester.press("p")
+  was_turned = tester.selected_placement().is_turned
+  _ = tester.press("tm" + right + "\r")
+  moved = layout.Placement { ..placed(0, 1, 1, 0), is_turned: not was_turned }
+  expect tester.selected_placement() == layout.Placement { ..moved, is_pinned: true }
+  expect tester.press("p").contains("A1 is unpinned") and tester.selected_placement() == moved
+}
+
 test "Esc puts a carried panel back" {
   var tester = start(three_doors())
   first = copy tester.app.plan()
