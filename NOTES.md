@@ -4,11 +4,15 @@
 - **Which pins are named when some are in the way on one sheet, and others only may be spoiling the
   fit on another?** Here it's just those that are in the way, as in `pinned A1 is in the way: repack
   or unpin`, so that nobody gives up a pin for nothing.
+- **If pins are in the way on several sheets, should the reason name those on just one?** Here it
+  names them on every such sheet, as in `pinned A1, B1 are in the way`, though clearing one sheet
+  may be enough.
 
 ## Rules that must always hold
 1. I can saw every layout that I'm shown: each cut runs edge to edge across the piece in hand, and
    the blade never takes anything off a panel.
-2. A panel that I pinned stays exactly where I put it when I repack.
+2. A panel that I pinned stays exactly where I put it when I repack, edit the job, or move or delete
+   something else.
 3. No panel lies against its grain. I can't turn one against it by hand either, so I change the
    part's grain instead.
 4. No panel goes missing or is cut twice. Each is on a sheet that I have, or in plain view with a
@@ -31,6 +35,8 @@
 - Going back to an attempt brings back the pins that it had. Editing the parts, the stock or the
   options drops the attempts, and undo restores them.
 - After any change, panels that aren't placed go wherever there's room, on a new sheet if need be.
+- On each sheet, it's enough to release the pins that are called "in the way", and none of them could
+  stay while the sheet's other pins do.
 - The list of unplaced parts takes up to half of the table's height, or more if its first part needs
   it, and always leaves the table three rows. If the selected part's reason doesn't fit there, the
   list goes right across the screen, and the drawing shrinks. Only then is the reason shortened.
