@@ -162,7 +162,8 @@ test "following the printed words frees each panel under its label, from its pla
   scale = Scale.from_name(between(text, "length × width in ", ".")) else panic("there's no unit")
   blade = scale.read(between(text, "The blade is ", " wide"))
   parts = rows_of(between(text, "\nPARTS\n", "\n\n"))
-  var stock_left = rows_of(between(text, "along each length\n", "\n\n"))
+  var offcut_rows =
+    rows_of(between(text, "along each length\n", "\n\n")).filter(row => row[0].ends_with("offcut"))
   var accounted_for = List<Text>()
 
   expect text.count("\nSHEET ") == plan.sheets.size
@@ -179,16 +180,17 @@ test "following the printed words frees each panel under its label, from its pla
     marks = sheet.placements.map(placement => (placement.panel.label(), placement.rect(plan.job)))
       + plan.offcuts(index).map(offcut => (Text("offcut"), offcut))
     freed = saw_on_paper(bounds, between(section, "\n\n", "\n\n"), marks, blade, scale)
-    for (label, piece) in freed {
-      if label == "offcut" {
-        stock_left.remove(
-          stock_left.find_where(row => {
-            row[0] == "{stock.name} offcut" and piece.measures(row[1], scale) and row[2] == "1"
-          }) else panic("an offcut isn't in the stock that's left")
-        )
-        continue
-      }
 
+    // Two offcuts can differ by less than the rounding, so they're told apart by their order.
+    for rect in plan.offcuts(index) {
+      row = offcut_rows.remove(0)
+      expect row[0] == "{stock.name} offcut"
+        and Piece { rect }.measures(row[1], scale)
+        and row[2] == "1"
+    }
+
+    for (label, piece) in freed {
+      if label == "offcut" { continue }
       [_, _, size, _, grain] =
         parts.first_where(row => label.starts_with(row[0])) else panic("no such part")
       turned = size.split_text(" × ").list().reversed().join(" × ")
@@ -198,7 +200,7 @@ test "following the printed words frees each panel under its label, from its pla
     }
   }
 
-  expect stock_left.all(row => not row[0].ends_with("offcut"))
+  expect offcut_rows == []
 
   // Every panel that the table of parts calls for is either sawn or said to be missing, just once.
   if text.contains("NOT PLACED") {
