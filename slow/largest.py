@@ -8,7 +8,7 @@ import sys
 import tempfile
 
 sys.path.insert(0, os.path.join(os.path.dirname(os.path.abspath(__file__)), "..", "test"))
-from planner import random_parts, work_through
+from planner import RIGHT, check_pins_survive, random_parts, work_through, write_job
 
 with tempfile.TemporaryDirectory() as folder:
     os.chdir(folder)
@@ -17,3 +17,7 @@ with tempfile.TemporaryDirectory() as folder:
     work_through("small-parts", random_parts(400, 5), sheet_count=10, pin_count=100)
     work_through("tiles", [((1, 1), 9999, "either")], sheet_count=10, pin_count=5)
     work_through("many-sheets", [((90, 40), 9999, "lengthwise")], sheet_count=9999, pin_count=5)
+
+    # With so many scattered pins, the terminal closes early in a single repack of half a minute.
+    write_job("interrupted", [((2, 2), 1000, "either")], sheet_count=2)
+    check_pins_survive(["interrupted"], "r" + (RIGHT * 7 + "p") * 100, "r", ending=None)

@@ -10,6 +10,7 @@ import pty
 import random
 import re
 import select
+import signal
 import struct
 import subprocess
 import termios
@@ -150,3 +151,48 @@ def work_through(folder, parts, sheet_count, pin_count, all_fit=True):
     pins = (RIGHT + "p") * pin_count
     run([folder], f"r{WIDEN_BLADE}m{RIGHT * 3}{DOWN * 2}p{pins}r234 sq")
     assert (len(placements(check(folder))) == sum(count for _, count, _ in parts)) == all_fit
+
+
+def read_screen(keyboard):
+    """Returns what has been drawn, which is nothing once the program has closed the terminal."""
+    assert select.select([keyboard], [], [], 120)[0], "the program has stalled"
+    try:
+        return os.read(keyboard, 65536)
+    except OSError:
+        return b""
+
+
+def wait_for(keyboard, text):
+    screen = b""
+    while text.encode() not in screen:
+        drawn = read_screen(keyboard)
+        assert drawn, screen[-2000:]
+        screen += drawn
+
+
+def check_pins_survive(arguments, pin_keys, slow_keys, ending):
+    """Pins panels, types the slow keys, and ends the program before it's through with them.
+
+    `ending` is a signal, or None to close the terminal.
+    """
+    keyboard, terminal = pty.openpty()
+    fcntl.ioctl(terminal, termios.TIOCSWINSZ, struct.pack("4H", 40, 120, 0, 0))
+    program = subprocess.Popen([os.environ["PROGRAM"], *arguments], stdin=terminal, stdout=terminal)
+    os.close(terminal)
+    try:
+        wait_for(keyboard, "Attempts")
+        os.write(keyboard, f"{pin_keys}?".encode())
+        wait_for(keyboard, "closes")
+        os.write(keyboard, f"?{slow_keys}".encode())
+        time.sleep(0.1)
+        if ending is None:
+            os.close(keyboard)
+        program.send_signal(ending or signal.SIGHUP)
+        while ending and read_screen(keyboard):
+            pass
+        program.wait(120)
+    finally:
+        program.kill()
+
+    with open(f"{arguments[0]}/unsaved.json") as file:
+        assert sum(placement["is_pinned"] for placement in placements(json.load(file))) == pin_keys.count("p")
