@@ -57,6 +57,8 @@
 - A saved job reopens with the stock that it started with. Its own offcuts are for the next job.
 - Quitting asks about unsaved changes. After Ctrl-C or a signal they're set aside in unsaved.json, and
   come back as a change that can be undone. Undo doesn't otherwise outlast the program.
+- A signal, or closing the terminal, lets the key in hand finish, even a long repack, and drops any
+  that were typed ahead.
 - A save that fails may leave no cut list, but never one for another layout.
 - A job can be open in one window at a time. A job file that's damaged, or whose layout can't be
   sawn, is refused and left alone.

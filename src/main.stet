@@ -5,6 +5,7 @@ import cli
 import io
 import screen_io { ScreenIo }
 import system
+import tasks
 import terminal
 import extra/term_ui as ui
 import ./app { App }
@@ -28,8 +29,9 @@ Options is cli.Cli { job as "JOB", stock_from as "--stock-from EARLIER" }
 
 type Failure { message: Text }
 
-// How long the program has to finish after a signal such as SIGTERM.
-const time_to_stop = 5s
+// A signal such as SIGTERM has to wait for the key in hand, which may be a long repack. Any unsaved
+// work would be lost if this time ran out, so it's longer than any key takes.
+const time_to_stop = 24h
 
 fn Options.start_count(self) -> Int {
   [@stock_from is not none, @metric, @demo].count(is_given => is_given)
@@ -64,6 +66,8 @@ fn run_on_screen(edit app: App, folder: Path) -> ui.Ending {
   (ending, received) = terminal.full_screen(time_to_stop, screen => with ScreenIo = screen.io() {
     options = ui.Options { uses_mouse: false, uses_alt: false }
     ui.run(edit app, options, (edit draft, edit provider) => with ui.View = edit provider {
+      // After a signal, the keys that were typed ahead are dropped.
+      ui.intercept_keys(_ => not tasks.yield_now())
       view.show(edit draft, folder)
     })
   }) catch e {
