@@ -209,6 +209,19 @@ test "a save that fails says so, and doesn't quit" {
     and not tester.session.has_quit()
 }
 
+test "after a save that fails halfway, undoing the change still leaves something to save" {
+  io.make_folders("job")
+  var tester = start(sample.cabinets())
+  io.save("job/job.json", storage.encode(tester.app.work()))
+  _ = tester.press("d")
+
+  // There's room for the job, but not for its cut list.
+  Fs.free_bytes = storage.encode(tester.app.work()).size
+  Fs.max_file_size = Fs.free_bytes
+  expect tester.press("s").contains("Not saved") and storage.load("job") == tester.app.work()
+  expect tester.press("uq").contains("Save before you quit?")
+}
+
 test "? lists the keys" {
   var tester = start(three_doors())
   expect tester.press("?").contains("undo and redo")
