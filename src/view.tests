@@ -2,6 +2,7 @@
 import io
 import system { FakeDisk }
 import ./any_plan { AnyPlan }
+import ./cut_list
 import ./fill
 import ./helpers { AnyPart, AnyStock, any_job, job_of, part, placed, sheet_of, stock }
 import ./job { Part, Stock, default_settings }
@@ -220,6 +221,35 @@ test "after a save that fails halfway, undoing the change still leaves something
   Fs.max_file_size = Fs.free_bytes
   expect tester.press("s").contains("Not saved") and storage.load("job") == tester.app.work()
   expect tester.press("uq").contains("Save before you quit?")
+}
+
+type DiskChanges = Int where 0 <= it <= 16
+type Chore = pin | undo | redo | save | failing_save(after: DiskChanges)
+
+test "whatever fails in a save, work that counts as saved is in the folder, with its cut list" (
+  chores: [Chore; 8],
+) {
+  io.make_folders("job")
+  var app = App.new(Work { plan: fill.complete(three_doors(), []) }, 0)
+  expect app.save("job")
+  for chore in chores {
+    match chore {
+      :pin => app.toggle_pin()
+      :undo => app.undo()
+      :redo => app.redo()
+      :save => expect app.save("job") and not app.has_unsaved_changes()
+      :failing_save(after) => {
+        Fs.failing_changes = [after]
+        _ = app.save("job")
+        Fs.failing_changes = []
+      }
+    }
+
+    if not app.has_unsaved_changes() {
+      expect storage.load("job") == app.work()
+      expect io.read_text("job/cut-list.txt") == cut_list.write(app.plan())
+    }
+  }
 }
 
 test "? lists the keys" {
