@@ -59,6 +59,7 @@
   come back as a change that can be undone. Undo doesn't otherwise outlast the program.
 - A signal, or closing the terminal, lets the key in hand finish, even a long repack, and drops any
   that were typed ahead.
-- A save that fails may leave no cut list, but never one for another layout.
+- A save that fails may leave the old job or the new, and no cut list, but never one for another
+  layout. Until a save succeeds, the work counts as unsaved, even if the change is undone.
 - A job can be open in one window at a time. A job file that's damaged, or whose layout can't be
   sawn, is refused and left alone.

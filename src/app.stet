@@ -28,7 +28,9 @@ pub type Tab = parts | stock | attempts | cuts
 
 pub type App {
   history: History<Version>,
-  saved: Version,  // or the version that a new job started as
+  // The version that's in the folder, or that a new job started as. After a save that failed, the
+  // folder may have the old one or the new, so neither counts.
+  saved: Version?,
   effort: Size,
   repack_count: Size = 0,
   step_level: Size = 2,

@@ -26,10 +26,11 @@ pub fn App.recover(edit self, work: Work) {
 pub fn App.save(edit self, folder: Path) -> Bool {
   claim @history == old @history
   claim if result { storage.save returned _ }
-  claim @saved == if result { @history.current } else { old @saved }
+  claim if result { @saved == @history.current } else { @saved is none }
 
   @mode = :browsing
   storage.save(folder, @work()) catch e {
+    @saved = none
     @warn("Not saved: {e}")
     return false
   }
