@@ -71,3 +71,17 @@ test "whatever fails in a save, the job is whole and the cut list isn't another 
   expect work == doors(1) or work == doors(2)
   if Fs.files.get("job/cut-list.txt") is some(list) { expect list == cut_list.write(work.plan) }
 }
+
+// What the user is shown when the job is next opened.
+fn reopened() -> Work? { load_unsaved("job") else load("job") }
+
+test "work that was set aside doesn't come back over a later save that was cut short" {
+  io.make_folders("job")
+  save("job", doors(1))
+  keep_unsaved("job", doors(2))
+
+  // The save gets as far as the cut list.
+  Fs.max_file_size = encode(doors(3)).size
+  expect save("job", doors(3)) fails io.Error { .. }
+  expect load("job") == doors(3) and reopened() == doors(3)
+}
