@@ -85,3 +85,15 @@ test "work that was set aside doesn't come back over a later save that was cut s
   expect save("job", doors(3)) fails io.Error { .. }
   expect load("job") == doors(3) and reopened() == doors(3)
 }
+
+test "wherever a save of recovered work stops, the job reopens with the latest that's on the disk" {
+  io.make_folders("job")
+  save("job", doors(1))
+  keep_unsaved("job", doors(2))
+  simulate(() => sim.with_crashes(() => {
+    save("job", doors(3)) catch _ {}
+  }))
+
+  Disk.restart(Sim.below(9))
+  expect reopened() == doors(3) or (reopened() == doors(2) and load("job") == doors(1))
+}
