@@ -30,6 +30,9 @@ pub data Unreadable { message: Text }
 // list for another layout could ruin a sheet, so the old one goes first.
 pub fn save(folder: Path, work: Work) {
   (job_text, list_text) = (encode(work), cut_list.write(work.plan))
+
+  // Unsaved work is what's shown when the job is opened, so it must never be older than the job.
+  if io.exists("{folder}/unsaved.json") { keep_unsaved(folder, work) }
   io.remove("{folder}/cut-list.txt")
   io.save("{folder}/job.json", job_text)
   io.save("{folder}/cut-list.txt", list_text)
