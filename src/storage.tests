@@ -46,16 +46,16 @@ test "pins and hand moves come back, and the next job gets the stock that the la
 test "a file that's damaged, or whose layout can't be sawn, is refused" {
   io.make_folders("job")
   good = encode(doors(1))
-  io.save(
-    "job/job.json",
-    each(
-      "shopping list",
-      good[..50],
-      good.replace(`"x": 0`, `"x": 1000000000`),
-      good.replace(`"part": 0`, `"part": 7`),
-    ),
+  bad = each(
+    "shopping list",
+    good[..50],
+    good.replace(`"x": 0`, `"x": 1000000000`),
+    good.replace(`"part": 0`, `"part": 7`),
   )
+  for name in ["job.json", "unsaved.json"] { io.save("job/{name}", bad) }
   expect load("job") fails Unreadable { .. }
+  expect load_unsaved("job") fails Unreadable { .. }
+  expect job_after("job") fails Unreadable { .. }
 }
 
 test "whatever fails in a save, the job is whole and the cut list isn't another job's" {
