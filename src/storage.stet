@@ -24,6 +24,9 @@ data SavedJob {
 
 SavedJob is Json { is_saved = true }
 
+// A saved job whose layouts have been checked.
+data CheckedJob { work: Work, stock_left: List<Stock> }
+
 pub data Unreadable { message: Text }
 
 // Whenever this stops, the folder has the old job or the new, and no cut list but that job's. A cut
@@ -42,14 +45,14 @@ pub fn save(folder: Path, work: Work) {
 pub fn keep_unsaved(folder: Path, work: Work) { io.save("{folder}/unsaved.json", encode(work)) }
 pub fn drop_unsaved(folder: Path) { io.remove("{folder}/unsaved.json") }
 
-pub fn load(folder: Path) -> Work? { read_work("{folder}/job.json") }
-pub fn load_unsaved(folder: Path) -> Work? { read_work("{folder}/unsaved.json") }
+pub fn load(folder: Path) -> Work? { read_job("{folder}/job.json")?.work }
+pub fn load_unsaved(folder: Path) -> Work? { read_job("{folder}/unsaved.json")?.work }
 
 // A job with no parts yet, which has the settings of the one in `folder` and the stock that it
 // left.
 pub fn job_after(folder: Path) -> Job? {
-  saved = try read_saved("{folder}/job.json")
-  Job { settings: saved.job.settings, stock: saved.stock_left }
+  saved = try read_job("{folder}/job.json")
+  Job { settings: saved.work.plan.job.settings, stock: saved.stock_left }
 }
 
 pub fn encode(work: Work) -> Text {
@@ -62,23 +65,22 @@ pub fn encode(work: Work) -> Text {
 }
 
 // The file may have been edited, so each of its layouts is checked like any other.
-fn read_work(path: Path) -> Work? {
-  saved = try read_saved(path)
-  Work {
+fn read_job(path: Path) -> CheckedJob? {
+  bytes = io.read(path) catch io.Error { reason: :missing, .. } { return none }
+  saved = json.decode_saved<SavedJob>(bytes) catch e {
+    fail Unreadable { message: "{path.display()} isn't a saved job: {e}" }
+  }
+
+  work = Work {
     plan: checked(path, saved.job, saved.layout),
     attempts: saved.attempts.map(sheets => checked(path, saved.job, sheets)),
   }
+
+  CheckedJob { work, stock_left: saved.stock_left }
 }
 
 fn checked(path: Path, job: Job, sheets: [Sheet]) -> Plan {
   Plan.of(job, sheets) catch flaw {
     fail Unreadable { message: "{path.display()} has a bad layout: {flaw.message}" }
-  }
-}
-
-fn read_saved(path: Path) -> SavedJob? {
-  bytes = io.read(path) catch io.Error { reason: :missing, .. } { return none }
-  json.decode_saved<SavedJob>(bytes) catch e {
-    fail Unreadable { message: "{path.display()} isn't a saved job: {e}" }
   }
 }
