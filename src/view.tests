@@ -173,6 +173,18 @@ test "attempts are compared, and an earlier one is taken up again" {
   expect tester.app.attempts().size == 1
 }
 
+test "a job that's opened again gets new attempts, and not the ones that it already has" {
+  var tester = start(sample.cabinets())
+  _ = tester.press("rrr")
+  var reopened = Tester {
+    app: App.new(tester.app.work(), 20_000),
+    session: ui.Session.new((80, 24)),
+  }
+
+  _ = reopened.press("rrr")
+  expect reopened.app.attempts().size > tester.app.attempts().size
+}
+
 test "repacking never makes the layout worse" {
   var tester = start(sample.cabinets())
   for _ in 0..6 {
