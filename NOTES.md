@@ -31,6 +31,7 @@
 - A job is one material, so any part may come from any of the job's stock.
 - A better layout leaves less area unplaced, then uses fewer whole sheets, then fewer pieces of stock,
   then less stock, and then has larger offcuts. So leftovers are used when that saves a sheet.
+- Each repack is a fresh random search, so the same keys may give another layout.
 - If a repack finds only a worse layout, it's kept as an attempt and the layout stays as it was.
 - Going back to an attempt brings back the pins that it had. Editing the parts, the stock or the
   options drops the attempts, and undo restores them.

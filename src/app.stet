@@ -32,7 +32,6 @@ pub type App {
   // folder may have the old one or the new, so neither counts.
   saved: Version?,
   effort: Size,
-  repack_count: Size = 0,
   step_level: Size = 2,
   pub readonly mode: Mode = :browsing,
   // means nothing if there are no parts

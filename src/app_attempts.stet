@@ -17,12 +17,15 @@ fn App.position_in_use(self) -> Size {
   @attempts().find(@history.current.in_use) else panic("the list always has it")
 }
 
+// Each repack draws one of these, so that it doesn't repeat a search from an earlier run, or one
+// that panicked.
+const seed_count = 1 << 48
+
 // Both the layout that was there and the one that's found become attempts. If the new one is worse,
 // the old one stays in use.
 pub fn App.repack(edit self) {
   if @plan().job.parts.is_empty() { return @warn("There are no parts to pack.") }
-  found = attempt_of(repack(@plan(), @repack_count, @effort))
-  @repack_count += 1
+  found = attempt_of(repack(@plan(), Random.below(seed_count), @effort))
 
   var attempts = @attempts()
   attempts.push_unique(found)
