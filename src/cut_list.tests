@@ -27,6 +27,13 @@ test "the list has what's missing, the parts, a drawing, the cuts and the stock 
     """)
 }
 
+test "a stock's long name doesn't push out which sheet to take" {
+  name = "3/4 prefinished maple veneer-core plywood, plain sliced, from the yard, A1 face"
+  job = job_of([part(60, 40)], [Stock { ..stock(96, 48), name }])
+  text = write(Plan.of(job, [sheet_of([placed(0, 1, 0, 0)])]))
+  expect text.contains("SHEET 1 OF 1\n {name} #1, 96 × 48\n")
+}
+
 test "a name can't send codes to the printer" {
   job = job_of(
     [Part { ..part(96, 48, 2), name: "a\x1b[2Jb" }],
