@@ -394,6 +394,30 @@ table Name | piece: Str | repeats: Size {
 
 fn Name.text(self) -> Text { @piece.repeat(@repeats) }
 
+type NameLength = Int where 1 <= it <= 100
+
+test "whatever the stock is called, I can tell the sheets apart, and see where I'm moving a panel" (
+  name: Name,
+  name_length: NameLength,
+  size: (RoomyColumns, RoomyRows),
+) {
+  set_time_limit(120s)
+  stock_name = name.piece.repeat(name_length)
+  job = job_of([part(60, 40, 2), part(99, 9)], [Stock { ..stock(96, 48, 2), name: stock_name }])
+  var tester = start(job, size)
+  for number in 1..=2 {
+    title = " #{number}, 96 × 48"
+    expect cut_list.write(tester.app.plan()).contains(replace_control_chars(stock_name) + title)
+    expect tester.press("z").contains(title)
+    expect words_of(tester.press("z")).contains(" #{number}, 0 from the left, 0 from the top")
+    expect tester.press("m" + right + down).contains(" #{number}, 1 from the left, 1 from the top")
+    _ = tester.press(escape)
+    _ = tester.press(right)
+  }
+}
+
+fn words_of(screen: Str) -> Text { screen.words().map(word => Text(word)).join(" ") }
+
 data Unplaced { name: Name, is_too_large: Bool }
 type PinCount = Int where 1 <= it <= 500
 type RoomyColumns = Int where 80 <= it <= 200
