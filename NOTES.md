@@ -43,6 +43,8 @@
   list goes right across the screen, and the drawing shrinks. Only then is the reason shortened.
 - While any part is unplaced, long part names are cut short in that list and at the foot, and the
   message at the foot has at most three rows.
+- On the screen, a long stock name is cut short before a sheet's number or a panel's position is. A
+  narrow drawing may leave out the sheet's size. The cut list has the whole name, number and size.
 - Dropping a panel pushes unpinned ones out of its way. A pin that's in the way refuses the drop.
 - A pinned panel can be moved or turned by hand, and stays pinned.
 - An edit that a pin couldn't survive is refused. Deleting a part deletes its pins with it.

@@ -1,6 +1,7 @@
 // The printable cut list: plain text, with a drawing and numbered cuts for each sheet.
 import printf { replace_control_chars }
 import unicode
+import extra/tui { display_width }
 import ./drawing
 import ./inventory
 import ./job { part_letter }
@@ -73,7 +74,7 @@ fn plain_drawing(plan: Plan, index: Size) -> Text {
   picture = drawing.planned_sheet(plan, index, _ => :plain)
   longest = plan.sawings.map(sawing => sawing.sheet.length()).max() else panic("there's this sheet")
   scale = max(longest.ceil_div(drawing_columns), picture.bounds.width().ceil_div(2 * drawing_rows))
-  var text = picture.draw(scale, drawing_columns).text()
+  var text = picture.draw(scale, 1 + display_width(picture.title.fit())).text()
   for (fancy, plain) in [("▕", "|"), ("▁", "_"), ("░", "#"), ("·", "."), (drawing.pin_mark, "*")] {
     text = text.replace(fancy, plain)
   }

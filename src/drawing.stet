@@ -2,6 +2,7 @@
 //
 // A block has its bottom and right edges inside its own cells. So even a strip that's one row high
 // has room for its label, and the drawing still reads with no color.
+import printf { replace_control_chars }
 import extra/tui { Frame, Style, display_width, truncate }
 import ./geometry { Rect }
 import ./job { Job }
@@ -25,9 +26,23 @@ pub data Block {
   fill: Text = " ",
 }
 
+// Which sheet a picture shows.
+pub data Title { name: Text, number: Int, size: Text }
+
+// A stock's name gives way to what follows it, but only down to this.
+pub const least_name_columns = 10
+
+// The name is cut short first, and then the size is left out. The number always stays.
+pub fn Title.fit(self, columns: Size = Size.largest()) -> Text {
+  with_size = " #{@number}, {@size}"
+  least_name = min(display_width(@name), least_name_columns)
+  rest = if least_name + display_width(with_size) <= columns { with_size } else { " #{@number}" }
+  truncate(@name, max(columns - display_width(rest), 0)) + rest
+}
+
 // Later blocks cover earlier ones.
 pub data Picture {
-  title: Text,
+  title: Title,
   bounds: Rect,
   kerf: Int,
   blocks: List<Block> = [],
@@ -44,7 +59,8 @@ pub fn part_style(part: Size) -> Style {
 pub fn bare_sheet(job: Job, id: SheetId) -> Picture {
   bounds = id.rect(job)
   size = job.settings.unit.show_size(bounds.length(), bounds.width())
-  Picture { title: "{id.title(job)}, {size}", bounds, kerf: job.settings.kerf }
+  name = replace_control_chars(job.stock[id.stock].name)
+  Picture { title: Title { name, number: id.number, size }, bounds, kerf: job.settings.kerf }
 }
 
 // The sheet at this position in the plan, with its offcuts.
@@ -119,10 +135,7 @@ pub fn Picture.draw(self, scale: Scale, title_room: Size) -> Frame {
   (columns, rows) = size_in_cells(@bounds, scale)
   var frame = Frame.new((max(columns, title_room), rows))
   frame.put(1, 0, "▁".repeat(columns - 1), muted)
-  frame.put(1, 0, truncate(@title, max(frame.columns - 1, 0)), Style {
-    bold: true,
-    underline: true,
-  })
+  frame.put(1, 0, @title.fit(max(frame.columns - 1, 0)), Style { bold: true, underline: true })
 
   for row in 1..rows { frame.put(0, row, "▕" + "░".repeat(columns - 1), muted) }
   for block in @blocks { draw_block(edit frame, block, @cells(block.rect, scale)) }

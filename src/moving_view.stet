@@ -29,11 +29,17 @@ fn draw_move(edit frame: Frame, app: App, move: Move) {
   })
 }
 
+fn move_heading(app: App, move: Move, name_columns: Size) -> Text {
+  place = describe_place(app.plan().job, move.carry.sheet, move.carry.placement, name_columns)
+  "Moving {app.selected.label()}: {place}"
+}
+
 fn describe_move(app: App, move: Move) {
-  ui.label(
-    "Moving {app.selected.label()}: {describe_place(app.plan().job, move.carry.sheet, move.carry.placement)}",
-    style: bold,
-  )
+  ui.with_size(height: :fixed(1), (columns, _) => {
+    spare_columns = columns - tui.display_width(move_heading(app, move, 0))
+    ui.label(move_heading(app, move, max(spare_columns, drawing.least_name_columns)), style: bold)
+  })
+
   if app.notice is some(notice) { return show_notice(notice) }
   match move.outlook {
     :fits([]) => ui.label("It fits here.", style: Style { color: :green })

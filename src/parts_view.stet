@@ -65,15 +65,22 @@ fn describe_selection(app: App) -> Text {
   part = job.parts.get(app.selected.part) else return ""
 
   // While the foot's height is limited, a long name would push out what's said about the panel.
-  part_name = if app.shortfalls().is_empty() { part.name } else { short_name(part.name, 50) }
-  name = "{app.selected.label()} {part_name}"
+  name_columns = if app.shortfalls().is_empty() { Size.largest() } else { 50 }
+  name = "{app.selected.label()} {short_name(part.name, name_columns)}"
   (index, placement) = app.plan().find(app.selected) else return "{name} isn't placed."
-  "{name}: {describe_place(job, app.plan().sheets[index].id, placement)}"
+  "{name}: {describe_place(job, app.plan().sheets[index].id, placement, name_columns)}"
 }
 
-fn describe_place(job: Job, sheet: layout.SheetId, placement: layout.Placement) -> Text {
+// The stock's name takes at most `name_columns`.
+fn describe_place(
+  job: Job,
+  sheet: layout.SheetId,
+  placement: layout.Placement,
+  name_columns: Size,
+) -> Text {
   unit = job.settings.unit
-  var text = "{sheet.title(job)}, {unit.show(placement.x)} from the left, {unit.show(placement.y)} from the top"
+  name = short_name(job.stock[sheet.stock].name, name_columns)
+  var text = "{name} #{sheet.number}, {unit.show(placement.x)} from the left, {unit.show(placement.y)} from the top"
   if placement.is_turned { text.add(", turned") }
   if placement.is_pinned { text.add(", pinned") }
   text
