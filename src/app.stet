@@ -60,6 +60,18 @@ pub type App {
     has_same_pins(sheets_in_use(@history), sheets_in_use(old @history))
   }
 
+  // A panel neither loses its pin nor gains one while it's picked up and carried.
+  claim every pub method {
+    if @mode is :moving(move) {
+      (old @mode is :moving(was) and carry.is_same_panel(move.carry.placement, was.carry.placement))
+        or carry.is_taken_from(
+          old @history.current.in_use.plan.value,
+          old @selected,
+          move.carry.placement,
+        )
+    }
+  }
+
   // Whatever an action does to the job, the layout or the attempts is one step to undo.
   claim every pub method except [undo, redo] {
     @history == old @history

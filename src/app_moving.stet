@@ -54,6 +54,13 @@ pub fn App.carry_to_next_sheet(edit self, is_forward: Bool) {
 pub fn App.turn(edit self) {
   claim has_same_pins_except(@plan().sheets, old @plan().sheets, old @selected)
 
+  // One that turns where it lies is still pinned if it was.
+  claim if @plan() != old @plan() {
+    any sheet in @plan().sheets {
+      sheet.placements.any(placement => carry.is_taken_from(old @plan(), old @selected, placement))
+    }
+  }
+
   was_lying = @held() is none and @plan().find(@selected) is not none
   var held = @held() else @selected_as_carry() else return
   held.turn(@plan()) catch reason { return @warn(reason.message()) }

@@ -27,6 +27,7 @@ pub fn App.save(edit self, folder: Path) -> Bool {
   claim @history == old @history
   claim if result { storage.save returned _ }
   claim if result { @saved == @history.current } else { @saved is none }
+  claim @has_unsaved_changes() == not result
 
   @mode = :browsing
   storage.save(folder, @work()) catch e {

@@ -9,6 +9,18 @@ import ./plan { Plan }
 
 // It's always within the sheet, and never against its grain.
 pub type Carry { pub readonly sheet: SheetId, pub readonly placement: Placement }
+  claim every pub method { is_same_panel(@placement, old @placement) }
+
+// Wherever it has got to, it's the same panel, and it's pinned only if it was.
+pub spec fn is_same_panel(now: Placement, was: Placement) -> Bool {
+  now.panel == was.panel and now.is_pinned == was.is_pinned
+}
+
+// It's this panel, and it's pinned only if the plan has it pinned.
+pub spec fn is_taken_from(plan: Plan, panel: Panel, carried: Placement) -> Bool {
+  carried.panel == panel
+    and carried.is_pinned == (plan.find(panel) is some((_, was)) and was.is_pinned)
+}
 
 // What would come of putting it down: the panels that would make way, or a refusal.
 pub type Outlook = fits(List<Panel>) | refused(Refusal)
@@ -26,6 +38,8 @@ pub fn destinations(plan: Plan) -> List<SheetId> {
 // A panel that isn't placed starts in the corner of the first sheet that would hold it, if any
 // would.
 pub fn pick_up(plan: Plan, panel: Panel) -> Carry? {
+  claim if result is some(held) { is_taken_from(plan, panel, held.placement) }
+
   if plan.find(panel) is some((index, placement)) {
     return Carry { sheet: plan.sheets[index].id, placement }
   }
@@ -36,6 +50,8 @@ pub fn pick_up(plan: Plan, panel: Panel) -> Carry? {
 
 // The placement, turned and pulled in from the edges as far as this sheet requires.
 fn onto(plan: Plan, sheet: SheetId, placement: Placement) -> Carry? {
+  claim if result is some(held) { is_same_panel(held.placement, placement) }
+
   part = plan.job.parts[placement.panel.part]
   bounds = sheet.rect(plan.job)
   if not part.fits(bounds) { return none }

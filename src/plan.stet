@@ -139,6 +139,12 @@ pub fn Plan.score(self) -> Score {
 
 // Returns the position of the panel's sheet, and where it lies there.
 pub fn Plan.find(self, panel: Panel) -> (Size, Placement)? {
+  claim if result is some((index, placement)) {
+    index < @sheets.size and @sheets[index].placements.has(placement) and placement.panel == panel
+  } else {
+    not layout.is_placed(@sheets, panel)
+  }
+
   for index, sheet in @sheets {
     if sheet.placements.first_where(placement => placement.panel == panel) is some(placement) {
       return (index, placement)
