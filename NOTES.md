@@ -7,6 +7,15 @@
 - **If pins are in the way on several sheets, should the reason name those on just one?** Here it
   names them on every such sheet, as in `pinned A1, B1 are in the way`, though clearing one sheet
   may be enough.
+- **Should a pin be "in the way" even if no spot on its own sheet would help?** Here it isn't, though
+  it might fit on another. Nor is it if a quick search can't fit the sheet's pins and the part
+  together, which is common from about ten pins on a full sheet. The reason is then `no room left
+  around pinned …: repack, unpin or add stock`, though a repack can't use that sheet. If a pin is in
+  the way on another sheet, only that one is named, which falls short of rule 4. Blaming pins
+  wherever they leave no room would mend that, but would blame them when only more stock would help.
+- **If a job's folder is moved or deleted while it's open, should saving make it again?** Here the
+  save fails and says so, until the folder is put back. Closing the terminal then loses the unsaved
+  work. Making it again could leave two copies of the job.
 
 ## Rules that must always hold
 1. I can saw every layout that I'm shown: each cut runs edge to edge across the piece in hand, and
