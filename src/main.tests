@@ -2,10 +2,30 @@
 import sim
 import extra/tui
 import server/scenarios {
-  HostProcess, becomes_true, read_file, run_command, start_command, write_file,
+  HostProcess, becomes_true, main_host, read_file, run_command, start_command, write_file,
 }
 
-fn with_machine(scene: fn()) { scenarios.run(main, autostart: false, scene) }
+fn with_machine(scene: fn()) {
+  scenarios.run(
+    main,
+    autostart: false,
+    other_programs: name => file_tool(name) catch _ { 1 },
+    scene,
+  )
+}
+
+// What the user might run in another window.
+fn file_tool(name: Str) -> u8 {
+  arguments = Env.args()
+  match name {
+    "mv" => io.rename("{arguments[0]}", "{arguments[1]}")
+    "rm" => io.remove_tree("{arguments[0]}")
+    "mkdir" => io.make_folders("{arguments[0]}")
+    else => return 127
+  }
+
+  0
+}
 
 fn screen(planner: HostProcess) -> Text {
   var pane = tui.Pane.new(80, 24, 0)
@@ -99,6 +119,77 @@ test "it refuses to start where it would lose something" with scenarios {
     refused = run_command("kitchen")
     expect refused.exit_code == 1 and refused.stderr.contains("isn't a saved job")
     expect read_file("kitchen/job.json") == "shopping list"
+  })
+}
+
+fn rename(from: Str, to: Str) {
+  expect run_command("{from} {to}", program: "mv").exit_code == 0
+}
+
+fn delete(folder: Str) { expect run_command(folder, program: "rm").exit_code == 0 }
+
+const file_names: List<Text> = ["job.json", "cut-list.txt", "unsaved.json"]
+
+fn is_folder(name: Str) -> Bool { main_host().edit_disk(disk => disk.is_folder(name)) }
+fn files_in(folder: Str) -> List<Text?> { file_names.map(name => read_file("{folder}/{name}")) }
+
+fn has_saved_pin(folder: Str) -> Bool {
+  read_file("{folder}/job.json") is some(job)
+    and job.contains(`"is_pinned": true`)
+    and read_file("{folder}/cut-list.txt") is some(list)
+    and list.contains("*A1")
+}
+
+// A saved job, with a pin that isn't saved.
+fn start_with_pin(arguments: Str = "kitchen") -> HostProcess {
+  planner = start(arguments)
+  press(planner, enter_a_job + "s", "Saved")
+  press(planner, "p", "is pinned")
+  planner
+}
+
+test "a save makes a folder that was moved again, and leaves the moved one alone" with scenarios {
+  with_machine(() => {
+    first = start_with_pin()
+    rename("kitchen", "old")
+    moved = files_in("old")
+    press(first, "s", "Made the folder kitchen again")
+    expect has_saved_pin("kitchen") and files_in("old") == moved
+    expect run_command("kitchen").stderr.contains("already open")
+    quit(start("old"), "q")
+    quit(first, "q")
+  })
+}
+
+test "work that's interrupted after its folder was deleted is there next time" with scenarios {
+  with_machine(() => {
+    first = start_with_pin()
+    delete("kitchen")
+    if each(true, false) { first.type_text("\x03") } else { first.signal(:hup) }
+    expect first.wait_for_exit(10s) is not none
+
+    second = start("kitchen")
+    expect screen(second).contains("◆A1") and screen(second).contains("unsaved work from last time")
+    quit(second, "qn")
+  })
+}
+
+test "a save goes to a folder of its own if another job has taken the name" with scenarios {
+  with_machine(() => {
+    first = start_with_pin(each("kitchen", "kitchen/"))
+    rename("kitchen", "old")
+    second = start("kitchen --demo")
+    press(second, "s", "Saved")
+    if each(true, false) { quit(second, "q") }
+    theirs = files_in("kitchen")
+
+    press(first, "s", "Another job has taken kitchen, so this one is now in kitchen-2.")
+    expect has_saved_pin("kitchen-2")
+    press(first, "p", "is unpinned")
+    press(first, "s", "Print kitchen-2/cut-list.txt")
+    expect not has_saved_pin("kitchen-2") and not is_folder("kitchen-3")
+    quit(first, "q")
+    expect files_in("kitchen") == theirs
   })
 }
 
