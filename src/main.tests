@@ -193,6 +193,71 @@ test "a save goes to a folder of its own if another job has taken the name" with
   })
 }
 
+type Newcomer = nobody | empty_folder | saved_job | set_aside_job | open_job
+type Leaving = save_and_quit | quit_and_save | quit_and_discard | ctrl_c | hang_up
+
+fn Newcomer.take_kitchen(self) {
+  match self {
+    :nobody => {}
+    :empty_folder => expect run_command("kitchen", program: "mkdir").exit_code == 0
+    :saved_job => quit(start("kitchen --metric"), "sq")
+    :set_aside_job => {
+      other = start("kitchen --metric")
+      other.type_text("aShelf\t600\t300\r\x03")
+      expect other.wait_for_exit(2s) == 130 and read_file("kitchen/unsaved.json") is not none
+    }
+    :open_job => _ = start("kitchen")
+  }
+}
+
+test "whatever happens to its folder, and however I leave, my work is kept and no other is touched"
+    with scenarios {
+  set_time_limit(120s)
+  with_machine(() => {
+    (is_deleted, was_pin_saved) = (each(true, false), each(true, false))
+    (newcomer, leaving) = (each(Newcomer.all), each(Leaving.all))
+    mine = start_with_pin()
+    if was_pin_saved { press(mine, "s", "Saved") }
+    if is_deleted { delete("kitchen") } else { rename("kitchen", "kitchen-2") }
+    newcomer.take_kitchen()
+    (theirs, moved) = (files_in("kitchen"), files_in("kitchen-2"))
+
+    is_only_on_screen = is_deleted or not was_pin_saved
+    match leaving {
+      :save_and_quit => mine.type_text("sq")
+      :quit_and_save => mine.type_text(if is_only_on_screen { "qy" } else { "q" })
+      :quit_and_discard => mine.type_text(if is_only_on_screen { "qn" } else { "q" })
+      :ctrl_c => mine.type_text("\x03")
+      :hang_up => mine.signal(:hup)
+    }
+
+    expect mine.wait_for_exit(10s) is not none
+
+    is_taken = newcomer is :saved_job | :set_aside_job | :open_job
+    if is_taken {
+      expect is_folder("kitchen") and files_in("kitchen") == theirs
+    }
+
+    if not is_deleted { expect files_in("kitchen-2") == moved }
+
+    new_folder = if not is_taken {
+      "kitchen"
+    } else if is_deleted {
+      "kitchen-2"
+    } else {
+      "kitchen-3"
+    }
+
+    if leaving is :quit_and_discard or not (is_only_on_screen or leaving is :save_and_quit) {
+      expect is_folder(new_folder) == (newcomer is :empty_folder)
+      return
+    }
+
+    if is_taken { expect mine.stderr().contains("now in {new_folder}") }
+    expect screen(start(new_folder)).contains("◆A1")
+  })
+}
+
 // The sample job on the real screen, but with an effort that makes every repack panic.
 fn main_with_faulty_repack() -> u8 {
   work = Work { plan: fill.complete(sample.cabinets(), []) }
