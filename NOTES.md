@@ -13,9 +13,6 @@
   around pinned …: repack, unpin or add stock`, though a repack can't use that sheet. If a pin is in
   the way on another sheet, only that one is named, which falls short of rule 4. Blaming pins
   wherever they leave no room would mend that, but would blame them when only more stock would help.
-- **If a job's folder is moved or deleted while it's open, should saving make it again?** Here the
-  save fails and says so, until the folder is put back. Closing the terminal then loses the unsaved
-  work. Making it again could leave two copies of the job.
 
 ## Rules that must always hold
 1. I can saw every layout that I'm shown: each cut runs edge to edge across the piece in hand, and
@@ -33,6 +30,8 @@
    that part.
 8. From 80 by 24 up, I can read on the screen why any part isn't placed, with the pins that it
    concerns, by selecting it. Only a reason that's too long for the screen is shortened.
+9. Moving or deleting my job's folder never costs me the work on the screen, and never harms another
+   job.
 
 ## Other rules
 - Stock passes from one saved job to the next job that's started from it. Two jobs that start from
@@ -73,5 +72,11 @@
   that were typed ahead.
 - A save that fails may leave the old job or the new, and no cut list, but never one for another
   layout. Until a save succeeds, the work counts as unsaved, even if the change is undone.
+- If the job's folder is moved or deleted, saving or setting work aside makes it again, and says so.
+  A moved folder is left as it is. If another job has the name, whether saved, set aside or just open,
+  or a file does, the work goes to the first of JOB-2, JOB-3 and so on that doesn't exist. That's the
+  job's folder from then on. If no folder can be made, it fails and says so.
+- If the saved job has been deleted, quitting asks and an interruption sets the work aside, even with
+  no changes. If it was only moved, they don't.
 - A job can be open in one window at a time. A job file that's damaged, or whose layout can't be
   sawn, is refused and left alone.

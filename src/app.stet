@@ -6,6 +6,7 @@ import ./carry { Carry, Outlook }
 import ./form { Answer, Form }
 import ./geometry { Axis }
 import ./history { History }
+import ./home { Home }
 import ./layout { Panel, Placement, Sheet, has_same_pins, has_same_pins_except, labels, lies_on }
 import ./length { Side, inch, millimeter }
 import ./plan { Plan, Score }

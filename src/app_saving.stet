@@ -23,14 +23,14 @@ pub fn App.recover(edit self, work: Work) {
 }
 
 // Returns whether it succeeded.
-pub fn App.save(edit self, folder: Path) -> Bool {
+pub fn App.save(edit self) -> Bool {
   claim @history == old @history
   claim if result { storage.save returned _ }
   claim if result { @saved == @history.current } else { @saved is none }
   claim @has_unsaved_changes() == not result
 
   @mode = :browsing
-  storage.save(folder, @work()) catch e {
+  news = write_to_folder(@work()) catch e {
     @saved = none
     @warn("Not saved: {e}")
     return false
@@ -38,8 +38,20 @@ pub fn App.save(edit self, folder: Path) -> Bool {
 
   @saved = @history.current
   offcuts = @plan().all_offcuts().size.with_noun("offcut", "offcuts")
-  @say("Saved, with {offcuts} added to stock. Print {folder.display()}/cut-list.txt")
+  saved = "Saved, with {offcuts} added to stock. Print {Home.path().display()}/cut-list.txt"
+  @say(if news is some(moved) { "{moved} {saved}" } else { saved })
   true
 }
+
+// Returns any news of the folder.
+fn write_to_folder(work: Work) -> Text? {
+  news = home.secure()
+  storage.save(Home.path(), work)
+  Home.note_job()
+  news
+}
+
+// Whether ending the program now would lose work.
+pub fn App.needs_saving(self) -> Bool { @has_unsaved_changes() or Home.has_lost_job() }
 
 pub fn App.ask_before_quitting(edit self) { @mode = :quitting }

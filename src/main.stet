@@ -10,6 +10,7 @@ import terminal
 import extra/term_ui as ui
 import ./app { App }
 import ./fill
+import ./home { Home }
 import ./job { Job, default_settings }
 import ./repack
 import ./sample
@@ -62,13 +63,13 @@ fn open(folder: Path, options: Options) -> App {
 }
 
 // Takes over the terminal, runs the view until it ends, and then puts the terminal back.
-fn run_on_screen(edit app: App, folder: Path) -> ui.Ending {
+fn run_on_screen(edit app: App) -> ui.Ending {
   (ending, received) = terminal.full_screen(time_to_stop, screen => with ScreenIo = screen.io() {
     options = ui.Options { uses_mouse: false, uses_alt: false }
     ui.run(edit app, options, (edit draft, edit provider) => with ui.View = edit provider {
       // After a signal, the keys that were typed ahead are dropped.
       ui.intercept_keys(_ => not tasks.yield_now())
-      view.show(edit draft, folder)
+      view.show(edit draft)
     })
   }) catch e {
     fail Failure { message: "can't use the terminal: {e}" }
@@ -79,21 +80,29 @@ fn run_on_screen(edit app: App, folder: Path) -> ui.Ending {
   ending
 }
 
-fn plan_in(folder: Path, options: Options) -> ui.Ending {
-  // With two copies on one job, the later save would wipe out the earlier.
-  _lock = io.lock("{folder}/", 0s) catch io.Error { reason: :busy, .. } {
+fn plan(options: Options) -> ui.Ending {
+  folder = Home.path()
+  home.open() catch io.Error { reason: :busy, .. } {
     fail Failure { message: "{folder.display()} is already open in another window" }
   }
 
   var app = open(folder, options)
-  ending = run_on_screen(edit app, folder)
+  ending = run_on_screen(edit app)
 
   // Someone who quits has been asked about their changes. Someone who's interrupted hasn't.
-  if ending is :interrupted and app.has_unsaved_changes() {
-    storage.keep_unsaved(folder, app.work())
+  if ending is :interrupted and app.needs_saving() {
+    news = home.secure()
+    storage.keep_unsaved(Home.path(), app.work())
+    if news is some(moved) { io.print_error("plywood: {moved}") }
     io.print_error("plywood: your unsaved work will be there when you open this job again")
-  } else {
-    storage.drop_unsaved(folder)
+  } else if Home.holds() {
+    storage.drop_unsaved(Home.path())
+
+    // A save on the way out leaves no time to read its message.
+    name = Home.path().display()
+    if name != folder.display() and io.exists("{Home.path()}/job.json") {
+      io.print_error("plywood: this job is now in {name}")
+    }
   }
 
   ending
@@ -117,16 +126,19 @@ fn main() -> u8 {
   }
 }
 
-// A folder that's made here is removed again if nothing was saved in it.
 fn run(folder: Path, options: Options) -> u8 {
-  is_new = not io.exists(folder)
-  io.make_folders(folder)
-  ending = plan_in(folder, options) catch e {
-    if is_new { _ = io.remove_folder_if_empty(folder) }
-    fail e
-  }
+  with Home = home.Place.new(home.name_of(folder)) {
+    ending = plan(options) catch e {
+      home.tidy()
+      fail e
+    }
 
-  if is_new { _ = io.remove_folder_if_empty(folder) }
+    home.tidy()
+    exit_code(ending)
+  }
+}
+
+fn exit_code(ending: ui.Ending) -> u8 {
   match ending {
     :quit => 0
     :interrupted => 130  // as a shell reports Ctrl-C

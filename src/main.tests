@@ -262,9 +262,10 @@ test "whatever happens to its folder, and however I leave, my work is kept and n
 fn main_with_faulty_repack() -> u8 {
   work = Work { plan: fill.complete(sample.cabinets(), []) }
   var app = App.new(work, repack.full_effort + 1)
-  io.make_folders("kitchen") catch _ { return 1 }
-  ending = run_on_screen(edit app, "kitchen") catch _ { return 1 }
-  if ending is :quit { 0 } else { 1 }
+  with Home = home.Place.new("kitchen") {
+    ending = run_on_screen(edit app) catch _ { return 1 }
+    if ending is :quit { 0 } else { 1 }
+  }
 }
 
 test "a repack that panics says so, and neither ends the program nor loses the work"

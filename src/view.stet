@@ -44,10 +44,9 @@ table hints_for(tab: Tab) -> Str {
   :cuts     => "↓→ next cut|↑← cut before|[] sheet"
 }
 
-// `folder` is where the job is saved.
-pub fn show(edit app: App, folder: Path) {
+pub fn show(edit app: App) {
   // The keys come first, so that a table doesn't take the arrows from a panel that's being moved.
-  handle_keys(edit app, folder)
+  handle_keys(edit app)
 
   header(app)
   ui.with_size((columns, rows) => body(edit app, columns, rows))
@@ -55,7 +54,7 @@ pub fn show(edit app: App, folder: Path) {
   match app.mode {
     :editing(editing) => form_dialog(edit app, editing)
     :helping => help_dialog(edit app)
-    :quitting => quit_dialog(edit app, folder)
+    :quitting => quit_dialog(edit app)
     :browsing | :moving(_) => {}
   }
 }
@@ -92,23 +91,23 @@ fn body(edit app: App, columns: Size, rows: Size) {
   if not under_table.is_whole { unplaced_panel(app, list_unplaced(app, columns, rows)) }
 }
 
-fn quit_dialog(edit app: App, folder: Path) {
+fn quit_dialog(edit app: App) {
   ui.dialog("quit", "Save before you quit?", () => {
     hints("y save and quit|n don't save|Esc go back")
-    if ui.is_pressed(:char('y')) and app.save(folder) { ui.quit() }
+    if ui.is_pressed(:char('y')) and app.save() { ui.quit() }
     if ui.is_pressed(:char('n')) { ui.quit() }
     if ui.is_pressed(:escape) { app.cancel() }
   })
 }
 
-fn handle_keys(edit app: App, folder: Path) {
+fn handle_keys(edit app: App) {
   ui.intercept_keys(_ => {
     app.notice = none
     false
   })
 
   if app.mode is :moving(_) { return moving_keys(edit app) }
-  common_keys(edit app, folder)
+  common_keys(edit app)
   match app.tab {
     :parts => parts_keys(edit app)
     :stock => stock_keys(edit app)
@@ -174,7 +173,7 @@ fn hints(text: Str) {
   ui.styled_text(runs, wraps: false)
 }
 
-fn common_keys(edit app: App, folder: Path) {
+fn common_keys(edit app: App) {
   for index, tab in Tab.all {
     if ui.is_pressed(:char(Char(u8(49 + index)))) { app.switch_to(tab) }
   }
@@ -185,9 +184,9 @@ fn common_keys(edit app: App, folder: Path) {
   if ui.is_pressed(:char('u')) { app.undo() }
   if ui.is_pressed(:char('U')) { app.redo() }
   if ui.is_pressed(:char('z')) { app.is_zoomed = not app.is_zoomed }
-  if ui.is_pressed(:char('s')) { _ = app.save(folder) }
+  if ui.is_pressed(:char('s')) { _ = app.save() }
   if ui.is_pressed(:char('q')) {
-    if app.has_unsaved_changes() { app.ask_before_quitting() } else { ui.quit() }
+    if app.needs_saving() { app.ask_before_quitting() } else { ui.quit() }
   }
 }
 

@@ -5,12 +5,13 @@ import ./any_plan { AnyPlan }
 import ./cut_list
 import ./fill
 import ./helpers { AnyPart, AnyStock, any_job, job_of, part, placed, sheet_of, stock }
+import ./home { Home }
 import ./job { Part, Stock, default_settings }
 import ./reasons
 import ./sample
 import ./storage { Work }
 
-with Fs, Disk, FileInfo, FileControl = FakeDisk.new()
+with Fs, Disk, FileInfo, FileControl = FakeDisk.new(), Home = home.Place.new("job")
 
 const down = "\x1b[B"
 const right = "\x1b[C"
@@ -28,7 +29,7 @@ fn start(job: Job, size: (Int, Int) = (80, 24)) -> Tester {
 // Returns the screen after these keys.
 fn Tester.press(edit self, keys: Str) -> Text {
   @session.send_keys(keys, uses_alt: false)
-  @session.render((edit provider) => with ui.View = edit provider { show(edit @app, "job") }).text()
+  @session.render((edit provider) => with ui.View = edit provider { show(edit @app) }).text()
 }
 
 test "the parts are listed beside the sheets" {
@@ -213,7 +214,7 @@ test "the cuts are stepped through in order, sheet by sheet" {
 }
 
 test "a save that fails says so, and doesn't quit" {
-  io.make_folders("job")
+  home.open()
   var tester = start(three_doors())
   Fs.free_bytes = 0
   screen = tester.press("pqy")
@@ -223,7 +224,7 @@ test "a save that fails says so, and doesn't quit" {
 }
 
 test "after a save that fails halfway, undoing the change still leaves something to save" {
-  io.make_folders("job")
+  home.open()
   var tester = start(sample.cabinets())
   io.save("job/job.json", storage.encode(tester.app.work()))
   _ = tester.press("d")
@@ -241,18 +242,18 @@ type Chore = pin | undo | redo | save | failing_save(after: DiskChanges)
 test "whatever fails in a save, work that counts as saved is in the folder, with its cut list" (
   chores: [Chore; 8],
 ) {
-  io.make_folders("job")
+  home.open()
   var app = App.new(Work { plan: fill.complete(three_doors(), []) }, 0)
-  expect app.save("job")
+  expect app.save()
   for chore in chores {
     match chore {
       :pin => app.toggle_pin()
       :undo => app.undo()
       :redo => app.redo()
-      :save => expect app.save("job") and not app.has_unsaved_changes()
+      :save => expect app.save() and not app.has_unsaved_changes()
       :failing_save(after) => {
         Fs.failing_changes = [after]
-        _ = app.save("job")
+        _ = app.save()
         Fs.failing_changes = []
       }
     }
@@ -311,7 +312,7 @@ test "a pin that leaves no room by itself is in the way, before and after a repa
 }
 
 test "the screen and the cut list advise a repack if another sheet could be cleared" {
-  io.make_folders("job")
+  home.open()
   var tester = start_with_sheets(2)
   tester.pin_door_in_the_middle()
   _ = tester.press("aShelf\t30\t20\rm]" + to_spot(30, 12) + "\r")
@@ -454,7 +455,7 @@ test "a reason goes right across the screen before it's shortened, however long 
 }
 
 test "a reason that's too long for the screen counts its other pins, and the cut list has them all" {
-  io.make_folders("job")
+  home.open()
   var tester = start_crowded(500, [Unplaced { name: :short, is_too_large: false }], (80, 24))
   expect unplaced_list(tester.press("")) == "1 more part: select it for its reason"
   expect unplaced_list(tester.press(down + "s"))
@@ -620,7 +621,7 @@ test "undo and redo go back and forth through exactly what there was, attempts i
   doings: [Doing; 10],
 ) {
   set_time_limit(120s)
-  io.make_folders("job")
+  home.open()
   first = Work { plan: drawn.plan() }
   var tester = Tester { app: App.new(first, 1000), session: ui.Session.new((80, 24)) }
   var timeline = Timeline { works: [first], saved: first }
