@@ -4,6 +4,7 @@ import ./guillotine
 import ./helpers { AnyPart, AnyStock, any_job, job_of, part, placed, sheet_of, stock }
 import ./job { Grain }
 import ./layout { SheetId }
+import ./length { inch }
 import ./repack { repack }
 
 // The reason for each part that's short, once everything that fits has been added to this sheet.
@@ -300,4 +301,57 @@ test "on any stock and with any blade, the pins that have to go are named, and n
         "no room left around pinned {labels(all_pins)}: repack, unpin or add stock"
       }
   }
+}
+
+fn pin_in_eighths(index: Size, number: Int, x: Int, y: Int) -> Placement {
+  Placement { ..placed(index, number, 0, 0, is_pinned: true), x: x * inch / 8, y: y * inch / 8 }
+}
+
+// Three rows of pins, of the parts from `first` on, and a door under them.
+fn crowded_sheet(first: Size, door: Size, door_x: Int = 5) -> Sheet {
+  sheet_of(
+    List.filled_by(3, i => pin_in_eighths(first, i + 1, i * 249, 0))
+      + List.filled_by(4, i => pin_in_eighths(first + 1, i + 1, i * 185, 97))
+      + List.filled_by(3, i => pin_in_eighths(first + 2, i + 1, i * 249, 178))
+      + [pin_in_eighths(door, 1, door_x * 8, 267)]
+  )
+}
+
+fn with_thin_blade(take parts: List<Part>, take sheets: List<Sheet>) -> Plan {
+  var job = job_of(parts, [stock(96, 48, sheets.size)])
+  job.settings.kerf = inch / 8
+  fill.complete(job, sheets)
+}
+
+fn message_of(plan: Plan) -> Text { shortfalls(plan)[0].reason.message() }
+fn three_rows() -> List<Part> { [part(31, 12, 3), part(23, 10, 4), part(31, 11, 3)] }
+
+test "the one pin to release on a crowded sheet is named, whenever its part was entered" {
+  (door, top) = (part(25, 14), part(70, 14))
+  expect message_of(with_thin_blade(three_rows() + [door, top], [crowded_sheet(0, 3)]))
+    == "pinned D1 is in the way: unpin or add stock"
+  expect with_thin_blade(three_rows() + [door, top], [crowded_sheet(0, 3, 0)]).unplaced().is_empty()
+  expect message_of(with_thin_blade([door] + three_rows() + [top], [crowded_sheet(1, 0)]))
+    == "pinned A1 is in the way: unpin or add stock"
+}
+
+test "a crowded sheet's pin is named along with another sheet's" {
+  parts = three_rows() + [part(25, 14), part(40, 30), part(70, 14)]
+  pinned = with_thin_blade(parts, [crowded_sheet(0, 3), sheet_of([placed(4, 1, 28, 9, true)], 2)])
+  expect message_of(pinned) == "pinned D1, E1 are in the way: unpin or add stock"
+  loose = with_thin_blade(parts, [crowded_sheet(0, 3), sheet_of([placed(4, 1, 28, 9)], 2)])
+  expect message_of(loose) == "pinned D1 is in the way: repack, unpin or add stock"
+  expect repack(loose, 0, 20_000).unplaced().is_empty()
+}
+
+test "if either of two pins would do, the smaller is named, and then the earlier" {
+  (left, top) = (placed(0, 1, 0, 0, is_pinned: true), part(60, 30))
+  two_parts = sheet_of([left, placed(1, 1, 76, 0, is_pinned: true)])
+  expect message_of(with_thin_blade([part(30, 48), part(20, 48), top], [two_parts]))
+    == "pinned B1 is in the way: unpin or add stock"
+  expect message_of(with_thin_blade([part(20, 48), part(20, 48), top], [two_parts]))
+    == "pinned A1 is in the way: unpin or add stock"
+  one_part = sheet_of([left, placed(0, 2, 76, 0, is_pinned: true)])
+  expect message_of(with_thin_blade([part(20, 48, 2), top], [one_part]))
+    == "pinned A1 is in the way: unpin or add stock"
 }
