@@ -193,39 +193,6 @@ test "a pin is in the way only where the pins alone leave no room" (
   }
 }
 
-// Whether one of each of these parts could be sawn from the sheet, lying anywhere. For each subset,
-// it works out the smallest boards that hold it, from each way that a cut could divide it in two.
-fn could_share(job: Job, parts: [Part], sheet: SheetId) -> Bool {
-  (stock, kerf) = (job.stock[sheet.stock], job.settings.kerf)
-  var boards = List.filled(1 << parts.size, List<(Int, Int)>())
-  for index, one in parts {
-    if one.grain is not :widthwise { boards[1 << index].push((one.length, one.width)) }
-    if one.grain is not :lengthwise { boards[1 << index].push((one.width, one.length)) }
-  }
-
-  for subset in 1..boards.size {
-    var sizes = copy boards[subset]
-    for half in 1..=subset / 2 {
-      if (half & subset) != half { continue }
-      for a in boards[half] {
-        for b in boards[subset - half] {
-          sizes.push((a.0 + kerf + b.0, max(a.1, b.1)))
-          sizes.push((max(a.0, b.0), a.1 + kerf + b.1))
-        }
-      }
-    }
-
-    var smallest = List<(Int, Int)>()
-    for size in sizes.filter(size => size.0 <= stock.length and size.1 <= stock.width).sorted() {
-      if smallest.all(shorter => shorter.1 > size.1) { smallest.push(size) }
-    }
-
-    boards[subset] = smallest
-  }
-
-  not boards[boards.size - 1].is_empty()
-}
-
 type Share = Int where 4 <= it <= 12
 type Copies = Int where 1 <= it <= 4
 
@@ -245,7 +212,6 @@ fn with_latecomer(drawn: AnyPlan, added: Latecomer) -> Plan {
   fill.complete(job, plan.sheets)
 }
 
-// `would_fit_unpinned` is a search, and this wants it to miss nothing on sheets with a few pins.
 test "on any stock and with any blade, the pins that have to go are named, and no others" (
   drawn: AnyPlan,
   added: Latecomer,
@@ -255,13 +221,13 @@ test "on any stock and with any blade, the pins that have to go are named, and n
   for shortfall in shortfalls(plan) {
     (wanted, message) = (job.parts[shortfall.part], shortfall.reason.message())
     is_large_enough = List.filled_by(job.stock.size, stock => {
-      could_share(job, [wanted], SheetId { stock, number: 1 })
+      fits_beside(job, wanted, SheetId { stock, number: 1 }, [])
     })
 
     if not is_large_enough.has(true) {
       would_fit_turned = List
         .filled_by(job.stock.size, stock => {
-          could_share(job, [Part { ..wanted, grain: :either }], SheetId { stock, number: 1 })
+          fits_beside(job, Part { ..wanted, grain: :either }, SheetId { stock, number: 1 }, [])
         })
         .has(true)
       expect message
@@ -281,12 +247,20 @@ test "on any stock and with any blade, the pins that have to go are named, and n
       pins = sheet.pins()
       if fits_beside(job, wanted, sheet.id, pins) {
         repack_may_help = true
-      } else if could_share(job, pins.map(pin => job.parts[pin.panel.part]) + [wanted], sheet.id) {
+      } else {
         named = pins.filter(pin => names(message, pin))
         others = pins.filter(pin => not names(message, pin))
         expect message.contains("in the way")
         expect fits_beside(job, wanted, sheet.id, others)
         expect named.all(pin => not fits_beside(job, wanted, sheet.id, others + [pin]))
+
+        enough_alone =
+          pins.filter(pin => fits_beside(job, wanted, sheet.id, pins.filter(other => other != pin)))
+        if enough_alone.min_by(pin => (pin.rect(job).area(), pin.panel.part, pin.panel.number))
+            is some(best) {
+          expect named == [best]
+        }
+
         culprits.append(named.map(pin => pin.panel))
       }
     }
@@ -294,7 +268,7 @@ test "on any stock and with any blade, the pins that have to go are named, and n
     all_pins = sheets.flat_map(sheet => sheet.pins()).map(pin => pin.panel)
     expect message
       == if not culprits.is_empty() {
-        "pinned {labels(culprits)} {if culprits.size == 1 { "is" } else { "are" }} in the way{if repack_may_help { ": repack or unpin" } else { "" }}"
+        "pinned {labels(culprits)} {if culprits.size == 1 { "is" } else { "are" }} in the way{if repack_may_help { ": repack, unpin or add stock" } else { ": unpin or add stock" }}"
       } else if all_pins.is_empty() {
         "no room left: repack or add stock"
       } else {
