@@ -1,18 +1,7 @@
 # Notes
 
 ## Open questions
-- **Which pins are named when some are in the way on one sheet, and others only may be spoiling the
-  fit on another?** Here it's just those that are in the way, as in `pinned A1 is in the way: repack
-  or unpin`, so that nobody gives up a pin for nothing.
-- **If pins are in the way on several sheets, should the reason name those on just one?** Here it
-  names them on every such sheet, as in `pinned A1, B1 are in the way`, though clearing one sheet
-  may be enough.
-- **Should a pin be "in the way" even if no spot on its own sheet would help?** Here it isn't, though
-  it might fit on another. Nor is it if a quick search can't fit the sheet's pins and the part
-  together, which is common from about ten pins on a full sheet. The reason is then `no room left
-  around pinned …: repack, unpin or add stock`, though a repack can't use that sheet. If a pin is in
-  the way on another sheet, only that one is named, which falls short of rule 4. Blaming pins
-  wherever they leave no room would mend that, but would blame them when only more stock would help.
+None.
 
 ## Rules that must always hold
 1. I can saw every layout that I'm shown: each cut runs edge to edge across the piece in hand, and
@@ -26,8 +15,8 @@
 5. My stock adds up. Saving takes away the sheets that the job uses and adds its offcuts once,
    however often I save.
 6. I don't lose work. Undo brings back exactly what I had, and a save that fails leaves a whole job.
-7. If I'm told that a pin is in the way, with no advice to repack, then repacking alone can't place
-   that part.
+7. On any sheet where pins alone keep a part off, I'm told which to release. I'm advised to repack
+   only if some sheet has room for the part around its pins. Otherwise repacking alone can't place it.
 8. From 80 by 24 up, I can read on the screen why any part isn't placed, with the pins that it
    concerns, by selecting it. Only a reason that's too long for the screen is shortened.
 9. Moving or deleting my job's folder never costs me the work on the screen, and never harms another
@@ -44,6 +33,7 @@
 - Going back to an attempt brings back the pins that it had. Editing the parts, the stock or the
   options drops the attempts, and undo restores them.
 - After any change, panels that aren't placed go wherever there's room, on a new sheet if need be.
+- Where any pin is in the way, only such pins are named, and they're named on every sheet that has them.
 - On each sheet, it's enough to release the pins that are called "in the way", and none of them could
   stay while the sheet's other pins do.
 - The list of unplaced parts takes up to half of the table's height, or more if its first part needs

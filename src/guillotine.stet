@@ -95,7 +95,7 @@ pub fn tangled_with(added: Rect, rects: [Rect], kerf: Length) -> List<Rect> {
 // that's larger than one it accepts.
 pub fn gaps(sheet: Rect, rects: [Rect], kerf: Length, is_wanted: fn(Rect) -> Bool) -> List<Rect> {
   var found = List<Rect>(), tried = Set<Rect>()
-  var waiting = empty_spaces(sheet, rects, kerf, is_wanted)
+  var waiting = empty_spaces([sheet], rects, kerf, is_wanted)
   while waiting.pop() is some(space) {
     if tried.has(space) or found.any(gap => gap.contains(space)) { continue }
     tried.add(space)
@@ -120,14 +120,14 @@ pub fn gaps(sheet: Rect, rects: [Rect], kerf: Length, is_wanted: fn(Rect) -> Boo
   found
 }
 
-// Returns the largest rectangles that are a blade's width clear of all of `rects`.
-fn empty_spaces(
-  sheet: Rect,
+// Returns the largest rectangles in `areas` that are a blade's width clear of all of `rects`.
+pub fn empty_spaces(
+  areas: [Rect],
   rects: [Rect],
   kerf: Length,
   is_wanted: fn(Rect) -> Bool,
 ) -> List<Rect> {
-  var spaces: List<Rect> = if is_wanted(sheet) { [sheet] } else { [] }
+  var spaces = areas.filter(area => is_wanted(area))
 
   // Going in order keeps the list short.
   for rect in rects.sorted_by(rect => (rect.top, rect.left)) {

@@ -1,9 +1,10 @@
 // Says why a part's panels aren't placed.
 import ./fill
-import ./job { Job, Part, Stock }
+import ./geometry { Rect }
+import ./guillotine
+import ./job { Job, Part }
 import ./layout { Panel, Placement, Sheet, is_called_for, is_placed, labels }
 import ./plan { Plan }
-import ./search
 
 pub type Reason =
   | no_stock
@@ -34,8 +35,8 @@ pub fn Reason.message(self, max_pins: Size = Size.largest()) -> Text {
     :not_packed => "there's room, so repack"
     :pins_in_the_way(pins, repack_may_help) => {
       verb = if pins.size == 1 { "is" } else { "are" }
-      advice = if repack_may_help { ": repack or unpin" } else { "" }
-      "pinned {list_pins(pins, max_pins)} {verb} in the way{advice}"
+      advice = if repack_may_help { "repack, unpin or add stock" } else { "unpin or add stock" }
+      "pinned {list_pins(pins, max_pins)} {verb} in the way: {advice}"
     }
     :stock_is_full([]) => "no room left: repack or add stock"
     :stock_is_full(pins) =>
@@ -84,8 +85,8 @@ fn reason_for(plan: Plan, index: Size) -> Reason {
 
   // No repack can put the part on a sheet where the pins alone leave no room for it.
   blocked = large_enough.filter(sheet => not has_room(job, part, sheet, sheet.pins()))
-  in_the_way = blocked.flat_map(sheet => pins_in_the_way(job, index, sheet))
-  if not in_the_way.is_empty() {
+  if not blocked.is_empty() {
+    in_the_way = blocked.flat_map(sheet => pins_in_the_way(job, part, sheet))
     return :pins_in_the_way(in_the_way.map(pin => pin.panel), blocked.size < large_enough.size)
   }
 
@@ -96,41 +97,63 @@ fn has_room(job: Job, part: Part, sheet: Sheet, placements: [Placement]) -> Bool
   not fill.gaps_for(job, part, sheet.id, placements).is_empty()
 }
 
-// For a sheet whose pins alone leave no room for the part, returns ones that it would be enough to
-// release, with none to spare.
-fn pins_in_the_way(job: Job, index: Size, sheet: Sheet) -> List<Placement> {
-  part = job.parts[index]
+// For a sheet whose pins alone leave no room for the part, returns the smallest one that it would
+// be enough to release, or else enough of them, with none to spare.
+//
+// This runs after every change. Finding a clear space is much quicker than `has_room`, which also
+// asks whether it could be sawn out, so that comes last.
+fn pins_in_the_way(job: Job, part: Part, sheet: Sheet) -> List<Placement> {
   pins = sheet.pins()
+  in_rows = pins.sorted_by(pin => (pin.y, pin.x))
+  candidates = each_clearing_a_space(job, part, [sheet.id.rect(job)], in_rows)
+  for pin in candidates.sorted_by(pin => (pin.rect(job).area(), pin.panel.part, pin.panel.number)) {
+    if has_room(job, part, sheet, pins.filter(other => other != pin)) { return [pin] }
+  }
 
-  // If no other spot for the pinned panels would help, then it's more stock that's needed.
-  if not would_fit_unpinned(job, index, sheet) { return [] }
+  (harmless, blocking) = divide_pins(job, part, sheet, _ => true)
+  if has_room(job, part, sheet, harmless) { return blocking }
+  divide_pins(job, part, sheet, kept => has_room(job, part, sheet, kept)).1
+}
 
+// What's left of the spaces around these pins, where it's large enough for the part.
+fn spaces_left(job: Job, part: Part, spaces: [Rect], pins: [Placement]) -> List<Rect> {
+  rects = pins.map(pin => pin.rect(job))
+  guillotine.empty_spaces(spaces, rects, job.settings.kerf, space => part.fits(space))
+}
+
+// The pins whose release alone would leave one of the spaces large enough for the part.
+fn each_clearing_a_space(
+  job: Job,
+  part: Part,
+  spaces: [Rect],
+  pins: [Placement],
+) -> List<Placement> {
+  if spaces.is_empty() { return [] }
+  if pins.size <= 1 { return copy pins }
+  (first, second) = (pins[..pins.size / 2], pins[pins.size / 2..])
+  each_clearing_a_space(job, part, spaces_left(job, part, spaces, second), first)
+    + each_clearing_a_space(job, part, spaces_left(job, part, spaces, first), second)
+}
+
+// Keeps each pin in turn if that leaves a space for the part, and `can_stay` accepts those kept so
+// far. Returns the pins that were kept, and the rest.
+fn divide_pins(
+  job: Job,
+  part: Part,
+  sheet: Sheet,
+  can_stay: fn([Placement]) -> Bool,
+) -> (List<Placement>, List<Placement>) {
+  var spaces: List<Rect> = [sheet.id.rect(job)]
   var harmless = List<Placement>(), blocking = List<Placement>()
-  for pin in pins {
+  for pin in sheet.pins() {
     harmless.push(pin)
-    if not has_room(job, part, sheet, harmless) {
+    left = spaces_left(job, part, spaces, [pin])
+    if not left.is_empty() and can_stay(harmless) {
+      spaces = left
+    } else {
       blocking.push(harmless.remove(harmless.size - 1))
     }
   }
 
-  blocking
-}
-
-// This runs after every change, so it's only a quick look.
-const effort = 50_000
-
-// Whether a search can fit the sheet's pinned panels anywhere on it, along with one more of the
-// part.
-fn would_fit_unpinned(job: Job, index: Size, sheet: Sheet) -> Bool {
-  indexes = sheet.pins().map(pin => pin.panel.part) + [index]
-  parts = indexes.map(each => Part { ..job.parts[each], quantity: 1 })
-  if parts.sum(part => part.area()) > sheet.id.rect(job).area() { return false }
-
-  trial = Job {
-    settings: job.settings,
-    parts,
-    stock: [Stock { ..job.stock[sheet.id.stock], count: 1 }],
-  }
-
-  search.pack(trial, [], 0, effort).sum(packed => packed.placements.size) == parts.size
+  (harmless, blocking)
 }

@@ -1,8 +1,7 @@
 import ./any_plan { AnyPlan }
 import ./arrange
-import ./guillotine
 import ./helpers { AnyPart, AnyStock, any_job, job_of, part, placed, sheet_of, stock }
-import ./job { Grain }
+import ./job { Grain, Stock }
 import ./layout { SheetId }
 import ./length { inch }
 import ./repack { repack }
@@ -29,7 +28,8 @@ test "only the pin that's in the way is named" {
     placed(0, 1, 0, 0, is_pinned: true),
     placed(0, 2, 40, 20, is_pinned: true),
   ]
-  expect messages([part(10, 10, 2), part(80, 40)], pins) == ["pinned A2 is in the way"]
+  expect messages([part(10, 10, 2), part(80, 40)], pins)
+    == ["pinned A2 is in the way: unpin or add stock"]
 }
 
 test "every pin that has to go is named" {
@@ -37,7 +37,8 @@ test "every pin that has to go is named" {
     placed(0, 1, 25, 20, is_pinned: true),
     placed(0, 2, 60, 20, is_pinned: true),
   ]
-  expect messages([part(10, 10, 2), part(80, 40)], pins) == ["pinned A1, A2 are in the way"]
+  expect messages([part(10, 10, 2), part(80, 40)], pins)
+    == ["pinned A1, A2 are in the way: unpin or add stock"]
 }
 
 test "a pin that only spoils the fit of the others is named too" {
@@ -56,9 +57,10 @@ fn message_with_second_sheet(take second: Stock, take placement: Placement) -> T
 }
 
 test "a repack isn't advised if the other sheet is too small, or has a pin in the way too" {
-  expect message_with_second_sheet(stock(79, 48), placed(1, 1, 30, 12)) == "pinned A1 is in the way"
+  expect message_with_second_sheet(stock(79, 48), placed(1, 1, 30, 12))
+    == "pinned A1 is in the way: unpin or add stock"
   expect message_with_second_sheet(stock(96, 48), placed(1, 1, 30, 12, is_pinned: true))
-    == "pinned A1, B1 are in the way"
+    == "pinned A1, B1 are in the way: unpin or add stock"
 }
 
 test "a pin on a sheet that a repack could use isn't named with one that's in the way" {
@@ -67,7 +69,8 @@ test "a pin on a sheet that a repack could use isn't named with one that's in th
     sheet_of([placed(0, 1, 30, 12, is_pinned: true)]),
     sheet_of([placed(0, 2, 0, 0, is_pinned: true), placed(0, 3, 0, 21)], 2),
   ])
-  expect shortfalls(plan)[0].reason.message() == "pinned A1 is in the way: repack or unpin"
+  expect shortfalls(plan)[0].reason.message()
+    == "pinned A1 is in the way: repack, unpin or add stock"
 }
 
 test "a pin isn't blamed for a sheet that would be full anyway" {
@@ -82,17 +85,19 @@ test "every unplaced panel has a reason" (parts: List<AnyPart>, on_hand: List<An
   expect found.all(shortfall => shortfall.reason is not :not_packed)
 }
 
-test "a pin isn't blamed if there's no spot for it that would help" {
+test "a pin is in the way even if there's no other spot for it" {
   expect messages([part(60, 40, 2)], [placed(0, 1, 0, 0, is_pinned: true)])
-    == ["no room left around pinned A1: repack, unpin or add stock"]
+    == ["pinned A1 is in the way: unpin or add stock"]
 }
 
 test "a shortened reason counts the pins that it leaves out, and keeps its advice" {
   reason = Reason.pins_in_the_way([1, 2, 3].map(number => Panel { part: 0, number }), true)
-  expect reason.message(max_pins: 1) == "pinned A1 and 2 more pins are in the way: repack or unpin"
+  expect reason.message(max_pins: 1)
+    == "pinned A1 and 2 more pins are in the way: repack, unpin or add stock"
   expect reason.message(max_pins: 2)
-    == "pinned A1, A2 and 1 more pin are in the way: repack or unpin"
-  expect reason.message(max_pins: 3) == "pinned A1, A2, A3 are in the way: repack or unpin"
+    == "pinned A1, A2 and 1 more pin are in the way: repack, unpin or add stock"
+  expect reason.message(max_pins: 3)
+    == "pinned A1, A2, A3 are in the way: repack, unpin or add stock"
 }
 
 type Twelfths = Int where 0 <= it <= 12
@@ -188,7 +193,7 @@ test "a pin is in the way only where the pins alone leave no room" (
       expect fits_beside(job, wanted, sheet.id, others)
     }
 
-    expect message.ends_with(" in the way: repack or unpin")
+    expect message.ends_with(" in the way: repack, unpin or add stock")
       == plan.sheets.any(sheet => fits_beside(job, wanted, sheet.id, sheet.pins()))
   }
 }

@@ -307,8 +307,9 @@ test "a pin isn't in the way of a part that a repack has room for" {
 test "a pin that leaves no room by itself is in the way, before and after a repack" {
   var tester = start_with_sheets(1)
   tester.pin_door_in_the_middle()
-  expect unplaced_list(tester.press("aTop\t80\t24\r")) == "B Top ×1: pinned A1 is in the way"
-  expect unplaced_list(tester.press("r")) == "B Top ×1: pinned A1 is in the way"
+  expect unplaced_list(tester.press("aTop\t80\t24\r"))
+    == "B Top ×1: pinned A1 is in the way: unpin or add stock"
+  expect unplaced_list(tester.press("r")) == "B Top ×1: pinned A1 is in the way: unpin or add stock"
 }
 
 test "the screen and the cut list advise a repack if another sheet could be cleared" {
@@ -318,9 +319,9 @@ test "the screen and the cut list advise a repack if another sheet could be clea
   _ = tester.press("aShelf\t30\t20\rm]" + to_spot(30, 12) + "\r")
   expect tester.app.plan().sheets[1].placements == [placed(1, 1, 30, 12)]
   expect unplaced_list(tester.press("aTop\t80\t24\rs"))
-    == "C Top ×1: pinned A1 is in the way: repack or unpin"
+    == "C Top ×1: pinned A1 is in the way: repack, unpin or add stock"
   expect io.read_text("job/cut-list.txt")
-    .contains("\nTop (C1): pinned A1 is in the way: repack or unpin\n")
+    .contains("\nTop (C1): pinned A1 is in the way: repack, unpin or add stock\n")
   _ = tester.press("r")
   expect tester.app.plan().unplaced().is_empty()
 }
@@ -353,7 +354,7 @@ test "each of nine unplaced parts shows its reason when it's selected, and all a
   for index in reverse 1..=9 {
     list = unplaced_list(tester.press(""))
     expect list.contains(
-      "{part_letter(index)} Wardrobe left side panel ×1: pinned A1 is in the way"
+      "{part_letter(index)} Wardrobe left side panel ×1: pinned A1 is in the way: unpin or add stock"
     )
     expect parts_accounted_for(list) == 9
     _ = tester.press(up)
@@ -365,7 +366,7 @@ test "a tall screen lists all nine unplaced parts with their reasons" {
   tester.pin_door_in_the_middle()
   tester.add_nine_sides()
   list = unplaced_list(tester.press(""))
-  expect list.count("Wardrobe left side panel ×1: pinned A1 is in the way") == 9
+  expect list.count("Wardrobe left side panel ×1: pinned A1 is in the way: unpin or add stock") == 9
   expect not list.contains("more")
 }
 
@@ -376,12 +377,18 @@ test "a reason with forty pins is read whole" {
   var tester = start_with_sheets(1)
   _ = tester.press("aTile\t11\t9\t40\r" + ("p" + right).repeat(40))
   tester.add_nine_sides()
-  reason = "no room left around pinned {first_pins(40)}: repack, unpin or add stock"
   for index in reverse 1..=9 {
+    // The tiles are in columns of five. The top two rows can stay, and so can a column or two.
+    first = if index >= 8 { 10 } else { 5 }
+    pins = List.filled_by(40, i => i).filter(i => i >= first and i % 5 >= 2).map(i => "A{i + 1}")
+    reason = "pinned {pins.join(", ")} are in the way: unpin or add stock"
     expect unplaced_list(tester.press(""))
       .starts_with("{part_letter(index)} Wardrobe left side panel ×1: {reason}")
     _ = tester.press(up)
   }
+
+  expect unplaced_list(tester.press("aBack\t96\t48\r"))
+    .starts_with("K Back ×1: pinned {first_pins(40)} are in the way: unpin or add stock")
 }
 
 table Name | piece: Str | repeats: Size {
@@ -450,7 +457,7 @@ test "a reason goes right across the screen before it's shortened, however long 
     (80, 24),
   )
   expect unplaced_list(tester.press(down)).ends_with(
-    " ×1: no room left around pinned {first_pins(130)}: repack, unpin or add stock 8 more parts: select one for its reason"
+    " ×1: pinned {first_pins(130)} are in the way: unpin or add stock 8 more parts: select one for its reason"
   )
 }
 
@@ -459,8 +466,8 @@ test "a reason that's too long for the screen counts its other pins, and the cut
   var tester = start_crowded(500, [Unplaced { name: :short, is_too_large: false }], (80, 24))
   expect unplaced_list(tester.press("")) == "1 more part: select it for its reason"
   expect unplaced_list(tester.press(down + "s"))
-    == "B Top ×1: no room left around pinned {first_pins(146)} and 354 more pins: repack, unpin or add stock"
-  expect io.read_text("job/cut-list.txt").contains("pinned {first_pins(500)}: repack")
+    == "B Top ×1: pinned {first_pins(148)} and 352 more pins are in the way: unpin or add stock"
+  expect io.read_text("job/cut-list.txt").contains("pinned {first_pins(500)} are in the way: unpin")
 }
 
 // What the list says of each part, after its name.
@@ -490,9 +497,9 @@ test "whatever is unplaced, the selected part's reason can be read, and the rest
   expect table_rows.count(line => line.contains("↔")) >= min(others.size + 1, 3)
   expect table_rows.any(line => line.starts_with("│{part_letter(row)} "))
 
-  around = "no room left around pinned "
-  advice = ": repack, unpin or add stock"
-  whole = around + first_pins(pin_count) + advice
+  opening = "pinned "
+  advice = " {if pin_count == 1 { "is" } else { "are" }} in the way: unpin or add stock"
+  whole = opening + first_pins(pin_count) + advice
   for index, said in listed_reasons(list) {
     if said.starts_with(whole) or said.starts_with("larger than any stock") { continue }
 
@@ -500,12 +507,12 @@ test "whatever is unplaced, the selected part's reason can be read, and the rest
     expect index == 0 and row > 0 and whole.size > size.0 * size.1 / 3
     named = said.cut_text(" and ").0.count(", ") + 1
     more = (pin_count - named).with_noun("more pin", "more pins")
-    expect said.starts_with("{around}{first_pins(named)} and {more}{advice}")
+    expect said.starts_with("{opening}{first_pins(named)} and {more}{advice}")
   }
 
   if row > 0 {
     expect list.starts_with("{part_letter(row)} ")
-    expect listed_reasons(list)[0].starts_with(around) != others[row - 1].is_too_large
+    expect listed_reasons(list)[0].starts_with(opening) != others[row - 1].is_too_large
   }
 }
 
