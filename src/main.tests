@@ -282,3 +282,15 @@ test "a repack that panics says so, and neither ends the program nor loses the w
     quit(planner, "Uq")
   })
 }
+
+// A repack of one pinned door leaves nothing to show that it ran, but this key does.
+const delete_part = "d"
+
+test "Ctrl-C during a repack drops the keys that are waiting, and keeps the work" with scenarios {
+  with_machine(() => {
+    first = start_with_pin()
+    first.type_text("r".repeat(30) + delete_part + "\x03")
+    expect first.wait_for_exit(10s) == 130
+    expect screen(start("kitchen")).contains("◆A1")
+  })
+}
