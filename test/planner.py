@@ -21,6 +21,7 @@ from fractions import Fraction
 INCH, MILLIMETER = 25_400_000, 1_000_000
 UNITS = {"inches": INCH, "millimeters": MILLIMETER}
 RIGHT, DOWN = "\x1b[C", "\x1b[B"
+CTRL_C = b"\x03"
 WIDEN_BLADE = "o\t\x155/32\r"
 
 
@@ -173,7 +174,7 @@ def wait_for(keyboard, text):
 def check_pins_survive(arguments, pin_keys, slow_keys, ending):
     """Pins panels, types the slow keys, and ends the program before it's through with them.
 
-    `ending` is a signal, or None to close the terminal.
+    `ending` is a signal, CTRL_C, or None to close the terminal.
     """
     keyboard, terminal = pty.openpty()
     fcntl.ioctl(terminal, termios.TIOCSWINSZ, struct.pack("4H", 40, 120, 0, 0))
@@ -187,7 +188,10 @@ def check_pins_survive(arguments, pin_keys, slow_keys, ending):
         time.sleep(0.1)
         if ending is None:
             os.close(keyboard)
-        program.send_signal(ending or signal.SIGHUP)
+        if ending == CTRL_C:
+            os.write(keyboard, CTRL_C)
+        else:
+            program.send_signal(ending or signal.SIGHUP)
         while ending and read_screen(keyboard):
             pass
         program.wait(120)
