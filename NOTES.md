@@ -21,6 +21,7 @@ None.
    concerns, by selecting it. Only a reason that's too long for the screen is shortened.
 9. Moving or deleting my job's folder never costs me the work on the screen, and never harms another
    job.
+10. After Ctrl-C, I wait for one repack at most, and my work is kept.
 
 ## Other rules
 - Stock passes from one saved job to the next job that's started from it. Two jobs that start from
@@ -59,7 +60,8 @@ None.
 - Quitting asks about unsaved changes. After Ctrl-C or a signal they're set aside in unsaved.json, and
   come back as a change that can be undone. Undo doesn't otherwise outlast the program.
 - A signal, or closing the terminal, lets the key in hand finish, even a long repack, and drops any
-  that were typed ahead.
+  that were typed ahead. So does Ctrl-C during a repack. At other times Ctrl-C takes its turn, but
+  no key after the next repack is carried out.
 - A save that fails may leave the old job or the new, and no cut list, but never one for another
   layout. Until a save succeeds, the work counts as unsaved, even if the change is undone.
 - If the job's folder is moved or deleted, saving or setting work aside makes it again, and says so.

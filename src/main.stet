@@ -12,6 +12,7 @@ import ./app { App }
 import ./fill
 import ./home { Home }
 import ./job { Job, default_settings }
+import ./keyboard { Keyboard, Typed }
 import ./repack
 import ./sample
 import ./storage { Unreadable, Work }
@@ -62,16 +63,41 @@ fn open(folder: Path, options: Options) -> App {
   app
 }
 
+fn run_view(edit app: App, screen: terminal.Screen) -> ui.Ending {
+  options = ui.Options { uses_mouse: false, uses_alt: false }
+  with ScreenIo = screen.io(), Typed = keyboard.TypeAhead.new() {
+    with ScreenIo = Keyboard {} {
+      ending = ui.run(
+        edit app,
+        options,
+        (edit draft, edit provider) => with ui.View = edit provider {
+          // After a signal, the keys that were typed ahead are dropped.
+          ui.intercept_keys(_ => not tasks.yield_now())
+          view.show(edit draft, () => stop_at_ctrl_c(screen))
+        },
+      )
+
+      if Typed.was_cut_short() { :interrupted } else { ending }
+    }
+  }
+}
+
+// If Ctrl-C has been typed, ends the view without the keys that are waiting before it.
+fn stop_at_ctrl_c(screen: terminal.Screen) {
+  with ScreenIo = screen.io() {
+    if keyboard.is_ctrl_c_waiting() {
+      Typed.cut_short()
+      ui.quit()
+    }
+  }
+}
+
 // Takes over the terminal, runs the view until it ends, and then puts the terminal back.
 fn run_on_screen(edit app: App) -> ui.Ending {
-  (ending, received) = terminal.full_screen(time_to_stop, screen => with ScreenIo = screen.io() {
-    options = ui.Options { uses_mouse: false, uses_alt: false }
-    ui.run(edit app, options, (edit draft, edit provider) => with ui.View = edit provider {
-      // After a signal, the keys that were typed ahead are dropped.
-      ui.intercept_keys(_ => not tasks.yield_now())
-      view.show(edit draft)
-    })
-  }) catch e {
+  (ending, received) = terminal.full_screen(
+    time_to_stop,
+    screen => run_view(edit app, screen),
+  ) catch e {
     fail Failure { message: "can't use the terminal: {e}" }
   }
 

@@ -44,9 +44,9 @@ table hints_for(tab: Tab) -> Str {
   :cuts     => "↓→ next cut|↑← cut before|[] sheet"
 }
 
-pub fn show(edit app: App) {
+pub fn show(edit app: App, after_repack: fn()) {
   // The keys come first, so that a table doesn't take the arrows from a panel that's being moved.
-  handle_keys(edit app)
+  handle_keys(edit app, after_repack)
 
   header(app)
   ui.with_size((columns, rows) => body(edit app, columns, rows))
@@ -100,14 +100,14 @@ fn quit_dialog(edit app: App) {
   })
 }
 
-fn handle_keys(edit app: App) {
+fn handle_keys(edit app: App, after_repack: fn()) {
   ui.intercept_keys(_ => {
     app.notice = none
     false
   })
 
   if app.mode is :moving(_) { return moving_keys(edit app) }
-  common_keys(edit app)
+  common_keys(edit app, after_repack)
   match app.tab {
     :parts => parts_keys(edit app)
     :stock => stock_keys(edit app)
@@ -173,14 +173,18 @@ fn hints(text: Str) {
   ui.styled_text(runs, wraps: false)
 }
 
-fn common_keys(edit app: App) {
+fn common_keys(edit app: App, after_repack: fn()) {
   for index, tab in Tab.all {
     if ui.is_pressed(:char(Char(u8(49 + index)))) { app.switch_to(tab) }
   }
 
   if ui.is_pressed(:char('?')) { app.show_help() }
   if ui.is_pressed(:char('o')) { app.edit_settings() }
-  if ui.is_pressed(:char('r')) { app.repack() }
+  if ui.is_pressed(:char('r')) {
+    app.repack()
+    after_repack()
+  }
+
   if ui.is_pressed(:char('u')) { app.undo() }
   if ui.is_pressed(:char('U')) { app.redo() }
   if ui.is_pressed(:char('z')) { app.is_zoomed = not app.is_zoomed }
