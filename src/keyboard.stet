@@ -56,7 +56,8 @@ pub Keyboard is ScreenIo {
 // Call this on the terminal's own ScreenIo, and not on a Keyboard.
 pub fn is_ctrl_c_waiting() -> Bool {
   while not Typed.has_ctrl_c() {
-    :bytes(bytes) = tasks.limit_waits(time_to_look, () => ScreenIo.read(chunk_size)) else return false
+    :bytes(bytes) =
+      tasks.limit_waits(time_to_look, () => ScreenIo.read(chunk_size)) else return false
     Typed.add(bytes)
   }
 

@@ -46,7 +46,9 @@ pub fn keep_unsaved(folder: Path, work: Work) { io.save("{folder}/unsaved.json",
 pub fn drop_unsaved(folder: Path) { io.remove("{folder}/unsaved.json") }
 
 // Whether a job is saved or set aside there.
-pub fn has_job(folder: io.Folder) -> Bool { folder.exists("job.json") or folder.exists("unsaved.json") }
+pub fn has_job(folder: io.Folder) -> Bool {
+  folder.exists("job.json") or folder.exists("unsaved.json")
+}
 
 pub fn load(folder: Path) -> Work? { read_job("{folder}/job.json")?.work }
 pub fn load_unsaved(folder: Path) -> Work? { read_job("{folder}/unsaved.json")?.work }

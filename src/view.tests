@@ -29,7 +29,11 @@ fn start(job: Job, size: (Int, Int) = (80, 24)) -> Tester {
 // Returns the screen after these keys.
 fn Tester.press(edit self, keys: Str) -> Text {
   @session.send_keys(keys, uses_alt: false)
-  @session.render((edit provider) => with ui.View = edit provider { show(edit @app, () => {}) }).text()
+  @session
+    .render((edit provider) => with ui.View = edit provider {
+      show(edit @app, () => {})
+    })
+    .text()
 }
 
 test "the parts are listed beside the sheets" {
