@@ -1,7 +1,9 @@
 # Notes
 
 ## Open questions
-None.
+- **Is it all right that package.stet no longer limits which paths the program may edit?** It has to
+  reach JOB-2. Allowing just the folder above JOB would lose the work when JOB is a link whose folder
+  has gone, and would refuse a `--stock-from` that's a link.
 
 ## Rules that must always hold
 1. I can saw every layout that I'm shown: each cut runs edge to edge across the piece in hand, and
