@@ -1,9 +1,7 @@
 # Notes
 
 ## Open questions
-- **Is it all right that package.stet no longer limits which paths the program may edit?** It has to
-  reach JOB-2. Allowing just the folder above JOB would lose the work when JOB is a link whose folder
-  has gone, and would refuse a `--stock-from` that's a link.
+None.
 
 ## Rules that must always hold
 1. I can saw every layout that I'm shown: each cut runs edge to edge across the piece in hand, and
@@ -24,15 +22,33 @@
 9. Moving or deleting my job's folder never costs me the work on the screen, and never harms another
    job.
 10. After Ctrl-C, I wait for one repack at most, and my work is kept.
+11. No panel is ever laid on another material, and an offcut is always the material that it was cut
+    from.
+12. If I add the sheets that I'm told to buy, every panel that fits them is placed.
+13. The program changes files only in my job's folder, or the numbered one that replaces it. The job
+    that I take stock from is only read.
 
 ## Other rules
 - Stock passes from one saved job to the next job that's started from it. Two jobs that start from
   the same one don't know about each other.
-- A job is one material, so any part may come from any of the job's stock.
+- Capitals and extra spaces in a material don't count, and the job's existing spelling wins. Blank is
+  a material too, and matches only blank. Jobs from before there were materials open with blanks.
+- A new part or row of stock starts with the selected row's material.
+- Changing a part's or a row's material is an edit like any other. Renaming a material moves no
+  placed panel, and taking another's name merges the two. The options apply to every material.
+- Sheets are drawn, stepped through and printed one material after another, in the order that the
+  stock first lists them.
+- From 80 by 24 up, the screen has the material of each drawn sheet and of the selected part or row.
+  A long one is cut short before a sheet's number is. The cut list has it whole.
+- A reason considers only the part's own material, and names only pins on it.
+- The sheets to buy are the size of the material's largest row of whole sheets, by area and then the
+  earliest. They're the fewest that, added to that row, place every unplaced panel that fits one,
+  with no repack. They never count as stock.
 - A better layout leaves less area unplaced, then uses fewer whole sheets, then fewer pieces of stock,
   then less stock, and then has larger offcuts. So leftovers are used when that saves a sheet.
 - Each repack is a fresh random search, so the same keys may give another layout.
-- If a repack finds only a worse layout, it's kept as an attempt and the layout stays as it was.
+- Each material is repacked as it would be alone, and keeps the better of its old and new layouts.
+  If a repack finds only a worse layout, it's kept as an attempt and the layout stays as it was.
 - Going back to an attempt brings back the pins that it had. Editing the parts, the stock or the
   options drops the attempts, and undo restores them.
 - After any change, panels that aren't placed go wherever there's room, on a new sheet if need be.
@@ -73,4 +89,4 @@
 - If the saved job has been deleted, quitting asks and an interruption sets the work aside, even with
   no changes. If it was only moved, they don't.
 - A job can be open in one window at a time. A job file that's damaged, or whose layout can't be
-  sawn, is refused and left alone.
+  sawn or has a panel on another material, is refused and left alone.
