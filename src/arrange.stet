@@ -9,6 +9,7 @@ import ./plan { Plan }
 pub type Refusal =
   | off_the_sheet
   | against_grain
+  | wrong_material
   | too_close(List<Panel>)       // it would overlap these pins, or leave no room for the blade
   | no_cut_between(List<Panel>)  // it would lock together with these pins
   | would_move_pin(Panel)
@@ -18,20 +19,25 @@ pub fn Refusal.message(self) -> Text {
     :off_the_sheet => "It doesn't fit on this sheet that way round."
     :against_grain =>
       "Turning it would put it against its grain. Press e to change the part's grain."
+    :wrong_material => "This sheet is another material."
     :too_close(pins) => "Pinned {layout.labels(pins)} would be in the way."
     :no_cut_between(pins) => "No edge-to-edge cut would free it from pinned {layout.labels(pins)}."
     :would_move_pin(pin) => "Pinned {pin.label()} couldn't stay where it is. Unpin it first."
   }
 }
 
+// Why the panel couldn't lie this way round anywhere on the sheet, however large it was.
+fn wrong_wood(job: Job, sheet: SheetId, placement: Placement) -> Refusal? {
+  part = job.parts[placement.panel.part]
+  if part.material != sheet.material(job) { return :wrong_material }
+  if allows(part.grain, placement.is_turned) { none } else { :against_grain }
+}
+
 // Why the panel can't lie here along with `others`, which have to be possible to saw.
 fn refusal(job: Job, sheet: SheetId, others: [Placement], placement: Placement) -> Refusal? {
   rect = placement.rect(job)
   kerf = job.settings.kerf
-  if not allows(job.parts[placement.panel.part].grain, placement.is_turned) {
-    return :against_grain
-  }
-
+  if wrong_wood(job, sheet, placement) is some(reason) { return reason }
   if not sheet.rect(job).contains(rect) { return :off_the_sheet }
 
   touching = others.filter(other => not other.rect(job).is_clear_of(rect, kerf))
@@ -54,10 +60,8 @@ fn keep_what_fits(
 
   // Usually they all can, and one look at the whole sheet is much quicker than one for each panel.
   all = kept + candidates
-  follows_grain =
-    all.all(placement => allows(job.parts[placement.panel.part].grain, placement.is_turned))
   rects = all.map(placement => placement.rect(job))
-  if follows_grain
+  if all.all(placement => wrong_wood(job, sheet, placement) is none)
       and guillotine.find_sawing(sheet.rect(job), job.settings.kerf, rects) is not none {
     return all
   }

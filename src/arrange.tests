@@ -1,5 +1,5 @@
 import ./any_plan { AnyDrop, AnyJob, AnyPlan }
-import ./helpers { job_of, part, placed, sheet_of, stock }
+import ./helpers { birch, job_of, part, placed, sheet_of, sides_and_back, stock }
 import ./length { inch }
 
 const first_sheet = SheetId { stock: 0, number: 1 }
@@ -130,4 +130,21 @@ test "an edit is refused only if the pins couldn't stay" (drawn: AnyPlan, row: R
   } else {
     expect change_job(plan.sheets, job) fails :would_move_pin(_)
   }
+}
+
+test "a panel can't be put down on another material" {
+  plan = fill.complete(sides_and_back(), [])
+  expect put_down(plan, first_sheet, placed(1, 1, 60, 0)) fails :wrong_material
+}
+
+test "a change of material moves loose panels to that material, and a pin refuses it" {
+  before = fill.complete(sides_and_back(), [])
+  pinned = put_down(before, first_sheet, placed(0, 1, 0, 0, is_pinned: true))
+  var job = copy before.job
+  if each(true, false) { job.parts[0].material = birch } else { job.stock[0].material = birch }
+  expect change_job(pinned.sheets, job) fails :would_move_pin(Panel { part: 0, number: 1 })
+
+  after = change_job(before.sheets, job)
+  expect after.sheets.all(sheet => sheet.id.material(job) == birch)
+  expect after.sheets.last() is some(sheet) and sheet.placements.has(before.sheets[1].placements[0])
 }

@@ -1,4 +1,5 @@
-import ./helpers { job_of, part, placed, sheet_of, stock }
+import ./fill
+import ./helpers { job_of, part, placed, sheet_of, sides_and_back, stock }
 import ./length { inch }
 
 const a1 = Panel { part: 0, number: 1 }
@@ -58,4 +59,17 @@ test "it skips a sheet that's too small, and turns to fit another" {
 
 test "a panel that no sheet would hold can't be picked up" {
   expect pick_up(two_panels(), Panel { part: 1, number: 1 }) is none
+}
+
+test "it skips the sheets of other materials" {
+  plan = fill.complete(sides_and_back(), [])
+  var carry = holding_a1(plan)
+  is_forward = each(true, false)
+  for number in [2, 1, 2] {
+    carry.change_sheet(plan, is_forward)
+    expect carry.sheet == SheetId { stock: 0, number }
+  }
+
+  back = pick_up(Plan.empty(plan.job), Panel { part: 1, number: 1 })
+  expect back?.sheet == SheetId { stock: 1, number: 1 }
 }

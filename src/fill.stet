@@ -25,15 +25,16 @@ pub fn complete(job: Job, take sheets: List<Sheet>) -> Plan {
     place_all(job, edit sheets, job.parts[panels[0].part], panels.reversed())
   }
 
-  put_in_order(edit sheets)
+  put_in_order(job, edit sheets)
   Plan.of(job, sheets) catch flaw { panic("a layout went wrong: {flaw.message}") }
 }
 
-// In a fixed order, two layouts that look the same are equal.
-fn put_in_order(edit sheets: List<Sheet>) {
+// One material comes after another. In a fixed order, two layouts that look the same are equal.
+fn put_in_order(job: Job, edit sheets: List<Sheet>) {
   claim has_panels_of(sheets, old sheets) and has_panels_of(old sheets, sheets)
 
-  sheets.sort_by(sheet => (sheet.id.stock, sheet.id.number))
+  ranks = layout.material_ranks(job)
+  sheets.sort_by(sheet => (ranks[sheet.id.stock], sheet.id.stock, sheet.id.number))
   for edit sheet in sheets {
     sheet.placements.sort_by(placement => (placement.panel.part, placement.panel.number))
   }
@@ -55,7 +56,7 @@ fn place_all(job: Job, edit sheets: List<Sheet>, part: Part, take waiting: List<
 pub fn fresh_sheet(job: Job, sheets: [Sheet], part: Part) -> SheetId? {
   var choices = List<SheetId>()
   for index, stock in job.stock {
-    if part.fits(stock.rect()) and unused_sheet(job, sheets, index) is some(id) { choices.push(id) }
+    if stock.can_hold(part) and unused_sheet(job, sheets, index) is some(id) { choices.push(id) }
   }
 
   choices.min_by(id => (job.stock[id.stock].kind is :sheet, id.rect(job).area()))
@@ -63,6 +64,7 @@ pub fn fresh_sheet(job: Job, sheets: [Sheet], part: Part) -> SheetId? {
 
 // The gaps that would hold the part, if these were the only panels on the sheet.
 pub fn gaps_for(job: Job, part: Part, sheet: SheetId, placements: [Placement]) -> List<Rect> {
+  if sheet.material(job) != part.material { return [] }
   rects = placements.map(placement => placement.rect(job))
   if rects.sum(rect => rect.area()) + part.area() > sheet.rect(job).area() { return [] }
   guillotine.gaps(sheet.rect(job), rects, job.settings.kerf, gap => part.fits(gap))

@@ -1,4 +1,7 @@
-import ./helpers { AnyPart, AnyStock, any_job, job_of, part, placed, sheet_of, stock }
+import ./helpers {
+  AnyPart, AnyStock, any_job, birch, job_of, maple, part, part_in, placed, sheet_of, sides_and_back,
+  stock, stock_in,
+}
 import ./job { Grain }
 
 test "the blade's width decides what fits" {
@@ -36,4 +39,22 @@ test "a panel is left off only if there's no room for it" (
     expect fresh_sheet(job, plan.sheets, left_off) is none
     expect plan.sheets.all(sheet => gaps_for(job, left_off, sheet.id, sheet.placements).is_empty())
   }
+}
+
+test "each panel goes on its own material, though one sheet would hold them all" {
+  plan = complete(sides_and_back(), [])
+  expect plan.sheets.map(sheet => (sheet.id.stock, sheet.placements.size)) == [(0, 2), (1, 1)]
+}
+
+test "the sheets come one material after another, as the stock first lists them" {
+  job = job_of(
+    [part_in(birch, 40, 40, 3), part_in(maple, 40, 40, 3)],
+    [
+      stock_in(maple, 96, 48),
+      stock_in(birch, 96, 48),
+      stock_in(birch, 40, 40, 1, :leftover),
+      stock_in(maple, 40, 40, 1, :leftover),
+    ],
+  )
+  expect complete(job, []).sheets.map(sheet => sheet.id.stock) == [0, 3, 1, 2]
 }

@@ -94,6 +94,7 @@ pub fn Form.apply(self, take job: Job) -> Job fails BadField {
         width: @side(2, unit),
         quantity: @count(3),
         grain: Grain.all[@choice(4)],
+        material: job.parts.get(index)?.material else "",
       }
 
       if index == job.parts.size { job.parts.push(part) } else { job.parts[index] = part }
@@ -105,6 +106,7 @@ pub fn Form.apply(self, take job: Job) -> Job fails BadField {
         width: @side(2, unit),
         count: @count(3),
         kind: StockKind.all[@choice(4)],
+        material: job.stock.get(index)?.material else "",
       }
 
       if index == job.stock.size { job.stock.push(stock) } else { job.stock[index] = stock }

@@ -1,5 +1,5 @@
 // Short ways to write jobs and layouts in tests. Sizes are in inches, and the blade is 1 in wide.
-import ./job { Count, Grain, Job, Part, Settings, Stock, StockKind }
+import ./job { Count, Grain, Job, Part, Settings, Stock, StockKind, default_settings }
 import ./layout { Panel, Placement, Sheet, SheetId }
 import ./length { inch }
 
@@ -9,6 +9,39 @@ pub fn part(length: Int, width: Int, quantity: Count = 1, grain: Grain = :length
 
 pub fn stock(length: Int, width: Int, count: Count = 1, kind: StockKind = :sheet) -> Stock {
   Stock { name: "Ply", length: length * inch, width: width * inch, count, kind }
+}
+
+pub const maple = "3/4 maple"
+pub const birch = "1/4 birch"
+
+pub fn part_in(material: Str, length: Int, width: Int, quantity: Count = 1) -> Part {
+  Part { ..part(length, width, quantity), material }
+}
+
+pub fn stock_in(
+  material: Str,
+  length: Int,
+  width: Int,
+  count: Count = 1,
+  kind: StockKind = :sheet,
+) -> Stock {
+  Stock { ..stock(length, width, count, kind), material }
+}
+
+// Two maple sides and a birch back, which one sheet would have room for.
+pub fn sides_and_back() -> Job {
+  job_with_thin_blade(
+    [
+      Part { ..part_in(maple, 30, 20, 2), name: "Side" },
+      Part { ..part_in(birch, 30, 20), name: "Back" },
+    ],
+    [stock_in(maple, 96, 48, 2), stock_in(birch, 96, 48, 2)],
+  )
+}
+
+// Its blade is 1/8 in wide.
+pub fn job_with_thin_blade(take parts: List<Part>, take on_hand: List<Stock>) -> Job {
+  Job { settings: default_settings(:inches), parts, stock: on_hand }
 }
 
 pub fn job_of(take parts: List<Part>, take on_hand: List<Stock>) -> Job {

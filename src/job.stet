@@ -14,12 +14,27 @@ pub table Grain | title: Str     | mark: Str {
   either        | "either way"   | "·"
 }
 
-pub data Part { name: Text, length: Side, width: Side, quantity: Count, grain: Grain }
+// A job spells each material one way, so they're compared as they are. Blank is a material too.
+pub data Part {
+  name: Text,
+  length: Side,
+  width: Side,
+  quantity: Count,
+  grain: Grain,
+  material: Text = "",
+}
 
 pub type StockKind = sheet | leftover
 
 // The grain of stock runs along its length, even in a leftover that's wider than it's long.
-pub data Stock { name: Text, length: Side, width: Side, count: Count, kind: StockKind }
+pub data Stock {
+  name: Text,
+  length: Side,
+  width: Side,
+  count: Count,
+  kind: StockKind,
+  material: Text = "",
+}
 
 pub data Settings {
   unit: Unit,
@@ -61,6 +76,16 @@ pub fn Part.fits(self, space: Rect) -> Bool {
 pub fn Part.area(self) -> i128 { i128(@length) * i128(@width) }
 
 pub fn Stock.rect(self) -> Rect { Rect.at(0, 0, @length, @width) }
+
+// Whether a panel could be cut from an unused sheet of this stock.
+pub fn Stock.can_hold(self, part: Part) -> Bool {
+  @material == part.material and part.fits(@rect())
+}
+
+// In the order that the stock first lists them, and then any that only parts have.
+pub fn Job.materials(self) -> List<Text> {
+  Set.of(@stock.map(stock => stock.material) + @parts.map(part => part.material)).keys()
+}
 
 pub fn Settings.is_worth_keeping(self, offcut: Rect) -> Bool {
   (offcut.length() >= @offcut_length and offcut.width() >= @offcut_width)

@@ -24,6 +24,8 @@ pub fn labels(panels: [Panel]) -> Text { panels.map(panel => panel.label()).join
 pub fn SheetId.title(self, job: Job) -> Text { "{job.stock[@stock].name} #{@number}" }
 pub fn SheetId.rect(self, job: Job) -> Rect { job.stock[@stock].rect() }
 
+pub fn SheetId.material(self, job: Job) -> Str { job.stock[@stock].material }
+
 pub fn Placement.rect(self, job: Job) -> Rect { job.parts[@panel.part].rect(@x, @y, @is_turned) }
 
 pub fn Sheet.rects(self, job: Job) -> List<Rect> {
@@ -69,6 +71,12 @@ pub fn unused_sheet(job: Job, sheets: [Sheet], stock: Size) -> SheetId? {
   }
 
   SheetId { stock, number: 1 + try is_used.find(false) }
+}
+
+// For each row of stock, where its material comes in the order that sheets are shown and printed.
+pub fn material_ranks(job: Job) -> List<Size> {
+  materials = job.materials()
+  job.stock.map(stock => materials.find(stock.material) else panic("the job has it"))
 }
 
 pub spec fn is_called_for(job: Job, panel: Panel) -> Bool {

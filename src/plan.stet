@@ -17,6 +17,9 @@ pub type Plan {
   claim @sawings.size == @sheets.size
   claim every i in 0..@sheets.size { is_cut_by(@job, @sheets[i], @sawings[i]) }
 
+  // No panel lies on another material.
+  claim every sheet in @sheets { is_one_material(@job, sheet) }
+
   // No sheet is used twice, and no panel is cut twice.
   claim has_no_repeats(@sheets.map(sheet => sheet.id))
   claim has_no_repeats(placed_panels(@sheets))
@@ -26,6 +29,7 @@ pub table Flaw   | message: Str {
   unknown_panel  | "it has a panel that isn't in the parts list"
   repeated       | "it has a sheet or a panel twice"
   against_grain  | "a panel lies against its grain"
+  wrong_material | "a panel lies on another material"
   cannot_be_sawn | "a sheet can't be sawn with edge-to-edge cuts"
 }
 
@@ -61,7 +65,9 @@ fn are_distinct<T: Key + Copy + Owned>(items: [T]) -> Bool {
 }
 
 fn saw_sheet(job: Job, sheet: Sheet) -> Sawing fails Flaw {
-  claim if succeeds { is_cut_by(job, sheet, result) }
+  claim if succeeds {
+    is_cut_by(job, sheet, result) and is_one_material(job, sheet)
+  }
 
   stock = job.stock.get(sheet.id.stock) else fail Flaw.unknown_sheet
   if sheet.id.number > stock.count { fail Flaw.unknown_sheet }
@@ -69,6 +75,7 @@ fn saw_sheet(job: Job, sheet: Sheet) -> Sawing fails Flaw {
     part = job.parts.get(placement.panel.part) else fail Flaw.unknown_panel
     if placement.panel.number > part.quantity { fail Flaw.unknown_panel }
     if not allows(part.grain, placement.is_turned) { fail Flaw.against_grain }
+    if part.material != stock.material { fail Flaw.wrong_material }
   }
 
   rects = sheet.rects(job)
@@ -157,6 +164,13 @@ pub fn Plan.find(self, panel: Panel) -> (Size, Placement)? {
 spec fn has_no_repeats<T: Exact>(items: [T]) -> Bool {
   every i in 0..items.size {
     every j in 0..i { items[i] != items[j] }
+  }
+}
+
+spec fn is_one_material(job: Job, sheet: Sheet) -> Bool {
+  stock = job.stock.get(sheet.id.stock) else return false
+  every placement in sheet.placements {
+    job.parts.get(placement.panel.part) is some(part) and part.material == stock.material
   }
 }
 

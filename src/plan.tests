@@ -1,4 +1,4 @@
-import ./helpers { job_of, part, placed, sheet_of, stock }
+import ./helpers { job_of, part, placed, sheet_of, sides_and_back, stock }
 import ./length { inch }
 
 fn two_doors() -> Job { job_of([part(40, 20, 2)], [stock(96, 48, 2)]) }
@@ -31,4 +31,10 @@ test "each kind of bad layout is refused" {
   expect Plan.of(job, [sheet_of([Placement { ..first, is_turned: true }])]) fails :against_grain
   expect Plan.of(job, [sheet_of([first, placed(0, 2, 40, 0)])]) fails :cannot_be_sawn
   expect Plan.of(job, [sheet_of([placed(0, 1, 57, 0)])]) fails :cannot_be_sawn
+}
+
+test "a panel on another material is refused, and blank matches only blank" {
+  var job = sides_and_back()
+  (job.parts[0].material, job.stock[0].material) = each(("oak", "ash"), ("", "ash"), ("oak", ""))
+  expect Plan.of(job, [sheet_of([placed(0, 1, 0, 0)])]) fails :wrong_material
 }

@@ -229,7 +229,11 @@ test "a save that fails says so, and doesn't quit" {
 
 test "after a save that fails halfway, undoing the change still leaves something to save" {
   home.open()
-  var tester = start(sample.cabinets())
+
+  // A long name widens every row of the printed parts, so the cut list is the larger file.
+  var job = sample.cabinets()
+  job.parts[1].name = "Door".repeat(100)
+  var tester = start(job)
   io.save("job/job.json", storage.encode(tester.app.work()))
   _ = tester.press("d")
 
