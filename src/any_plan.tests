@@ -123,12 +123,49 @@ fn along(room: Int, twelfths: Twelfths, step: Int) -> Int {
 
 pub data AnyPlan { job: AnyJob, drops: [AnyDrop; 3], is_repacked: Bool, later_drops: List<AnyDrop> }
 
-pub fn AnyPlan.plan(self) -> Plan {
-  var plan = fill.complete(@job.job(), [])
+pub fn AnyPlan.plan(self) -> Plan { @arrange(@job.job()) }
+
+fn AnyPlan.arrange(self, job: Job) -> Plan {
+  var plan = fill.complete(job, [])
   for drop in @drops { plan = drop.apply(plan) }
 
   if @is_repacked { plan = repack(plan, 0, 1000) }
   for drop in @later_drops.first_items(6) { plan = drop.apply(plan) }
 
   plan
+}
+
+pub table Wood | material: Str {
+  maple        | "3/4 maple"
+  birch        | "1/4 birch"
+  blank        | ""
+}
+
+// A plan of up to three materials, whose rows come in any order. Some may have no parts or no
+// stock.
+pub data MixedPlan { drawn: AnyPlan, other: AnyJob, parts: [Wood; 12], stock: [Wood; 6] }
+
+pub fn MixedPlan.plan(self) -> Plan {
+  var job = @drawn.job.job()
+  other = AnyJob { ..@other, ruler: @drawn.job.ruler }.job()
+  job.parts.extend(other.parts)
+  job.stock.extend(other.stock)
+  for index, edit part in job.parts { part.material = @parts[index].material }
+  for index, edit stock in job.stock { stock.material = @stock[index].material }
+  @drawn.arrange(job)
+}
+
+// One material's share of a plan, as a job of its own.
+pub fn alone(plan: Plan, material: Str) -> Plan {
+  job = plan.job
+  var sheets = plan.sheets.filter(sheet => job.stock[sheet.id.stock].material == material)
+  for edit sheet in sheets {
+    sheet.id.stock = job.stock[..sheet.id.stock].count(stock => stock.material == material)
+    for edit placement in sheet.placements {
+      placement.panel.part =
+        job.parts[..placement.panel.part].count(part => part.material == material)
+    }
+  }
+
+  Plan.of(job.only(material), sheets) catch flaw { panic("its share is no plan: {flaw.message}") }
 }

@@ -11,7 +11,7 @@ import ./layout { Panel, Placement, Sheet, has_same_pins, has_same_pins_except, 
 import ./length { Side, inch, millimeter }
 import ./plan { Plan, Score }
 import ./reasons { Shortfall, shortfalls }
-import ./repack { repack }
+import ./repack { best_of_each_material, repack }
 import ./steps { all_steps }
 import ./storage { Work }
 import ./summary

@@ -21,11 +21,13 @@ fn App.position_in_use(self) -> Size {
 // that panicked.
 const seed_count = 1 << 48
 
-// Both the layout that was there and the one that's found become attempts. If the new one is worse,
-// the old one stays in use.
+// Each material keeps the better of its old and new layouts. Both the plan that was there and that
+// result become attempts. If nothing new is kept, the worse plan that was found is the attempt.
 pub fn App.repack(edit self) {
   if @plan().job.parts.is_empty() { return @warn("There are no parts to pack.") }
-  found = attempt_of(repack(@plan(), Random.below(seed_count), @effort))
+  packed = repack(@plan(), Random.below(seed_count), @effort)
+  kept = best_of_each_material([packed, @plan()])
+  found = attempt_of(if kept == @plan() { packed } else { kept })
 
   var attempts = @attempts()
   attempts.push_unique(found)

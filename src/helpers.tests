@@ -2,6 +2,7 @@
 import ./job { Count, Grain, Job, Part, Settings, Stock, StockKind, default_settings }
 import ./layout { Panel, Placement, Sheet, SheetId }
 import ./length { inch }
+import ./sample
 
 pub fn part(length: Int, width: Int, quantity: Count = 1, grain: Grain = :lengthwise) -> Part {
   Part { name: "Part", length: length * inch, width: width * inch, quantity, grain }
@@ -37,6 +38,23 @@ pub fn sides_and_back() -> Job {
     ],
     [stock_in(maple, 96, 48, 2), stock_in(birch, 96, 48, 2)],
   )
+}
+
+// The sample job in maple and again in birch, with the maple leftover listed last.
+pub fn sample_twice() -> Job {
+  once = sample.cabinets()
+  [sheets, leftover] = once.stock else panic("it has two rows of stock")
+  Job {
+    settings: once.settings,
+    parts: once.parts.map(row => Part { ..row, material: maple })
+      + once.parts.map(row => Part { ..row, material: birch }),
+    stock: [
+      Stock { ..sheets, material: maple },
+      Stock { ..sheets, material: birch },
+      Stock { ..leftover, material: birch },
+      Stock { ..leftover, material: maple },
+    ],
+  }
 }
 
 // Its blade is 1/8 in wide.

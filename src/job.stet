@@ -87,6 +87,17 @@ pub fn Job.materials(self) -> List<Text> {
   Set.of(@stock.map(stock => stock.material) + @parts.map(part => part.material)).keys()
 }
 
+// The job with just this material's rows. Their positions change, so layouts don't carry over.
+pub fn Job.only(self, material: Str) -> Job {
+  Job {
+    settings: @settings,
+    parts: @parts.filter(part => part.material == material),
+    stock: @stock.filter(stock => stock.material == material),
+  }
+}
+
+pub fn Job.panel_count(self) -> Int { @parts.sum(part => part.quantity) }
+
 pub fn Settings.is_worth_keeping(self, offcut: Rect) -> Bool {
   (offcut.length() >= @offcut_length and offcut.width() >= @offcut_width)
     or (offcut.width() >= @offcut_length and offcut.length() >= @offcut_width)

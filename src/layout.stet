@@ -34,6 +34,10 @@ pub fn Sheet.rects(self, job: Job) -> List<Rect> {
 
 pub fn Sheet.pins(self) -> List<Placement> { @placements.filter(placement => placement.is_pinned) }
 
+pub fn sheets_of(job: Job, sheets: [Sheet], material: Str) -> List<Sheet> {
+  sheets.filter(sheet => sheet.id.material(job) == material)
+}
+
 pub fn placed_panels(sheets: [Sheet]) -> List<Panel> {
   sheets.flat_map(sheet => sheet.placements.map(placement => placement.panel))
 }

@@ -133,14 +133,30 @@ pub type Score = (i128, Int, Int, i128, i128)
 // Lower is better. First comes placing everything, then fewer whole sheets, fewer pieces of stock
 // and less of it, and then larger offcuts: squaring makes one offcut worth more than its two
 // halves.
-pub fn Plan.score(self) -> Score {
+pub fn Plan.score(self) -> Score { @score_where(_ => true) }
+
+// The score that this material would have as a job of its own.
+pub fn Plan.score_of(self, material: Str) -> Score { @score_where(each => each == material) }
+
+fn Plan.score_where(self, is_counted: fn(Str) -> Bool) -> Score {
+  var unplaced_area = @job.parts
+    .filter(part => is_counted(part.material))
+    .sum(part => part.area() * i128(part.quantity))
+  var used = List<SheetId>(), offcuts = List<Rect>()
+  for index, sheet in @sheets {
+    if not is_counted(sheet.id.material(@job)) { continue }
+    unplaced_area -= sheet.rects(@job).sum(rect => rect.area())
+    used.push(sheet.id)
+    offcuts.extend(@offcuts(index))
+  }
+
   square_millimeter = i128(millimeter * millimeter)
   (
-    @unplaced().sum(panel => @job.parts[panel.part].area()),
-    @whole_sheet_count(),
-    @sheets.size,
-    @stock_area(),
-    -@all_offcuts().map(offcut => offcut.area() / square_millimeter).sum(area => area * area),
+    unplaced_area,
+    used.count(id => @job.stock[id.stock].kind is :sheet),
+    used.size,
+    used.sum(id => id.rect(@job).area()),
+    -offcuts.map(offcut => offcut.area() / square_millimeter).sum(area => area * area),
   )
 }
 

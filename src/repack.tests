@@ -1,5 +1,7 @@
-import ./any_plan { AnyPlan }
-import ./helpers { AnyPart, AnyStock, any_job, job_of, part, placed, sheet_of, stock }
+import ./any_plan { AnyPlan, MixedPlan, alone }
+import ./helpers {
+  AnyPart, AnyStock, any_job, birch, job_of, maple, part, placed, sample_twice, sheet_of, stock,
+}
 import ./job { Grain, Job, Part, Settings, Stock }
 import ./layout { placed_panels }
 import ./length { max_length }
@@ -53,6 +55,36 @@ test "any plan can be repacked, with its pins as they were" (drawn: AnyPlan, see
   expect after.pinned_sheets() == before.pinned_sheets()
   expect placed_panels(after.sheets).size + after.unplaced().size
     == before.job.parts.sum(row => row.quantity)
+}
+
+test "each material is packed and scored exactly as it would be alone" (
+  drawn: MixedPlan,
+  seed: u8,
+) {
+  before = drawn.plan()
+  after = repack(before, seed, 2000)
+  for material in before.job.materials() {
+    separate = repack(alone(before, material), seed, 2000)
+    expect alone(after, material) == separate and after.score_of(material) == separate.score()
+  }
+}
+
+test "a material's search is as long as its own panels call for" {
+  var job = sample_twice()
+  job.parts[5].quantity = 60
+  before = Plan.empty(job)
+  material = each(maple, birch)
+  expect alone(repack(before, 0, 20_000), material) == repack(alone(before, material), 0, 20_000)
+}
+
+test "each material keeps the better of two layouts, and the first if they tie" (drawn: MixedPlan) {
+  was = drawn.plan()
+  found = repack(was, 1, 0)
+  kept = best_of_each_material([found, was])
+  for material in was.job.materials() {
+    (first, second) = (alone(found, material), alone(was, material))
+    expect alone(kept, material) == if second.score() < first.score() { second } else { first }
+  }
 }
 
 table Extreme | length: Int {

@@ -14,6 +14,7 @@ data Spot { part: Size, is_turned: Bool, space: Rect }
 data Bin { stock: Size, pinned: Size?, spots: List<Spot>, free: List<Rect> }
 
 // Some sheets, the parts of the panels that aren't on them, and how many of each stock are unused.
+// Stock of another material has none to spare.
 data Packing { bins: List<Bin>, waiting: List<Size>, spare: List<Int> }
 
 // `divisions[i]` has ways to divide the wood around the pins of pinned sheet i into rectangles.
@@ -28,27 +29,29 @@ const work_per_step = 100
 const first_temperature = 0.02
 const last_temperature = 0.0001
 
-// `pinned` has the sheets that have pins, with nothing else on them. `effort` is roughly how
-// many places it may try. It's not a time, so that the same seed always gives the same layout.
-pub fn pack(job: Job, pinned: [Sheet], seed: Int, effort: Size) -> List<Sheet> {
+// Packs one material, just as if the job had no other. `pinned` has its sheets that have pins, with
+// nothing else on them. `effort` is roughly how many places it may try. It's not a time, so that
+// the same seed always gives the same layout.
+pub fn pack(job: Job, material: Str, pinned: [Sheet], seed: Int, effort: Size) -> List<Sheet> {
   claim has_same_pins(result, pinned)
 
   var rng = random.new(seed)
-  panels = unplaced_panels(job, pinned)
+  alone = job.only(material)
+  panels = unplaced_panels(job, pinned).filter(panel => job.parts[panel.part].material == material)
   problem = Problem {
     job,
-    divisions: pinned.map(sheet => divisions_around(job, sheet, edit rng)),
-    largest_area: job.stock.map(stock => float_area(stock.rect())).max_by(area => area)
+    divisions: pinned.map(sheet => divisions_around(job, sheet, alone.parts, edit rng)),
+    largest_area: alone.stock.map(stock => float_area(stock.rect())).max_by(area => area)
       else return copy pinned,
   }
 
   var packing = Packing {
     bins: [],
     waiting: panels.map(panel => panel.part),
-    spare: job.stock.map(stock => stock.count),
+    spare: job.stock.map(stock => if stock.material == material { stock.count } else { 0 }),
   }
 
-  packing.waiting.retain(part => job.stock.any(stock => job.parts[part].fits(stock.rect())))
+  packing.waiting.retain(part => alone.stock.any(stock => job.parts[part].fits(stock.rect())))
   for index, sheet in pinned {
     packing.bins.push(Bin {
       stock: sheet.id.stock,
@@ -73,7 +76,7 @@ pub fn pack(job: Job, pinned: [Sheet], seed: Int, effort: Size) -> List<Sheet> {
 
 fn float_area(rect: Rect) -> F64 { F64(rect.length()) * F64(rect.width()) }
 
-fn divisions_around(job: Job, sheet: Sheet, edit rng: Rng) -> List<List<Rect>> {
+fn divisions_around(job: Job, sheet: Sheet, parts: [Part], edit rng: Rng) -> List<List<Rect>> {
   var divisions = List<List<Rect>>()
   for attempt in 0..divisions_per_sheet {
     divisions.push_unique(
@@ -81,7 +84,7 @@ fn divisions_around(job: Job, sheet: Sheet, edit rng: Rng) -> List<List<Rect>> {
         sheet.id.rect(job),
         sheet.rects(job),
         job.settings.kerf,
-        gap => job.settings.is_worth_keeping(gap) or job.parts.any(part => part.fits(gap)),
+        gap => job.settings.is_worth_keeping(gap) or parts.any(part => part.fits(gap)),
         gaps => if attempt == 0 { guillotine.largest(gaps) } else { gaps[rng.below(gaps.size)] },
       )
     )

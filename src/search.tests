@@ -3,7 +3,9 @@ import ./helpers { AnyPart, AnyStock, any_job, job_of, part, placed, sheet_of, s
 import ./length { inch }
 import ./plan { Plan }
 
-fn packed(job: Job, pinned: [Sheet] = []) -> Plan { Plan.of(job, pack(job, pinned, 1, 300_000)) }
+fn packed(job: Job, pinned: [Sheet] = []) -> Plan {
+  Plan.of(job, pack(job, "", pinned, 1, 300_000))
+}
 
 test "it finds a layout with no waste at all" {
   parts: List<Part> = [part(60, 30), part(35, 30), part(20, 17), part(75, 8, 2)]
@@ -35,5 +37,5 @@ test "every layout that it proposes can be sawn" (
   seed: u8,
 ) {
   job = any_job(parts, on_hand)
-  _ = Plan.of(job, pack(job, [], seed, 5000))
+  _ = Plan.of(job, pack(job, "", [], seed, 5000))
 }

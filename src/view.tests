@@ -4,7 +4,9 @@ import system { FakeDisk }
 import ./any_plan { AnyPlan }
 import ./cut_list
 import ./fill
-import ./helpers { AnyPart, AnyStock, any_job, job_of, part, placed, sheet_of, stock }
+import ./helpers {
+  AnyPart, AnyStock, any_job, birch, job_of, maple, part, placed, sample_twice, sheet_of, stock,
+}
 import ./home { Home }
 import ./job { Part, Stock, default_settings }
 import ./reasons
@@ -196,6 +198,17 @@ test "repacking never makes the layout worse" {
     before = tester.app.plan().score()
     _ = tester.press("r")
     expect tester.app.plan().score() <= before
+  }
+}
+
+test "repacking never makes one material worse for the sake of another" {
+  var tester = start(sample_twice())
+  for _ in 0..10 {
+    before = copy tester.app.plan()
+    _ = tester.press("r")
+    expect [maple, birch].all(
+      material => tester.app.plan().score_of(material) <= before.score_of(material)
+    )
   }
 }
 
