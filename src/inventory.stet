@@ -29,15 +29,27 @@ pub fn offcuts(plan: Plan) -> List<Offcut> {
       and offcut.stock.kind is :leftover
   }
 
+  // Each is the material of the sheet that it's cut from.
+  claim every offcut in result { is_cut_from_its_material(plan, offcut) }
+
   var found = List<Offcut>()
   for index, sheet in plan.sheets {
-    name = "{plan.job.stock[sheet.id.stock].name.trim_suffix(" offcut")} offcut"
+    source = plan.job.stock[sheet.id.stock]
+    name = "{source.name.trim_suffix(" offcut")} offcut"
     for done, rect in plan.offcuts(index) {
       invariant found.map(offcut => offcut.rect)
         == spare_pieces(plan, index) + plan.offcuts(index)[..done]
 
       // The length stays the side along the grain, even if it's the shorter one.
-      stock = Stock { name, length: rect.length(), width: rect.width(), count: 1, kind: :leftover }
+      stock = Stock {
+        name,
+        length: rect.length(),
+        width: rect.width(),
+        count: 1,
+        kind: :leftover,
+        material: source.material,
+      }
+
       found.push(Offcut { sheet: index, rect, stock })
     }
   }
@@ -46,8 +58,8 @@ pub fn offcuts(plan: Plan) -> List<Offcut> {
 }
 
 pub fn stock_left(plan: Plan) -> List<Stock> {
-  // For each name, size and kind of stock, the count goes down by the sheets that are cut up, and
-  // up by the offcuts.
+  // For each name, size, kind and material of stock, the count goes down by the sheets that are cut
+  // up, and up by the offcuts.
   claim every sort: Stock {
     total(result, sort)
       == total(plan.job.stock, sort)
@@ -74,8 +86,20 @@ pub spec fn spare_pieces(plan: Plan, count: Int) -> [Rect] {
   spare_pieces(plan, count - 1) + sawing.wanted[sheet.placements.size..]
 }
 
+pub spec fn is_cut_from_its_material(plan: Plan, offcut: Offcut) -> Bool {
+  (some(sheet), some(sawing)) =
+    (plan.sheets.get(offcut.sheet), plan.sawings.get(offcut.sheet)) else return false
+  sawing.wanted.has(offcut.rect)
+    and plan.job.stock.get(sheet.id.stock) is some(source)
+    and offcut.stock.material == source.material
+}
+
 pub spec fn is_alike(a: Stock, b: Stock) -> Bool {
-  a.name == b.name and a.length == b.length and a.width == b.width and a.kind == b.kind
+  a.name == b.name
+    and a.length == b.length
+    and a.width == b.width
+    and a.kind == b.kind
+    and a.material == b.material
 }
 
 pub spec fn total(rows: [Stock], sort: Stock) -> Int {

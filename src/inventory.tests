@@ -1,4 +1,4 @@
-import ./any_plan { AnyPlan }
+import ./any_plan { AnyPlan, MixedPlan }
 import ./fill
 import ./helpers { AnyPart, AnyStock, any_job, job_of, part, stock }
 
@@ -49,13 +49,14 @@ fn wood_left_over(plan: Plan, index: Size) -> List<Rect> {
 }
 
 fn in_order(rows: [Stock]) -> List<Stock> {
-  rows.sorted_by(row => (row.name[..], row.length, row.width))
+  rows.sorted_by(row => (row.name[..], row.material[..], row.length, row.width))
 }
 
 test "the stock that's left is the uncut sheets, and each piece on the bench that's worth keeping" (
   drawn: AnyPlan,
+  mixed: MixedPlan,
 ) {
-  plan = drawn.plan()
+  plan = if each(true, false) { drawn.plan() } else { mixed.plan() }
   settings = plan.job.settings
   least_long = max(settings.offcut_length, settings.offcut_width)
   least_short = min(settings.offcut_length, settings.offcut_width)
@@ -75,11 +76,12 @@ test "the stock that's left is the uncut sheets, and each piece on the bench tha
         (length, width) = (piece.right - piece.left, piece.bottom - piece.top)
         if max(length, width) < least_long or min(length, width) < least_short { continue }
         expected.push(Stock {
-          name: "Ply {index} offcut",
+          name: "{row.name} offcut",
           length,
           width,
           count: 1,
           kind: :leftover,
+          material: row.material,
         })
       }
     }

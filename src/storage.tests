@@ -1,6 +1,6 @@
 import sim
 import system { FakeDisk }
-import ./any_plan { AnyPlan }
+import ./any_plan { AnyPlan, MixedPlan }
 import ./fill
 import ./helpers { AnyPart, AnyStock, any_job, job_of, part, stock }
 
@@ -29,8 +29,9 @@ test "however often a job is saved and opened, its offcut is added once" {
 
 test "pins and hand moves come back, and the next job gets the stock that the last save left" (
   drawn: AnyPlan,
+  mixed: MixedPlan,
 ) {
-  plan = drawn.plan()
+  plan = if each(true, false) { drawn.plan() } else { mixed.plan() }
   earlier = fill.complete(plan.job, [])
   work = Work { plan, attempts: [earlier] }
   io.make_folders("job")
