@@ -1,7 +1,9 @@
 // Short ways to write jobs and layouts in tests. Sizes are in inches, and the blade is 1 in wide.
+import ./fill
 import ./job { Count, Grain, Job, Part, Settings, Stock, StockKind, default_settings }
 import ./layout { Panel, Placement, Sheet, SheetId }
 import ./length { inch }
+import ./plan { Plan }
 import ./sample
 
 pub fn part(length: Int, width: Int, quantity: Count = 1, grain: Grain = :lengthwise) -> Part {
@@ -38,6 +40,22 @@ pub fn sides_and_back() -> Job {
     ],
     [stock_in(maple, 96, 48, 2), stock_in(birch, 96, 48, 2)],
   )
+}
+
+// Each part after the pinned door is left off for another reason.
+pub fn short_five_ways() -> Plan {
+  job = job_with_thin_blade(
+    [
+      Part { ..part_in(maple, 30, 20), name: "Door" },
+      Part { ..part_in(maple, 80, 24), name: "Top" },
+      Part { ..part_in(birch, 50, 40, 2), name: "Back" },
+      Part { ..part_in(birch, 80, 24), name: "Tall back" },
+      Part { ..part_in("walnut", 20, 3), name: "Trim" },
+      Part { ..part(20, 3), name: "Cleat" },
+    ],
+    [stock_in(maple, 96, 48), stock_in(birch, 60, 60)],
+  )
+  fill.complete(job, [sheet_of([placed(0, 1, 33, 14, is_pinned: true)])])
 }
 
 // The sample job in maple and again in birch, with the maple leftover listed last.

@@ -1,4 +1,5 @@
 // Says why a part's panels aren't placed.
+import printf { replace_control_chars }
 import ./fill
 import ./geometry { Rect }
 import ./guillotine
@@ -8,7 +9,8 @@ import ./plan { Plan }
 
 pub type Reason =
   | no_stock
-  | too_large
+  | no_stock_of(material: Text)
+  | too_large(material: Text)
   | only_against_grain
   | not_packed  // there's room, as there can be in a job file that was edited by hand
   // a repack may help if another sheet would have room with its unpinned panels lifted
@@ -22,7 +24,7 @@ pub data Shortfall { part: Size, panels: List<Panel>, reason: Reason }
 pub fn Reason.pins(self) -> [Panel] {
   match self {
     :pins_in_the_way(pins, _) | :stock_is_full(pins) => pins
-    :no_stock | :too_large | :only_against_grain | :not_packed => []
+    :no_stock | :no_stock_of(_) | :too_large(_) | :only_against_grain | :not_packed => []
   }
 }
 
@@ -30,7 +32,10 @@ pub fn Reason.pins(self) -> [Panel] {
 pub fn Reason.message(self, max_pins: Size = Size.largest()) -> Text {
   match self {
     :no_stock => "there's no stock yet"
-    :too_large => "larger than any stock"
+    :no_stock_of("") => "it has no material"
+    :no_stock_of(material) => "no stock of {replace_control_chars(material)}"
+    :too_large("") => "larger than any stock"
+    :too_large(material) => "larger than any stock of {replace_control_chars(material)}"
     :only_against_grain => "would fit only against its grain"
     :not_packed => "there's room, so repack"
     :pins_in_the_way(pins, repack_may_help) => {
@@ -68,16 +73,18 @@ fn reason_for(plan: Plan, index: Size) -> Reason {
   job = plan.job
   part = job.parts[index]
   if job.stock.is_empty() { return :no_stock }
-  if not job.stock.any(stock => part.fits(stock.rect())) {
+  on_hand = job.stock.filter(stock => stock.material == part.material)
+  if on_hand.is_empty() { return :no_stock_of(part.material) }
+  if not on_hand.any(stock => part.fits(stock.rect())) {
     any_way = Part { ..part, grain: :either }
-    return if job.stock.any(stock => any_way.fits(stock.rect())) {
+    return if on_hand.any(stock => any_way.fits(stock.rect())) {
       :only_against_grain
     } else {
-      :too_large
+      :too_large(part.material)
     }
   }
 
-  large_enough = plan.sheets.filter(sheet => part.fits(sheet.id.rect(job)))
+  large_enough = plan.sheets.filter(sheet => job.stock[sheet.id.stock].can_hold(part))
   if fill.fresh_sheet(job, plan.sheets, part) is not none
       or large_enough.any(sheet => has_room(job, part, sheet, sheet.placements)) {
     return :not_packed

@@ -1,6 +1,8 @@
-import ./any_plan { AnyPlan }
+import ./any_plan { AnyPlan, MixedPlan, alone }
 import ./arrange
-import ./helpers { AnyPart, AnyStock, any_job, job_of, part, placed, sheet_of, stock }
+import ./helpers {
+  AnyPart, AnyStock, any_job, job_of, part, placed, sheet_of, short_five_ways, stock,
+}
 import ./job { Grain, Stock }
 import ./layout { SheetId }
 import ./length { inch }
@@ -333,4 +335,44 @@ test "if either of two pins would do, the smaller is named, and then the earlier
   one_part = sheet_of([left, placed(0, 2, 76, 0, is_pinned: true)])
   expect message_of(with_thin_blade([part(20, 48, 2), top], [one_part]))
     == "pinned A1 is in the way: unpin or add stock"
+}
+
+test "a reason considers only the part's own material, and two of them name it" {
+  expect shortfalls(short_five_ways())
+      .map(shortfall => "{labels(shortfall.panels)}: {shortfall.reason.message()}")
+    == [
+      "B1: pinned A1 is in the way: unpin or add stock",
+      "C2: no room left: repack or add stock",
+      "D1: larger than any stock of 1/4 birch",
+      "E1: no stock of walnut",
+      "F1: it has no material",
+    ]
+}
+
+test "with no stock at all, that's the reason for a part of any material" {
+  plan = Plan.empty(Job { ..short_five_ways().job, stock: [] })
+  expect shortfalls(plan).map(shortfall => shortfall.reason) == List.filled(6, Reason.no_stock)
+}
+
+test "a material that has stock gets the reasons and the pins that it would alone" (
+  drawn: MixedPlan,
+) {
+  plan = drawn.plan()
+  parts = plan.job.parts
+  for row in plan.job.stock {
+    positions = List
+      .filled_by(parts.size, index => index)
+      .filter(index => parts[index].material == row.material)
+    expected = shortfalls(alone(plan, row.material)).map(shortfall => {
+      pins = shortfall.reason.pins().map(pin => Panel { ..pin, part: positions[pin.part] })
+      match shortfall.reason {
+        :pins_in_the_way(_, repack_may_help) => Reason.pins_in_the_way(pins, repack_may_help)
+        :stock_is_full(_) => Reason.stock_is_full(pins)
+        else => shortfall.reason
+      }
+    })
+
+    found = shortfalls(plan).filter(shortfall => positions.has(shortfall.part))
+    expect found.map(shortfall => shortfall.reason) == expected
+  }
 }

@@ -59,14 +59,29 @@ fn whole_entry(job: Job, shortfall: Shortfall, width: Size, room: Int) -> List<L
   if rows.size <= room { rows } else { none }
 }
 
-// Names as many pins as fit in `room` rows, and at least one.
+// Names as many pins as fit in `room` rows, and at least one. With no pins, it's the material at
+// the reason's end that's cut short.
 fn shortened_entry(job: Job, shortfall: Shortfall, width: Size, room: Int) -> List<List<Run>> {
-  counts = List.filled_by(pins_at_most(width, room), index => index + 1)
-  fitting = counts.partition_point(count => {
-    entry(job, shortfall, shortfall.reason.message(max_pins: count), width).size <= room
-  })
+  reason = shortfall.reason
+  if reason.pins().is_empty() {
+    return fullest_entry(width * max(room, 0), room, columns => {
+      entry(job, shortfall, tui.truncate(reason.message(), max(columns, width)), width)
+    })
+  }
 
-  entry(job, shortfall, shortfall.reason.message(max_pins: max(fitting, 1)), width)
+  fullest_entry(pins_at_most(width, room), room, count => {
+    entry(job, shortfall, reason.message(max_pins: count), width)
+  })
+}
+
+// The entry for the largest amount from 1 to `most` that fits in `room` rows, or else for 1.
+fn fullest_entry(
+  most: Size,
+  room: Int,
+  entry_with: fn(Size) -> List<List<Run>>,
+) -> List<List<Run>> {
+  amounts = List.filled_by(most, index => index + 1)
+  entry_with(max(amounts.partition_point(amount => entry_with(amount).size <= room), 1))
 }
 
 // This saves wrapping thousands of pins for every frame, only to find that they don't fit.

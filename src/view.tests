@@ -5,7 +5,8 @@ import ./any_plan { AnyPlan }
 import ./cut_list
 import ./fill
 import ./helpers {
-  AnyPart, AnyStock, any_job, birch, job_of, maple, part, placed, sample_twice, sheet_of, stock,
+  AnyPart, AnyStock, any_job, birch, job_of, maple, part, part_in, placed, sample_twice, sheet_of,
+  stock,
 }
 import ./home { Home }
 import ./job { Part, Stock, default_settings }
@@ -489,6 +490,15 @@ test "a reason that's too long for the screen counts its other pins, and the cut
   expect unplaced_list(tester.press(down + "s"))
     == "B Top ×1: pinned {first_pins(148)} and 352 more pins are in the way: unpin or add stock"
   expect io.read_text("job/cut-list.txt").contains("pinned {first_pins(500)} are in the way: unpin")
+}
+
+test "a reason's material is cut short only if it's too long for the screen" {
+  (fitting, endless) = ("walnut ".repeat(70) + "ply", Name.endless.text() + "ply")
+  var tester = start(job_of([part_in(fitting, 9, 9), part_in(endless, 9, 9)], [stock(96, 48)]))
+  rest = " 1 more part: select it for its reason"
+  expect unplaced_list(tester.press("")) == "A Part ×1: no stock of {fitting}{rest}"
+  list = unplaced_list(tester.press(down))
+  expect list.starts_with("B Part ×1: no stock of Long Long") and list.ends_with("…{rest}")
 }
 
 // What the list says of each part, after its name.
