@@ -1,5 +1,6 @@
 // What the cabinetmaker enters: the parts to cut, the stock on hand and the saw's settings.
 import json { Json }
+import unicode
 import ./geometry { Rect }
 import ./length { Length, Side, Unit, inch, millimeter }
 
@@ -85,6 +86,33 @@ pub fn Stock.can_hold(self, part: Part) -> Bool {
 // In the order that the stock first lists them, and then any that only parts have.
 pub fn Job.materials(self) -> List<Text> {
   Set.of(@stock.map(stock => stock.material) + @parts.map(part => part.material)).keys()
+}
+
+// Capitals and extra spaces don't count, and a spelling that's already `known` wins.
+pub fn spell_material(typed: Str, known: [Text]) -> Text {
+  key = unicode.name_key(tidy(typed))
+  tidy(known.first_where(material => unicode.name_key(tidy(material)) == key) else typed)
+}
+
+fn tidy(text: Str) -> Text { unicode.words(text).join(" ") }
+
+expect spell_material(" 1/4  Birch", ["3/4 maple", "1/4 birch"]) == "1/4 birch"
+expect spell_material("ÉRABLE\u{a0}", ["érable"]) == "érable"
+expect spell_material(" Black \t Walnut ", ["walnut"]) == "Black Walnut"
+expect spell_material("  ", ["walnut"]) == ""
+
+// The job with each material spelled as it's first listed.
+pub fn Job.respelled(self) -> Job {
+  known = @materials()
+  @with_materials(material => spell_material(material, known))
+}
+
+pub fn Job.with_materials(self, new_name: fn(Str) -> Text) -> Job {
+  Job {
+    settings: @settings,
+    parts: @parts.map(part => Part { ..part, material: new_name(part.material) }),
+    stock: @stock.map(stock => Stock { ..stock, material: new_name(stock.material) }),
+  }
 }
 
 // The job with just this material's rows. Their positions change, so layouts don't carry over.

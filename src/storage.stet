@@ -57,7 +57,7 @@ pub fn load_unsaved(folder: Path) -> Work? { read_job("{folder}/unsaved.json")?.
 // left.
 pub fn job_after(folder: Path) -> Job? {
   saved = try read_job("{folder}/job.json")
-  Job { settings: saved.work.plan.job.settings, stock: saved.stock_left }
+  Job { settings: saved.work.plan.job.settings, stock: saved.stock_left }.respelled()
 }
 
 pub fn encode(work: Work) -> Text {
@@ -76,16 +76,20 @@ fn read_job(path: Path) -> CheckedJob? {
     fail Unreadable { message: "{path.display()} isn't a saved job: {e}" }
   }
 
+  job = saved.job.respelled()
   work = Work {
-    plan: checked(path, saved.job, saved.layout),
-    attempts: saved.attempts.map(sheets => checked(path, saved.job, sheets)),
+    plan: checked(path, job, saved.layout),
+    attempts: saved.attempts.map(sheets => checked(path, job, sheets)),
   }
 
   CheckedJob { work, stock_left: saved.stock_left }
 }
 
 fn checked(path: Path, job: Job, sheets: [Sheet]) -> Plan {
-  Plan.of(job, sheets) catch flaw {
+  // A sheet that isn't in stock has no rank, and is about to be refused.
+  ranks = layout.material_ranks(job)
+  by_material = sheets.sorted_by(sheet => ranks.get(sheet.id.stock) else ranks.size)
+  Plan.of(job, by_material) catch flaw {
     fail Unreadable { message: "{path.display()} has a bad layout: {flaw.message}" }
   }
 }

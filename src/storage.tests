@@ -2,9 +2,13 @@ import sim
 import system { FakeDisk }
 import ./any_plan { AnyPlan, MixedPlan }
 import ./fill
-import ./helpers { AnyPart, AnyStock, any_job, job_of, part, stock }
+import ./helpers { AnyPart, AnyStock, any_job, birch, job_of, maple, part, sides_and_back, stock }
 
 with Fs, Disk, FileInfo, FileControl = FakeDisk.new()
+
+// The sample job with A2 pinned, as the program saved it before it had materials.
+const old_job: [u8] = embed "../test/before-materials/job.json"
+const old_cut_list: [u8] = embed "../test/before-materials/cut-list.txt"
 
 fn doors(quantity: Int) -> Work {
   Work { plan: fill.complete(job_of([part(60, 48, quantity)], [stock(96, 48, 3)]), []) }
@@ -57,6 +61,44 @@ test "a file that's damaged, or whose layout can't be sawn, is refused" {
   expect load("job") fails Unreadable { .. }
   expect load_unsaved("job") fails Unreadable { .. }
   expect job_after("job") fails Unreadable { .. }
+}
+
+test "a job and unsaved work from before materials open with blanks, and print as they did" {
+  io.make_folders("job")
+  for name in ["job.json", "unsaved.json"] { io.save("job/{name}", old_job) }
+  work = load("job") else panic("it was saved")
+  expect load_unsaved("job") == work and work.plan.job.materials() == [""]
+  expect cut_list.write(work.plan).bytes == old_cut_list
+  expect job_after("job")?.stock == inventory.stock_left(work.plan)
+}
+
+// Writes a file that has this job with these sheets, as someone might by hand.
+fn write_edited(job: Job, sheets: [Sheet]) {
+  io.make_folders("job")
+  io.save("job/job.json", json.encode(SavedJob {
+    job,
+    layout: sheets,
+    attempts: [],
+    stock_left: job.stock,
+  }))
+}
+
+test "a file that has a panel on another material is refused" {
+  plan = fill.complete(sides_and_back(), [])
+  var job = copy plan.job
+  job.parts[1].material = each(maple, "")
+  write_edited(job, plan.sheets)
+  expect load("job") fails Unreadable { .. }
+  expect job_after("job") fails Unreadable { .. }
+}
+
+test "a file's materials are spelled one way, and its sheets are put in their order" {
+  plan = fill.complete(sides_and_back(), [])
+  var job = copy plan.job
+  job.parts[1].material = "1/4  Birch"
+  job.stock[1].material = " {birch}"
+  write_edited(job, plan.sheets.reversed())
+  expect load("job") == Work { plan } and job_after("job")?.stock == plan.job.stock
 }
 
 test "whatever fails in a save, the job is whole and the cut list isn't another job's" {
