@@ -7,6 +7,7 @@ import ./form { Answer, Form }
 import ./geometry { Axis }
 import ./history { History }
 import ./home { Home }
+import ./inventory
 import ./layout { Panel, Placement, Sheet, has_same_pins, has_same_pins_except, labels, lies_on }
 import ./length { Side, inch, millimeter }
 import ./plan { Plan, Score }

@@ -6,8 +6,27 @@ pub data Editing { form: Form, problem: Text = "" }
 
 fn App.open(edit self, take opened: Form) { @mode = :editing(Editing { form: opened }) }
 
-pub fn App.add_part(edit self) { @open(form.for_part(@plan().job, @plan().job.parts.size)) }
-pub fn App.add_stock(edit self) { @open(form.for_stock(@plan().job, @plan().job.stock.size)) }
+pub fn App.add_part(edit self) {
+  @open(form.for_part(@plan().job, @plan().job.parts.size, @selected_part_material()))
+}
+
+pub fn App.add_stock(edit self) {
+  @open(form.for_stock(@plan().job, @plan().job.stock.size, @selected_stock_material()))
+}
+
+// These two are blank if their table is empty.
+pub fn App.selected_part_material(self) -> Text {
+  @plan().job.parts.get(@selected.part)?.material else ""
+}
+
+pub fn App.selected_stock_material(self) -> Text {
+  if @is_offcut_selected() {
+    return inventory.offcuts(@plan())[@selected_stock - @plan().job.stock.size].stock.material
+  }
+
+  @plan().job.stock.get(@selected_stock)?.material else ""
+}
+
 pub fn App.edit_settings(edit self) { @open(form.for_settings(@plan().job.settings)) }
 
 pub fn App.edit_part(edit self) { @open(form.for_part(@plan().job, @selected.part)) }

@@ -1,12 +1,14 @@
 // The forms for a part, a row of stock and the settings: what they ask, and how they're read.
 import unicode
-import ./job { Count, Grain, Job, Part, Settings, Stock, StockKind, max_count, part_letter }
+import ./job {
+  Count, Grain, Job, Part, Settings, Stock, StockKind, max_count, part_letter, spell_material,
+}
 import ./length { Length, Side, Unit }
 
 pub type Answer = typed(Text) | chosen(choices: List<Text>, choice: Size)
 
-// `hint` shows while nothing is typed.
-pub data Field { label: Text, answer: Answer, hint: Text = "" }
+// `hint` shows while nothing is typed. Any of the `offers` can be picked, to save typing it.
+pub data Field { label: Text, answer: Answer, hint: Text = "", offers: List<Text> = [] }
 
 // A position just past the end of its list means a new row.
 pub type Subject = part(Size) | stock(Size) | settings
@@ -14,7 +16,8 @@ pub type Subject = part(Size) | stock(Size) | settings
 pub data Form { subject: Subject, title: Text, fields: List<Field> }
 pub data BadField { field: Size, message: Text }
 
-pub fn for_part(job: Job, index: Size) -> Form {
+// A new part starts with `material`.
+pub fn for_part(job: Job, index: Size, material: Str = "") -> Form {
   part = job.parts.get(index)
   Form {
     subject: :part(index),
@@ -28,11 +31,13 @@ pub fn for_part(job: Job, index: Size) -> Form {
         label: "Grain",
         answer: :chosen(Grain.all.map(grain => "{grain.title}"), Int(part?.grain else :lengthwise)),
       },
+      material_field(job, part?.material else material),
     ],
   }
 }
 
-pub fn for_stock(job: Job, index: Size) -> Form {
+// A new row starts with `material`.
+pub fn for_stock(job: Job, index: Size, material: Str = "") -> Form {
   stock = job.stock.get(index)
   Form {
     subject: :stock(index),
@@ -46,6 +51,7 @@ pub fn for_stock(job: Job, index: Size) -> Form {
         label: "Kind",
         answer: :chosen(StockKind.all.map(kind => "{kind.name}"), Int(stock?.kind else :sheet)),
       },
+      material_field(job, stock?.material else material),
     ],
   }
 }
@@ -83,6 +89,20 @@ fn count_field(label: Str, value: Count?) -> Field {
   Field { label, answer: :typed(if value is some(known) { "{known}" } else { "" }), hint: "1" }
 }
 
+fn material_field(job: Job, material: Str) -> Field {
+  offers: List<Text> = if job.names_a_material() { job.materials() } else { [] }
+  Field { label: "Material", answer: :typed(material), hint: "blank", offers }
+}
+
+// The offer after the one that's typed, or the one before, going round.
+pub fn Field.next_offer(self, is_forward: Bool) -> Answer {
+  require @offers.size > 0
+
+  :typed(text) = @answer else panic("a field with offers is typed")
+  at = @offers.find(spell_material(text, @offers)) else (if is_forward { -1 } else { 0 })
+  :typed(@offers[(at + if is_forward { 1 } else { -1 }).floor_mod(@offers.size)])
+}
+
 // Returns the job as this form would have it.
 pub fn Form.apply(self, take job: Job) -> Job fails BadField {
   unit = job.settings.unit
@@ -94,7 +114,7 @@ pub fn Form.apply(self, take job: Job) -> Job fails BadField {
         width: @side(2, unit),
         quantity: @count(3),
         grain: Grain.all[@choice(4)],
-        material: job.parts.get(index)?.material else "",
+        material: spell_material(@typed(5), job.materials()),
       }
 
       if index == job.parts.size { job.parts.push(part) } else { job.parts[index] = part }
@@ -106,7 +126,7 @@ pub fn Form.apply(self, take job: Job) -> Job fails BadField {
         width: @side(2, unit),
         count: @count(3),
         kind: StockKind.all[@choice(4)],
-        material: job.stock.get(index)?.material else "",
+        material: spell_material(@typed(5), job.materials()),
       }
 
       if index == job.stock.size { job.stock.push(stock) } else { job.stock[index] = stock }

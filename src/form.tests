@@ -33,7 +33,7 @@ test "accepting a form untouched changes nothing" (part: Part, stock: Stock, set
     settings,
     parts: [Part { ..part, name: "Door" }],
     stock: [Stock { ..stock, name: "Oak" }],
-  }
+  }.respelled()
 
   for form in [for_part(job, 0), for_stock(job, 0), for_settings(settings)] {
     expect form.apply(job) == job

@@ -17,6 +17,14 @@ fn form_dialog(edit app: App, editing: Editing) {
             ui.tabs(field.label, choices.map(title => title[..]), edit choice)
         }
 
+        if not field.offers.is_empty() {
+          ui.label(" ↑↓ pick", style: style)
+          if ui.has_focus(field.label) {
+            if ui.is_pressed(:up) { answer = field.next_offer(false) }
+            if ui.is_pressed(:down) { answer = field.next_offer(true) }
+          }
+        }
+
         if answer != field.answer { app.answer(index, answer) }
       })
     }

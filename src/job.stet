@@ -88,6 +88,11 @@ pub fn Job.materials(self) -> List<Text> {
   Set.of(@stock.map(stock => stock.material) + @parts.map(part => part.material)).keys()
 }
 
+// A job with only blanks is shown and printed with no word of materials.
+pub fn Job.names_a_material(self) -> Bool {
+  @stock.any(stock => stock.material != "") or @parts.any(part => part.material != "")
+}
+
 // Capitals and extra spaces don't count, and a spelling that's already `known` wins.
 pub fn spell_material(typed: Str, known: [Text]) -> Text {
   key = unicode.name_key(tidy(typed))

@@ -5,8 +5,8 @@ import ./any_plan { AnyPlan }
 import ./cut_list
 import ./fill
 import ./helpers {
-  AnyPart, AnyStock, any_job, birch, job_of, maple, part, part_in, placed, sample_twice, sheet_of,
-  stock,
+  AnyPart, AnyStock, any_job, birch, job_of, maple, part, part_in, placed, sample_twice,
+  sides_and_back, sheet_of, stock,
 }
 import ./home { Home }
 import ./job { Part, Stock, default_settings }
@@ -547,6 +547,67 @@ test "whatever is unplaced, the selected part's reason can be read, and the rest
   }
 }
 
+// From a form's first field to its last.
+const to_material = "\t\t\t\t\t"
+
+test "materials are typed in, and the job's own spelling wins" {
+  var tester = start(Job { settings: default_settings(:inches) })
+  _ = tester.press("2aPly\t96\t48\t2\t\t{maple}\raPly\t96\t48\t2\t\t{clear}{birch}\r")
+  _ = tester.press("1aSide\t30\t20\t2\t\t{maple}\raBack\t30\t20\t\t\t{clear} 1/4  Birch\r")
+  expect tester.app.plan().job == sides_and_back()
+  for keys in ["", "r"] {
+    _ = tester.press(keys)
+    expect tester.app.plan().sheets.map(sheet => (sheet.id.stock, sheet.placements.size))
+      == [(0, 2), (1, 1)]
+  }
+}
+
+test "a new row starts with the material of the selected part, row of stock or offcut" {
+  var tester = start(sides_and_back())
+  (keys, material) = each(
+    ("", maple),
+    (down, birch),
+    ("2", maple),
+    ("2{down}", birch),
+    ("2{down}{down}", maple),
+    ("2{down.repeat(9)}", birch),
+  )
+  _ = tester.press("{keys}aNew\t9\t9\r")
+  job = tester.app.plan().job
+  expect (job.parts.get(2)?.material else job.stock[2].material) == material
+}
+
+test "the arrows go round the job's materials, but only in that field" {
+  var tester = start(sides_and_back())
+  (keys, material) = each(
+    (down.repeat(5), maple),
+    (to_material + down, birch),
+    (to_material + down + down, maple),
+    (to_material + up, birch),
+    (to_material + "x" + down, maple),
+    (to_material + "x" + up, birch),
+  )
+  _ = tester.press("e{keys}\r")
+  expect tester.app.mode is :browsing and tester.app.plan().job.parts[0].material == material
+}
+
+test "changing a material is refused by a pin, and is otherwise one step to undo" {
+  var tester = start(sides_and_back())
+  first = copy tester.app.plan()
+  to_birch = "e{to_material}{clear}{birch}\r"
+  for keys in ["p", "2"] {
+    expect tester.press(keys + to_birch)
+      .contains("Pinned A1 couldn't stay where it is. Unpin it first.")
+    _ = tester.press(escape)
+  }
+
+  _ = tester.press("1p" + to_birch)
+  [only] = copy tester.app.plan().sheets else panic("one sheet holds all three")
+  expect only.id == first.sheets[1].id and only.placements[2] == first.sheets[1].placements[0]
+  _ = tester.press("u")
+  expect tester.app.plan() == first
+}
+
 // Things that a user might do, in any order, whatever is on the screen.
 table Action    | keys: Str {
   next_part     | "\x1b[B"
@@ -565,6 +626,8 @@ table Action    | keys: Str {
   add           | "aNew\t25\t13 1/8\t2\r"
   resize        | "e\t\x1533\r"
   fewer         | "e\t\t\t\x151\r"
+  to_oak        | "e\t\t\t\t\t\x15Oak\r"
+  next_material | "e\t\t\t\t\t\x1b[B\r"
   wider_blade   | "o\t\x152\r"
   delete        | "d"
   accept        | "\r"
