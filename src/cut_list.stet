@@ -42,13 +42,20 @@ fn missing_section(plan: Plan) -> Text {
 }
 
 fn parts_section(plan: Plan) -> Text {
-  var rows: List<List<Text>> = [["", "Part", "Size", "Qty", "Grain"]]
+  var rows: List<List<Text>> = [["", "Part", "Size", "Qty", "Grain", "Material"]]
   for index, part in plan.job.parts {
     size = plan.job.settings.unit.show_size(part.length, part.width)
-    rows.push([part_letter(index), part.name, size, "{part.quantity}", part.grain.title])
+    rows.push([
+      part_letter(index),
+      part.name,
+      size,
+      "{part.quantity}",
+      part.grain.title,
+      part.material,
+    ])
   }
 
-  "PARTS\n{lined_up(rows)}"
+  "PARTS\n{table_with_materials(plan, rows)}"
 }
 
 fn sheet_section(plan: Plan, index: Size) -> Text {
@@ -83,13 +90,20 @@ fn plain_drawing(plan: Plan, index: Size) -> Text {
 }
 
 fn stock_section(plan: Plan) -> Text {
-  var rows: List<List<Text>> = [["Stock", "Size", "Qty", "Kind"]]
+  var rows: List<List<Text>> = [["Stock", "Size", "Qty", "Kind", "Material"]]
   for stock in inventory.stock_left(plan) {
     size = plan.job.settings.unit.show_size(stock.length, stock.width)
-    rows.push([stock.name, size, "{stock.count}", stock.kind.name])
+    rows.push([stock.name, size, "{stock.count}", stock.kind.name, stock.material])
   }
 
-  "STOCK LEFT, with the grain along each length\n{if rows.size == 1 { "None." } else { lined_up(rows) }}"
+  listed = if rows.size == 1 { "None." } else { table_with_materials(plan, rows) }
+  "STOCK LEFT, with the grain along each length\n{listed}"
+}
+
+// Each row ends with its material. That column is left out of a job that has only blanks.
+fn table_with_materials(plan: Plan, rows: [List<Text>]) -> Text {
+  if plan.job.names_a_material() { return lined_up(rows) }
+  lined_up(rows.map(row => copy row[..row.size - 1]))
 }
 
 fn lined_up(rows: [List<Text>]) -> Text { unicode.format_table(rows, []).trim_end() }

@@ -1,6 +1,7 @@
 import ./any_plan { AnyPlan }
+import ./fill
 import ./geometry { Rect }
-import ./helpers { job_of, part, placed, sheet_of, stock }
+import ./helpers { job_of, part, placed, sheet_of, short_five_ways, sides_and_back, stock }
 import ./job { Part, Stock }
 
 test "the list has what's missing, the parts, a drawing, the cuts and the stock that's left" {
@@ -41,6 +42,35 @@ test "a name can't send codes to the printer" {
   )
   text = write(Plan.of(job, [sheet_of([placed(0, 1, 0, 0)])]))
   expect not text.has('\x1b') and not text.has('\x0c') and text.contains("It needs no cuts.")
+}
+
+test "each part, sheet and row of stock left has its whole material" {
+  long = ", prefinished on both faces, plain sliced, veneer core, from the yard across the river"
+  text = write(fill.complete(sides_and_back().with_materials(material => material + long), []))
+  for line in [
+    "A  Side  30 × 20  2    along length  3/4 maple",
+    "B  Back  30 × 20  1    along length  1/4 birch",
+    "SHEET 1 OF 2\n Ply #1, 96 × 48, 3/4 maple",
+    "SHEET 2 OF 2\n Ply #1, 96 × 48, 1/4 birch",
+  ] {
+    expect text.contains("\n{line}{long}\n")
+  }
+
+  left = rows_of(between(text, "along each length\n", "\n\n"))
+  expect left.map(row => "{row[3]} of {row[4]}")
+    == [
+      "sheet of 3/4 maple",
+      "sheet of 1/4 birch",
+      "leftover of 3/4 maple",
+      "leftover of 3/4 maple",
+      "leftover of 1/4 birch",
+      "leftover of 1/4 birch",
+    ].map(row => row + long)
+}
+
+test "a material can't send codes to the printer" {
+  job = short_five_ways().job.with_materials(material => "{material}\x1b[2J")
+  expect not write(fill.complete(job, [])).has('\x1b')
 }
 
 // The rest of this file saws on paper. It reads only the printed words, with its own arithmetic.

@@ -51,7 +51,7 @@ fn draw_cut(edit frame: Frame, app: App) {
   })
 
   picture.blade = cut
-  draw_one_sheet(edit frame, picture, "sheet {step.sheet + 1} of {plan.sheets.size}")
+  draw_one_sheet(edit frame, app, picture, "sheet {step.sheet + 1} of {plan.sheets.size}")
 }
 
 fn describe_cut(app: App) -> Text {

@@ -27,16 +27,19 @@ pub data Block {
 }
 
 // Which sheet a picture shows.
-pub data Title { name: Text, number: Int, size: Text }
+pub data Title { name: Text, number: Int, size: Text, material: Text = "" }
 
 // A stock's name gives way to what follows it, but only down to this.
 pub const least_name_columns = 10
 
-// The name is cut short first, and then the size is left out. The number always stays.
+// The name is cut short first, then the size is left out, and then the material is cut short. The
+// number always stays.
 pub fn Title.fit(self, columns: Size = Size.largest()) -> Text {
-  with_size = " #{@number}, {@size}"
-  least_name = min(display_width(@name), least_name_columns)
-  rest = if least_name + display_width(with_size) <= columns { with_size } else { " #{@number}" }
+  var rest = " #{@number}"
+  room = max(columns - min(display_width(@name), least_name_columns) - display_width(rest), 0)
+  material = if @material.is_empty() { "" } else { ", {@material}" }
+  with_size = ", {@size}{material}"
+  rest.add(if display_width(with_size) <= room { with_size } else { truncate(material, room) })
   truncate(@name, max(columns - display_width(rest), 0)) + rest
 }
 
@@ -60,7 +63,12 @@ pub fn bare_sheet(job: Job, id: SheetId) -> Picture {
   bounds = id.rect(job)
   size = job.settings.unit.show_size(bounds.length(), bounds.width())
   name = replace_control_chars(job.stock[id.stock].name)
-  Picture { title: Title { name, number: id.number, size }, bounds, kerf: job.settings.kerf }
+  material = replace_control_chars(id.material(job))
+  Picture {
+    title: Title { name, number: id.number, size, material },
+    bounds,
+    kerf: job.settings.kerf,
+  }
 }
 
 // The sheet at this position in the plan, with its offcuts.

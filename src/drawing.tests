@@ -38,3 +38,14 @@ test "a narrow strip's label reads downward" {
   lines = planned_sheet(plan, 0, _ => :plain).draw(3 * inch, 0).text().lines().map(line => "{line}")
   expect lines[4].starts_with("▕A▕") and lines[5].starts_with("▕1▕")
 }
+
+test "a title gives up its name's end, its size and then its material's end, but not its number" {
+  title = Title { name: "Cabinet plywood", number: 12, size: "96 × 48", material: "3/4 maple" }
+  expect [39, 35, 30, 22, 14].map(columns => title.fit(columns)) == [
+    "Cabinet plywood #12, 96 × 48, 3/4 maple",
+    "Cabinet pl… #12, 96 × 48, 3/4 maple",
+    "Cabinet plywood #12, 3/4 maple",
+    "Cabinet p… #12, 3/4 m…",
+    "Cabinet p… #12",
+  ]
+}

@@ -6,10 +6,12 @@ fn draw_move(edit frame: Frame, app: App, move: Move) {
   plan = app.plan()
   var sheets = plan.sheets.map(sheet => sheet.id)
   sheets.push_unique(move.carry.sheet)
+  ranks = layout.material_ranks(plan.job)
+  sheets.sort_by(id => ranks[id.stock])
   focus = sheets.find(move.carry.sheet) else panic("it was just added")
   draw_sheets(edit frame, app, sheets.map(id => id.rect(plan.job)), focus, index => {
-    var picture = if index < plan.sheets.size {
-      drawing.planned_sheet(plan, index, placement => {
+    var picture = if plan.sheets.find_where(sheet => sheet.id == sheets[index]) is some(used) {
+      drawing.planned_sheet(plan, used, placement => {
         makes_way = move.outlook is :fits(moved) and moved.has(placement.panel)
         if makes_way or placement.panel == app.selected { :faded } else { :plain }
       })

@@ -25,6 +25,7 @@ fn parts_table(edit app: App) {
       (row, column) => { part_cell(app, row, column) },
     )
     if app.mode is :browsing { app.select_part(selected) }
+    selected_material_label(app, app.selected_part_material())
   })
 }
 

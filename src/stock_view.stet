@@ -44,6 +44,7 @@ fn stock_table(edit app: App) {
         )
       },
     )
+    selected_material_label(app, app.selected_stock_material())
   })
 }
 

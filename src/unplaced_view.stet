@@ -18,7 +18,8 @@ fn list_unplaced(app: App, columns: Size, rows: Size) -> UnplacedList {
   (job, shortfalls) = (shown.plan.job, shown.shortfalls)
   width = max(columns - border_size, 1)
   usual_rows = rows / 2 - border_size
-  most_rows = max(rows - least_table_rows - border_size, usual_rows)
+  material_rows = if job.names_a_material() { 1 } else { 0 }
+  most_rows = max(rows - least_table_rows - material_rows - border_size, usual_rows)
   selected = shortfalls.first_where(shortfall => shortfall.part == app.selected.part)
 
   var list = UnplacedList { rows: [], is_whole: true }, left_out = shortfalls.size

@@ -203,13 +203,37 @@ fn draw_sheets(
   picture_of: fn(Size) -> Picture,
 ) {
   if sheets.is_empty() { return frame.put(1, 1, "Nothing is on a sheet yet.", muted) }
-  if not app.is_zoomed { return gallery.draw(edit frame, sheets, focus, picture_of) }
-  draw_one_sheet(edit frame, picture_of(focus), "sheet {focus + 1} of {sheets.size}, z for all")
+  if not app.is_zoomed {
+    return gallery.draw(edit frame, sheets, focus, material_columns(app), picture_of)
+  }
+
+  draw_one_sheet(
+    edit frame,
+    app,
+    picture_of(focus),
+    "sheet {focus + 1} of {sheets.size}, z for all",
+  )
 }
 
-fn draw_one_sheet(edit frame: Frame, picture: Picture, caption: Str) {
-  gallery.draw(edit frame, [picture.bounds], 0, _ => picture)
+fn draw_one_sheet(edit frame: Frame, app: App, picture: Picture, caption: Str) {
+  gallery.draw(edit frame, [picture.bounds], 0, material_columns(app), _ => picture)
   frame.put(11, frame.rows - 1, caption, muted)
+}
+
+fn material_columns(app: App) -> Size {
+  longest = app.plan().job.stock.map(stock => tui.display_width(stock.material)).max() else 0
+  if longest == 0 { 0 } else { ", ".size + longest }
+}
+
+// Goes under the parts or the stock, where a message at the foot can't hide it.
+fn selected_material_label(app: App, material: Str) {
+  if app.plan().job.names_a_material() {
+    ui.label("Material: {material_title(material)}", style: bold)
+  }
+}
+
+fn material_title(material: Str) -> Text {
+  if material.is_empty() { "(blank)" } else { replace_control_chars(material) }
 }
 
 fn sheet_bounds(plan: Plan) -> List<Rect> { plan.sawings.map(sawing => sawing.sheet) }

@@ -5,7 +5,7 @@ import ./any_plan { AnyPlan }
 import ./cut_list
 import ./fill
 import ./helpers {
-  AnyPart, AnyStock, any_job, birch, job_of, maple, part, part_in, placed, sample_twice,
+  AnyPart, AnyStock, any_job, birch, job_of, maple, part, part_in, placed, sample_twice, stock_in,
   sides_and_back, sheet_of, stock,
 }
 import ./home { Home }
@@ -606,6 +606,47 @@ test "changing a material is refused by a pin, and is otherwise one step to undo
   expect only.id == first.sheets[1].id and only.placements[2] == first.sheets[1].placements[0]
   _ = tester.press("u")
   expect tester.app.plan() == first
+}
+
+test "the selected part or row has its material on the screen, even with a message there" {
+  var tester = start(sides_and_back())
+  for (keys, material) in [
+    ("p", maple),
+    (down + "p", birch),
+    ("2r", maple),
+    (down, birch),
+    (down, maple),
+  ] {
+    expect tester.press(keys).contains("│Material: {material} ")
+  }
+}
+
+test "a carried panel reaches only its own material, whose sheets are drawn together" {
+  var tester = start(sides_and_back(), (80, 40))
+  titles = tester.press("m]")
+    .lines()
+    .filter_map(line => line.cut_text(" Ply ").1)
+    .map(title => title.cut_text("▁").0)
+  expect titles[..3] == ["#1, 96 × 48, {maple}", "#2, 96 × 48, {maple}", "#1, 96 × 48, {birch}"]
+  _ = tester.press("]\r")
+  expect not tester.app.has_unsaved_changes()
+}
+
+test "whatever things are called, even a narrow sheet's title has its number and its material" (
+  name: Name,
+  is_material_long: Bool,
+  size: (RoomyColumns, RoomyRows),
+) {
+  set_time_limit(120s)
+  start_of_it = "3/4 prefinished pine"  // With an ellipsis, this fills the title.
+  material = start_of_it + if is_material_long { name.text() } else { "" }
+  strip = Stock { ..stock_in(material, 9, 90), name: name.text() }
+  var tester = start(job_of([part_in(material, 8, 80, 2)], [strip]), size)
+  for keys in ["", "z", "2", "3", "4", "1m"] {
+    expect tester.press(keys)
+      .lines()
+      .any(line => line.contains(" #1, ") and line.contains(", {start_of_it}"))
+  }
 }
 
 // Things that a user might do, in any order, whatever is on the screen.
