@@ -7,7 +7,8 @@ import ./inventory
 import ./job { part_letter }
 import ./layout { labels }
 import ./plan { Plan }
-import ./reasons { shortfalls }
+import ./reasons { Shortfall, shortfalls }
+import ./shopping
 import ./steps { Step }
 import ./summary
 
@@ -16,14 +17,17 @@ const drawing_rows = 30
 
 pub fn write(plan: Plan) -> Text {
   unit = plan.job.settings.unit
-  var sections: List<Text> = [
+  heading = """
+    CUT LIST: {summary.one_line(plan)}
+    Sizes are length × width in {unit.name}. One that starts with ~ is rounded.
+    The blade is {unit.show(plan.job.settings.kerf)} wide, and runs just beyond each measure.
+    In the drawings the grain runs left to right, * is a pin and # is scrap.
     """
-      CUT LIST: {summary.one_line(plan)}
-      Sizes are length × width in {unit.name}. One that starts with ~ is rounded.
-      The blade is {unit.show(plan.job.settings.kerf)} wide, and runs just beyond each measure.
-      In the drawings the grain runs left to right, * is a pin and # is scrap.
-      """,
-    missing_section(plan),
+  missing = shortfalls(plan)
+  to_buy = shopping.purchases(plan, missing).map(purchase => purchase.message(plan.job))
+  var sections: List<Text> = [
+    ([heading] + to_buy).join("\n"),
+    missing_section(plan, missing),
     parts_section(plan),
   ]
   for index in 0..plan.sheets.size { sections.push(sheet_section(plan, index)) }
@@ -32,8 +36,8 @@ pub fn write(plan: Plan) -> Text {
 }
 
 // This comes first, so that nobody starts sawing without having seen it.
-fn missing_section(plan: Plan) -> Text {
-  lines = shortfalls(plan).map(shortfall => {
+fn missing_section(plan: Plan, missing: [Shortfall]) -> Text {
+  lines = missing.map(shortfall => {
     name = replace_control_chars(plan.job.parts[shortfall.part].name)
     "{name} ({labels(shortfall.panels)}): {shortfall.reason.message()}"
   })

@@ -73,6 +73,22 @@ test "a material can't send codes to the printer" {
   expect not write(fill.complete(job, [])).has('\x1b')
 }
 
+test "what to buy and the reasons come before the parts, and nothing bought is left in stock" {
+  text = write(short_five_ways())
+  expect between(text, "# is scrap.\n", "\n\nPARTS") == """
+    Buy 1 sheet of 3/4 maple, 96 × 48
+    Buy 1 sheet of 1/4 birch, 60 × 60
+
+    NOT PLACED
+    Top (B1): pinned A1 is in the way: unpin or add stock
+    Back (C2): no room left: repack or add stock
+    Tall back (D1): larger than any stock of 1/4 birch
+    Trim (E1): no stock of walnut
+    Cleat (F1): it has no material
+    """
+  expect rows_of(between(text, "along each length\n", "\n\n")).all(row => row[3] == "leftover")
+}
+
 // The rest of this file saws on paper. It reads only the printed words, with its own arithmetic.
 
 // A printed length in nanometers, and how far out it may be if it's marked as rounded.

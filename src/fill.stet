@@ -17,9 +17,7 @@ pub fn complete(job: Job, take sheets: List<Sheet>) -> Plan {
   claim has_pins_of(old sheets, result.sheets)
 
   sheets.retain(sheet => sheet.placements.size > 0)
-  unplaced = unplaced_panels(job, sheets)
-  by_part = unplaced.group_by(panel => panel.part).values()
-  for panels in by_part.sorted_by(group => -job.parts[group[0].part].area()) {
+  for panels in largest_part_first(job, unplaced_panels(job, sheets)) {
     invariant has_panels_of(sheets, old sheets) and has_pins_of(old sheets, sheets)
 
     place_all(job, edit sheets, job.parts[panels[0].part], panels.reversed())
@@ -27,6 +25,31 @@ pub fn complete(job: Job, take sheets: List<Sheet>) -> Plan {
 
   put_in_order(job, edit sheets)
   Plan.of(job, sheets) catch flaw { panic("a layout went wrong: {flaw.message}") }
+}
+
+// How many sheets of this row `complete` would start for these panels, if the row never ran out and
+// no other sheet had room.
+pub fn sheets_needed(job: Job, stock: Size, panels: [Panel]) -> Size {
+  require panels.all(panel => job.stock[stock].can_hold(job.parts[panel.part]))
+
+  var sheets = List<Sheet>()
+  for group in largest_part_first(job, panels) {
+    part = job.parts[group[0].part]
+    var waiting = copy group
+    for edit sheet in sheets { fill_sheet(job, edit sheet, part, edit waiting) }
+    while not waiting.is_empty() {
+      // They're only counted, and may be more than a row can number.
+      var sheet = Sheet { id: SheetId { stock, number: 1 }, placements: [] }
+      fill_sheet(job, edit sheet, part, edit waiting)
+      sheets.push(sheet)
+    }
+  }
+
+  sheets.size
+}
+
+fn largest_part_first(job: Job, panels: [Panel]) -> List<List<Panel>> {
+  panels.group_by(panel => panel.part).values().sorted_by(group => -job.parts[group[0].part].area())
 }
 
 // One material comes after another. In a fixed order, two layouts that look the same are equal.
