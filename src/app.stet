@@ -13,12 +13,18 @@ import ./length { Side, inch, millimeter }
 import ./plan { Plan, Score }
 import ./reasons { Shortfall, shortfalls }
 import ./repack { best_of_each_material, repack }
+import ./shopping { Purchase }
 import ./steps { all_steps }
 import ./storage { Work }
 import ./summary
 
 // A plan, with the facts about it that are too slow to work out for every frame.
-pub data Attempt { plan: Frozen<Plan>, shortfalls: List<Shortfall>, score: Score }
+pub data Attempt {
+  plan: Frozen<Plan>,
+  shortfalls: List<Shortfall>,
+  purchases: List<Purchase>,
+  score: Score,
+}
 
 // What one undo brings back. All of its attempts are for the same job.
 pub data Version { in_use: Frozen<Attempt>, attempts: List<Frozen<Attempt>> = [] }
@@ -26,7 +32,7 @@ pub data Version { in_use: Frozen<Attempt>, attempts: List<Frozen<Attempt>> = []
 pub data Notice { text: Text, is_warning: Bool = false }
 
 pub type Mode = browsing | moving(Move) | editing(Editing) | helping | quitting
-pub type Tab = parts | stock | attempts | cuts
+pub type Tab = parts | stock | attempts | cuts | materials
 
 pub type App {
   history: History<Version>,
@@ -39,6 +45,7 @@ pub type App {
   // means nothing if there are no parts
   pub readonly selected: Panel = Panel { part: 0, number: 1 },
   pub selected_stock: Size = 0,
+  pub selected_material: Size = 0,
   pub selected_cut: Size = 0,
   pub selected_attempt: Size = 0,
   pub attempt_sheet: Int = 0,  // counts round the sheets of the attempt that's shown
@@ -95,13 +102,16 @@ pub fn App.new(work: Work, effort: Size) -> App {
 fn attempt_of(take plan: Plan) -> Frozen<Attempt> {
   claim result.plan.value == old plan
 
-  Frozen.of(Attempt { shortfalls: shortfalls(plan), score: plan.score(), plan: Frozen.of(plan) })
+  missing = shortfalls(plan)
+  purchases = shopping.purchases(plan, missing)
+  Frozen.of(Attempt { shortfalls: missing, purchases, score: plan.score(), plan: Frozen.of(plan) })
 }
 
 pub fn Attempt.unplaced_count(self) -> Int { @shortfalls.sum(shortfall => shortfall.panels.size) }
 
 pub fn App.plan(self) -> read Plan { @history.current.in_use.plan.value }
 pub fn App.shortfalls(self) -> [Shortfall] { @history.current.in_use.shortfalls }
+pub fn App.purchases(self) -> [Purchase] { @history.current.in_use.purchases }
 
 pub fn App.switch_to(edit self, tab: Tab) {
   @tab = tab
@@ -139,6 +149,7 @@ fn App.reset_selections(edit self) {
   @selected_cut = 0
   @selected_attempt = @position_in_use()
   @selected_stock = min(@selected_stock, max(@stock_row_count() - 1, 0))
+  @selected_material = min(@selected_material, max(@plan().job.materials().size - 1, 0))
   parts = @plan().job.parts
   if parts.is_empty() {
     @selected = Panel { part: 0, number: 1 }

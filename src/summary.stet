@@ -24,7 +24,15 @@ pub fn waste_percent(plan: Plan) -> Int {
   Int(((total - kept) * 100 + total / 2) / total)
 }
 
-pub fn one_line(plan: Plan) -> Text {
-  offcuts = plan.all_offcuts().size.with_noun("offcut", "offcuts")
-  "{stock_used(plan)}, {offcuts}, {waste_percent(plan)}% waste"
+pub fn one_line(plan: Plan) -> Text { "{stock_used(plan)}, {what_is_left(plan)}" }
+
+// Counts any leftovers after the sheets, as in "2+1 sheets".
+pub fn short_line(plan: Plan) -> Text {
+  whole = plan.whole_sheet_count()
+  if whole == 0 or whole == plan.sheets.size { return one_line(plan) }
+  "{whole}+{plan.sheets.size - whole} sheets, {what_is_left(plan)}"
+}
+
+fn what_is_left(plan: Plan) -> Text {
+  "{plan.all_offcuts().size.with_noun("offcut", "offcuts")}, {waste_percent(plan)}% waste"
 }

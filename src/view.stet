@@ -5,6 +5,7 @@ part attempts_view
 part cuts_view
 part form_view
 part help_view
+part materials_view
 part moving_view
 part parts_view
 part stock_view
@@ -22,6 +23,7 @@ import ./job { Job, part_letter }
 import ./layout
 import ./plan { Plan }
 import ./reasons { Shortfall }
+import ./shopping { Purchase }
 import ./steps { Step, all_steps }
 import ./summary
 
@@ -31,17 +33,19 @@ const alarming = Style { color: :red, bold: true }
 const key_style = Style { color: :cyan, bold: true }
 
 table title_of(tab: Tab) -> Str {
-  :parts    => "Parts"
-  :stock    => "Stock"
-  :attempts => "Attempts"
-  :cuts     => "Cuts"
+  :parts     => "Parts"
+  :stock     => "Stock"
+  :attempts  => "Attempts"
+  :cuts      => "Cuts"
+  :materials => "Materials"
 }
 
 table hints_for(tab: Tab) -> Str {
-  :parts    => "↑↓ part|←→ panel|m move|t turn|p pin|a add|e edit|d delete"
-  :stock    => "↑↓ row|a add|e edit|d delete"
-  :attempts => "↑↓ look at an attempt|Enter use it|d delete"
-  :cuts     => "↓→ next cut|↑← cut before|[] sheet"
+  :parts     => "↑↓ part|←→ panel|m move|t turn|p pin|a add|e edit|d delete"
+  :stock     => "↑↓ row|a add|e edit|d delete"
+  :attempts  => "↑↓ look at an attempt|Enter use it|d delete"
+  :cuts      => "↓→ next cut|↑← cut before|[] sheet"
+  :materials => "↑↓ material"
 }
 
 pub fn show(edit app: App, after_repack: fn()) {
@@ -62,7 +66,12 @@ pub fn show(edit app: App, after_repack: fn()) {
 // The unplaced parts go under the table, or right across the screen if the selected part's reason
 // needs that.
 fn body(edit app: App, columns: Size, rows: Size) {
-  table_columns = (columns * 3 / 8).clamp(42, 60)
+  table_columns = if app.tab is :materials {
+    materials_table_width(columns)
+  } else {
+    (columns * 3 / 8).clamp(42, 60)
+  }
+
   under_table = list_unplaced(app, table_columns, rows)
   ui.row(height: :fill, () => {
     ui.column(width: :fixed(table_columns), () => {
@@ -71,6 +80,7 @@ fn body(edit app: App, columns: Size, rows: Size) {
         :stock => stock_table(edit app)
         :attempts => attempts_table(edit app)
         :cuts => cuts_table(edit app)
+        :materials => materials_table(edit app)
       }
 
       if under_table.is_whole { unplaced_panel(app, under_table) }
@@ -85,6 +95,7 @@ fn body(edit app: App, columns: Size, rows: Size) {
       :stock => draw_stock(edit frame, app)
       :attempts => draw_attempt(edit frame, app)
       :cuts => draw_cut(edit frame, app)
+      :materials => draw_material(edit frame, app)
     })
   })
 
@@ -113,20 +124,33 @@ fn handle_keys(edit app: App, after_repack: fn()) {
     :stock => stock_keys(edit app)
     :attempts => attempts_keys(edit app)
     :cuts => cuts_keys(edit app)
+    :materials => {}
   }
 }
 
+// Below this many columns, the tabs close up to leave room for the summary.
+const roomy_header_columns = 100
+
 fn header(app: App) {
-  ui.row(() => {
+  ui.with_size(height: :fixed(1), (columns, _) => ui.row(() => {
+    (padding, gap) = if columns < roomy_header_columns { ("", " ") } else { (" ", "") }
+    var tabs = List<Run>()
     for index, tab in Tab.all {
-      ui.label(
-        " {index + 1} {title_of(tab)} ",
-        style: if tab == app.tab { Style { ..key_style, reverse: true } } else { Style {} },
-      )
+      style = if tab == app.tab { Style { ..key_style, reverse: true } } else { Style {} }
+      tabs.push(Run { text: "{padding}{index + 1} {title_of(tab)}{padding}", style })
+      tabs.push(Run { text: gap })
     }
 
-    ui.label(summary.one_line(app.plan()), style: bold, align: :right, width: :fill)
-  })
+    for run in tabs { ui.label(run.text, style: run.style) }
+    whole = summary.one_line(app.plan())
+    fits = tui.row_width(tabs) + tui.display_width(whole) <= columns
+    ui.label(
+      if fits { whole } else { summary.short_line(app.plan()) },
+      style: bold,
+      align: :right,
+      width: :fill,
+    )
+  }))
 }
 
 fn footer(app: App) {
@@ -153,6 +177,7 @@ fn status(app: App) {
     :stock => describe_stock(app)
     :attempts => describe_attempt(app)
     :cuts => describe_cut(app)
+    :materials => describe_material(app)
   })
 }
 
@@ -204,7 +229,7 @@ fn draw_sheets(
 ) {
   if sheets.is_empty() { return frame.put(1, 1, "Nothing is on a sheet yet.", muted) }
   if not app.is_zoomed {
-    return gallery.draw(edit frame, sheets, focus, material_columns(app), picture_of)
+    return gallery.draw(edit frame, sheets, focus, room_for_material(app), picture_of)
   }
 
   draw_one_sheet(
@@ -216,11 +241,11 @@ fn draw_sheets(
 }
 
 fn draw_one_sheet(edit frame: Frame, app: App, picture: Picture, caption: Str) {
-  gallery.draw(edit frame, [picture.bounds], 0, material_columns(app), _ => picture)
+  gallery.draw(edit frame, [picture.bounds], 0, room_for_material(app), _ => picture)
   frame.put(11, frame.rows - 1, caption, muted)
 }
 
-fn material_columns(app: App) -> Size {
+fn room_for_material(app: App) -> Size {
   longest = app.plan().job.stock.map(stock => tui.display_width(stock.material)).max() else 0
   if longest == 0 { 0 } else { ", ".size + longest }
 }

@@ -649,6 +649,36 @@ test "whatever things are called, even a narrow sheet's title has its number and
   }
 }
 
+// The rows of the table of materials, with single spaces between their cells.
+fn material_rows(screen: Str) -> List<Text> {
+  lines = screen.cut_text("╰").0.lines().filter(line => line.starts_with("│"))
+  lines[1..].map(line => words_of(line.trim_prefix("│").cut_text("│").0)).filter(row => row != "")
+}
+
+test "5 lists the materials, and what to buy follows the stock" {
+  var tester = start(Job { settings: default_settings(:inches) }, each((80, 24), (120, 40)))
+  _ = tester.press("2aPly\t96\t48\t\t\t{maple}\raPly\t96\t48\t\t\t{clear}{birch}\r{up}")
+  _ = tester.press("1aSide\t34 1/2\t23 1/4\t10\t\t{down}\raBack\t34 1/2\t29 1/4\t3\t\t{down}\r")
+  birch_row = "1/4 birch 3 1 1 0 1 sheet, 96 × 48"
+  for (keys, maple_row) in [
+    ("5", "3/4 maple 10 6 1 0 2 sheets, 96 × 48"),
+    ("2e\t\t\t{clear}2\r5", "3/4 maple 10 2 2 0 1 sheet, 96 × 48"),
+    ("2e\t\t\t{clear}3\r5", "3/4 maple 10 0 3 0"),
+    ("u", "3/4 maple 10 2 2 0 1 sheet, 96 × 48"),
+  ] {
+    expect material_rows(tester.press(keys)) == [maple_row, birch_row]
+  }
+}
+
+test "leftovers are counted apart from sheets, and the summary fits beside five tabs" {
+  job = job_of([part(40, 40, 5)], [stock(96, 48, 2), stock(40, 40, 1, :leftover)])
+  (columns, used) = each((80, "2+1 sheets"), (100, "2 sheets + 1 leftover"))
+  var tester = start(job, (columns, 24))
+  screen = tester.press("5")
+  expect material_rows(screen) == ["(blank) 5 0 2 1"]
+  expect words_of(screen.lines()[0]).ends_with("5 Materials {used}, 4 offcuts, 3% waste")
+}
+
 // Things that a user might do, in any order, whatever is on the screen.
 table Action    | keys: Str {
   next_part     | "\x1b[B"
@@ -679,6 +709,7 @@ table Action    | keys: Str {
   stock         | "2"
   attempts      | "3"
   cuts          | "4"
+  materials     | "5"
 }
 
 type Columns = Int where 1 <= it <= 140
