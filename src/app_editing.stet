@@ -36,6 +36,11 @@ pub fn App.edit_stock(edit self) {
   @open(form.for_stock(@plan().job, @selected_stock))
 }
 
+pub fn App.rename_material(edit self) {
+  material = @plan().job.materials().get(@selected_material) else return
+  @open(form.for_material(@plan().job, material))
+}
+
 const offcut_warning =
   "That offcut comes from this layout. Press o to set the smallest one to keep."
 
@@ -72,10 +77,15 @@ pub fn App.submit(edit self) -> Size? {
   match filled.subject {
     :part(index) => @select_part(index)
     :stock(index) => @selected_stock = index
+    :material(was) => {
+      name = filled.new_name(@plan().job, was)
+      @selected_material = job.materials().find(name) else panic("its rows now have that name")
+    }
     :settings => {}
   }
 
-  if plan.sheets != @plan().sheets {
+  // A merge may change just the order of the sheets.
+  if Set.of(plan.sheets) != Set.of(@plan().sheets) {
     @say("Panels went wherever there was room. r looks for a better layout.")
   }
 

@@ -11,7 +11,7 @@ pub type Answer = typed(Text) | chosen(choices: List<Text>, choice: Size)
 pub data Field { label: Text, answer: Answer, hint: Text = "", offers: List<Text> = [] }
 
 // A position just past the end of its list means a new row.
-pub type Subject = part(Size) | stock(Size) | settings
+pub type Subject = part(Size) | stock(Size) | material(Text) | settings
 
 pub data Form { subject: Subject, title: Text, fields: List<Field> }
 pub data BadField { field: Size, message: Text }
@@ -53,6 +53,14 @@ pub fn for_stock(job: Job, index: Size, material: Str = "") -> Form {
       },
       material_field(job, stock?.material else material),
     ],
+  }
+}
+
+pub fn for_material(job: Job, material: Str) -> Form {
+  Form {
+    subject: :material(material),
+    title: "Rename: taking another's name merges the two",
+    fields: [material_field(job, material)],
   }
 }
 
@@ -131,6 +139,10 @@ pub fn Form.apply(self, take job: Job) -> Job fails BadField {
 
       if index == job.stock.size { job.stock.push(stock) } else { job.stock[index] = stock }
     }
+    :material(was) => {
+      name = @new_name(job, was)
+      job = job.with_materials(material => if material == was { name } else { material })
+    }
     :settings => {
       new_unit = Unit.all[@choice(0)]
       job.settings = Settings {
@@ -143,6 +155,12 @@ pub fn Form.apply(self, take job: Job) -> Job fails BadField {
   }
 
   job
+}
+
+// What this form renames the material to. Its own old spelling doesn't win, or its capitals could
+// never be changed.
+pub fn Form.new_name(self, job: Job, was: Str) -> Text {
+  spell_material(@typed(0), job.materials().filter(other => other != was))
 }
 
 // A blank name or count takes its hint.

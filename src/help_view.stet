@@ -3,7 +3,7 @@ part of view
 
 const help_rows: List<(Text, Text)> = [
   ("1 2 3 4", "show the parts, the stock, the attempts or the cuts"),
-  ("5", "show the materials and what to buy"),
+  ("5", "show the materials and what to buy; e renames one"),
   ("↑ ↓", "choose a row"),
   ("a e d", "add, edit or delete a part or a row of stock"),
   ("← →", "choose a panel, such as the second door"),

@@ -85,3 +85,7 @@ fn describe_material(app: App) -> Text {
   advice = if unplaced_count(app, material) == 0 { "nothing to buy" } else { "no sheet to suggest" }
   "{material_title(material)}: {advice}."
 }
+
+fn materials_keys(edit app: App) {
+  if ui.is_pressed(:char('e')) or ui.is_pressed(:enter) { app.rename_material() }
+}

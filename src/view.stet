@@ -45,7 +45,7 @@ table hints_for(tab: Tab) -> Str {
   :stock     => "↑↓ row|a add|e edit|d delete"
   :attempts  => "↑↓ look at an attempt|Enter use it|d delete"
   :cuts      => "↓→ next cut|↑← cut before|[] sheet"
-  :materials => "↑↓ material"
+  :materials => "↑↓ material|e rename"
 }
 
 pub fn show(edit app: App, after_repack: fn()) {
@@ -124,7 +124,7 @@ fn handle_keys(edit app: App, after_repack: fn()) {
     :stock => stock_keys(edit app)
     :attempts => attempts_keys(edit app)
     :cuts => cuts_keys(edit app)
-    :materials => {}
+    :materials => materials_keys(edit app)
   }
 }
 

@@ -1,7 +1,7 @@
 // These tests type into the view with no terminal, and read its screen.
 import io
 import system { FakeDisk }
-import ./any_plan { AnyPlan }
+import ./any_plan { AnyPlan, MixedPlan, Wood }
 import ./cut_list
 import ./fill
 import ./helpers {
@@ -677,6 +677,57 @@ test "leftovers are counted apart from sheets, and the summary fits beside five 
   screen = tester.press("5")
   expect material_rows(screen) == ["(blank) 5 0 2 1"]
   expect words_of(screen.lines()[0]).ends_with("5 Materials {used}, 4 offcuts, 3% waste")
+}
+
+test "blank is renamed on every row, a misspelling is merged, and one undo brings it back" {
+  var tester = start(sample.cabinets())
+  expect material_rows(tester.press("p5")).size == 1
+  before = copy tester.app.plan()
+  _ = tester.press("e{maple}\r")
+  expect tester.app.plan().job.materials() == [maple] and tester.app.plan().sheets == before.sheets
+
+  screen = tester.press("1aCleat\t20\t3\t\t\t{clear}3/4 mapel\r")
+  expect unplaced_list(screen) == "G Cleat ×1: no stock of 3/4 mapel"
+  misspelled = tester.app.work()
+  _ = tester.press("5{down}e{clear}3/4  MAPLE\r")
+  expect tester.app.plan().job.materials() == [maple] and tester.app.plan().unplaced().is_empty()
+  _ = tester.press("u")
+  expect tester.app.work() == misspelled
+}
+
+test "a rename can change just a material's capitals" {
+  var tester = start(sides_and_back())
+  _ = tester.press("5e{clear}3/4 Maple\r")
+  expect tester.app.plan().job.materials() == ["3/4 Maple", birch]
+}
+
+test "a rename or a merge changes only that material's name, and moves no placed panel or pin" (
+  drawn: MixedPlan,
+  row: u8,
+  wood: Wood?,
+) {
+  set_time_limit(120s)
+  before = drawn.plan()
+  materials = before.job.materials()
+  (was, name) = (materials[row % materials.size], wood?.material else "oak")
+  var tester = Tester { app: App.new(Work { plan: before }, 0), session: ui.Session.new((80, 24)) }
+  _ = tester.press("5{down.repeat(row % materials.size)}e{clear}{name}\r")
+
+  var expected = copy before.job
+  for edit entered in expected.parts {
+    if entered.material == was { entered.material = name }
+  }
+
+  for edit entered in expected.stock {
+    if entered.material == was { entered.material = name }
+  }
+
+  after = tester.app.plan()
+  expect after.job == expected and expected.materials()[tester.app.selected_material] == name
+  for sheet in before.sheets {
+    now = after.sheets.first_where(other => other.id == sheet.id) else panic("a sheet has gone")
+    expect sheet.placements.all(placement => now.placements.has(placement))
+  }
 }
 
 // Things that a user might do, in any order, whatever is on the screen.
