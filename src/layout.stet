@@ -35,6 +35,11 @@ pub fn Sheet.rects(self, job: Job) -> List<Rect> {
 pub fn Sheet.pins(self) -> List<Placement> { @placements.filter(placement => placement.is_pinned) }
 
 pub fn sheets_of(job: Job, sheets: [Sheet], material: Str) -> List<Sheet> {
+  claim every id: SheetId, placement: Placement {
+    lies_on(result, id, placement)
+      == (is_made_of(job, id, material) and lies_on(sheets, id, placement))
+  }
+
   sheets.filter(sheet => sheet.id.material(job) == material)
 }
 
@@ -81,6 +86,10 @@ pub fn unused_sheet(job: Job, sheets: [Sheet], stock: Size) -> SheetId? {
 pub fn material_ranks(job: Job) -> List<Size> {
   materials = job.materials()
   job.stock.map(stock => materials.find(stock.material) else panic("the job has it"))
+}
+
+pub spec fn is_made_of(job: Job, id: SheetId, material: Str) -> Bool {
+  job.stock.get(id.stock) is some(stock) and stock.material == material
 }
 
 pub spec fn is_called_for(job: Job, panel: Panel) -> Bool {

@@ -1,7 +1,7 @@
 // Repacks everything that isn't pinned.
 import ./fill
 import ./job { Job }
-import ./layout { Sheet, has_same_pins, sheets_of }
+import ./layout { Placement, Sheet, SheetId, has_same_pins, is_made_of, lies_on, sheets_of }
 import ./plan { Plan }
 import ./search
 
@@ -54,6 +54,8 @@ pub fn best_of_each_material(plans: [Plan]) -> Plan {
   job = plans[0].job
   var sheets = copy plans[0].sheets
   for material in job.materials() {
+    invariant has_same_pins(sheets, plans[0].sheets)
+
     best = plans.min_by(plan => plan.score_of(material)) else panic("there's a plan")
     replace_material(job, edit sheets, material, sheets_of(job, best.sheets, material))
   }
@@ -64,7 +66,12 @@ pub fn best_of_each_material(plans: [Plan]) -> Plan {
 }
 
 fn replace_material(job: Job, edit sheets: List<Sheet>, material: Str, take others: List<Sheet>) {
-  proved require has_same_pins(others, sheets_of(job, sheets, material))
+  proved require every id: SheetId, pin: Placement {
+    if pin.is_pinned {
+      lies_on(others, id, pin) == (is_made_of(job, id, material) and lies_on(sheets, id, pin))
+    }
+  }
+
   claim has_same_pins(sheets, old sheets)
 
   sheets.retain(sheet => sheet.id.material(job) != material)
