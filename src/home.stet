@@ -31,7 +31,9 @@ fn Place.is_new(self) -> Bool { @held is some(held) and held.is_new }
 
 fn Place.holds(self) -> Bool fails io.Error {
   held = @held else return false
-  io.stat(@path()) is some(named) and held.folder.stat() is some(own) and named.is_same_file(own)
+  io.stat(path_of(@name)) is some(named)
+    and held.folder.stat() is some(own)
+    and named.is_same_file(own)
 }
 
 // Whether the job that was on the disk has been deleted. A folder that's only moved still has it.

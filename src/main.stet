@@ -29,6 +29,22 @@ data Options {
 
 Options is cli.Cli { job as "JOB", stock_from as "--stock-from EARLIER" }
 
+// Only these change any file, so taking stock from another job just reads it. `hold` makes the
+// job's folder, and `tidy` removes it if it's empty.
+claim never uses files except [
+  files.read,
+  storage.save,
+  storage.keep_unsaved,
+  storage.drop_unsaved,
+  home.hold,
+  home.tidy,
+]
+
+// Those in storage are only ever given a folder that Home has named as the job's own.
+claim before storage.save(folder, _) { home.Place.path returned folder }
+claim before storage.keep_unsaved(folder, _) { home.Place.path returned folder }
+claim before storage.drop_unsaved(folder) { home.Place.path returned folder }
+
 type Failure { message: Text }
 
 // A signal such as SIGTERM has to wait for the key in hand, which may be a long repack. Any unsaved

@@ -1,4 +1,5 @@
 // These tests run the real main on a simulated machine.
+import file_details
 import sim
 import extra/tui
 import server/scenarios {
@@ -21,6 +22,7 @@ fn file_tool(name: Str) -> u8 {
     "mv" => io.rename("{arguments[0]}", "{arguments[1]}")
     "rm" => io.remove_tree("{arguments[0]}")
     "mkdir" => io.make_folders("{arguments[0]}")
+    "ln" => file_details.make_symlink("{arguments[0]}", "{arguments[1]}")
     else => return 127
   }
 
@@ -255,6 +257,76 @@ test "whatever happens to its folder, and however I leave, my work is kept and n
 
     if is_taken { expect mine.stderr().contains("now in {new_folder}") }
     expect screen(start(new_folder)).contains("◆A1")
+  })
+}
+
+// Every file on the machine that isn't in this folder, with its contents.
+fn files_outside(folder: Str) -> Map<Text, List<u8>> {
+  var files = main_host().edit_disk(disk => copy disk.files)
+  files.retain((path, _) => not path.starts_with("{folder}/"))
+  files
+}
+
+fn Leaving.leave(self, planner: HostProcess) {
+  match self {
+    :save_and_quit => planner.type_text("sq")
+    :quit_and_save => planner.type_text("qy")
+    :quit_and_discard => planner.type_text("qn")
+    :ctrl_c => planner.type_text("\x03")
+    :hang_up => planner.signal(:hup)
+  }
+
+  expect planner.wait_for_exit(10s) is not none
+}
+
+const enter_two_materials = "2aPly\t96\t48\t2\t\t3/4 maple\raPly\t96\t48\t2\t\t\x151/4 birch\r"
+  + "1aSide\t30\t20\t2\t\t3/4 maple\raBack\t30\t20\t\t\t\x15 1/4  Birch\r"
+
+test "a job gets another's materials, and however I leave, no file outside its folder changes"
+    with scenarios {
+  set_time_limit(120s)
+  with_machine(() => {
+    first = start("kitchen")
+    press(first, enter_two_materials + "sp", "is pinned")
+    Leaving.ctrl_c.leave(first)
+    for name in file_names { write_file(name, "mine") }
+    others = files_outside("shelves")
+    expect file_names.all(name => others.has("kitchen/{name}"))
+
+    next = start("shelves --stock-from kitchen")
+    press(next, "aShelf\t20\t10\t\t\t1/4 birch\r1", "A1 Shelf: Ply offcut #1")
+    expect screen(next).lines()[1].contains(", 1/4 birch")
+    each(Leaving.all).leave(next)
+    expect files_outside("shelves") == others
+  })
+}
+
+test "a link in my job's folder doesn't lead a write out of it, or cost me my work" with scenarios {
+  set_time_limit(120s)
+  with_machine(() => {
+    mine = start_with_pin()
+    quit(start("other --metric"), "sq")
+    (link, target) = ("kitchen/{each(file_names)}", each("../other/job.json", "../other/missing"))
+    delete(link)
+    expect run_command("{target} {link}", program: "ln").exit_code == 0
+    others = files_outside("kitchen")
+
+    each(Leaving.save_and_quit, Leaving.ctrl_c).leave(mine)
+    expect files_outside("kitchen") == others
+    expect screen(start("kitchen")).contains("◆A1")
+  })
+}
+
+test "a job file with a panel on another material is refused, and left alone" with scenarios {
+  with_machine(() => {
+    quit(start("kitchen"), enter_two_materials + "sq")
+    saved = read_file("kitchen/job.json") else panic("it was saved")
+    (before, some(after)) = saved.cut_text("1/4 birch") else panic("part B is birch")
+    write_file("kitchen/job.json", "{before}3/4 maple{after}")
+    edited = files_in("kitchen")
+    refused = run_command("kitchen")
+    expect refused.exit_code == 1 and refused.stderr.contains("a panel lies on another material")
+    expect files_in("kitchen") == edited
   })
 }
 

@@ -37,13 +37,22 @@ pub fn save(folder: Path, work: Work) {
   // Unsaved work is what's shown when the job is opened, so it must never be older than the job.
   if io.exists("{folder}/unsaved.json") { keep_unsaved(folder, work) }
   io.remove("{folder}/cut-list.txt")
-  io.save("{folder}/job.json", job_text)
-  io.save("{folder}/cut-list.txt", list_text)
+  write(folder, "job.json", job_text)
+  write(folder, "cut-list.txt", list_text)
   drop_unsaved(folder)
 }
 
-pub fn keep_unsaved(folder: Path, work: Work) { io.save("{folder}/unsaved.json", encode(work)) }
+pub fn keep_unsaved(folder: Path, work: Work) { write(folder, "unsaved.json", encode(work)) }
 pub fn drop_unsaved(folder: Path) { io.remove("{folder}/unsaved.json") }
+
+// A link could lead out of the folder, so it's the link that's replaced, and not its target.
+fn write(folder: Path, name: Str, text: Str) {
+  path: Path = "{folder}/{name}"
+  if io.stat_no_follow(path)?.kind != :link { return io.save(path, text) }
+  draft: Path = "{folder}/{name}.new"
+  io.save(draft, text)
+  io.rename(draft, path)
+}
 
 // Whether a job is saved or set aside there.
 pub fn has_job(folder: io.Folder) -> Bool {
