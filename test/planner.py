@@ -17,10 +17,12 @@ import termios
 import time
 from collections import Counter
 from fractions import Fraction
+from itertools import cycle
 
 INCH, MILLIMETER = 25_400_000, 1_000_000
 UNITS = {"inches": INCH, "millimeters": MILLIMETER}
 RIGHT, DOWN = "\x1b[C", "\x1b[B"
+MATERIALS = ("3/4 maple", "1/2 birch", "1/4 birch")
 CTRL_C = b"\x03"
 WIDEN_BLADE = "o\t\x155/32\r"
 
@@ -92,24 +94,28 @@ def check(folder):
     kerf = read(re.search(r"The blade is (.*) wide", heading)[1])
     assert len(sections) == len(saved["layout"]) and kerf == job["settings"]["kerf"]
     offcuts = Counter(
-        (stock["length"], stock["width"]) for stock in saved["stock_left"] if stock["name"] == "Ply offcut"
+        (stock["material"], stock["length"], stock["width"])
+        for stock in saved["stock_left"] if stock["name"] == "Ply offcut"
     )
     for section, sheet in zip(sections, saved["layout"]):
+        stock = job["stock"][sheet["id"]["stock"]]
+        material = stock["material"]
+        assert material in section.splitlines()[1]
         panels = {}
         for placement in sheet["placements"]:
             panel = placement["panel"]
             part = job["parts"][panel["part"]]
+            assert part["material"] == material
             assert part["grain"] != ("lengthwise" if placement["is_turned"] else "widthwise")
             size = (part["length"], part["width"])[::-1 if placement["is_turned"] else 1]
             panels[f"{letter(panel['part'])}{panel['number']}"] = (placement["x"], placement["y"], *size)
 
-        stock = job["stock"][sheet["id"]["stock"]]
         rows = [line for line in section.splitlines()[1:] if line[:1].isdigit()]
         for labels, sides in saw((stock["length"], stock["width"]), rows, kerf, read):
             for label in sorted(labels, key=lambda label: label == "offcut"):
                 if label == "offcut":
-                    side = next(side for side in sides if offcuts[side[2:]] > 0)
-                    offcuts[side[2:]] -= 1
+                    side = next(side for side in sides if offcuts[(material, *side[2:])] > 0)
+                    offcuts[(material, *side[2:])] -= 1
                 else:
                     side = panels.pop(label)
                 assert side in sides, (label, side, sides)
@@ -124,14 +130,21 @@ def placements(saved):
     return [placement for sheet in saved["layout"] for placement in sheet["placements"]]
 
 
-def write_job(folder, parts, sheet_count):
+def write_job(folder, parts, sheet_count, materials=("",)):
+    """The parts take the materials in turn, and each material has this many sheets."""
     def sized(name, length, width):
         return {"name": name, "length": int(length * INCH), "width": int(width * INCH)}
 
     job = {
         "settings": {"unit": "inches", "kerf": INCH // 8, "offcut_length": 12 * INCH, "offcut_width": 4 * INCH},
-        "parts": [{**sized("Part", *size), "quantity": count, "grain": grain} for size, count, grain in parts],
-        "stock": [{**sized("Ply", 96, 48), "count": sheet_count, "kind": "sheet"}],
+        "parts": [
+            {**sized("Part", *size), "quantity": count, "grain": grain, "material": material}
+            for (size, count, grain), material in zip(parts, cycle(materials))
+        ],
+        "stock": [
+            {**sized("Ply", 96, 48), "count": sheet_count, "kind": "sheet", "material": material}
+            for material in materials
+        ],
     }
     os.mkdir(folder)
     with open(f"{folder}/job.json", "w") as file:
@@ -146,12 +159,23 @@ def random_parts(count, largest):
     return [((side(), side()), rng.randint(1, 4), rng.choice(grains)) for _ in range(count)]
 
 
-def work_through(folder, parts, sheet_count, pin_count, all_fit=True):
+def work_through(folder, parts, sheet_count, pin_count, all_fit=True, materials=("",)):
     """Packs a job, changes the blade, moves and pins panels, repacks, looks at each table and saves."""
-    write_job(folder, parts, sheet_count)
+    write_job(folder, parts, sheet_count, materials)
     pins = (RIGHT + "p") * pin_count
-    run([folder], f"r{WIDEN_BLADE}m{RIGHT * 3}{DOWN * 2}p{pins}r234 sq")
+    run([folder], f"r{WIDEN_BLADE}m{RIGHT * 3}{DOWN * 2}p{pins}r234 5sq")
     assert (len(placements(check(folder))) == sum(count for _, count, _ in parts)) == all_fit
+
+
+def buy_and_check(folder):
+    """Adds the sheets that the cut list says to buy. That has to place every panel, and use them all."""
+    with open(f"{folder}/cut-list.txt", encoding="utf-8") as file:
+        to_buy = {material: int(count) for count, material in re.findall(r"Buy (\d+) sheets? of (.*),", file.read())}
+    counts = [stock["count"] + to_buy[stock["material"]] for stock in check(folder)["job"]["stock"]]
+    run([folder], "2" + "".join(f"e\t\t\t\x15{count}\r{DOWN}" for count in counts) + "sq")
+    saved = check(folder)
+    assert len(placements(saved)) == sum(part["quantity"] for part in saved["job"]["parts"])
+    assert len(saved["layout"]) == sum(counts)
 
 
 def read_screen(keyboard):
