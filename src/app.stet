@@ -19,15 +19,15 @@ import ./storage { Work }
 import ./summary
 
 // A plan, with the facts about it that are too slow to work out for every frame.
-pub data Attempt {
-  plan: Frozen<Plan>,
-  shortfalls: List<Shortfall>,
-  purchases: List<Purchase>,
-  score: Score,
-}
+pub data Attempt { plan: Frozen<Plan>, shortfalls: List<Shortfall>, score: Score }
 
-// What one undo brings back. All of its attempts are for the same job.
-pub data Version { in_use: Frozen<Attempt>, attempts: List<Frozen<Attempt>> = [] }
+// What one undo brings back. All of its attempts are for the same job, and `purchases` are for the
+// one in use.
+pub data Version {
+  in_use: Frozen<Attempt>,
+  purchases: List<Purchase>,
+  attempts: List<Frozen<Attempt>> = [],
+}
 
 pub data Notice { text: Text, is_warning: Bool = false }
 
@@ -102,16 +102,14 @@ pub fn App.new(work: Work, effort: Size) -> App {
 fn attempt_of(take plan: Plan) -> Frozen<Attempt> {
   claim result.plan.value == old plan
 
-  missing = shortfalls(plan)
-  purchases = shopping.purchases(plan, missing)
-  Frozen.of(Attempt { shortfalls: missing, purchases, score: plan.score(), plan: Frozen.of(plan) })
+  Frozen.of(Attempt { shortfalls: shortfalls(plan), score: plan.score(), plan: Frozen.of(plan) })
 }
 
 pub fn Attempt.unplaced_count(self) -> Int { @shortfalls.sum(shortfall => shortfall.panels.size) }
 
 pub fn App.plan(self) -> read Plan { @history.current.in_use.plan.value }
 pub fn App.shortfalls(self) -> [Shortfall] { @history.current.in_use.shortfalls }
-pub fn App.purchases(self) -> [Purchase] { @history.current.in_use.purchases }
+pub fn App.purchases(self) -> [Purchase] { @history.current.purchases }
 
 pub fn App.switch_to(edit self, tab: Tab) {
   @tab = tab
@@ -134,7 +132,23 @@ fn App.commit(edit self, take plan: Plan) {
     []
   }
 
-  @record(Version { in_use: attempt_of(plan), attempts })
+  @record(@version_with(attempt_of(plan), attempts))
+}
+
+// Most pins and moves leave the same panels unplaced, so what to buy needn't be worked out again.
+fn App.version_with(
+  self,
+  take in_use: Frozen<Attempt>,
+  take attempts: List<Frozen<Attempt>>,
+) -> Version {
+  purchases = if in_use.plan.job == @plan().job
+      and shopping.is_same_shortage(in_use.shortfalls, @shortfalls()) {
+    @history.current.purchases
+  } else {
+    shopping.purchases(in_use.plan.value, in_use.shortfalls)
+  }
+
+  Version { in_use, purchases, attempts }
 }
 
 fn App.record(edit self, take version: Version) {

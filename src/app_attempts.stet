@@ -33,7 +33,7 @@ pub fn App.repack(edit self) {
   attempts.push_unique(found)
   number = 1 + (attempts.find(found) else panic("it was just added"))
   was = @history.current.in_use
-  @record(Version { in_use: if found.score > was.score { was } else { found }, attempts })
+  @record(@version_with(if found.score > was.score { was } else { found }, attempts))
   @say(
     if found.score < was.score {
       "Attempt {number} is better: {summary.one_line(found.plan.value)}. 3 compares the attempts."
@@ -50,7 +50,7 @@ pub fn App.use_attempt(edit self) {
   attempts = @attempts()
   @say("Attempt {@selected_attempt + 1} is in use.")
   if @selected_attempt == @position_in_use() { return }
-  @record(Version { in_use: attempts[@selected_attempt], attempts })
+  @record(@version_with(attempts[@selected_attempt], attempts))
 }
 
 pub fn App.remove_attempt(edit self) {

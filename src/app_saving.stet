@@ -2,8 +2,10 @@
 part of app
 
 fn version_of(work: Work) -> Version {
+  in_use = attempt_of(work.plan)
   Version {
-    in_use: attempt_of(work.plan),
+    purchases: shopping.purchases(work.plan, in_use.shortfalls),
+    in_use,
     attempts: work.attempts.map(attempt => attempt_of(attempt)),
   }
 }

@@ -58,7 +58,7 @@ fn unplaced_count(app: App, material: Str) -> Int {
   })
 }
 
-fn used_count(plan: Plan, material: Str, kind: job.StockKind) -> Size {
+fn used_count(plan: Plan, material: Str, kind: StockKind) -> Size {
   plan.sheets.count(sheet => {
     stock = plan.job.stock[sheet.id.stock]
     stock.material == material and stock.kind == kind

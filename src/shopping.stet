@@ -30,6 +30,17 @@ pub fn purchases(plan: Plan, shortfalls: [Shortfall]) -> List<Purchase> {
   })
 }
 
+// If this is true of the shortfalls of two plans for one job, they have the same purchases.
+pub fn is_same_shortage(now: [Shortfall], was: [Shortfall]) -> Bool {
+  have_no_room(now)
+    and have_no_room(was)
+    and now.flat_map(shortfall => shortfall.panels) == was.flat_map(shortfall => shortfall.panels)
+}
+
+fn have_no_room(shortfalls: [Shortfall]) -> Bool {
+  shortfalls.all(shortfall => shortfall.reason is not :not_packed)
+}
+
 // The material's largest row of whole sheets, or the earliest of those that tie.
 fn row_to_buy(job: Job, material: Str) -> Size? {
   List
@@ -42,9 +53,7 @@ fn count_to_buy(plan: Plan, stock: Size, shortfalls: [Shortfall]) -> Size {
   row = plan.job.stock[stock]
   fitting = shortfalls.filter(shortfall => row.can_hold(plan.job.parts[shortfall.part]))
   panels = fitting.flat_map(shortfall => shortfall.panels)
-  if fitting.all(shortfall => shortfall.reason is not :not_packed) {
-    return fill.sheets_needed(plan.job, stock, panels)
-  }
+  if have_no_room(fitting) { return fill.sheets_needed(plan.job, stock, panels) }
 
   // In a job file that was edited by hand, some panels may have room on the stock that's there. The
   // edit that adds the sheets would use that too, so this tries the edit itself.

@@ -670,6 +670,19 @@ test "5 lists the materials, and what to buy follows the stock" {
   }
 }
 
+test "what to buy follows a move, a repack and going back to an attempt" {
+  var tester = start(job_of([part(47, 48, 2)], [stock(96, 48)]))
+  (short, enough) = ("(blank) 2 1 1 0 1 sheet, 96 × 48", "(blank) 2 0 1 0")
+  for (keys, row) in [
+    ("m{to_spot(10, 0)}\r5", short),
+    ("1pp5", short),
+    ("r", enough),
+    ("3{up}\r5", short),
+  ] {
+    expect material_rows(tester.press(keys)) == [row]
+  }
+}
+
 test "leftovers are counted apart from sheets, and the summary fits beside five tabs" {
   job = job_of([part(40, 40, 5)], [stock(96, 48, 2), stock(40, 40, 1, :leftover)])
   (columns, used) = each((80, "2+1 sheets"), (100, "2 sheets + 1 leftover"))
@@ -825,6 +838,7 @@ fn Timeline.follow(edit self, edit tester: Tester, keys: Str) {
 
     expect work == @works[@now]
     expect tester.app.shortfalls() == reasons.shortfalls(work.plan)
+    expect tester.app.purchases() == shopping.purchases(work.plan, tester.app.shortfalls())
     expect tester.app.has_unsaved_changes() == (work != @saved)
   }
 }
