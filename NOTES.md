@@ -33,9 +33,10 @@ None.
   the same one don't know about each other.
 - Capitals and extra spaces in a material don't count, and the job's existing spelling wins. Blank is
   a material too, and matches only blank. Jobs from before there were materials open with blanks.
-- A new part or row of stock starts with the selected row's material.
+- A new part or row of stock starts with the selected row's material, or blank in an empty table.
 - Changing a part's or a row's material is an edit like any other. Renaming a material moves no
-  placed panel, and taking another's name merges the two. The options apply to every material.
+  placed panel, and taking another's name merges the two. A rename may change just its capitals.
+- The options apply to every material.
 - Sheets are drawn, stepped through and printed one material after another, in the order that the
   stock first lists them.
 - From 80 by 24 up, the screen has the material of each drawn sheet and of the selected part or row.
@@ -48,7 +49,8 @@ None.
   then less stock, and then has larger offcuts. So leftovers are used when that saves a sheet.
 - Each repack is a fresh random search, so the same keys may give another layout.
 - Each material is repacked as it would be alone, and keeps the better of its old and new layouts.
-  If a repack finds only a worse layout, it's kept as an attempt and the layout stays as it was.
+  That mix is the attempt. If a repack finds only worse layouts, they're kept as an attempt and the
+  layout stays as it was.
 - Going back to an attempt brings back the pins that it had. Editing the parts, the stock or the
   options drops the attempts, and undo restores them.
 - After any change, panels that aren't placed go wherever there's room, on a new sheet if need be.
@@ -88,5 +90,8 @@ None.
   job's folder from then on. If no folder can be made, it fails and says so.
 - If the saved job has been deleted, quitting asks and an interruption sets the work aside, even with
   no changes. If it was only moved, they don't.
+- Making the job's folder also makes any missing folders above it. If one of the job's files is a
+  link, writing it replaces the link, and leaves its target alone.
+- On a narrow screen, the top row may count leftovers after the sheets, as in "2+1 sheets".
 - A job can be open in one window at a time. A job file that's damaged, or whose layout can't be
   sawn or has a panel on another material, is refused and left alone.
