@@ -1,7 +1,10 @@
 # Notes
 
 ## Open questions
-None.
+- Should raising the edge trim slide pinned panels too? The ticket has each sheet's panels slide in
+  together, but rule 2 says that no edit moves a pin, and the rule wins. So a sheet with a pin doesn't
+  slide: its loose panels in the trim go wherever there's room, and the rest stay. A trim that would
+  reach a pin is refused, and names it. Unpin it, set the trim and pin it again.
 
 ## Rules that must always hold
 1. I can saw every layout that I'm shown: each cut runs edge to edge across the piece in hand, and
@@ -27,6 +30,8 @@ None.
 12. If I add the sheets that I'm told to buy, every panel that fits them is placed.
 13. The program changes files only in my job's folder, or the numbered one that replaces it. The job
     that I take stock from is only read.
+14. No panel or offcut has any wood from a whole sheet's trim.
+15. With a trim of 0, a job is laid out and printed as it was before there was a trim.
 
 ## Other rules
 - Stock passes from one saved job to the next job that's started from it. Two jobs that start from
@@ -71,8 +76,17 @@ None.
 - Parts are lettered by position, so deleting one changes the letters of those after it.
 - The grain of stock runs along its length. An offcut's length is its side along the grain, even if
   that's the shorter one.
-- No blade width is needed at a sheet's edge, and nothing is allowed for trimming a factory edge. A
-  cut may shave off less than the blade's width.
+- No blade width is needed at a sheet's edge, or at its trim. A cut may shave off less than the
+  blade's width.
+- The edge trim is lost at all four edges of every whole sheet, blade included. Leftovers lose nothing.
+  It's 0 for new jobs and for those from before it, and passes to the next job with the other options.
+- Whether a panel fits goes by the trimmed size, and a carried panel stops at the trim. Positions, the
+  stock, what to buy and which sheet is larger go by the full size. The trim is scrap, so it's waste.
+- Raising the trim slides each sheet's panels in together, by the least that clears it. If they're
+  spread too wide either way, or one is pinned, only those in the trim move, to wherever there's room.
+  Lowering it moves no placed panel. No other edit slides panels, even making a leftover a whole sheet.
+- A part that would fit its material's stock only with no trim is told so, even if it would also fit
+  against its grain. One that would need both is "larger than any stock".
 - A new job has a 1/8 in blade and keeps offcuts from 12 × 4 in, or 3 mm and 300 × 100 mm.
 - A length is at most 100 m, and a row's quantity at most 9,999, to catch slips. A length that can't
   be kept exactly, such as 1/3 in, is refused, and so is an improper fraction, such as 231/2.
@@ -94,4 +108,4 @@ None.
   link, writing it replaces the link, and leaves its target alone.
 - On a narrow screen, the top row may count leftovers after the sheets, as in "2+1 sheets".
 - A job can be open in one window at a time. A job file that's damaged, or whose layout can't be
-  sawn or has a panel on another material, is refused and left alone.
+  sawn or has a panel on another material or in the trim, is refused and left alone.
