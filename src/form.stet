@@ -146,6 +146,7 @@ pub fn Form.apply(self, take job: Job) -> Job fails BadField {
     :settings => {
       new_unit = Unit.all[@choice(0)]
       job.settings = Settings {
+        ..job.settings,
         unit: new_unit,
         kerf: @length(1, new_unit),
         offcut_length: @side(2, new_unit),

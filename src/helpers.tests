@@ -2,7 +2,7 @@
 import ./fill
 import ./job { Count, Grain, Job, Part, Settings, Stock, StockKind, default_settings }
 import ./layout { Panel, Placement, Sheet, SheetId }
-import ./length { inch }
+import ./length { Length, inch }
 import ./plan { Plan }
 import ./sample
 
@@ -89,6 +89,11 @@ pub fn job_of(take parts: List<Part>, take on_hand: List<Stock>) -> Job {
   }
 
   Job { settings, parts, stock: on_hand }
+}
+
+// Unlike the other sizes here, `trim` is in nanometers.
+pub fn trimmed(job: Job, trim: Length) -> Job {
+  Job { ..job, settings: Settings { ..job.settings, trim } }
 }
 
 pub fn placed(index: Size, number: Count, x: Int, y: Int, is_pinned: Bool = false) -> Placement {

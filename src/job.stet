@@ -43,6 +43,7 @@ pub data Settings {
   // The smallest offcut that's worth keeping, whichever way it lies.
   offcut_length: Side,
   offcut_width: Side,
+  trim: Length = 0,  // what a whole sheet loses at each edge, blade included
 }
 
 pub data Job { settings: Settings, parts: List<Part> = [], stock: List<Stock> = [] }
@@ -77,6 +78,12 @@ pub fn Part.fits(self, space: Rect) -> Bool {
 pub fn Part.area(self) -> i128 { i128(@length) * i128(@width) }
 
 pub fn Stock.rect(self) -> Rect { Rect.at(0, 0, @length, @width) }
+
+// The wood that panels and offcuts may come from. It's empty if the trim leaves nothing.
+pub fn Stock.usable(self, settings: Settings) -> Rect {
+  trim = if @kind is :sheet { settings.trim } else { 0 }
+  Rect { left: trim, top: trim, right: @length - trim, bottom: @width - trim }
+}
 
 // Whether a panel could be cut from an unused sheet of this stock.
 pub fn Stock.can_hold(self, part: Part) -> Bool {

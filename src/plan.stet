@@ -20,6 +20,9 @@ pub type Plan {
   // No panel lies on another material.
   claim every sheet in @sheets { is_one_material(@job, sheet) }
 
+  // No panel or offcut has any wood from a whole sheet's trim.
+  claim every i in 0..@sheets.size { is_clear_of_trim(@job, @sheets[i], @sawings[i]) }
+
   // No sheet is used twice, and no panel is cut twice.
   claim has_no_repeats(@sheets.map(sheet => sheet.id))
   claim has_no_repeats(placed_panels(@sheets))
@@ -31,6 +34,7 @@ pub table Flaw   | message: Str {
   against_grain  | "a panel lies against its grain"
   wrong_material | "a panel lies on another material"
   cannot_be_sawn | "a sheet can't be sawn with edge-to-edge cuts"
+  in_the_trim    | "a panel lies in a sheet's edge trim"
 }
 
 // Leaves out any sheet that has nothing on it.
@@ -66,7 +70,9 @@ fn are_distinct<T: Key + Copy + Owned>(items: [T]) -> Bool {
 
 fn saw_sheet(job: Job, sheet: Sheet) -> Sawing fails Flaw {
   claim if succeeds {
-    is_cut_by(job, sheet, result) and is_one_material(job, sheet)
+    is_cut_by(job, sheet, result)
+      and is_one_material(job, sheet)
+      and is_clear_of_trim(job, sheet, result)
   }
 
   stock = job.stock.get(sheet.id.stock) else fail Flaw.unknown_sheet
@@ -78,12 +84,15 @@ fn saw_sheet(job: Job, sheet: Sheet) -> Sawing fails Flaw {
     if part.material != stock.material { fail Flaw.wrong_material }
   }
 
-  rects = sheet.rects(job)
-  guillotine.find_sawing(
+  // The cuts start from the whole sheet, so the trim comes off like any other scrap.
+  (rects, usable) = (sheet.rects(job), stock.usable(job.settings))
+  sawing = guillotine.find_sawing(
     stock.rect(),
     job.settings.kerf,
-    rects + find_offcuts(job, stock.rect(), rects),
+    rects + find_offcuts(job, usable, rects),
   ) else fail Flaw.cannot_be_sawn
+  if not sawing.wanted.all(piece => usable.contains(piece)) { fail Flaw.in_the_trim }
+  sawing
 }
 
 // Takes the largest offcut that's worth keeping, then the largest that's left, and so on.
@@ -187,6 +196,16 @@ spec fn is_one_material(job: Job, sheet: Sheet) -> Bool {
   stock = job.stock.get(sheet.id.stock) else return false
   every placement in sheet.placements {
     job.parts.get(placement.panel.part) is some(part) and part.material == stock.material
+  }
+}
+
+spec fn is_clear_of_trim(job: Job, sheet: Sheet, sawing: Sawing) -> Bool {
+  stock = job.stock.get(sheet.id.stock) else return false
+  stock.kind is :leftover or every piece in sawing.wanted {
+    piece.left >= job.settings.trim
+      and piece.top >= job.settings.trim
+      and stock.length - piece.right >= job.settings.trim
+      and stock.width - piece.bottom >= job.settings.trim
   }
 }
 

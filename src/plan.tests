@@ -1,4 +1,4 @@
-import ./helpers { job_of, part, placed, sheet_of, sides_and_back, stock }
+import ./helpers { job_of, part, placed, sheet_of, sides_and_back, stock, trimmed }
 import ./length { inch }
 
 fn two_doors() -> Job { job_of([part(40, 20, 2)], [stock(96, 48, 2)]) }
@@ -37,4 +37,27 @@ test "a panel on another material is refused, and blank matches only blank" {
   var job = sides_and_back()
   (job.parts[0].material, job.stock[0].material) = each(("oak", "ash"), ("", "ash"), ("oak", ""))
   expect Plan.of(job, [sheet_of([placed(0, 1, 0, 0)])]) fails :wrong_material
+}
+
+test "a panel may lie right against the trim, but not in it, and a leftover has none" {
+  (x, y) = (each(1, 2, 54, 55), each(1, 2, 26, 27))
+  var job = trimmed(two_doors(), 2 * inch)
+  sheets = [sheet_of([placed(0, 1, x, y)])]
+  if x is 2 | 54 and y is 2 | 26 {
+    expect Plan.of(job, sheets) succeeds
+  } else {
+    expect Plan.of(job, sheets) fails :in_the_trim
+  }
+
+  job.stock[0].kind = :leftover
+  expect Plan.of(job, sheets).sawings == Plan.of(trimmed(job, 0), sheets).sawings
+}
+
+test "the cuts start from the whole sheet, and the offcuts stop at the trim, however wide it is" {
+  plan = Plan.of(trimmed(two_doors(), 6 * inch), [sheet_of([placed(0, 1, 6, 6)])])
+  expect plan.sawings[0].cuts[0].board == Rect.at(0, 0, 96 * inch, 48 * inch)
+  expect plan.offcuts(0) == [
+    Rect.at(47 * inch, 6 * inch, 43 * inch, 36 * inch),
+    Rect.at(6 * inch, 27 * inch, 40 * inch, 15 * inch),
+  ]
 }

@@ -2,13 +2,21 @@ import sim
 import system { FakeDisk }
 import ./any_plan { AnyPlan, MixedPlan }
 import ./fill
-import ./helpers { AnyPart, AnyStock, any_job, birch, job_of, maple, part, sides_and_back, stock }
+import ./helpers {
+  AnyPart, AnyStock, any_job, birch, job_of, maple, part, sides_and_back, stock, placed, sheet_of,
+  trimmed,
+}
+import ./length { inch }
 
 with Fs, Disk, FileInfo, FileControl = FakeDisk.new()
 
 // The sample job with A2 pinned, as the program saved it before it had materials.
 const old_job: [u8] = embed "../test/before-materials/job.json"
 const old_cut_list: [u8] = embed "../test/before-materials/cut-list.txt"
+
+// A job with a pin, a leftover and a sheet to buy, as the program saved it before it had a trim.
+const untrimmed_job: [u8] = embed "../test/before-trim/job.json"
+const untrimmed_cut_list: [u8] = embed "../test/before-trim/cut-list.txt"
 
 fn doors(quantity: Int) -> Work {
   Work { plan: fill.complete(job_of([part(60, 48, quantity)], [stock(96, 48, 3)]), []) }
@@ -72,6 +80,16 @@ test "a job and unsaved work from before materials open with blanks, and print a
   expect job_after("job")?.stock == inventory.stock_left(work.plan)
 }
 
+test "a job from before the trim opens with none, and is saved with the same layout and cut list" {
+  io.make_folders("job")
+  io.save("job/job.json", untrimmed_job)
+  work = load("job") else panic("it was saved")
+  expect work.plan.job.settings.trim == 0
+  expect work.plan.sheets == json.decode_saved<SavedJob>(untrimmed_job).layout
+  save("job", work)
+  expect load("job") == work and io.read("job/cut-list.txt") == untrimmed_cut_list
+}
+
 // Writes a file that has this job with these sheets, as someone might by hand.
 fn write_edited(job: Job, sheets: [Sheet]) {
   io.make_folders("job")
@@ -88,6 +106,16 @@ test "a file that has a panel on another material is refused" {
   var job = copy plan.job
   job.parts[1].material = each(maple, "")
   write_edited(job, plan.sheets)
+  expect load("job") fails Unreadable { .. }
+  expect job_after("job") fails Unreadable { .. }
+}
+
+test "a file's trim is read, and passed to the next job, unless a panel lies in it" {
+  job = trimmed(job_of([part(30, 20)], [stock(96, 48)]), inch)
+  write_edited(job, [sheet_of([placed(0, 1, 1, 1)])])
+  expect load("job")?.plan.job == job and job_after("job")?.settings == job.settings
+
+  write_edited(job, [sheet_of([placed(0, 1, 0, 0)])])
   expect load("job") fails Unreadable { .. }
   expect job_after("job") fails Unreadable { .. }
 }
