@@ -54,7 +54,7 @@ fn onto(plan: Plan, sheet: SheetId, placement: Placement) -> Carry? {
 
   part = plan.job.parts[placement.panel.part]
   bounds = sheet.rect(plan.job)
-  if not plan.job.stock[sheet.stock].can_hold(part) { return none }
+  if not plan.job.stock[sheet.stock].can_hold(part, plan.job.settings) { return none }
   is_turned = placement.is_turned == part.fits_lying(bounds, placement.is_turned)
   shape = part.rect(0, 0, is_turned)
   x = min(placement.x, bounds.length() - shape.length())

@@ -30,7 +30,7 @@ pub fn complete(job: Job, take sheets: List<Sheet>) -> Plan {
 // How many sheets of this row `complete` would start for these panels, if the row never ran out and
 // no other sheet had room.
 pub fn sheets_needed(job: Job, stock: Size, panels: [Panel]) -> Size {
-  require panels.all(panel => job.stock[stock].can_hold(job.parts[panel.part]))
+  require panels.all(panel => job.stock[stock].can_hold(job.parts[panel.part], job.settings))
 
   var sheets = List<Sheet>()
   for group in largest_part_first(job, panels) {
@@ -79,7 +79,9 @@ fn place_all(job: Job, edit sheets: List<Sheet>, part: Part, take waiting: List<
 pub fn fresh_sheet(job: Job, sheets: [Sheet], part: Part) -> SheetId? {
   var choices = List<SheetId>()
   for index, stock in job.stock {
-    if stock.can_hold(part) and unused_sheet(job, sheets, index) is some(id) { choices.push(id) }
+    if stock.can_hold(part, job.settings) and unused_sheet(job, sheets, index) is some(id) {
+      choices.push(id)
+    }
   }
 
   choices.min_by(id => (job.stock[id.stock].kind is :sheet, id.rect(job).area()))
@@ -89,8 +91,8 @@ pub fn fresh_sheet(job: Job, sheets: [Sheet], part: Part) -> SheetId? {
 pub fn gaps_for(job: Job, part: Part, sheet: SheetId, placements: [Placement]) -> List<Rect> {
   if sheet.material(job) != part.material { return [] }
   rects = placements.map(placement => placement.rect(job))
-  if rects.sum(rect => rect.area()) + part.area() > sheet.rect(job).area() { return [] }
-  guillotine.gaps(sheet.rect(job), rects, job.settings.kerf, gap => part.fits(gap))
+  if rects.sum(rect => rect.area()) + part.area() > sheet.usable(job).area() { return [] }
+  guillotine.gaps(sheet.usable(job), rects, job.settings.kerf, gap => part.fits(gap))
 }
 
 fn fill_sheet(job: Job, edit sheet: Sheet, part: Part, edit waiting: List<Panel>) {

@@ -1,8 +1,9 @@
 import ./helpers {
   AnyPart, AnyStock, any_job, birch, job_of, maple, part, part_in, placed, sheet_of, sides_and_back,
-  stock, stock_in,
+  stock, stock_in, job_with_trim, part_sized, trimmed,
 }
 import ./job { Grain }
+import ./length { inch }
 
 test "the blade's width decides what fits" {
   expect complete(job_of([part(47, 23, 4)], [stock(95, 47)]), []).unplaced().is_empty()
@@ -57,4 +58,35 @@ test "the sheets come one material after another, as the stock first lists them"
     ],
   )
   expect complete(job, []).sheets.map(sheet => sheet.id.stock) == [0, 3, 1, 2]
+}
+
+test "a panel as large as the trimmed sheet takes four cuts, even if the blade is wider than the trim" {
+  (trim, length, width) = each((inch / 4, "95 1/2", "47 1/2"), (inch / 16, "95 7/8", "47 7/8"))
+  plan = complete(trimmed(job_with_trim([part_sized(length, width)]), trim), [])
+  expect plan.sheets == [sheet_of([Placement { ..placed(0, 1, 0, 0), x: trim, y: trim }])]
+  expect plan.sawings[0].cuts.size == 4 and plan.all_offcuts().is_empty()
+}
+
+test "a sheet that's trimmed away holds nothing, and a leftover loses nothing" {
+  job = job_of([part(40, 26, 2)], [stock(96, 48), stock(40, 26, 1, :leftover)])
+  expect complete(trimmed(job, each(24, 25, 49, 999) * inch), []).sheets
+    == [Sheet { id: SheetId { stock: 1, number: 1 }, placements: [placed(0, 1, 0, 0)] }]
+}
+
+type TrimInches = Int where 0 <= it <= 23
+
+test "trimmed sheets are filled just as smaller sheets would be" (
+  parts: List<AnyPart>,
+  trim: TrimInches,
+) {
+  wanted = any_job(parts, []).parts
+  var expected = complete(job_of(wanted, [stock(96 - 2 * trim, 48 - 2 * trim, 2)]), []).sheets
+  for edit sheet in expected {
+    for edit placement in sheet.placements {
+      placement.x += trim * inch
+      placement.y += trim * inch
+    }
+  }
+
+  expect complete(trimmed(job_of(wanted, [stock(96, 48, 2)]), trim * inch), []).sheets == expected
 }

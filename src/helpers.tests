@@ -2,7 +2,7 @@
 import ./fill
 import ./job { Count, Grain, Job, Part, Settings, Stock, StockKind, default_settings }
 import ./layout { Panel, Placement, Sheet, SheetId }
-import ./length { Length, inch }
+import ./length { Length, inch, parse }
 import ./plan { Plan }
 import ./sample
 
@@ -78,6 +78,20 @@ pub fn sample_twice() -> Job {
 // Its blade is 1/8 in wide.
 pub fn job_with_thin_blade(take parts: List<Part>, take on_hand: List<Stock>) -> Job {
   Job { settings: default_settings(:inches), parts, stock: on_hand }
+}
+
+// The same with a trim of 1/4 in, and this many 96 × 48 sheets.
+pub fn job_with_trim(take parts: List<Part>, sheet_count: Count = 1) -> Job {
+  trimmed(job_with_thin_blade(parts, [stock(96, 48, sheet_count)]), inch / 4)
+}
+
+// For sizes such as 95 9/16.
+pub fn part_sized(length: Str, width: Str, quantity: Count = 1) -> Part {
+  Part { ..part(1, 1, quantity), length: inches(length), width: inches(width) }
+}
+
+pub fn inches(text: Str) -> Length {
+  parse(text, :inches) catch _ { panic("it isn't a length") }
 }
 
 pub fn job_of(take parts: List<Part>, take on_hand: List<Stock>) -> Job {

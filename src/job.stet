@@ -86,8 +86,8 @@ pub fn Stock.usable(self, settings: Settings) -> Rect {
 }
 
 // Whether a panel could be cut from an unused sheet of this stock.
-pub fn Stock.can_hold(self, part: Part) -> Bool {
-  @material == part.material and part.fits(@rect())
+pub fn Stock.can_hold(self, part: Part, settings: Settings) -> Bool {
+  @material == part.material and part.fits(@usable(settings))
 }
 
 // In the order that the stock first lists them, and then any that only parts have.

@@ -23,6 +23,7 @@ pub fn labels(panels: [Panel]) -> Text { panels.map(panel => panel.label()).join
 
 pub fn SheetId.title(self, job: Job) -> Text { "{job.stock[@stock].name} #{@number}" }
 pub fn SheetId.rect(self, job: Job) -> Rect { job.stock[@stock].rect() }
+pub fn SheetId.usable(self, job: Job) -> Rect { job.stock[@stock].usable(job.settings) }
 
 pub fn SheetId.material(self, job: Job) -> Str { job.stock[@stock].material }
 

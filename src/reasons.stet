@@ -11,6 +11,7 @@ pub type Reason =
   | no_stock
   | no_stock_of(material: Text)
   | too_large(material: Text)
+  | only_without_trim
   | only_against_grain
   | not_packed  // there's room, as there can be in a job file that was edited by hand
   // a repack may help if another sheet would have room with its unpinned panels lifted
@@ -24,7 +25,12 @@ pub data Shortfall { part: Size, panels: List<Panel>, reason: Reason }
 pub fn Reason.pins(self) -> [Panel] {
   match self {
     :pins_in_the_way(pins, _) | :stock_is_full(pins) => pins
-    :no_stock | :no_stock_of(_) | :too_large(_) | :only_against_grain | :not_packed => []
+    :no_stock
+      | :no_stock_of(_)
+      | :too_large(_)
+      | :only_without_trim
+      | :only_against_grain
+      | :not_packed => []
   }
 }
 
@@ -36,6 +42,7 @@ pub fn Reason.message(self, max_pins: Size = Size.largest()) -> Text {
     :no_stock_of(material) => "no stock of {replace_control_chars(material)}"
     :too_large("") => "larger than any stock"
     :too_large(material) => "larger than any stock of {replace_control_chars(material)}"
+    :only_without_trim => "would fit only without the edge trim"
     :only_against_grain => "would fit only against its grain"
     :not_packed => "there's room, so repack"
     :pins_in_the_way(pins, repack_may_help) => {
@@ -75,16 +82,17 @@ fn reason_for(plan: Plan, index: Size) -> Reason {
   if job.stock.is_empty() { return :no_stock }
   on_hand = job.stock.filter(stock => stock.material == part.material)
   if on_hand.is_empty() { return :no_stock_of(part.material) }
-  if not on_hand.any(stock => part.fits(stock.rect())) {
+  if not on_hand.any(stock => part.fits(stock.usable(job.settings))) {
+    if on_hand.any(stock => part.fits(stock.rect())) { return :only_without_trim }
     any_way = Part { ..part, grain: :either }
-    return if on_hand.any(stock => any_way.fits(stock.rect())) {
+    return if on_hand.any(stock => any_way.fits(stock.usable(job.settings))) {
       :only_against_grain
     } else {
       :too_large(part.material)
     }
   }
 
-  large_enough = plan.sheets.filter(sheet => job.stock[sheet.id.stock].can_hold(part))
+  large_enough = plan.sheets.filter(sheet => job.stock[sheet.id.stock].can_hold(part, job.settings))
   if fill.fresh_sheet(job, plan.sheets, part) is not none
       or large_enough.any(sheet => has_room(job, part, sheet, sheet.placements)) {
     return :not_packed
@@ -112,7 +120,7 @@ fn has_room(job: Job, part: Part, sheet: Sheet, placements: [Placement]) -> Bool
 fn pins_in_the_way(job: Job, part: Part, sheet: Sheet) -> List<Placement> {
   pins = sheet.pins()
   in_rows = pins.sorted_by(pin => (pin.y, pin.x))
-  candidates = each_clearing_a_space(job, part, [sheet.id.rect(job)], in_rows)
+  candidates = each_clearing_a_space(job, part, [sheet.id.usable(job)], in_rows)
   for pin in candidates.sorted_by(pin => (pin.rect(job).area(), pin.panel.part, pin.panel.number)) {
     if has_room(job, part, sheet, pins.filter(other => other != pin)) { return [pin] }
   }
@@ -150,7 +158,7 @@ fn divide_pins(
   sheet: Sheet,
   can_stay: fn([Placement]) -> Bool,
 ) -> (List<Placement>, List<Placement>) {
-  var spaces: List<Rect> = [sheet.id.rect(job)]
+  var spaces: List<Rect> = [sheet.id.usable(job)]
   var harmless = List<Placement>(), blocking = List<Placement>()
   for pin in sheet.pins() {
     harmless.push(pin)

@@ -1,7 +1,8 @@
 import ./any_plan { AnyPlan, MixedPlan, alone }
 import ./arrange
 import ./helpers {
-  AnyPart, AnyStock, any_job, job_of, part, placed, sheet_of, short_five_ways, stock,
+  AnyPart, AnyStock, any_job, job_of, part, placed, sheet_of, short_five_ways, stock, job_with_trim,
+  part_sized, trimmed,
 }
 import ./job { Grain, Stock }
 import ./layout { SheetId }
@@ -18,6 +19,25 @@ test "a part that no stock could hold says why" {
   expect messages([part(97, 10), part(20, 60)])
     == ["larger than any stock", "would fit only against its grain"]
   expect shortfalls(Plan.empty(job_of([part(9, 9)], [])))[0].reason == :no_stock
+}
+
+test "the trim is blamed before the grain, and only if the part would fit as it is with none" {
+  (length, width, message) = each(
+    ("95 9/16", "20", "would fit only without the edge trim"),
+    ("20", "47 3/4", "would fit only without the edge trim"),
+    ("20", "60", "would fit only against its grain"),
+    ("97", "20", "larger than any stock"),
+    ("20", "95 3/4", "larger than any stock"),
+  )
+  plan = fill.complete(job_with_trim([part_sized(length, width)]), [])
+  expect shortfalls(plan).map(shortfall => shortfall.reason.message()) == [message]
+}
+
+test "a pin is in the way if the only room beside it takes in the trim" {
+  job = trimmed(job_of([part(10, 10, 2), part(82, 40)], [stock(96, 48)]), 2 * inch)
+  pins = sheet_of([placed(0, 1, 2, 2, is_pinned: true), placed(0, 2, 2, 30, is_pinned: true)])
+  expect message_of(fill.complete(job, [pins]))
+    == "pinned A1, A2 are in the way: unpin or add stock"
 }
 
 test "stock can run out, or just not have been used yet" {

@@ -51,7 +51,9 @@ pub fn pack(job: Job, material: Str, pinned: [Sheet], seed: Int, effort: Size) -
     spare: job.stock.map(stock => if stock.material == material { stock.count } else { 0 }),
   }
 
-  packing.waiting.retain(part => alone.stock.any(stock => job.parts[part].fits(stock.rect())))
+  packing.waiting.retain(
+    part => alone.stock.any(stock => job.parts[part].fits(stock.usable(job.settings)))
+  )
   for index, sheet in pinned {
     packing.bins.push(Bin {
       stock: sheet.id.stock,
@@ -81,7 +83,7 @@ fn divisions_around(job: Job, sheet: Sheet, parts: [Part], edit rng: Rng) -> Lis
   for attempt in 0..divisions_per_sheet {
     divisions.push_unique(
       guillotine.divide_free_wood(
-        sheet.id.rect(job),
+        sheet.id.usable(job),
         sheet.rects(job),
         job.settings.kerf,
         gap => job.settings.is_worth_keeping(gap) or parts.any(part => part.fits(gap)),
@@ -186,12 +188,20 @@ fn Problem.place_waiting(self, edit packing: Packing, edit rng: Rng) {
 fn Problem.open_sheet(self, edit packing: Packing, part: Size, edit rng: Rng) -> Bool {
   var choices = List<Size>()
   for index, stock in @job.stock {
-    if packing.spare[index] > 0 and @job.parts[part].fits(stock.rect()) { choices.push(index) }
+    if packing.spare[index] > 0 and @job.parts[part].fits(stock.usable(@job.settings)) {
+      choices.push(index)
+    }
   }
 
   stock = rng.choice(choices) else return false
   packing.spare[stock] -= 1
-  packing.bins.push(Bin { stock, pinned: none, spots: [], free: [@job.stock[stock].rect()] })
+  packing.bins.push(Bin {
+    stock,
+    pinned: none,
+    spots: [],
+    free: [@job.stock[stock].usable(@job.settings)],
+  })
+
   true
 }
 

@@ -1,5 +1,5 @@
 import ./job { Stock }
-import ./helpers { AnyPart, AnyStock, any_job, job_of, part, placed, sheet_of, stock }
+import ./helpers { AnyPart, AnyStock, any_job, job_of, part, placed, sheet_of, stock, trimmed }
 import ./length { inch }
 import ./plan { Plan }
 
@@ -29,6 +29,17 @@ test "it packs all around a pin in the middle of a sheet" {
   job = job_of([part(31, 15, 9)], [stock(95, 47, 2)])
   plan = packed(job, [sheet_of([placed(0, 1, 32, 16, is_pinned: true)], 2)])
   expect plan.sheets.map(sheet => (sheet.id.number, sheet.placements.size)) == [(2, 9)]
+}
+
+test "it packs right up to the trim, with or without a pin" {
+  job = trimmed(job_of([part(31, 15, 9)], [stock(99, 51, 2)]), 2 * inch)
+  pinned = if each(true, false) {
+    [sheet_of([placed(0, 1, 34, 18, is_pinned: true)])][..]
+  } else {
+    []
+  }
+
+  expect packed(job, pinned).sheets.map(sheet => sheet.placements.size) == [9]
 }
 
 test "every layout that it proposes can be sawn" (

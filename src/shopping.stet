@@ -51,7 +51,8 @@ fn row_to_buy(job: Job, material: Str) -> Size? {
 
 fn count_to_buy(plan: Plan, stock: Size, shortfalls: [Shortfall]) -> Size {
   row = plan.job.stock[stock]
-  fitting = shortfalls.filter(shortfall => row.can_hold(plan.job.parts[shortfall.part]))
+  fitting =
+    shortfalls.filter(shortfall => row.can_hold(plan.job.parts[shortfall.part], plan.job.settings))
   panels = fitting.flat_map(shortfall => shortfall.panels)
   if have_no_room(fitting) { return fill.sheets_needed(plan.job, stock, panels) }
 
@@ -71,5 +72,5 @@ fn left_after_adding(plan: Plan, stock: Size, count: Size) -> List<Panel> {
   job.stock[stock].count += count
   fill.complete(job, plan.sheets)
     .unplaced()
-    .filter(panel => job.stock[stock].can_hold(job.parts[panel.part]))
+    .filter(panel => job.stock[stock].can_hold(job.parts[panel.part], job.settings))
 }

@@ -1,6 +1,8 @@
 import ./any_plan { MixedPlan }
 import ./arrange
-import ./helpers { job_of, maple, part, part_in, short_five_ways, stock, stock_in }
+import ./helpers {
+  job_of, maple, part, part_in, short_five_ways, stock, stock_in, job_with_trim, part_sized,
+}
 import ./job { Stock }
 
 fn to_buy(plan: Plan) -> List<Purchase> { purchases(plan, reasons.shortfalls(plan)) }
@@ -20,6 +22,11 @@ test "the size is the largest whole sheet's, and then the earliest's" {
 test "there's nothing to suggest for a material that has only leftovers" {
   job = job_of([part_in(maple, 40, 40, 5)], [stock(96, 48), stock_in(maple, 96, 48, 1, :leftover)])
   expect messages(fill.complete(job, [])) == []
+}
+
+test "sheets are bought at their full size, for the panels that fit them once they're trimmed" {
+  job = job_with_trim([part_sized("47 15/16", "23 15/16", 4), part_sized("95 9/16", "20")])
+  expect messages(fill.complete(job, [])) == ["Buy 3 sheets, 96 × 48"]
 }
 
 test "the count may be more than a row can have" {
