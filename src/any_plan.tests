@@ -1,8 +1,9 @@
-// Generated plans as a user would leave them: in either unit, with any blade and sizes of stock,
-// and with panels that have been moved, turned, pinned and repacked.
+// Generated plans as a user would leave them: in either unit, with any blade, trim and sizes of
+// stock, and with panels that have been moved, turned, pinned and repacked.
 import ./arrange
 import ./carry
 import ./fill
+import ./helpers { wood_of }
 import ./job { Grain, Job, Part, Settings, Stock, StockKind }
 import ./layout { Panel, Placement, SheetId }
 import ./length { Unit, inch, millimeter }
@@ -22,6 +23,10 @@ pub table Ruler | unit: Unit   | tick: Int       | real_blade: Int {
 
 pub type Blade = real | one_tick | three_ticks | knife
 
+// A thin trim is less than a real blade. The widest could be an offcut, and leaves nothing of a
+// small sheet.
+pub type Trim = untrimmed | thin | one_tick | ten_ticks
+
 type PartSide = Int where 1 <= it <= 48
 type StockSide = Int where 20 <= it <= 96
 type OffcutSide = Int where 1 <= it <= 24
@@ -34,11 +39,17 @@ pub data StockRow { length: StockSide, width: StockSide, count: Few, kind: Stock
 pub data AnyJob {
   ruler: Ruler,
   blade: Blade,
+  trim: Trim,
   smallest_offcut: (OffcutSide, OffcutSide),
   parts: [PartRow; 2],
   more_parts: List<PartRow>,
   stock: StockRow,
   more_stock: List<StockRow>,
+}
+
+// Like the arrow keys' smallest step, it can be measured in the job's unit.
+fn fine_step(unit: Unit) -> Int {
+  if unit is :inches { inch / 16 } else { millimeter }
 }
 
 // Each row of stock has a name of its own, such as "Ply 0".
@@ -51,8 +62,18 @@ pub fn AnyJob.job(self) -> Job {
     :knife => 0
   }
 
+  trim = match @trim {
+    :untrimmed => 0
+    :thin => fine_step(@ruler.unit)
+    :one_tick => tick
+    :ten_ticks => 10 * tick
+  }
+
   (offcut_length, offcut_width) = (@smallest_offcut.0 * tick, @smallest_offcut.1 * tick)
-  var job = Job { settings: Settings { unit: @ruler.unit, kerf, offcut_length, offcut_width } }
+  var job = Job {
+    settings: Settings { unit: @ruler.unit, kerf, offcut_length, offcut_width, trim },
+  }
+
   for row in @parts[..] + @more_parts.first_items(4) {
     PartRow { length, width, quantity, grain } = row
     job.parts.push(Part {
@@ -87,23 +108,23 @@ pub data AnyDrop {
   down: Twelfths,
   is_turned: Bool,
   is_pinned: Bool,
+  ignores_trim: Bool,
 }
 
-// It's never against the grain, but it may hang over the sheet's edge or land on a pin.
+// It's never against the grain, but it may hang over the sheet's edge, or land in the trim or on a
+// pin.
 pub fn AnyDrop.target(self, plan: Plan) -> (SheetId, Placement) {
   (job, sheets) = (plan.job, carry.destinations(plan))
   index = @part % job.parts.size
   part = job.parts[index]
   sheet = sheets[@sheet % sheets.size]
   is_turned = if part.grain is :either { @is_turned } else { part.grain is :widthwise }
-  (bounds, shape) = (sheet.rect(job), part.rect(0, 0, is_turned))
-
-  // Like the arrow keys, it moves in steps that can be measured in the job's unit.
-  step = if job.settings.unit is :inches { inch / 16 } else { millimeter }
+  bounds = if @ignores_trim { sheet.rect(job) } else { wood_of(job, sheet.stock) }
+  (shape, step) = (part.rect(0, 0, is_turned), fine_step(job.settings.unit))
   placement = Placement {
     panel: Panel { part: index, number: 1 + @number % part.quantity },
-    x: along(bounds.length() - shape.length(), @across, step),
-    y: along(bounds.width() - shape.width(), @down, step),
+    x: bounds.left + along(bounds.length() - shape.length(), @across, step),
+    y: bounds.top + along(bounds.width() - shape.width(), @down, step),
     is_turned,
     is_pinned: @is_pinned,
   }

@@ -38,7 +38,7 @@ fn refusal(job: Job, sheet: SheetId, others: [Placement], placement: Placement) 
   rect = placement.rect(job)
   kerf = job.settings.kerf
   if wrong_wood(job, sheet, placement) is some(reason) { return reason }
-  if not sheet.rect(job).contains(rect) { return :off_the_sheet }
+  if not sheet.usable(job).contains(rect) { return :off_the_sheet }
 
   touching = others.filter(other => not other.rect(job).is_clear_of(rect, kerf))
   if not touching.is_empty() { return :too_close(touching.map(other => other.panel)) }
@@ -62,7 +62,7 @@ fn keep_what_fits(
   all = kept + candidates
   rects = all.map(placement => placement.rect(job))
   if all.all(placement => wrong_wood(job, sheet, placement) is none)
-      and guillotine.find_sawing(sheet.rect(job), job.settings.kerf, rects) is not none {
+      and guillotine.find_sawing(sheet.usable(job), job.settings.kerf, rects) is not none {
     return all
   }
 

@@ -7,7 +7,7 @@ import ./layout { Panel, Placement, SheetId, unused_sheet }
 import ./length { Length, Side }
 import ./plan { Plan }
 
-// It's always within the sheet, and never against its grain.
+// It's always within the sheet and clear of its trim, and never against its grain.
 pub type Carry { pub readonly sheet: SheetId, pub readonly placement: Placement }
   claim every pub method { is_same_panel(@placement, old @placement) }
 
@@ -53,12 +53,12 @@ fn onto(plan: Plan, sheet: SheetId, placement: Placement) -> Carry? {
   claim if result is some(held) { is_same_panel(held.placement, placement) }
 
   part = plan.job.parts[placement.panel.part]
-  bounds = sheet.rect(plan.job)
+  bounds = sheet.usable(plan.job)
   if not plan.job.stock[sheet.stock].can_hold(part, plan.job.settings) { return none }
   is_turned = placement.is_turned == part.fits_lying(bounds, placement.is_turned)
   shape = part.rect(0, 0, is_turned)
-  x = min(placement.x, bounds.length() - shape.length())
-  y = min(placement.y, bounds.width() - shape.width())
+  x = placement.x.clamp(bounds.left, bounds.right - shape.length())
+  y = placement.y.clamp(bounds.top, bounds.bottom - shape.width())
   Carry { sheet, placement: Placement { ..placement, x, y, is_turned } }
 }
 
@@ -66,7 +66,7 @@ pub fn Carry.turn(edit self, plan: Plan) fails Refusal {
   part = plan.job.parts[@placement.panel.part]
   turned = Placement { ..@placement, is_turned: not @placement.is_turned }
   if not allows(part.grain, turned.is_turned) { fail Refusal.against_grain }
-  if not part.fits_lying(@sheet.rect(plan.job), turned.is_turned) { fail Refusal.off_the_sheet }
+  if not part.fits_lying(@sheet.usable(plan.job), turned.is_turned) { fail Refusal.off_the_sheet }
   self = onto(plan, @sheet, turned) else panic("it fits")
 }
 
@@ -77,15 +77,16 @@ pub fn Carry.change_sheet(edit self, plan: Plan, is_forward: Bool) {
   self = choices[(at + if is_forward { 1 } else { -1 }).floor_mod(choices.size)]
 }
 
-// Moves to the next multiple of `step`, but stops short at the sheet's edge or a blade's width from
-// a neighbor. With no `step`, it goes all the way to such a stop.
+// Moves to the next multiple of `step`, but stops short at the sheet's edge or trim, or a blade's
+// width from a neighbor. With no `step`, it goes all the way to such a stop.
 pub fn Carry.slide(edit self, plan: Plan, axis: Axis, is_forward: Bool, step: Side?) {
   job = plan.job
   rect = @placement.rect(job)
   (now, size) = (rect.start(axis), rect.end(axis) - rect.start(axis))
-  furthest = @sheet.rect(job).end(axis) - size
+  bounds = @sheet.usable(job)
+  (first, furthest) = (bounds.start(axis), bounds.end(axis) - size)
 
-  var stops: List<Int> = [0, furthest]
+  var stops: List<Int> = [first, furthest]
   for neighbor in arrange.neighbors(plan, @sheet, @placement.panel) {
     stops.push(neighbor.rect(job).end(axis) + job.settings.kerf)
     stops.push(neighbor.rect(job).start(axis) - job.settings.kerf - size)
@@ -96,7 +97,9 @@ pub fn Carry.slide(edit self, plan: Plan, axis: Axis, is_forward: Bool, step: Si
     stops.push((now - 1).floor_div(size_of_step) * size_of_step)
   }
 
-  stops.retain(stop => 0 <= stop <= furthest and if is_forward { stop > now } else { stop < now })
+  stops.retain(
+    stop => first <= stop <= furthest and if is_forward { stop > now } else { stop < now }
+  )
   nearest: Length = stops.min_by(stop => (stop - now).abs()) else return
   if axis is :x { @placement.x = nearest } else { @placement.y = nearest }
 }

@@ -1,5 +1,6 @@
+import ./any_plan { AnyPlan }
 import ./fill
-import ./helpers { job_of, part, placed, sheet_of, sides_and_back, stock }
+import ./helpers { job_of, part, placed, sheet_of, sides_and_back, stock, trimmed, wood_of }
 import ./length { inch }
 
 const a1 = Panel { part: 0, number: 1 }
@@ -72,4 +73,37 @@ test "it skips the sheets of other materials" {
 
   back = pick_up(Plan.empty(plan.job), Panel { part: 1, number: 1 })
   expect back?.sheet == SheetId { stock: 1, number: 1 }
+}
+
+test "it's pulled in from the trim of a whole sheet, and reaches a leftover's very edge" {
+  job = job_of([part(30, 20, 1, :either)], [stock(96, 32), stock(40, 26, 1, :leftover)])
+  plan = Plan.empty(trimmed(job, 2 * inch))
+  var carry = pick_up(plan, a1) else panic("a sheet would hold it")
+  expect carry.placement == placed(0, 1, 2, 2)
+  expect carry.turn(plan) fails :off_the_sheet
+  carry.change_sheet(plan, true)
+  for axis in Axis.all { carry.slide(plan, axis, false, none) }
+  expect carry.placement == placed(0, 1, 0, 0)
+  carry.change_sheet(plan, true)
+  expect carry.placement == placed(0, 1, 2, 2)
+}
+
+type Motion = step(Axis, Bool) | slide(Axis, Bool) | turn | change_sheet(Bool)
+
+test "however it's carried, it's never over an edge or in the trim" (
+  drawn: AnyPlan,
+  motions: List<Motion>,
+) {
+  plan = drawn.plan()
+  var carry = pick_up(plan, a1) else return
+  for motion in motions {
+    match motion {
+      :step(axis, is_forward) => carry.slide(plan, axis, is_forward, 6 * inch)
+      :slide(axis, is_forward) => carry.slide(plan, axis, is_forward, none)
+      :turn => carry.turn(plan) catch _ {}
+      :change_sheet(is_forward) => carry.change_sheet(plan, is_forward)
+    }
+
+    expect wood_of(plan.job, carry.sheet.stock).contains(carry.placement.rect(plan.job))
+  }
 }

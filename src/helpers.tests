@@ -1,5 +1,6 @@
 // Short ways to write jobs and layouts in tests. Sizes are in inches, and the blade is 1 in wide.
 import ./fill
+import ./geometry { Rect }
 import ./job { Count, Grain, Job, Part, Settings, Stock, StockKind, default_settings }
 import ./layout { Panel, Placement, Sheet, SheetId }
 import ./length { Length, inch, parse }
@@ -108,6 +109,15 @@ pub fn job_of(take parts: List<Part>, take on_hand: List<Stock>) -> Job {
 // Unlike the other sizes here, `trim` is in nanometers.
 pub fn trimmed(job: Job, trim: Length) -> Job {
   Job { ..job, settings: Settings { ..job.settings, trim } }
+}
+
+// What the trim leaves of a sheet in this row. It's for models, so it doesn't ask `Stock.usable`.
+pub fn wood_of(job: Job, index: Size) -> Rect {
+  (row, trim) = (job.stock[index], job.settings.trim)
+  match row.kind {
+    :sheet => Rect.at(trim, trim, row.length - 2 * trim, row.width - 2 * trim)
+    :leftover => Rect.at(0, 0, row.length, row.width)
+  }
 }
 
 pub fn placed(index: Size, number: Count, x: Int, y: Int, is_pinned: Bool = false) -> Placement {

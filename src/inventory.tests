@@ -1,6 +1,6 @@
 import ./any_plan { AnyPlan, MixedPlan }
 import ./fill
-import ./helpers { AnyPart, AnyStock, any_job, job_of, part, stock }
+import ./helpers { AnyPart, AnyStock, any_job, job_of, part, stock, wood_of }
 
 test "used sheets go, and an offcut comes in with its grain" {
   plan = fill.complete(
@@ -63,6 +63,7 @@ test "the stock that's left is the uncut sheets, and each piece on the bench tha
 
   var expected = List<Stock>()
   for index, row in plan.job.stock {
+    wood = wood_of(plan.job, index)
     var uncut = 0
     for number in 1..=row.count {
       at = plan.sheets.find_where(
@@ -73,8 +74,11 @@ test "the stock that's left is the uncut sheets, and each piece on the bench tha
       }
 
       for piece in wood_left_over(plan, at) {
-        (length, width) = (piece.right - piece.left, piece.bottom - piece.top)
+        // Only what's inside the trim counts, and a piece that's kept has none of the trim on it.
+        length = min(piece.right, wood.right) - max(piece.left, wood.left)
+        width = min(piece.bottom, wood.bottom) - max(piece.top, wood.top)
         if max(length, width) < least_long or min(length, width) < least_short { continue }
+        expect wood.contains(piece)
         expected.push(Stock {
           name: "{row.name} offcut",
           length,

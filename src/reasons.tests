@@ -2,7 +2,7 @@ import ./any_plan { AnyPlan, MixedPlan, alone }
 import ./arrange
 import ./helpers {
   AnyPart, AnyStock, any_job, job_of, part, placed, sheet_of, short_five_ways, stock, job_with_trim,
-  part_sized, trimmed,
+  part_sized, trimmed, wood_of,
 }
 import ./job { Grain, Stock }
 import ./layout { SheetId }
@@ -157,16 +157,16 @@ fn arranged(drops: [Drop], sheet_count: SheetNumber, added: LargePart) -> Plan {
 }
 
 // Whether the part could be sawn from this sheet along with `kept`, done slowly: tries it against
-// the sheet's edges and against each of those panels.
+// the sheet's trimmed edges and against each of those panels.
 fn fits_beside(job: Job, wanted: Part, sheet: SheetId, kept: [Placement]) -> Bool {
   rects = kept.map(placement => placement.rect(job))
-  kerf = job.settings.kerf
+  (kerf, wood) = (job.settings.kerf, wood_of(job, sheet.stock))
   for is_turned in [false, true] {
-    if not wanted.fits_lying(sheet.rect(job), is_turned) { continue }
-    for x in rects.map(rect => rect.right + kerf) + [0] {
-      for y in rects.map(rect => rect.bottom + kerf) + [0] {
+    if not wanted.fits_lying(wood, is_turned) { continue }
+    for x in rects.map(rect => rect.right + kerf) + [wood.left] {
+      for y in rects.map(rect => rect.bottom + kerf) + [wood.top] {
         pieces = rects + [wanted.rect(x, y, is_turned)]
-        if guillotine.find_sawing(sheet.rect(job), kerf, pieces) is not none { return true }
+        if guillotine.find_sawing(wood, kerf, pieces) is not none { return true }
       }
     }
   }
@@ -257,8 +257,15 @@ test "on any stock and with any blade, the pins that have to go are named, and n
           fits_beside(job, Part { ..wanted, grain: :either }, SheetId { stock, number: 1 }, [])
         })
         .has(true)
+      would_fit_untrimmed = List
+        .filled_by(job.stock.size, stock => {
+          fits_beside(trimmed(job, 0), wanted, SheetId { stock, number: 1 }, [])
+        })
+        .has(true)
       expect message
-        == if would_fit_turned {
+        == if would_fit_untrimmed {
+          "would fit only without the edge trim"
+        } else if would_fit_turned {
           "would fit only against its grain"
         } else {
           "larger than any stock"

@@ -101,6 +101,7 @@ test "a job with the smallest and largest lengths there are can be repacked arou
   parts: [ExtremeRow; 3],
   on_hand: [ExtremeRow; 2],
   blade: Extreme?,
+  trim: Extreme?,
   offcut: Extreme,
 ) {
   job = Job {
@@ -109,6 +110,7 @@ test "a job with the smallest and largest lengths there are can be repacked arou
       kerf: blade?.length else 0,
       offcut_length: offcut.length,
       offcut_width: 1,
+      trim: trim?.length else 0,
     },
     parts: parts.map(row => Part {
       ..part(1, 1, if row.is_pair { 2 } else { 1 }, row.grain),

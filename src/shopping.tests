@@ -2,6 +2,7 @@ import ./any_plan { MixedPlan }
 import ./arrange
 import ./helpers {
   job_of, maple, part, part_in, short_five_ways, stock, stock_in, job_with_trim, part_sized,
+  wood_of,
 }
 import ./job { Stock }
 
@@ -42,7 +43,7 @@ fn is_enough(plan: Plan, index: Size, count: Size) -> Bool {
   row = job.stock[index]
   arrange.change_job(plan.sheets, job).unplaced().all(panel => {
     left_off = job.parts[panel.part]
-    left_off.material != row.material or not left_off.fits(row.rect())
+    left_off.material != row.material or not left_off.fits(wood_of(job, index))
   })
 }
 
