@@ -4,7 +4,7 @@ import unicode
 import extra/tui { display_width }
 import ./drawing
 import ./inventory
-import ./job { part_letter }
+import ./job { Settings, part_letter }
 import ./layout { labels }
 import ./plan { Plan }
 import ./reasons { Shortfall, shortfalls }
@@ -16,23 +16,31 @@ const drawing_columns = 76
 const drawing_rows = 30
 
 pub fn write(plan: Plan) -> Text {
-  unit = plan.job.settings.unit
-  heading = """
-    CUT LIST: {summary.one_line(plan)}
-    Sizes are length × width in {unit.name}. One that starts with ~ is rounded.
-    The blade is {unit.show(plan.job.settings.kerf)} wide, and runs just beyond each measure.
-    In the drawings the grain runs left to right, * is a pin and # is scrap.
-    """
   missing = shortfalls(plan)
   to_buy = shopping.purchases(plan, missing).map(purchase => purchase.message(plan.job))
   var sections: List<Text> = [
-    ([heading] + to_buy).join("\n"),
+    (heading(plan) + to_buy).join("\n"),
     missing_section(plan, missing),
     parts_section(plan),
   ]
   for index in 0..plan.sheets.size { sections.push(sheet_section(plan, index)) }
   sections.push(stock_section(plan))
   sections.filter(section => not section.is_empty()).join("\n\n") + "\n"
+}
+
+fn heading(plan: Plan) -> List<Text> {
+  Settings { unit, kerf, trim, .. } = plan.job.settings
+  var lines: List<Text> = [
+    "CUT LIST: {summary.one_line(plan)}",
+    "Sizes are length × width in {unit.name}. One that starts with ~ is rounded.",
+    "The blade is {unit.show(kerf)} wide, and runs just beyond each measure.",
+  ]
+  if trim > 0 {
+    lines.push("Whole sheets lose {unit.show(trim)} at each edge.")
+  }
+
+  lines.push("In the drawings the grain runs left to right, * is a pin and # is scrap.")
+  lines
 }
 
 // This comes first, so that nobody starts sawing without having seen it.

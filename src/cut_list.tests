@@ -1,7 +1,9 @@
 import ./any_plan { AnyPlan }
 import ./fill
 import ./geometry { Rect }
-import ./helpers { job_of, part, placed, sheet_of, short_five_ways, sides_and_back, stock }
+import ./helpers {
+  job_of, part, placed, sheet_of, short_five_ways, sides_and_back, stock, job_with_trim, part_sized,
+}
 import ./job { Part, Stock }
 
 test "the list has what's missing, the parts, a drawing, the cuts and the stock that's left" {
@@ -87,6 +89,26 @@ test "what to buy and the reasons come before the parts, and nothing bought is l
     Cleat (F1): it has no material
     """
   expect rows_of(between(text, "along each length\n", "\n\n")).all(row => row[3] == "leftover")
+}
+
+test "the trim is given after the blade, and is sawn off the whole sheet like other scrap" {
+  text = write(fill.complete(job_with_trim([part_sized("95 1/2", "47 1/2")], 2), []))
+  expect text.lines()[2..4] == [
+    "The blade is 1/8 wide, and runs just beyond each measure.",
+    "Whole sheets lose 1/4 at each edge.",
+  ]
+  expect text.ends_with("""
+       Cut       Piece            Which            At                      Frees
+    1  Rip       96 × 48          whole sheet      47 3/4 from the bottom
+    2  Rip       96 × 47 3/4      bottom of cut 1  47 1/2 from the top
+    3  Crosscut  96 × 47 1/2      top of cut 2     95 3/4 from the right
+    4  Crosscut  95 3/4 × 47 1/2  right of cut 3   95 1/2 from the left    A1
+
+    STOCK LEFT, with the grain along each length
+    Stock  Size     Qty  Kind
+    Ply    96 × 48  1    sheet
+
+    """)
 }
 
 // The rest of this file saws on paper. It reads only the printed words, with its own arithmetic.
@@ -214,6 +236,11 @@ test "following the printed words frees each panel under its label, from its pla
   text = write(plan)
   scale = Scale.from_name(between(text, "length × width in ", ".")) else panic("there's no unit")
   blade = scale.read(between(text, "The blade is ", " wide"))
+  has_trim = text.contains("Whole sheets lose ")
+  trim =
+    scale.read(if has_trim { between(text, "Whole sheets lose ", " at each edge.") } else { "0" })
+  expect has_trim == (plan.job.settings.trim > 0)
+  expect (trim.length - plan.job.settings.trim).abs() <= trim.doubt
   parts = rows_of(between(text, "\nPARTS\n", "\n\n"))
   var offcut_rows =
     rows_of(between(text, "along each length\n", "\n\n")).filter(row => row[0].ends_with("offcut"))
@@ -233,6 +260,14 @@ test "following the printed words frees each panel under its label, from its pla
     marks = sheet.placements.map(placement => (placement.panel.label(), placement.rect(plan.job)))
       + plan.offcuts(index).map(offcut => (Text("offcut"), offcut))
     freed = saw_on_paper(bounds, between(section, "\n\n", "\n\n"), marks, blade, scale)
+
+    if stock.kind is :sheet {
+      for (_, piece) in freed {
+        Rect { left, top, right, bottom } = piece.rect
+        margins = [left, top, stock.length - right, stock.width - bottom]
+        expect margins.all(margin => margin + piece.doubt >= plan.job.settings.trim)
+      }
+    }
 
     // Two offcuts can differ by less than the rounding, so they're told apart by their order.
     for rect in plan.offcuts(index) {

@@ -67,7 +67,7 @@ pub fn for_material(job: Job, material: Str) -> Form {
 pub fn for_settings(settings: Settings) -> Form {
   Form {
     subject: :settings,
-    title: "Options: the blade, and the smallest offcut to keep",
+    title: "Options: the blade, the smallest offcut to keep, the trim",
     fields: [
       Field {
         label: "Units",
@@ -76,6 +76,7 @@ pub fn for_settings(settings: Settings) -> Form {
       field_with_suffix("Blade width", settings.kerf, settings.unit),
       field_with_suffix("Offcut length", settings.offcut_length, settings.unit),
       field_with_suffix("Offcut width", settings.offcut_width, settings.unit),
+      field_with_suffix("Edge trim", settings.trim, settings.unit),
     ],
   }
 }
@@ -146,11 +147,11 @@ pub fn Form.apply(self, take job: Job) -> Job fails BadField {
     :settings => {
       new_unit = Unit.all[@choice(0)]
       job.settings = Settings {
-        ..job.settings,
         unit: new_unit,
         kerf: @length(1, new_unit),
         offcut_length: @side(2, new_unit),
         offcut_width: @side(3, new_unit),
+        trim: @length(4, new_unit),
       }
     }
   }

@@ -1,4 +1,4 @@
-import ./helpers { job_of }
+import ./helpers { job_of, trimmed }
 import ./length { inch, millimeter }
 
 fn filled_in(take form: Form, answers: [Str]) -> Form {
@@ -40,8 +40,8 @@ test "accepting a form untouched changes nothing" (part: Part, stock: Stock, set
   }
 }
 
-test "changing the unit keeps the blade's width" {
-  job = job_of([], [])
+test "changing the unit keeps the blade's width and the trim" {
+  job = trimmed(job_of([], []), inch / 4)
   var form = for_settings(job.settings)
   form.fields[0].answer = :chosen([], Int(Unit.millimeters))
   expect form.apply(job).settings == Settings { ..job.settings, unit: :millimeters }

@@ -15,7 +15,7 @@ const help_rows: List<(Text, Text)> = [
   ("r", "repack whatever isn't pinned; press again for another try"),
   ("u U", "undo and redo"),
   ("z", "zoom in on one sheet"),
-  ("o", "set the units, the blade's width and the smallest offcut"),
+  ("o", "set the units, the blade, the smallest offcut and the trim"),
   ("s", "save the job, its cut list and the stock that's left"),
   ("q", "quit"),
   ("", ""),

@@ -330,6 +330,40 @@ test "a job file with a panel on another material is refused, and left alone" wi
   })
 }
 
+test "the trim is saved and passed on, offcuts lose no more, and a panel in it is refused"
+    with scenarios {
+  with_machine(() => {
+    quit(start("kitchen"), "o\t\t\t\t\x151/4\r2aPly\t96\t48\t2\r1aSide\t30\t20\rmLJ\rsq")
+    again = start("kitchen")
+    press(again, "o", "Edge trim      1/4in")
+    quit(again, "\rq")
+
+    next = start("shelves --stock-from kitchen")
+    press(next, "o", "Edge trim      1/4in")
+    press(next, "\raTop\t65 3/8\t47 1/2\r1", "Ply offcut #1, 0 from the left, 0 from the top")
+    quit(next, "sq")
+    expect read_file("shelves/cut-list.txt") is some(list) and list.ends_with("""
+      It needs no cuts.
+
+      STOCK LEFT, with the grain along each length
+      Stock       Size         Qty  Kind
+      Ply         96 × 48      1    sheet
+      Ply offcut  30 × 27 3/8  1    leftover
+
+      """)
+
+    saved = read_file("kitchen/job.json") else panic("it was saved")
+    write_file(
+      "kitchen/job.json",
+      saved.replace(`"x": 1670050000`, `"x": 0`).replace(`"y": 704850000`, `"y": 0`),
+    )
+    edited = files_in("kitchen")
+    refused = run_command("kitchen")
+    expect refused.exit_code == 1 and refused.stderr.contains("a panel lies in a sheet's edge trim")
+    expect files_in("kitchen") == edited
+  })
+}
+
 // The sample job on the real screen, but with an effort that makes every repack panic.
 fn main_with_faulty_repack() -> u8 {
   work = Work { plan: fill.complete(sample.cabinets(), []) }

@@ -6,10 +6,11 @@ import ./cut_list
 import ./fill
 import ./helpers {
   AnyPart, AnyStock, any_job, birch, job_of, maple, part, part_in, placed, sample_twice, stock_in,
-  sides_and_back, sheet_of, stock,
+  sides_and_back, sheet_of, stock, inches, job_with_trim, part_sized, trimmed,
 }
 import ./home { Home }
 import ./job { Part, Stock, default_settings }
+import ./length { inch, millimeter }
 import ./reasons
 import ./sample
 import ./storage { Work }
@@ -743,6 +744,85 @@ test "a rename or a merge changes only that material's name, and moves no placed
   }
 }
 
+// The keys that type this into the options' last field.
+fn set_trim(text: Str) -> Text { "o\t\t\t\t{clear}{text}\r" }
+
+// Where each placed panel is, such as "1/4, 27 3/4".
+fn Tester.spots(self) -> List<Text> {
+  unit = @app.plan().job.settings.unit
+  @app.plan().sheets.flat_map(sheet => {
+    sheet.placements.map(placement => "{unit.show(placement.x)}, {unit.show(placement.y)}")
+  })
+}
+
+test "a carried panel stops at the trim, and is placed from the untrimmed edges" {
+  home.open()
+  var tester = start_with_sheets(1)
+  _ = tester.press(set_trim("1/4") + "aSide\t30\t20\rm")
+  for (keys, place) in [
+    ("HK", "1/4 from the left, 1/4"),
+    (left + up, "1/4 from the left, 1/4"),
+    (right + down, "1 from the left, 1"),
+    (left + up, "1/4 from the left, 1/4"),
+    ("LJ", "65 3/4 from the left, 27 3/4"),
+    (right + down, "65 3/4 from the left, 27 3/4"),
+  ] {
+    expect tester.press(keys).contains("Ply #1, {place} from the top")
+  }
+
+  _ = tester.press("\rs")
+  expect tester.spots() == ["65 3/4, 27 3/4"]
+  expect io.read_text("job/cut-list.txt").contains("\nWhole sheets lose 1/4 at each edge.\n")
+  expect tester.press("4").contains("the 96 × 48 piece (whole sheet)")
+  expect tester.app.plan().all_offcuts().map(offcut => (offcut.length(), offcut.width()))
+    == [(inches("65 3/8"), inches("47 1/2")), (inches("30"), inches("27 3/8"))]
+}
+
+test "a part that the trim keeps off says so, and nothing is bought for it" {
+  var tester = start(job_with_trim([], 2))
+  _ = tester.press("aTop\t95 1/2\t47 1/2\r")
+  for (size, reason) in [
+    ("95 9/16\t20", "would fit only without the edge trim"),
+    ("20\t47 3/4", "would fit only without the edge trim"),
+    ("20\t60", "would fit only against its grain"),
+    ("97\t20", "larger than any stock"),
+  ] {
+    expect listed_reasons(unplaced_list(tester.press("aSide\t{size}\r")))[0].starts_with(reason)
+  }
+
+  expect tester.spots() == ["1/4, 1/4"] and tester.app.purchases().is_empty()
+}
+
+test "a metric job's trim is typed and printed in millimeters" {
+  var tester = start(Job { settings: default_settings(:millimeters) })
+  _ = tester.press(set_trim("10") + "2aPly\t2440\t1220\r1aTop\t2420\t1200\r")
+  expect tester.app.plan().job.settings.trim == 10 * millimeter and tester.spots() == ["10, 10"]
+  expect cut_list.write(tester.app.plan()).contains("\nWhole sheets lose 10 at each edge.\n")
+}
+
+test "quarters of a sheet need a sheet each once it's trimmed" {
+  var tester = start(trimmed(job_with_trim([part_sized("47 15/16", "23 15/16", 4)]), 0))
+  expect tester.spots().size == 4
+  for keys in [set_trim("1/4"), "r"] {
+    _ = tester.press(keys)
+    expect tester.spots().size == 1
+    expect cut_list.write(tester.app.plan()).contains("\nBuy 3 sheets, 96 × 48\n")
+  }
+
+  _ = tester.press("2e\t\t\t{clear}4\r")
+  expect tester.spots().size == 4
+}
+
+test "a trim can't be negative, but may leave nothing of a sheet" {
+  var tester = start_with_sheets(1)
+  expect tester.press("aSide\t30\t20\r" + set_trim("-1")).contains("Edge trim: write a length like")
+  expect tester.app.plan().job.settings.trim == 0
+  expect unplaced_list(tester.press(clear + "24\r"))
+    == "A Side ×1: would fit only without the edge trim"
+  _ = tester.press("2aScrap\t40\t26\t\t{right}\r")
+  expect tester.app.plan().sheets.map(sheet => sheet.id.stock) == [1] and tester.spots() == ["0, 0"]
+}
+
 // Things that a user might do, in any order, whatever is on the screen.
 table Action    | keys: Str {
   next_part     | "\x1b[B"
@@ -764,6 +844,8 @@ table Action    | keys: Str {
   to_oak        | "e\t\t\t\t\t\x15Oak\r"
   next_material | "e\t\t\t\t\t\x1b[B\r"
   wider_blade   | "o\t\x152\r"
+  wider_trim    | "o\t\t\t\t\x153\r"
+  no_trim       | "o\t\t\t\t\x150\r"
   delete        | "d"
   accept        | "\r"
   cancel        | "\x1b"
