@@ -68,7 +68,8 @@ pub fn App.submit(edit self) -> Size? {
     return bad.field
   }
 
-  plan = arrange.change_job(@plan().sheets, job) catch reason {
+  slid = arrange.slide_clear_of_trim(@plan(), job.settings)
+  plan = arrange.change_job(slid, job) catch reason {
     @mode = :editing(Editing { form: filled, problem: reason.message() })
     return none
   }
@@ -85,8 +86,10 @@ pub fn App.submit(edit self) -> Size? {
   }
 
   // A merge may change just the order of the sheets.
-  if Set.of(plan.sheets) != Set.of(@plan().sheets) {
+  if Set.of(plan.sheets) != Set.of(slid) {
     @say("Panels went wherever there was room. r looks for a better layout.")
+  } else if slid != @plan().sheets {
+    @say("Panels slid in together to clear the trim.")
   }
 
   @commit(plan)

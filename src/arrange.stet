@@ -1,8 +1,9 @@
 // Changes that the user makes by hand. Each gives a new plan or is refused. Panels that aren't
 // pinned make way where they have to, and pinned ones never do.
 import ./fill
+import ./geometry { Axis, Rect }
 import ./guillotine
-import ./job { Job, allows }
+import ./job { Job, Settings, allows }
 import ./layout { Panel, Placement, Sheet, SheetId, has_same_pins, has_same_pins_except, lies_on }
 import ./plan { Plan }
 
@@ -136,6 +137,57 @@ fn lift(edit sheets: List<Sheet>, panel: Panel) {
   prove every i in 0..sheets.size {
     sheets[i].id == (old sheets)[i].id
       and sheets[i].placements == (old sheets)[i].placements.filter(each => each.panel != panel)
+  }
+}
+
+// The plan's sheets, each with its panels slid in together to clear the trim in these settings. One
+// that has a pin, or whose panels are spread too wide, is left for `change_job` to deal with.
+pub fn slide_clear_of_trim(plan: Plan, settings: Settings) -> List<Sheet> {
+  claim has_same_pins(result, plan.sheets)
+
+  job = plan.job
+  plan.sheets.map(sheet => slid_into(job, sheet, job.stock[sheet.id.stock].usable(settings)))
+}
+
+fn slid_into(job: Job, sheet: Sheet, bounds: Rect) -> Sheet {
+  claim result.id == sheet.id and every pin: Placement {
+    if pin.is_pinned { result.placements.has(pin) == sheet.placements.has(pin) }
+  }
+
+  if sheet.placements.any(placement => placement.is_pinned) { return sheet }
+  rects = sheet.rects(job)
+  across = least_shift(rects, bounds, :x) else return sheet
+  down = least_shift(rects, bounds, :y) else return sheet
+  Sheet {
+    id: sheet.id,
+    placements: sheet.placements.map(each => Placement {
+      ..each,
+      x: each.x + across,
+      y: each.y + down,
+    }),
+  }
+}
+
+// Returns none if no one shift on this axis would bring them all within the bounds.
+fn least_shift(rects: [Rect], bounds: Rect, axis: Axis) -> Int? {
+  claim if result is some(least) { brings_within(least, rects, bounds, axis) }
+  claim every shift: Int {
+    if brings_within(shift, rects, bounds, axis) {
+      result is some(least) and least.abs() <= shift.abs()
+    }
+  }
+
+  low = rects.map(rect => bounds.start(axis) - rect.start(axis)).max() else return 0
+  high = rects.map(rect => bounds.end(axis) - rect.end(axis)).min() else return 0
+  if low <= high { Int(0).clamp(low, high) } else { none }
+}
+
+spec fn brings_within(shift: Int, rects: [Rect], bounds: Rect, axis: Axis) -> Bool {
+  every rect in rects {
+    match axis {
+      :x => bounds.left <= rect.left + shift and rect.right + shift <= bounds.right
+      :y => bounds.top <= rect.top + shift and rect.bottom + shift <= bounds.bottom
+    }
   }
 }
 

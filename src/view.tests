@@ -5,12 +5,13 @@ import ./any_plan { AnyPlan, MixedPlan, Wood }
 import ./cut_list
 import ./fill
 import ./helpers {
-  AnyPart, AnyStock, any_job, birch, job_of, maple, part, part_in, placed, sample_twice, stock_in,
-  sides_and_back, sheet_of, stock, inches, job_with_trim, part_sized, trimmed,
+  AnyPart, AnyStock, any_job, birch, job_of, job_with_thin_blade, maple, part, part_in, placed,
+  sample_twice, stock_in, sides_and_back, sheet_of, stock, inches, job_with_trim, part_sized,
+  trimmed, wood_of,
 }
 import ./home { Home }
 import ./job { Part, Stock, default_settings }
-import ./length { inch, millimeter }
+import ./length { Unit, inch, millimeter }
 import ./reasons
 import ./sample
 import ./storage { Work }
@@ -821,6 +822,107 @@ test "a trim can't be negative, but may leave nothing of a sheet" {
     == "A Side ×1: would fit only without the edge trim"
   _ = tester.press("2aScrap\t40\t26\t\t{right}\r")
   expect tester.app.plan().sheets.map(sheet => sheet.id.stock) == [1] and tester.spots() == ["0, 0"]
+}
+
+// A job with no trim, and a 30 × 20 side at each of these places on its first sheet.
+fn start_with_sides(take placements: List<layout.Placement>) -> Tester {
+  job = job_with_thin_blade([part(30, 20, placements.size)], [stock(96, 48, 2)])
+  Tester {
+    app: App.new(Work { plan: Plan.of(job, [sheet_of(placements)]) }, 0),
+    session: ui.Session.new((80, 24)),
+  }
+}
+
+test "raising the trim slides panels in together, lowering it doesn't, and each is one step to undo" {
+  var tester = start_with_sides([placed(0, 1, 10, 0), placed(0, 2, 66, 5)])
+  first = tester.app.work()
+  expect tester.press(set_trim("1/4")).contains("Panels slid in together to clear the trim.")
+  for (keys, trim) in [("", inch / 4), (set_trim("0")[..], 0), ("u", inch / 4)] {
+    _ = tester.press(keys)
+    expect tester.spots() == ["9 3/4, 1/4", "65 3/4, 5 1/4"]
+    expect tester.app.plan().job.settings.trim == trim
+  }
+
+  _ = tester.press("u")
+  expect tester.app.work() == first
+}
+
+test "if panels are spread too wide to slide, only those in the trim move" {
+  var tester = start_with_sides([placed(0, 1, 0, 0), placed(0, 2, 66, 0), placed(0, 3, 33, 25)])
+  expect tester.press(set_trim("1/4")).contains("Panels went wherever there was room.")
+  expect tester.app.plan().sheets.size == 1 and tester.spots().size == 3
+  expect tester.spots()[2] == "33, 25"
+}
+
+test "a pin doesn't slide, and a trim that would reach it is refused" {
+  (pin, loose) = (placed(0, 1, 1, 25, is_pinned: true), placed(0, 2, 40, 25))
+  var tester = start_with_sides([pin, loose, placed(0, 3, 10, 0)])
+  first = tester.app.work()
+  expect tester.press(set_trim("1 1/16"))
+    .contains("Pinned A1 couldn't stay where it is. Unpin it first.")
+  expect tester.app.work() == first
+  _ = tester.press(clear + "1\r")
+  expect tester.app.plan().sheets[0].placements is [first_now, second_now, _]
+    and (first_now, second_now) == (pin, loose)
+}
+
+test "no other edit slides panels clear of the trim" {
+  var tester = start_with_sides([placed(0, 1, 10, 1), placed(0, 2, 65, 5)])
+  _ = tester.press(set_trim("1") + "2e\t{clear}95\r")
+  expect tester.spots()[0] == "10, 1"
+}
+
+// The panels that have to be on this sheet under the job's new trim, done slowly: tries leaving
+// them, and sliding them to put each one against each edge.
+fn expected_under_trim(job: Job, sheet: layout.Sheet) -> List<layout.Placement> {
+  (wood, rects) = (wood_of(job, sheet.id.stock), sheet.rects(job))
+  var slides = List<(Int, Int)>()
+  for x in rects.flat_map(rect => [0, wood.left - rect.left, wood.right - rect.right]) {
+    for y in rects.flat_map(rect => [0, wood.top - rect.top, wood.bottom - rect.bottom]) {
+      if rects.all(
+        rect => wood.contains(Rect.at(rect.left + x, rect.top + y, rect.length(), rect.width()))
+      ) {
+        slides.push((x, y))
+      }
+    }
+  }
+
+  if sheet.pins().is_empty() and slides.min_by(((x, y)) => x.abs() + y.abs()) is some((x, y)) {
+    return sheet.placements.map(each => layout.Placement { ..each, x: each.x + x, y: each.y + y })
+  }
+
+  sheet.placements.filter(placement => wood.contains(placement.rect(job)))
+}
+
+type Quarters = Int where 0 <= it <= 16
+
+test "any change of trim moves just the panels that it has to, by the least, and never a pin" (
+  drawn: AnyPlan,
+  quarters: Quarters,
+) {
+  set_time_limit(120s)
+  before = drawn.plan()
+  job = trimmed(before.job, quarters * inch / 4)
+  var tester = Tester { app: App.new(Work { plan: before }, 0), session: ui.Session.new((80, 24)) }
+  screen = tester.press(set_trim("{Unit.inches.show(job.settings.trim)}in"))
+  after = tester.app.plan()
+  expect after.pinned_sheets() == before.pinned_sheets()
+  reaches_a_pin = before.sheets.any(sheet => {
+    sheet.pins().any(pin => not wood_of(job, sheet.id.stock).contains(pin.rect(job)))
+  })
+
+  if reaches_a_pin {
+    expect after == before and screen.contains("couldn't stay where it is")
+    return
+  }
+
+  expect after.job == job
+  is_raised = job.settings.trim > before.job.settings.trim
+  for sheet in before.sheets {
+    now = after.sheets.filter(other => other.id == sheet.id).flat_map(other => other.placements)
+    expected = if is_raised { expected_under_trim(job, sheet) } else { sheet.placements }
+    expect expected.all(placement => now.has(placement))
+  }
 }
 
 // Things that a user might do, in any order, whatever is on the screen.
