@@ -20,6 +20,9 @@ with tempfile.TemporaryDirectory() as folder:
     work_through("small-parts", random_parts(400, 5), sheet_count=10, pin_count=100)
     work_through("tiles", [((1, 1), 9999, "either")], sheet_count=10, pin_count=5)
     work_through("many-sheets", [((90, 40), 9999, "lengthwise")], sheet_count=9999, pin_count=5)
+    work_through("trimmed-house", random_parts(400, 40), sheet_count=200, pin_count=100, trim="1/4")
+    work_through("trimmed-tiles", [((1, 1), 9999, "either")], sheet_count=10, pin_count=5, trim="1/4")
+    work_through("trimmed-sheets", [((90, 40), 9999, "lengthwise")], sheet_count=9999, pin_count=5, trim="1/4")
 
     # With so many scattered pins, the terminal closes early in a single repack of half a minute.
     write_job("interrupted", [((2, 2), 1000, "either")], sheet_count=2)

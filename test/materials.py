@@ -22,6 +22,7 @@ run(["twice"], f"2{stock}1{parts}{'r' * 10}sq")
 saved = check("twice")
 assert len(placements(saved)) == 40 and [sheet["id"]["stock"] for sheet in saved["layout"]] == [0, 0, 1, 1]
 
-# A kitchen is short of all three materials.
-work_through("short", random_parts(80, 40), sheet_count=1, pin_count=10, all_fit=False, materials=MATERIALS)
-buy_and_check("short")
+# A kitchen is short of all three materials, with or without a trim.
+for name, trim in [("short", None), ("short-and-trimmed", "1/4")]:
+    work_through(name, random_parts(80, 40), sheet_count=1, pin_count=10, all_fit=False, materials=MATERIALS, trim=trim)
+    buy_and_check(name)

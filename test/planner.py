@@ -1,7 +1,8 @@
 """Types into the built program, $PROGRAM, on a pseudo-terminal, and checks what it saves.
 
 `check` saws each sheet on paper, following only the printed cut list, and makes sure that this gives
-each panel under its label and from its place, and the offcuts that were added to stock.
+each panel under its label and from its place, and the offcuts that were added to stock, with no
+wood from a whole sheet's trim.
 """
 import fcntl
 import json
@@ -93,6 +94,9 @@ def check(folder):
     job = saved["job"]
     kerf = read(re.search(r"The blade is (.*) wide", heading)[1])
     assert len(sections) == len(saved["layout"]) and kerf == job["settings"]["kerf"]
+    trim_line = re.search(r"Whole sheets lose (.*) at each edge", heading)
+    trim = read(trim_line[1]) if trim_line else 0
+    assert trim == job["settings"]["trim"]
     offcuts = Counter(
         (stock["material"], stock["length"], stock["width"])
         for stock in saved["stock_left"] if stock["name"] == "Ply offcut"
@@ -101,6 +105,7 @@ def check(folder):
         stock = job["stock"][sheet["id"]["stock"]]
         material = stock["material"]
         assert material in section.splitlines()[1]
+        margin = trim if stock["kind"] == "sheet" else 0
         panels = {}
         for placement in sheet["placements"]:
             panel = placement["panel"]
@@ -120,6 +125,8 @@ def check(folder):
                     side = panels.pop(label)
                 assert side in sides, (label, side, sides)
                 sides.remove(side)
+                x, y, length, width = side
+                assert min(x, y, stock["length"] - x - length, stock["width"] - y - width) >= margin, (label, side)
         assert not panels, panels
 
     assert not any(offcuts.values()), offcuts
@@ -159,11 +166,14 @@ def random_parts(count, largest):
     return [((side(), side()), rng.randint(1, 4), rng.choice(grains)) for _ in range(count)]
 
 
-def work_through(folder, parts, sheet_count, pin_count, all_fit=True, materials=("",)):
-    """Packs a job, changes the blade, moves and pins panels, repacks, looks at each table and saves."""
+def work_through(folder, parts, sheet_count, pin_count, all_fit=True, materials=("",), trim=None):
+    """Packs a job, changes the blade and any trim, moves and pins panels, repacks, looks at each table
+    and saves.
+    """
     write_job(folder, parts, sheet_count, materials)
     pins = (RIGHT + "p") * pin_count
-    run([folder], f"r{WIDEN_BLADE}m{RIGHT * 3}{DOWN * 2}p{pins}r234 5sq")
+    set_trim = f"o\t\t\t\t\x15{trim}\r" if trim else ""
+    run([folder], f"r{WIDEN_BLADE}{set_trim}m{RIGHT * 3}{DOWN * 2}p{pins}r234 5sq")
     assert (len(placements(check(folder))) == sum(count for _, count, _ in parts)) == all_fit
 
 

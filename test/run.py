@@ -17,3 +17,8 @@ assert len(placements(saved)) == 8
 assert [(pin["x"], pin["y"]) for pin in placements(saved) if pin["is_pinned"]] == [(75 * MILLIMETER, 50 * MILLIMETER)]
 
 work_through("kitchen", random_parts(40, 40), sheet_count=30, pin_count=10)
+
+# The trim is thought of late. One is less than the blade, and one is wide enough to be an offcut.
+for name, trim in [("thin-trim", "1/16"), ("wide-trim", "4")]:
+    work_through(name, random_parts(40, 40), sheet_count=30, pin_count=10, trim=trim)
+    assert check(name)["job"]["settings"]["trim"] > 0
