@@ -1,6 +1,7 @@
 import ./any_plan { AnyPlan, MixedPlan, alone }
 import ./helpers {
-  AnyPart, AnyStock, any_job, birch, job_of, maple, part, placed, sample_twice, sheet_of, stock,
+  AnyPart, AnyStock, any_job, birch, job_of, job_with_thin_blade, maple, part, placed, sample_twice,
+  sheet_of, stock,
 }
 import ./job { Grain, Job, Part, Settings, Stock }
 import ./layout { placed_panels }
@@ -129,4 +130,44 @@ test "a job with the smallest and largest lengths there are can be repacked arou
   before = Plan.of(job, sheets)
   after = repack(before, 0, 2000)
   expect after.pinned_sheets() == before.pinned_sheets()
+}
+
+// The best of this many repacks, each from the last.
+fn repacked(plan: Plan, count: Size, effort: Size) -> Plan {
+  var best = copy plan
+  for seed in 0..count {
+    best = best_of_each_material([repack(best, seed, effort), best])
+  }
+
+  best
+}
+
+test "leftovers save a sheet, however many sheets are on hand" {
+  job = job_with_thin_blade(
+    [part(34, 11, 18), part(22, 22, 9), part(28, 12, 18), part(22, 4, 18)],
+    [
+      stock(96, 48, each(4, 30)),
+      stock(36, 15, 7, :leftover),
+      stock(47, 8, 8, :leftover),
+      stock(28, 15, 8, :leftover),
+    ],
+  )
+  plan = repacked(fill.complete(job, []), 3, 200_000)
+  expect plan.unplaced().is_empty() and plan.whole_sheet_count() <= 3
+}
+
+fn drawers_and_strips() -> Job {
+  job_with_thin_blade([part(20, 5, 30)], [stock(96, 48), stock(22, 6, 30, :leftover)])
+}
+
+test "thirty leftovers are used to save one sheet" {
+  plan = repack(Plan.empty(drawers_and_strips()), 0, 100_000)
+  expect plan.sheets.size == 30 and plan.whole_sheet_count() == 0
+}
+
+test "leftovers are kept if a pin means that the sheet is cut anyway" {
+  pin = placed(0, 1, 0, 0, is_pinned: true)
+  plan = repack(Plan.of(drawers_and_strips(), [sheet_of([pin])]), 0, 100_000)
+  expect plan.sheets.map(sheet => sheet.placements.size) == [30]
+  expect plan.sheets[0].placements.has(pin)
 }

@@ -137,6 +137,10 @@ def placements(saved):
     return [placement for sheet in saved["layout"] for placement in sheet["placements"]]
 
 
+def whole_sheet_count(saved):
+    return sum(saved["job"]["stock"][sheet["id"]["stock"]]["kind"] == "sheet" for sheet in saved["layout"])
+
+
 def write_job(folder, parts, sheet_count, materials=("",)):
     """The parts take the materials in turn, and each material has this many sheets."""
     def sized(name, length, width):
