@@ -1,3 +1,4 @@
+import random
 import ./any_plan { AnyPlan, MixedPlan, alone }
 import ./helpers {
   AnyPart, AnyStock, any_job, birch, job_of, job_with_thin_blade, maple, part, placed, sample_twice,
@@ -170,4 +171,38 @@ test "leftovers are kept if a pin means that the sheet is cut anyway" {
   plan = repack(Plan.of(drawers_and_strips(), [sheet_of([pin])]), 0, 100_000)
   expect plan.sheets.map(sheet => sheet.placements.size) == [30]
   expect plan.sheets[0].placements.has(pin)
+}
+
+// Some 40 to 80 panels, 15 to 40 odd leftovers, and sheets to spare.
+fn kitchen(seed: Int) -> Job {
+  var rng = random.new(seed), job = job_with_thin_blade([], [stock(96, 48, 30)])
+  for _ in 0..8 + rng.below(5) {
+    job.parts.push(part(14 + rng.below(24), 4 + rng.below(20), 2 + rng.below(9)))
+  }
+
+  for _ in 0..15 + rng.below(26) {
+    job.stock.push(stock(14 + rng.below(36), 5 + rng.below(20), 1, :leftover))
+  }
+
+  job
+}
+
+// slow/spare_sheets.py does the same with the full effort.
+test "sheets to spare make at most one kitchen in ten use more than it would without them" {
+  set_time_limit(120s)
+  var wasteful_count = 0
+  for seed in 0..20 {
+    var job = kitchen(seed)
+    plan = repacked(fill.complete(job, []), 3, 100_000)
+    expect plan.unplaced().is_empty()
+    match plan.whole_sheet_count() {
+      0 => continue
+      1 => _ = job.stock.remove(0)
+      used => job.stock[0].count = used - 1
+    }
+
+    if repacked(fill.complete(job, []), 3, 100_000).unplaced().is_empty() { wasteful_count += 1 }
+  }
+
+  expect wasteful_count <= 2
 }

@@ -127,6 +127,8 @@ def check(folder):
                 sides.remove(side)
                 x, y, length, width = side
                 assert min(x, y, stock["length"] - x - length, stock["width"] - y - width) >= margin, (label, side)
+        if "It needs no cuts." in section:
+            assert margin == 0 and panels.popitem()[1] == (0, 0, stock["length"], stock["width"])
         assert not panels, panels
 
     assert not any(offcuts.values()), offcuts
@@ -141,8 +143,8 @@ def whole_sheet_count(saved):
     return sum(saved["job"]["stock"][sheet["id"]["stock"]]["kind"] == "sheet" for sheet in saved["layout"])
 
 
-def write_job(folder, parts, sheet_count, materials=("",)):
-    """The parts take the materials in turn, and each material has this many sheets."""
+def write_job(folder, parts, sheet_count, materials=("",), leftovers=()):
+    """The parts take the materials in turn, and each material has this many sheets, and these leftovers."""
     def sized(name, length, width):
         return {"name": name, "length": int(length * INCH), "width": int(width * INCH)}
 
@@ -153,8 +155,10 @@ def write_job(folder, parts, sheet_count, materials=("",)):
             for (size, count, grain), material in zip(parts, cycle(materials))
         ],
         "stock": [
-            {**sized("Ply", 96, 48), "count": sheet_count, "kind": "sheet", "material": material}
+            {**sized("Ply", *size), "count": count, "kind": kind, "material": material}
             for material in materials
+            for size, count, kind in [((96, 48), sheet_count, "sheet"), *((size, 1, "leftover") for size in leftovers)]
+            if count > 0
         ],
     }
     os.mkdir(folder)
