@@ -1,10 +1,7 @@
 # Notes
 
 ## Open questions
-- Should raising the edge trim slide pinned panels too? The ticket has each sheet's panels slide in
-  together, but rule 2 says that no edit moves a pin, and the rule wins. So a sheet with a pin doesn't
-  slide: its loose panels in the trim go wherever there's room, and the rest stay. A trim that would
-  reach a pin is refused, and names it. Unpin it, set the trim and pin it again.
+None.
 
 ## Rules that must always hold
 1. I can saw every layout that I'm shown: each cut runs edge to edge across the piece in hand, and
@@ -31,7 +28,9 @@
 13. The program changes files only in my job's folder, or the numbered one that replaces it. The job
     that I take stock from is only read.
 14. No panel or offcut has any wood from a whole sheet's trim.
-15. With a trim of 0, a job is laid out and printed as it was before there was a trim.
+15. With a trim of 0, a job is placed and printed as it was before there was a trim, though a repack
+    may find another layout.
+16. A repack never leaves me with a worse layout.
 
 ## Other rules
 - Stock passes from one saved job to the next job that's started from it. Two jobs that start from
@@ -52,6 +51,9 @@
   with no repack. They never count as stock.
 - A better layout leaves less area unplaced, then uses fewer whole sheets, then fewer pieces of stock,
   then less stock, and then has larger offcuts. So leftovers are used when that saves a sheet.
+- Sheets to spare seldom make a repack use more. Of kitchens with leftovers that are repacked three
+  times, at most one in ten would also fit with a sheet fewer on hand. A material with leftovers may
+  take up to twice as long to repack as its search otherwise would.
 - Each repack is a fresh random search, so the same keys may give another layout.
 - Each material is repacked as it would be alone, and keeps the better of its old and new layouts.
   That mix is the attempt. If a repack finds only worse layouts, they're kept as an attempt and the
@@ -84,6 +86,7 @@
   stock, what to buy and which sheet is larger go by the full size. The trim is scrap, so it's waste.
 - Raising the trim slides each sheet's panels in together, by the least that clears it. If they're
   spread too wide either way, or one is pinned, only those in the trim move, to wherever there's room.
+  A trim that would reach a pin is refused.
   Lowering it moves no placed panel. No other edit slides panels, even making a leftover a whole sheet.
 - A part that would fit its material's stock only with no trim is told so, even if it would also fit
   against its grain. One that would need both is "larger than any stock".

@@ -166,6 +166,12 @@ test "thirty leftovers are used to save one sheet" {
   expect plan.sheets.size == 30 and plan.whole_sheet_count() == 0
 }
 
+test "a sheet that leftovers would save isn't just swapped for one of another size" {
+  var job = drawers_and_strips()
+  job.stock.push(stock(60, 60, 2))
+  expect repack(Plan.empty(job), 0, 100_000).whole_sheet_count() == 0
+}
+
 test "leftovers are kept if a pin means that the sheet is cut anyway" {
   pin = placed(0, 1, 0, 0, is_pinned: true)
   plan = repack(Plan.of(drawers_and_strips(), [sheet_of([pin])]), 0, 100_000)

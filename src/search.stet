@@ -14,24 +14,39 @@ data Spot { part: Size, is_turned: Bool, space: Rect }
 data Bin { stock: Size, pinned: Size?, spots: List<Spot>, free: List<Rect> }
 
 // Some sheets, the parts of the panels that aren't on them, and how many of each stock are unused.
-// Stock of another material has none to spare.
-data Packing { bins: List<Bin>, waiting: List<Size>, spare: List<Int> }
+// Stock of another material has none to spare. `quota` is how many more whole sheets, of any size,
+// may be started.
+data Packing { bins: List<Bin>, waiting: List<Size>, spare: List<Int>, quota: Int }
+
+// A step is judged as a finished layout would be, or only by the area that it leaves waiting.
+type Aim = best_layout | place_more
 
 // `divisions[i]` has ways to divide the wood around the pins of pinned sheet i into rectangles.
-data Problem { job: read Job, divisions: List<List<List<Rect>>>, largest_area: F64 }
+// `largest_area` and `stock_row_count` are of this material's stock.
+data Problem {
+  job: read Job,
+  divisions: List<List<List<Rect>>>,
+  largest_area: F64,
+  stock_row_count: Size,
+}
 
 const divisions_per_sheet = 24
 const sheets_per_step = 3
 const waiting_per_step = 4
 const work_per_step = 100
+const work_to_copy_bin = 20
+const unlimited = Size.largest()
 
 // In the units of `Problem.reward`.
 const first_temperature = 0.02
 const last_temperature = 0.0001
 
+// As a share of the largest sheet's area.
+const placing_temperature = 0.003
+
 // Packs one material, just as if the job had no other. `pinned` has its sheets that have pins, with
-// nothing else on them. `effort` is roughly how many places it may try. It's not a time, so that
-// the same seed always gives the same layout.
+// nothing else on them. `effort` is roughly how many places it may try, and leftovers add to that.
+// It's not a time, so that the same seed always gives the same layout.
 pub fn pack(job: Job, material: Str, pinned: [Sheet], seed: Int, effort: Size) -> List<Sheet> {
   claim has_same_pins(result, pinned)
 
@@ -43,12 +58,14 @@ pub fn pack(job: Job, material: Str, pinned: [Sheet], seed: Int, effort: Size) -
     divisions: pinned.map(sheet => divisions_around(job, sheet, alone.parts, edit rng)),
     largest_area: alone.stock.map(stock => float_area(stock.rect())).max_by(area => area)
       else return copy pinned,
+    stock_row_count: alone.stock.size,
   }
 
   var packing = Packing {
     bins: [],
     waiting: panels.map(panel => panel.part),
     spare: job.stock.map(stock => if stock.material == material { stock.count } else { 0 }),
+    quota: unlimited,
   }
 
   packing.waiting.retain(
@@ -66,11 +83,17 @@ pub fn pack(job: Job, material: Str, pinned: [Sheet], seed: Int, effort: Size) -
   }
 
   problem.place_waiting(edit packing, edit rng)
-  var work = 0
+  var work = 0, may_save_sheets = alone.stock.any(stock => stock.kind is :leftover)
   while work < effort {
+    // By now the sheets are well filled, and there's still time to tidy whatever this finds.
+    if may_save_sheets and work >= effort / 4 {
+      problem.save_sheets(edit packing, effort * 3 / 5, edit rng)
+      may_save_sheets = false
+    }
+
     progress = F64(work) / F64(effort)
     temperature = first_temperature * (last_temperature / first_temperature).pow(progress)
-    work += problem.try_change(edit packing, temperature, edit rng)
+    work += problem.try_change(edit packing, :best_layout, temperature, edit rng)
   }
 
   to_sheets(job, pinned, panels, packing.bins)
@@ -95,11 +118,60 @@ fn divisions_around(job: Job, sheet: Sheet, parts: [Part], edit rng: Rng) -> Lis
   divisions
 }
 
+// It may take a dozen leftovers to replace a sheet, and each is a step for the worse until the
+// last. So this takes a sheet away, and looks for room for its panels, for as long as that
+// succeeds.
+fn Problem.save_sheets(self, edit packing: Packing, effort: Size, edit rng: Rng) {
+  var work = 0
+  while work < effort {
+    var trial = @without_a_sheet(packing) else return
+    work += trial.bins.sum(bin => work_to_copy_bin + bin.spots.size)
+    goal = @waiting_area(packing)
+    while @waiting_area(trial) > goal {
+      if work >= effort { return }
+      work += @try_change(edit trial, :place_more, placing_temperature, edit rng)
+
+      // Here, each step also adds up what's waiting, and looks through the stock for some of it.
+      work += trial.waiting.size + @stock_row_count
+    }
+
+    packing = Packing { ..trial, quota: unlimited }
+  }
+}
+
+// Takes the panels off the emptiest whole sheet that has no pin, and allows no other in its place.
+fn Problem.without_a_sheet(self, packing: Packing) -> Packing? {
+  index = try packing.bins.find_min_by(bin => (not @may_go(bin), bin.filled_area(@job)))
+  if not @may_go(packing.bins[index]) { return none }
+  var fewer = Packing { ..packing, quota: 0 }
+  bin = fewer.bins.swap_remove(index)
+  fewer.spare[bin.stock] += 1
+  fewer.waiting.append(bin.spots.map(spot => spot.part))
+  fewer
+}
+
+fn Problem.may_go(self, bin: Bin) -> Bool { bin.pinned is none and @is_whole_sheet(bin.stock) }
+
+fn Problem.is_whole_sheet(self, stock: Size) -> Bool { @job.stock[stock].kind is :sheet }
+
+fn Problem.waiting_area(self, packing: Packing) -> i128 {
+  packing.waiting.sum(part => @job.parts[part].area())
+}
+
+fn Bin.filled_area(self, job: Job) -> i128 { @spots.sum(spot => job.parts[spot.part].area()) }
+
 // Repacks part of the layout, and keeps the change unless it's worse by more than the heat allows.
 // Returns roughly how much work that was.
-fn Problem.try_change(self, edit packing: Packing, temperature: F64, edit rng: Rng) -> Int {
-  var before = Packing { bins: [], waiting: [], spare: packing.spare }
-  if rng.below(2) == 0
+fn Problem.try_change(
+  self,
+  edit packing: Packing,
+  aim: Aim,
+  temperature: F64,
+  edit rng: Rng,
+) -> Int {
+  var before = Packing { bins: [], waiting: [], spare: packing.spare, quota: packing.quota }
+  if aim is :best_layout
+      and rng.below(2) == 0
       and packing.bins.find_min_by(bin => (bin.pinned is not none, bin.spots.size))
         is some(emptiest) {
     before.bins.push(packing.bins.swap_remove(emptiest))
@@ -116,14 +188,20 @@ fn Problem.try_change(self, edit packing: Packing, temperature: F64, edit rng: R
     + packing.bins.size / 8
     + after.bins.sum(bin => bin.spots.size + moved_count * (bin.free.size + 1))
 
-  (old_cost, new_cost) = (@cost(before), @cost(after))
   allowance = -temperature * (1.0 - rng.float()).ln()
-  is_kept =
-    new_cost < old_cost or (new_cost == old_cost and @reward(after) + allowance >= @reward(before))
-  Packing { bins, waiting, spare } = if is_kept { after } else { before }
+  is_kept = match aim {
+    :best_layout => {
+      (old_cost, new_cost) = (@cost(before), @cost(after))
+      new_cost < old_cost
+        or (new_cost == old_cost and @reward(after) + allowance >= @reward(before))
+    }
+    :place_more => F64(@waiting_area(after) - @waiting_area(before)) / @largest_area <= allowance
+  }
+
+  Packing { bins, waiting, spare, quota } = if is_kept { after } else { before }
   packing.bins.append(bins)
   packing.waiting.append(waiting)
-  packing.spare = spare
+  (packing.spare, packing.quota) = (spare, quota)
   work
 }
 
@@ -153,7 +231,10 @@ fn Problem.take_apart(self, edit packing: Packing, edit rng: Rng) {
       bin.free.push(space)
     }
 
-    if bin.is_bare() { packing.spare[bin.stock] += 1 }
+    if bin.is_bare() {
+      packing.spare[bin.stock] += 1
+      if @is_whole_sheet(bin.stock) { packing.quota += 1 }
+    }
   }
 
   packing.bins.retain(bin => not bin.is_bare())
@@ -188,13 +269,16 @@ fn Problem.place_waiting(self, edit packing: Packing, edit rng: Rng) {
 fn Problem.open_sheet(self, edit packing: Packing, part: Size, edit rng: Rng) -> Bool {
   var choices = List<Size>()
   for index, stock in @job.stock {
-    if packing.spare[index] > 0 and @job.parts[part].fits(stock.usable(@job.settings)) {
+    if packing.spare[index] > 0
+        and (stock.kind is :leftover or packing.quota > 0)
+        and @job.parts[part].fits(stock.usable(@job.settings)) {
       choices.push(index)
     }
   }
 
   stock = rng.choice(choices) else return false
   packing.spare[stock] -= 1
+  if @is_whole_sheet(stock) { packing.quota -= 1 }
   packing.bins.push(Bin {
     stock,
     pinned: none,
@@ -255,8 +339,8 @@ fn Problem.worth(self, free: Rect) -> F64 {
 // What a step may never make worse, the most important first. It follows `Plan.score`.
 fn Problem.cost(self, packing: Packing) -> (i128, Int, Int, i128) {
   (
-    packing.waiting.sum(part => @job.parts[part].area()),
-    packing.bins.count(bin => @job.stock[bin.stock].kind is :sheet),
+    @waiting_area(packing),
+    packing.bins.count(bin => @is_whole_sheet(bin.stock)),
     packing.bins.size,
     packing.bins.sum(bin => @job.stock[bin.stock].rect().area()),
   )
@@ -284,7 +368,7 @@ fn to_sheets(job: Job, pinned: [Sheet], panels: [Panel], bins: [Bin]) -> List<Sh
   claim has_same_pins(result, pinned)
 
   var sheets = copy pinned, unused = panels.reversed().group_by(panel => panel.part)
-  for bin in bins.sorted_by(bin => -bin.spots.sum(spot => job.parts[spot.part].area())) {
+  for bin in bins.sorted_by(bin => -bin.filled_area(job)) {
     if bin.pinned is none {
       id = unused_sheet(job, sheets, bin.stock) else panic("a bin is opened only on spare stock")
       sheets.push(Sheet { id, placements: [] })

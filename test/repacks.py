@@ -8,7 +8,7 @@ def add_sheets(count):
 
 
 def add_leftovers(*rows):
-    return "2" + "".join(f"aLeftover\t{length}\t{width}\t{count}\t{RIGHT}\r" for count, length, width in rows)
+    return "2" + "".join(f"aPly\t{length}\t{width}\t{count}\t{RIGHT}\r" for count, length, width in rows)
 
 
 # Leftovers save the fourth sheet, however many are on hand.
