@@ -212,3 +212,24 @@ test "sheets to spare make at most one kitchen in ten use more than it would wit
 
   expect wasteful_count <= 2
 }
+
+// The first parts are pinned at these spots, on the first of two sheets.
+fn with_pins_at(parts: [Part], spots: [(Int, Int)]) -> Plan {
+  var pins = List<Placement>()
+  for index, (x, y) in spots { pins.push(placed(index, 1, x, y, is_pinned: true)) }
+  fill.complete(job_with_thin_blade(copy parts, [stock(96, 48, 2)]), [sheet_of(pins)])
+}
+
+test "a few panels that can be sawn from around the pins are put there" {
+  before = match each(0..4) {
+    0 => with_pins_at([part(30, 20), part(36, 30), part(32, 22)], [(0, 0)])
+    1 => with_pins_at([part(24, 22), part(43, 33), part(41, 15)], [(0, 0)])
+    2 => with_pins_at([part(38, 10), part(26, 17), part(41, 21), part(46, 28)], [(0, 0)])
+    else =>
+      with_pins_at([part(23, 21), part(20, 30), part(44, 16), part(48, 11)], [(73, 27), (21, 0)])
+  }
+
+  after = repack(before, 0, 20_000)
+  expect after.sheets.size == 1 and after.unplaced().is_empty()
+  expect after.pinned_sheets() == before.pinned_sheets()
+}

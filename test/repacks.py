@@ -11,6 +11,11 @@ def add_leftovers(*rows):
     return "2" + "".join(f"aPly\t{length}\t{width}\t{count}\t{RIGHT}\r" for count, length, width in rows)
 
 
+def cut_list(folder):
+    with open(f"{folder}/cut-list.txt", encoding="utf-8") as file:
+        return file.read()
+
+
 # Leftovers save the fourth sheet, however many are on hand.
 for count in [4, 30]:
     run([f"kitchen-{count}"], add_sheets(count) + add_leftovers((7, 36, 15), (8, 47, 8), (8, 28, 15))
@@ -26,3 +31,13 @@ assert len(saved["layout"]) == 30 and [stock["kind"] for stock in saved["stock_l
 
 run(["pinned-drawer"], f"{drawers}p{strips}rsq")
 assert [len(sheet["placements"]) for sheet in check("pinned-drawer")["layout"]] == [30]
+
+# A back and a side fit around a pinned door, and a longer back can't.
+door = add_sheets(1) + "1aDoor\t30\t20\rp"
+run(["door"], f"{door}aBack\t36\t30\raSide\t32\t22\rrsq")
+saved = check("door")
+assert len(placements(saved)) == 3 and "Buy" not in cut_list("door")
+assert [(pin["x"], pin["y"]) for pin in placements(saved) if pin["is_pinned"]] == [(0, 0)]
+
+run(["long-back"], f"{door}aBack\t66\t30\rrsq")
+assert "pinned A1 is in the way: unpin or add stock" in cut_list("long-back")
