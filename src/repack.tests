@@ -1,8 +1,9 @@
-import random
-import ./any_plan { AnyPlan, MixedPlan, alone }
+import random { Rng }
+import ./any_plan { AnyJob, AnyPlan, MixedPlan, alone }
+import ./geometry { Axis, Rect }
 import ./helpers {
   AnyPart, AnyStock, any_job, birch, job_of, job_with_thin_blade, maple, part, placed, sample_twice,
-  sheet_of, stock,
+  sheet_of, stock, wood_of,
 }
 import ./job { Grain, Job, Part, Settings, Stock }
 import ./layout { placed_panels }
@@ -232,4 +233,72 @@ test "a few panels that can be sawn from around the pins are put there" {
   after = repack(before, 0, 20_000)
   expect after.sheets.size == 1 and after.unplaced().is_empty()
   expect after.pinned_sheets() == before.pinned_sheets()
+}
+
+// Saws the wood at random into this many pieces, or fewer if it's too small.
+fn sawn_up(wood: Rect, kerf: Int, count: Size, edit rng: Rng) -> List<Rect> {
+  var pieces: List<Rect> = [wood]
+  for _ in 1..count {
+    (piece, axis) = (pieces.swap_remove(rng.below(pieces.size)), Axis.all[rng.below(2)])
+    at = piece.start(axis) + (piece.end(axis) - piece.start(axis)) * (2 + rng.below(7)) / 10
+    sides = [piece.before(axis, at), piece.after(axis, at + kerf)]
+    if sides.any(side => side.is_empty()) { pieces.push(piece) } else { pieces.extend(sides) }
+  }
+
+  rng.shuffle(edit pieces)
+  pieces
+}
+
+// Half the time it's all of the room. Returns where it starts, and its size.
+fn some_of(start: Int, room: Int, edit rng: Rng) -> (Int, Int) {
+  spare = if rng.below(2) == 0 { 0 } else { room * rng.below(6) / 10 }
+  (start + spare * rng.below(3) / 2, room - spare)
+}
+
+type PinCount = Int where 1 <= it <= 2
+type LooseCount = Int where 1 <= it <= 3
+
+// A layout that's known to fit the first sheet, since each panel is cut from a piece of it.
+fn on_one_sheet(
+  drawn: AnyJob,
+  pin_count: PinCount,
+  loose_count: LooseCount,
+  edit rng: Rng,
+) -> Plan? {
+  var job = Job { ..drawn.job(), parts: [] }, placements = List<Placement>()
+  wood = wood_of(job, 0)
+  if wood.is_empty() { return none }
+  for index, piece in sawn_up(wood, job.settings.kerf, pin_count + loose_count, edit rng) {
+    (x, along) = some_of(piece.left, piece.length(), edit rng)
+    (y, across) = some_of(piece.top, piece.width(), edit rng)
+    is_turned = rng.below(2) == 0
+    (length, width) = if is_turned { (across, along) } else { (along, across) }
+    grain: Grain = if rng.below(2) == 0 {
+      :either
+    } else if is_turned {
+      :widthwise
+    } else {
+      :lengthwise
+    }
+
+    job.parts.push(Part { ..part(1, 1, 1, grain), length, width })
+    placements.push(Placement { ..placed(index, 1, 0, 0, index < pin_count), x, y, is_turned })
+  }
+
+  Plan.of(job, [sheet_of(placements)]) catch flaw { panic("it was sawn: {flaw.message}") }
+}
+
+test "up to three panels that can be sawn from around one or two pins are all put on that sheet" (
+  drawn: AnyJob,
+  pin_count: PinCount,
+  loose_count: LooseCount,
+  seed: u32,
+) {
+  var rng = random.new(seed)
+  for _ in 0..10 {
+    known = on_one_sheet(drawn, pin_count, loose_count, edit rng) else return
+    after = repack(known, 0, 2000)
+    expect after.sheets.size == 1 and after.unplaced().is_empty()
+    expect after.pinned_sheets() == known.pinned_sheets()
+  }
 }
