@@ -2,15 +2,14 @@
 // off a few sheets and puts them back another way. A panel always goes in the corner of a free
 // rectangle, and two cuts divide what's left, so every layout that's tried can be sawn.
 import random { Rng }
+import ./exact_fit { Spot }
 import ./geometry { Axis, Rect }
 import ./guillotine
 import ./job { Job, Part }
 import ./layout { Panel, Placement, Sheet, SheetId, has_same_pins, unplaced_panels, unused_sheet }
 
-// A panel in the corner of `space`. Whatever else is in that space was put there after it.
-data Spot { part: Size, is_turned: Bool, space: Rect }
-
-// A sheet that's being packed. `pinned` is its position among the sheets that have pins.
+// A sheet that's being packed. `pinned` is its position among the sheets that have pins. Whatever
+// else is in a spot's space was put there after it.
 data Bin { stock: Size, pinned: Size?, spots: List<Spot>, free: List<Rect> }
 
 // Some sheets, the parts of the panels that aren't on them, and how many of each stock are unused.
@@ -96,7 +95,18 @@ pub fn pack(job: Job, material: Str, pinned: [Sheet], seed: Int, effort: Size) -
     work += problem.try_change(edit packing, :best_layout, temperature, edit rng)
   }
 
+  if pinned is [sheet] and on_one_sheet(job, sheet, packing) is some(bin) { packing.bins = [bin] }
   to_sheets(job, pinned, panels, packing.bins)
+}
+
+// The search divides the wood around pins without regard to the panels, so it can miss a fit. If it
+// has, and there are few enough to try every way, returns the pinned sheet with all of them on it.
+fn on_one_sheet(job: Job, sheet: Sheet, packing: Packing) -> Bin? {
+  if packing.bins.size == 1 and packing.waiting.is_empty() { return none }
+  parts = packing.waiting + packing.bins.flat_map(bin => bin.spots.map(spot => spot.part))
+  if sheet.placements.size > exact_fit.max_pins or parts.size > exact_fit.max_panels { return none }
+  spots = try exact_fit.find(job, sheet.id.usable(job), sheet.rects(job), parts)
+  Bin { stock: sheet.id.stock, pinned: 0, spots, free: [] }
 }
 
 fn float_area(rect: Rect) -> F64 { F64(rect.length()) * F64(rect.width()) }
