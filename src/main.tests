@@ -96,7 +96,7 @@ test "work that's interrupted is there next time, and the saved job is left alon
     second = start("kitchen")
     expect screen(second).contains("◆A1") and screen(second).contains("unsaved work from last time")
     quit(second, "uq")
-    expect read_file("kitchen/unsaved.json") is none
+    expect read_file("kitchen/unsaved.json") is not none
   })
 }
 
@@ -414,5 +414,43 @@ test "however many keys are waiting, only Ctrl-C drops them, and only after a re
     first.type_text("pr{paste}r{delete_part}{if is_interrupted { "\x03" } else { "sq" }}")
     expect first.wait_for_exit(10s) == if is_interrupted { 130 } else { 0 }
     expect screen(start("kitchen")).contains(if is_interrupted { "◆A1" } else { "Press a to add" })
+  })
+}
+
+const ctrl_c = "\x03"
+const add_side = "aSide\t30\t20\r"
+const add_shelf = "aShelf\t20\t10\r"
+const work_is_kept = "your unsaved work will be there when you open this job again"
+
+fn interrupt(planner: HostProcess, keys: Str) {
+  planner.type_text(keys + ctrl_c)
+  expect planner.wait_for_exit(2s) == 130
+}
+
+// The screen that the job opens with.
+fn reopened(folder: Str) -> Text {
+  planner = start(folder)
+  shown = screen(planner)
+  planner.signal(:kill)
+  expect planner.wait_for_exit(2s) is not none
+  shown
+}
+
+test "recovered work is still there after I undo it and leave" with scenarios {
+  with_machine(() => {
+    interrupt(start("mine"), add_side + each("s", "") + add_shelf)
+    second = start("mine")
+    if each(true, false) { quit(second, "uq") } else { interrupt(second, "u") }
+    expect second.stderr().contains(work_is_kept) and reopened("mine").contains("Shelf")
+  })
+}
+
+test "recovered work is dropped when I save without it, or say not to save it" with scenarios {
+  with_machine(() => {
+    interrupt(start("mine"), add_side + "s" + add_shelf)
+    second = start("mine")
+    quit(second, each("usq", "qn"))
+    shown = reopened("mine")
+    expect second.stderr() == "" and shown.contains("Side") and not shown.contains("Shelf")
   })
 }
