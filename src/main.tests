@@ -454,3 +454,87 @@ test "recovered work is dropped when I save without it, or say not to save it" w
     expect second.stderr() == "" and shown.contains("Side") and not shown.contains("Shelf")
   })
 }
+
+// The names of the parts in each version of a job: on the disk, and in the window's undo history.
+type Versions {
+  saved: List<Text> = [],
+  set_aside: List<Text>? = none,
+  history: List<List<Text>> = [],
+  now: Size = 0,
+  names: List<Text> = [],
+}
+
+type Deed = add_part | undo | redo | save
+data Sitting { deeds: [Deed; 3], leaving: Leaving }
+
+fn Versions.open(edit self) -> HostProcess {
+  @history = [@saved]
+  if @set_aside is some(work) { @history.push_unique(work) }
+  @now = @history.size - 1
+  planner = start("mine")
+  @expect_shown(planner)
+  planner
+}
+
+fn Versions.expect_shown(self, planner: HostProcess) {
+  _ = tasks.sleep(100ms)
+  shown = screen(planner)
+  expect @names.filter(name => shown.contains(name)) == @history[@now]
+}
+
+fn Versions.save(edit self) { (@saved, @set_aside) = (@history[@now], none) }
+
+fn Versions.do(edit self, planner: HostProcess, deed: Deed) {
+  match deed {
+    :add_part => {
+      name = "Part{@names.size}x"
+      planner.type_text("a{name}\t20\t10\r")
+      @names.push(name)
+      @history = @history[..=@now] + [@history[@now] + [name]]
+      @now += 1
+    }
+    :undo => {
+      planner.type_text("u")
+      if @now > 0 { @now -= 1 }
+    }
+    :redo => {
+      planner.type_text("U")
+      if @now + 1 < @history.size { @now += 1 }
+    }
+    :save => {
+      planner.type_text("s")
+      @save()
+    }
+  }
+
+  @expect_shown(planner)
+}
+
+fn Versions.leave(edit self, planner: HostProcess, leaving: Leaving) {
+  leaving.leave(planner)
+  is_changed = @history[@now] != @saved
+  match leaving {
+    :save_and_quit => @save()
+    :quit_and_save => if is_changed { @save() }
+    :quit_and_discard => if is_changed { @set_aside = none }
+    :ctrl_c | :hang_up => if is_changed { @set_aside = @history[@now] }
+  }
+
+  expect planner.stderr().contains(work_is_kept) == (@set_aside is not none)
+}
+
+test "whatever I do, work that's set aside stays until I save, say no, or set newer work aside" (
+  sittings: [Sitting; 4],
+) with scenarios {
+  set_time_limit(120s)
+  with_machine(() => {
+    var versions = Versions {}
+    for sitting in sittings {
+      planner = versions.open()
+      for deed in sitting.deeds { versions.do(planner, deed) }
+      versions.leave(planner, sitting.leaving)
+    }
+
+    _ = versions.open()
+  })
+}
