@@ -31,6 +31,7 @@ None.
 15. With a trim of 0, a job is placed and printed as it was before there was a trim, though a repack
     may find another layout.
 16. A repack never leaves me with a worse layout.
+17. Work that isn't saved is thrown away only when I say so, or I'm told that it's lost.
 
 ## Other rules
 - Stock passes from one saved job to the next job that's started from it. Two jobs that start from
@@ -96,6 +97,8 @@ None.
 - A saved job reopens with the stock that it started with. Its own offcuts are for the next job.
 - Quitting asks about unsaved changes. After Ctrl-C or a signal they're set aside in unsaved.json, and
   come back as a change that can be undone. Undo doesn't otherwise outlast the program.
+- Work that's set aside stays until I save, answer `n` on quitting, or have newer work set aside. So
+  undoing it and leaving keeps it, and says that it'll be there next time.
 - A signal, or closing the terminal, lets the key in hand finish, even a long repack, and drops any
   that were typed ahead. So does Ctrl-C during a repack. At other times Ctrl-C takes its turn, but
   no key after the next repack is carried out.

@@ -52,6 +52,7 @@ pub type App {
   pub readonly tab: Tab = :parts,
   pub notice: Notice? = none,
   pub is_zoomed: Bool = false,
+  pub readonly is_discarded: Bool = false,  // the user has chosen to quit without saving
 }
   // No other action moves a pin, releases one or adds one. The first five say which pins they may
   // change, and the rest bring back a whole layout.

@@ -57,3 +57,4 @@ fn write_to_folder(work: Work) -> Text? {
 pub fn App.needs_saving(self) -> Bool { @has_unsaved_changes() or Home.has_lost_job() }
 
 pub fn App.ask_before_quitting(edit self) { @mode = :quitting }
+pub fn App.discard(edit self) { @is_discarded = true }

@@ -136,15 +136,18 @@ fn plan(options: Options) -> ui.Ending {
     news = home.secure()
     storage.keep_unsaved(Home.path(), app.work())
     if news is some(moved) { io.print_error("plywood: {moved}") }
-    io.print_error("plywood: your unsaved work will be there when you open this job again")
   } else if Home.holds() {
-    storage.drop_unsaved(Home.path())
+    if app.is_discarded { storage.drop_unsaved(Home.path()) }
 
     // A save on the way out leaves no time to read its message.
     name = Home.path().display()
     if name != folder.display() and io.exists("{Home.path()}/job.json") {
       io.print_error("plywood: this job is now in {name}")
     }
+  }
+
+  if Home.holds() and storage.has_unsaved(Home.path()) {
+    io.print_error("plywood: your unsaved work will be there when you open this job again")
   }
 
   ending

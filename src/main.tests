@@ -455,7 +455,8 @@ test "recovered work is dropped when I save without it, or say not to save it" w
   })
 }
 
-// The names of the parts in each version of a job: on the disk, and in the window's undo history.
+// The rows of stock in each version of a job: on the disk, and in the window's undo history. Unlike
+// unplaced parts, they all fit on the screen.
 type Versions {
   saved: List<Text> = [],
   set_aside: List<Text>? = none,
@@ -464,7 +465,7 @@ type Versions {
   names: List<Text> = [],
 }
 
-type Deed = add_part | undo | redo | save
+type Deed = add_row | undo | redo | save
 data Sitting { deeds: [Deed; 3], leaving: Leaving }
 
 fn Versions.open(edit self) -> HostProcess {
@@ -472,6 +473,7 @@ fn Versions.open(edit self) -> HostProcess {
   if @set_aside is some(work) { @history.push_unique(work) }
   @now = @history.size - 1
   planner = start("mine")
+  planner.type_text("2")
   @expect_shown(planner)
   planner
 }
@@ -486,8 +488,8 @@ fn Versions.save(edit self) { (@saved, @set_aside) = (@history[@now], none) }
 
 fn Versions.do(edit self, planner: HostProcess, deed: Deed) {
   match deed {
-    :add_part => {
-      name = "Part{@names.size}x"
+    :add_row => {
+      name = "Row{@names.size}x"
       planner.type_text("a{name}\t20\t10\r")
       @names.push(name)
       @history = @history[..=@now] + [@history[@now] + [name]]

@@ -35,13 +35,14 @@ pub fn save(folder: Path, work: Work) {
   (job_text, list_text) = (encode(work), cut_list.write(work.plan))
 
   // Unsaved work is what's shown when the job is opened, so it must never be older than the job.
-  if io.exists("{folder}/unsaved.json") { keep_unsaved(folder, work) }
+  if has_unsaved(folder) { keep_unsaved(folder, work) }
   io.remove("{folder}/cut-list.txt")
   write(folder, "job.json", job_text)
   write(folder, "cut-list.txt", list_text)
   drop_unsaved(folder)
 }
 
+pub fn has_unsaved(folder: Path) -> Bool { io.exists("{folder}/unsaved.json") }
 pub fn keep_unsaved(folder: Path, work: Work) { write(folder, "unsaved.json", encode(work)) }
 pub fn drop_unsaved(folder: Path) { io.remove("{folder}/unsaved.json") }
 

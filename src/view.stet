@@ -106,7 +106,11 @@ fn quit_dialog(edit app: App) {
   ui.dialog("quit", "Save before you quit?", () => {
     hints("y save and quit|n don't save|Esc go back")
     if ui.is_pressed(:char('y')) and app.save() { ui.quit() }
-    if ui.is_pressed(:char('n')) { ui.quit() }
+    if ui.is_pressed(:char('n')) {
+      app.discard()
+      ui.quit()
+    }
+
     if ui.is_pressed(:escape) { app.cancel() }
   })
 }
