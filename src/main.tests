@@ -540,3 +540,82 @@ test "whatever I do, work that's set aside stays until I save, say no, or set ne
     _ = versions.open()
   })
 }
+
+const taken = "Another job has taken mine, so this one is now in mine-2."
+
+// Puts a new file in place of the old, as a sync or a restore does.
+fn replace_file(path: Str, contents: Str) {
+  write_file("incoming", contents)
+  rename("incoming", path)
+}
+
+fn job_file(folder: Str) -> Text { read_file("{folder}/job.json") else panic("it was saved") }
+
+fn another_job() -> Text {
+  quit(start("other --metric"), "sq")
+  job_file("other")
+}
+
+fn start_saved_job() -> HostProcess {
+  quit(start("mine"), add_side + "sq")
+  start("mine")
+}
+
+test "a job that's copied over mine is left alone, and mine goes to the next folder"
+    with scenarios {
+  with_machine(() => {
+    mine = start_saved_job()
+    write_file("mine/job.json", another_job())
+    theirs = files_in("mine")
+    match each(0..3) {
+      0 => {
+        press(mine, "s", taken)
+        quit(mine, "q")
+        expect read_file("mine-2/job.json") is not none
+      }
+      1 => {
+        interrupt(mine, "")
+        expect mine.stderr().contains(taken) and read_file("mine-2/unsaved.json") is not none
+      }
+      else => {
+        press(mine, "q", "Save before you quit?")
+        quit(mine, "y")
+      }
+    }
+
+    expect files_in("mine") == theirs and reopened("mine-2").contains("Side")
+  })
+}
+
+test "a job file that's rewritten with the same contents is still mine" with scenarios {
+  with_machine(() => {
+    mine = start_saved_job()
+    replace_file("mine/job.json", job_file("mine"))
+    for name in ["Shelf", "Door"] {
+      press(mine, "a{name}\t20\t10\r", name)
+      press(mine, "s", "Print mine/cut-list.txt")
+      expect job_file("mine").contains(name)
+    }
+
+    quit(mine, "q")
+    expect not is_folder("mine-2")
+  })
+}
+
+// Saves on a disk that fails after this many changes, and again if that failed.
+fn save_despite_failure(planner: HostProcess, after: Int) {
+  main_host().edit_disk(disk => { disk.failing_changes = [after] })
+  planner.type_text("s")
+  _ = tasks.sleep(100ms)
+  main_host().edit_disk(disk => { disk.failing_changes = [] })
+  if screen(planner).contains("Not saved") { press(planner, "s", "Saved") }
+}
+
+test "a save that fails partway, and is tried again, goes to the same folder" with scenarios {
+  with_machine(() => {
+    mine = start_saved_job()
+    press(mine, add_shelf, "Shelf")
+    save_despite_failure(mine, each(0..16))
+    expect job_file("mine").contains("Shelf") and not is_folder("mine-2")
+  })
+}
