@@ -619,3 +619,56 @@ test "a save that fails partway, and is tried again, goes to the same folder" wi
     expect job_file("mine").contains("Shelf") and not is_folder("mine-2")
   })
 }
+
+type Intruder = other_job | my_backup | junk | empty_file | others_unsaved_work
+type DiskChanges = Int where 0 <= it <= 20
+
+type Happening = add_part | save | failing_save(after: DiskChanges) | rewrite | intrusion(Intruder)
+
+// The folder that the message at the foot says was saved to.
+fn saved_folder(planner: HostProcess) -> Text {
+  (before, some(_)) = screen(planner).cut_text("/cut-list.txt") else panic("it wasn't saved")
+  before.words().last() else panic("it has a name")
+}
+
+test "whatever is put in my folder, and when, it's never changed, and only then does my job move" (
+  happenings: [Happening; 6],
+  leaving: Leaving,
+) with scenarios {
+  set_time_limit(120s)
+  with_machine(() => {
+    other = another_job()
+    mine = start_saved_job()
+    backup = job_file("mine")
+    press(mine, add_shelf + "s", "Saved")
+    var folder = "mine", theirs = Map<Text, List<Text?>>()
+    for happening in happenings {
+      match happening {
+        :add_part => press(mine, add_shelf, "unsaved")
+        :rewrite => replace_file("{folder}/job.json", job_file(folder))
+        :intrusion(intruder) => {
+          match intruder {
+            :other_job => replace_file("{folder}/job.json", other)
+            :my_backup => replace_file("{folder}/job.json", backup)
+            :junk => write_file("{folder}/job.json", "shopping list")
+            :empty_file => write_file("{folder}/job.json", "")
+            :others_unsaved_work => replace_file("{folder}/unsaved.json", other)
+          }
+
+          theirs[folder] = files_in(folder)
+        }
+        :save | :failing_save(_) => {
+          save_despite_failure(mine, if happening is :failing_save(after) { after } else { 1000 })
+          is_taken = theirs.has(folder)
+          expect screen(mine).contains("Another job has taken {folder},") == is_taken
+          expect (saved_folder(mine) != folder) == is_taken
+          folder = saved_folder(mine)
+          expect job_file(folder).contains("Shelf")
+        }
+      }
+    }
+
+    leaving.leave(mine)
+    for name, files in theirs { expect files_in(name) == files }
+  })
+}
