@@ -32,6 +32,7 @@ None.
     may find another layout.
 16. A repack never leaves me with a worse layout.
 17. Work that isn't saved is thrown away only when I say so, or I'm told that it's lost.
+18. A save never replaces a job that this window didn't read or write.
 
 ## Other rules
 - Stock passes from one saved job to the next job that's started from it. Two jobs that start from
@@ -108,8 +109,11 @@ None.
   A moved folder is left as it is. If another job has the name, whether saved, set aside or just open,
   or a file does, the work goes to the first of JOB-2, JOB-3 and so on that doesn't exist. That's the
   job's folder from then on. If no folder can be made, it fails and says so.
-- If the saved job has been deleted, quitting asks and an interruption sets the work aside, even with
-  no changes. If it was only moved, they don't.
+- Another job has also taken the folder if job.json holds anything but what this window last read or
+  wrote, or if someone else's unsaved.json is there. Nothing in that folder is then changed, even by
+  `n` on quitting. A file that's rewritten with the same contents is still mine.
+- If the saved job has been deleted or replaced, quitting asks and an interruption sets the work
+  aside, even with no changes. If it was only moved, they don't.
 - Making the job's folder also makes any missing folders above it. If one of the job's files is a
   link, writing it replaces the link, and leaves its target alone.
 - On a narrow screen, the top row may count leftovers after the sheets, as in "2+1 sheets".

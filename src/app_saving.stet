@@ -47,14 +47,14 @@ pub fn App.save(edit self) -> Bool {
 
 // Returns any news of the folder.
 fn write_to_folder(work: Work) -> Text? {
-  news = home.secure()
+  home.secure()
   storage.save(Home.path(), work)
   Home.note_job()
-  news
+  Home.take_news()
 }
 
 // Whether ending the program now would lose work.
-pub fn App.needs_saving(self) -> Bool { @has_unsaved_changes() or Home.has_lost_job() }
+pub fn App.needs_saving(self) -> Bool { @has_unsaved_changes() or home.has_lost_job() }
 
 pub fn App.ask_before_quitting(edit self) { @mode = :quitting }
 pub fn App.discard(edit self) { @is_discarded = true }

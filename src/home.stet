@@ -1,14 +1,25 @@
 // Which folder the open job is kept in. It's locked, since with two windows on one job the later
-// save would wipe out the earlier. But it can still be moved or deleted, and another job can then
-// take its name, so every write starts by asking here.
+// save would wipe out the earlier. But it can still be moved or deleted, and another job can take
+// its name or be copied into it, so every write starts by asking here.
 import io
 import system
 import ./storage
 
 // A lock can't be copied, so this isn't part of the App.
-pub shared port Home = Place { path, first_name, holds, has_lost_job, note_job, is_new, move_to }
+pub shared port Home = Place {
+  path,
+  first_name,
+  is_in_place,
+  is_job_deleted,
+  note_job,
+  is_new,
+  move_to,
+  note_news,
+  take_news,
+}
 
-pub type Place { opened_as: Text, name: Text, held: Held? = none }
+// `news` is of a change of folder that the user hasn't yet been told about.
+pub type Place { opened_as: Text, name: Text, held: Held? = none, news: Text? = none }
 
 // `folder` is the one that's locked, wherever it's moved to.
 pub type Held { folder: io.Folder, lock: io.Lock, is_new: Bool, had_job: Bool }
@@ -29,7 +40,8 @@ fn Place.path(self) -> Path { path_of(@name) }
 fn Place.first_name(self) -> Text { @opened_as }
 fn Place.is_new(self) -> Bool { @held is some(held) and held.is_new }
 
-fn Place.holds(self) -> Bool fails io.Error {
+// Whether the name still leads to the folder that's locked.
+fn Place.is_in_place(self) -> Bool fails io.Error {
   held = @held else return false
   io.stat(path_of(@name)) is some(named)
     and held.folder.stat() is some(own)
@@ -37,7 +49,7 @@ fn Place.holds(self) -> Bool fails io.Error {
 }
 
 // Whether the job that was on the disk has been deleted. A folder that's only moved still has it.
-fn Place.has_lost_job(self) -> Bool {
+fn Place.is_job_deleted(self) -> Bool {
   held = @held else return false
   held.had_job and not (storage.has_job(held.folder) catch _ { false })
 }
@@ -50,6 +62,9 @@ fn Place.move_to(edit self, name: Str, take held: Held) {
   @name = name
   @held = held
 }
+
+fn Place.note_news(edit self, news: Str) { @news = news }
+fn Place.take_news(edit self) -> Text? { @news.take() }
 
 fn hold(name: Str) -> Held {
   path = path_of(name)
@@ -67,6 +82,15 @@ pub fn open() {
   Home.move_to(name, hold(name))
 }
 
+// Whether `Home.path()` is still this job's own folder.
+pub fn holds() -> Bool { Home.is_in_place() and not storage.is_taken(Home.path()) }
+
+// Whether the job that was on the disk has been deleted or replaced, or may have been.
+pub fn has_lost_job() -> Bool {
+  Home.is_job_deleted()
+    or ((Home.is_in_place() and storage.is_job_replaced(Home.path())) catch _ { true })
+}
+
 // Returns false if another job has the name, or something that can't be a job's folder does.
 fn try_moving_to(name: Str) -> Bool {
   held = hold(name) catch e {
@@ -80,10 +104,14 @@ fn try_moving_to(name: Str) -> Bool {
   true
 }
 
-// Makes sure that `Home.path()` is this job's own folder. If that takes a new one, it returns what
-// to tell the user.
-pub fn secure() -> Text? {
-  if Home.holds() { return none }
+// Makes sure that `Home.path()` is this job's own folder. If that takes a new one, the news waits
+// in Home until a write succeeds.
+pub fn secure() {
+  if not holds() { Home.note_news(move_on()) }
+}
+
+// Returns what to tell the user.
+fn move_on() -> Text {
   name = Home.path().display()
   if try_moving_to(name) { return "Made the folder {name} again." }
 
@@ -100,5 +128,5 @@ pub fn secure() -> Text? {
 
 // A folder that was made here is removed again if nothing was saved in it.
 pub fn tidy() {
-  if Home.is_new() and Home.holds() { _ = io.remove_folder_if_empty(Home.path()) }
+  if Home.is_new() and Home.is_in_place() { _ = io.remove_folder_if_empty(Home.path()) }
 }

@@ -133,10 +133,10 @@ fn plan(options: Options) -> ui.Ending {
 
   // Someone who quits has been asked about their changes. Someone who's interrupted hasn't.
   if ending is :interrupted and app.needs_saving() {
-    news = home.secure()
+    home.secure()
     storage.keep_unsaved(Home.path(), app.work())
-    if news is some(moved) { io.print_error("plywood: {moved}") }
-  } else if Home.holds() {
+    if Home.take_news() is some(moved) { io.print_error("plywood: {moved}") }
+  } else if home.holds() {
     if app.is_discarded { storage.drop_unsaved(Home.path()) }
 
     // A save on the way out leaves no time to read its message.
@@ -146,7 +146,7 @@ fn plan(options: Options) -> ui.Ending {
     }
   }
 
-  if Home.holds() and storage.has_unsaved(Home.path()) {
+  if home.holds() and storage.has_unsaved(Home.path()) {
     io.print_error("plywood: your unsaved work will be there when you open this job again")
   }
 

@@ -8,6 +8,7 @@ import json { Json }
 import ./cut_list
 import ./inventory
 import ./job { Job, Stock }
+import ./known { Known }
 import ./layout { Sheet }
 import ./plan { Flaw, Plan }
 
@@ -32,10 +33,17 @@ pub data Unreadable { message: Text }
 // Whenever this stops, the folder has the old job or the new, and no cut list but that job's. A cut
 // list for another layout could ruin a sheet, so the old one goes first.
 pub fn save(folder: Path, work: Work) {
+  // It changes nothing until it has seen that no other job is there.
+  claim before write(_, _, _) { is_taken(folder) returned false }
+  claim before io.remove(_, _) { is_taken(folder) returned false }
+
   (job_text, list_text) = (encode(work), cut_list.write(work.plan))
 
+  // Those take a while on a large job, so the folder may have been taken since it was chosen.
+  if is_taken(folder) { fail io.error(folder, :changed) }
+
   // Unsaved work is what's shown when the job is opened, so it must never be older than the job.
-  if has_unsaved(folder) { keep_unsaved(folder, work) }
+  if has_unsaved(folder) { write(folder, "unsaved.json", job_text) }
   io.remove("{folder}/cut-list.txt")
   write(folder, "job.json", job_text)
   write(folder, "cut-list.txt", list_text)
@@ -43,16 +51,47 @@ pub fn save(folder: Path, work: Work) {
 }
 
 pub fn has_unsaved(folder: Path) -> Bool { io.exists("{folder}/unsaved.json") }
-pub fn keep_unsaved(folder: Path, work: Work) { write(folder, "unsaved.json", encode(work)) }
+
+pub fn keep_unsaved(folder: Path, work: Work) {
+  claim before write(_, _, _) { is_taken(folder) returned false }
+
+  text = encode(work)
+  if is_taken(folder) { fail io.error(folder, :changed) }
+  write(folder, "unsaved.json", text)
+}
+
 pub fn drop_unsaved(folder: Path) { io.remove("{folder}/unsaved.json") }
 
 // A link could lead out of the folder, so it's the link that's replaced, and not its target.
 fn write(folder: Path, name: Str, text: Str) {
   path: Path = "{folder}/{name}"
-  if io.stat_no_follow(path)?.kind != :link { return io.save(path, text) }
-  draft: Path = "{folder}/{name}.new"
-  io.save(draft, text)
-  io.rename(draft, path)
+  Known.note_attempt(path.display(), text)
+  if io.stat_no_follow(path)?.kind == :link {
+    draft: Path = "{folder}/{name}.new"
+    io.save(draft, text)
+    io.rename(draft, path)
+  } else {
+    io.save(path, text)
+  }
+
+  Known.note(path.display(), text)
+}
+
+// Whether the folder has a job that this window didn't read or write, saved or set aside. Replacing
+// a link that's named unsaved.json loses no work, so only a file counts there.
+pub fn is_taken(folder: Path) -> Bool {
+  unsaved: Path = "{folder}/unsaved.json"
+  is_job_replaced(folder) or (io.stat_no_follow(unsaved)?.kind == :file and is_unknown(unsaved))
+}
+
+pub fn is_job_replaced(folder: Path) -> Bool { is_unknown("{folder}/job.json") }
+
+// Whether there's anything there but what this window last read or wrote.
+fn is_unknown(path: Path) -> Bool {
+  found = io.stat(path) else return false
+  if found.kind != :file { return true }
+  bytes = io.read(path) catch io.Error { reason: :denied, .. } { return true }
+  not Known.has(path.display(), bytes)
 }
 
 // Whether a job is saved or set aside there.
@@ -82,6 +121,7 @@ pub fn encode(work: Work) -> Text {
 // The file may have been edited, so each of its layouts is checked like any other.
 fn read_job(path: Path) -> CheckedJob? {
   bytes = io.read(path) catch io.Error { reason: :missing, .. } { return none }
+  Known.note(path.display(), bytes)
   saved = json.decode_saved<SavedJob>(bytes) catch e {
     fail Unreadable { message: "{path.display()} isn't a saved job: {e}" }
   }

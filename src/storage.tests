@@ -168,3 +168,13 @@ test "wherever a save of recovered work stops, the job reopens with the latest t
   Disk.restart(Sim.below(9))
   expect reopened() == doors(3) or (reopened() == doors(2) and load("job") == doors(1))
 }
+
+test "nothing is saved or set aside over a job that wasn't read or written here" {
+  io.make_folders("job")
+  save("job", doors(1))
+  io.save("job/{each("job.json", "unsaved.json")}", encode(doors(2)))
+  theirs = copy Fs.files
+  expect save("job", doors(3)) fails io.Error { reason: :changed, .. }
+  expect keep_unsaved("job", doors(3)) fails io.Error { reason: :changed, .. }
+  expect Fs.files == theirs
+}

@@ -250,7 +250,7 @@ test "after a save that fails halfway, undoing the change still leaves something
   var job = sample.cabinets()
   job.parts[1].name = "Door".repeat(100)
   var tester = start(job)
-  io.save("job/job.json", storage.encode(tester.app.work()))
+  storage.save("job", tester.app.work())
   _ = tester.press("d")
 
   // There's room for the job, but not for its cut list.
