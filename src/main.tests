@@ -680,3 +680,57 @@ test "whatever is put in my folder, and when, it's never changed, and only then 
     for name, files in theirs { expect files_in(name) == files }
   })
 }
+
+const changes_are_lost = "your unsaved changes are lost"
+
+fn set_disk_full(is_full: Bool) {
+  main_host().edit_disk(disk => {
+    disk.free_bytes = if is_full { 0 } else { 1_000_000_000 }
+  })
+}
+
+fn start_with_unsaved_shelf() -> HostProcess {
+  mine = start_saved_job()
+  press(mine, add_shelf, "unsaved")
+  mine
+}
+
+test "Ctrl-C stays open with my work and its undo, until the work can be set aside" with scenarios {
+  with_machine(() => {
+    mine = start_with_unsaved_shelf()
+    set_disk_full(true)
+    for _ in 0..2 {
+      press(mine, ctrl_c, "Not saved: ")
+      expect mine.wait_for_exit(1s) is none and screen(mine).contains("Shelf")
+    }
+
+    press(mine, "u", "Undone")
+    expect not screen(mine).contains("Shelf")
+    press(mine, "U", "Shelf")
+
+    set_disk_full(false)
+    interrupt(mine, "")
+    expect mine.stderr().contains(work_is_kept) and reopened("mine").contains("Shelf")
+  })
+}
+
+test "after Ctrl-C on a full disk, I can still leave without saving" with scenarios {
+  with_machine(() => {
+    mine = start_with_unsaved_shelf()
+    set_disk_full(true)
+    quit(mine, ctrl_c + ctrl_c + "qn")
+    expect not reopened("mine").contains("Shelf")
+  })
+}
+
+test "a signal on a full disk ends the program, which says that my changes are lost"
+    with scenarios {
+  with_machine(() => {
+    mine = start_with_unsaved_shelf()
+    set_disk_full(true)
+    mine.signal(:term)
+    expect mine.wait_for_exit(10s) is not none and mine.stderr().contains(changes_are_lost)
+    shown = reopened("mine")
+    expect shown.contains("Side") and not shown.contains("Shelf")
+  })
+}
