@@ -734,3 +734,68 @@ test "a signal on a full disk ends the program, which says that my changes are l
     expect shown.contains("Side") and not shown.contains("Shelf")
   })
 }
+
+table Occupation | keys: Str {
+  browsing       | ""
+  moving         | "m"
+  typing         | "aDra"
+  reading_help   | "?"
+  asked_to_save  | "q"
+}
+
+type Mishap = no_mishap | folder_deleted | job_replaced
+type Ending = ctrl_c | ctrl_c_in_repack | term | hang_up | end_of_input
+type DiskFault = full | fails_once(after: DiskChanges)
+
+test "however I'm interrupted, and whatever fails, my work is kept, or I'm told that it isn't" (
+  occupation: Occupation,
+  mishap: Mishap,
+  is_saved: Bool,
+  fault: DiskFault,
+  ending: Ending,
+) with scenarios {
+  set_time_limit(120s)
+  with_machine(() => {
+    mine = start_with_pin()
+    if is_saved and mishap is not :no_mishap { press(mine, "s", "Saved") }
+    match mishap {
+      :no_mishap => {}
+      :folder_deleted => delete("kitchen")
+      :job_replaced => write_file("kitchen/job.json", "shopping list")
+    }
+
+    if ending is not :ctrl_c_in_repack { mine.type_text(occupation.keys) }
+    _ = tasks.sleep(100ms)
+    match fault {
+      :full => set_disk_full(true)
+      :fails_once(after) => main_host().edit_disk(disk => { disk.failing_changes = [after] })
+    }
+
+    match ending {
+      :ctrl_c => mine.type_text(ctrl_c)
+      :ctrl_c_in_repack => mine.type_text("rr" + delete_part + ctrl_c)
+      :term => mine.signal(:term)
+      :hang_up => mine.signal(:hup)
+      :end_of_input => mine.close_input()
+    }
+
+    is_open = mine.wait_for_exit(10s) is none
+    set_disk_full(false)
+    main_host().edit_disk(disk => { disk.failing_changes = [] })
+    if is_open {
+      expect ending is :ctrl_c | :ctrl_c_in_repack and screen(mine).contains("Not saved: ")
+
+      // That Ctrl-C is over, so it doesn't end the next repack.
+      if not is_saved { press(mine, "r", "Attempt ") }
+      interrupt(mine, "")
+    }
+
+    told = mine.stderr()
+    if told.contains(changes_are_lost) {
+      expect ending is :term | :hang_up | :end_of_input and not told.contains(work_is_kept)
+    } else {
+      folder = told.cut_text("is now in ").1?.cut('.').0 else "kitchen"
+      expect told.contains(work_is_kept) and reopened(folder).contains("◆A1")
+    }
+  })
+}
