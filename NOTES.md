@@ -21,7 +21,7 @@ None.
    concerns, by selecting it. Only a reason that's too long for the screen is shortened.
 9. Moving or deleting my job's folder never costs me the work on the screen, and never harms another
    job.
-10. After Ctrl-C, I wait for one repack at most, and my work is kept.
+10. After Ctrl-C, I wait for one repack at most, and my work is kept, on the disk or else on the screen.
 11. No panel is ever laid on another material, and an offcut is always the material that it was cut
     from.
 12. If I add the sheets that I'm told to buy, every panel that fits them is placed.
@@ -100,9 +100,12 @@ None.
   come back as a change that can be undone. Undo doesn't otherwise outlast the program.
 - Work that's set aside stays until I save, answer `n` on quitting, or have newer work set aside. So
   undoing it and leaving keeps it, and says that it'll be there next time.
+- If Ctrl-C can't set the work aside, the program stays open with the work and its undo, and says
+  `Not saved`, every time. It closes any dialog, and puts back a carried panel. A signal or a closed
+  terminal still ends the program, which says that the unsaved changes are lost.
 - A signal, or closing the terminal, lets the key in hand finish, even a long repack, and drops any
   that were typed ahead. So does Ctrl-C during a repack. At other times Ctrl-C takes its turn, but
-  no key after the next repack is carried out.
+  no key between the next repack and it is carried out.
 - A save that fails may leave the old job or the new, and no cut list, but never one for another
   layout. Until a save succeeds, the work counts as unsaved, even if the change is undone.
 - If the job's folder is moved or deleted, saving or setting work aside makes it again, and says so.

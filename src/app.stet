@@ -34,6 +34,9 @@ pub data Notice { text: Text, is_warning: Bool = false }
 pub type Mode = browsing | moving(Move) | editing(Editing) | helping | quitting
 pub type Tab = parts | stock | attempts | cuts | materials
 
+// What became of any unsaved work, when the user left by `n` or by Ctrl-C.
+pub type Parting = discarded | set_aside
+
 pub type App {
   history: History<Version>,
   // The version that's in the folder, or that a new job started as. After a save that failed, the
@@ -52,7 +55,7 @@ pub type App {
   pub readonly tab: Tab = :parts,
   pub notice: Notice? = none,
   pub is_zoomed: Bool = false,
-  pub readonly is_discarded: Bool = false,  // the user has chosen to quit without saving
+  pub readonly parting: Parting? = none,
 }
   // No other action moves a pin, releases one or adds one. The first five say which pins they may
   // change, and the rest bring back a whole layout.

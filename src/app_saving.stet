@@ -57,4 +57,29 @@ fn write_to_folder(work: Work) -> Text? {
 pub fn App.needs_saving(self) -> Bool { @has_unsaved_changes() or home.has_lost_job() }
 
 pub fn App.ask_before_quitting(edit self) { @mode = :quitting }
-pub fn App.discard(edit self) { @is_discarded = true }
+pub fn App.discard(edit self) { @parting = :discarded }
+
+// Keeps any unsaved work for the next time that the job is opened.
+pub fn App.keep_unsaved(self) {
+  claim if succeeds and @has_unsaved_changes() { storage.keep_unsaved returned _ }
+
+  if not @needs_saving() { return }
+  home.secure()
+  storage.keep_unsaved(Home.path(), @work())
+}
+
+// Returns whether the program can now end without losing work.
+pub fn App.interrupt(edit self) -> Bool {
+  claim @history == old @history
+  claim if result and @has_unsaved_changes() { storage.keep_unsaved returned _ }
+
+  // A dialog or a carried panel would hide the warning.
+  @mode = :browsing
+  @keep_unsaved() catch e {
+    @warn("Not saved: {e}")
+    return false
+  }
+
+  @parting = :set_aside
+  true
+}

@@ -107,7 +107,11 @@ fn try_moving_to(name: Str) -> Bool {
 // Makes sure that `Home.path()` is this job's own folder. If that takes a new one, the news waits
 // in Home until a write succeeds.
 pub fn secure() {
-  if not holds() { Home.note_news(move_on()) }
+  if holds() { return }
+  Home.note_news(move_on())
+
+  // The job belongs in the new folder now, so it counts as deleted until it's written there.
+  Home.note_job()
 }
 
 // Returns what to tell the user.

@@ -8,23 +8,33 @@ const chunk_size = 65_536
 // Long enough to read what has already been typed.
 const time_to_look = 10ms
 
-pub shared port Typed = TypeAhead { add, next, has_ctrl_c, cut_short, was_cut_short }
+pub shared port Typed = TypeAhead {
+  add,
+  next,
+  has_ctrl_c,
+  skip_to_ctrl_c,
+  is_skipping,
+  reach_ctrl_c,
+}
 
-// `waiting` has been read from the terminal, but not yet passed on.
+// `waiting` has been read from the terminal, but not yet passed on. `ctrl_c_count` is how many
+// times Ctrl-C has been read, and hasn't yet reached the view.
 pub type TypeAhead {
   parser: tui.InputParser,
   waiting: List<u8> = [],
-  is_ctrl_c_seen: Bool = false,
-  is_cut_short: Bool = false,
+  ctrl_c_count: Size = 0,
+  skips_keys: Bool = false,
 }
 
 pub fn TypeAhead.new() -> TypeAhead { TypeAhead { parser: tui.InputParser.new(chunk_size) } }
+
+pub fn is_ctrl_c(event: tui.Event) -> Bool { event is :key(:char('c'), :ctrl) }
 
 fn TypeAhead.add(edit self, bytes: [u8]) {
   @waiting.extend(bytes)
   @parser.push(bytes)
   while @parser.next_without_alt() is some(event) {
-    if event is :key(:char('c'), :ctrl) { @is_ctrl_c_seen = true }
+    if is_ctrl_c(event) { @ctrl_c_count += 1 }
   }
 }
 
@@ -33,9 +43,16 @@ fn TypeAhead.next(edit self, max_bytes: Size) -> List<u8> {
   replace(edit @waiting, rest)
 }
 
-fn TypeAhead.has_ctrl_c(self) -> Bool { @is_ctrl_c_seen }
-fn TypeAhead.cut_short(edit self) { @is_cut_short = true }
-fn TypeAhead.was_cut_short(self) -> Bool { @is_cut_short }
+fn TypeAhead.has_ctrl_c(self) -> Bool { @ctrl_c_count > 0 }
+fn TypeAhead.skip_to_ctrl_c(edit self) { @skips_keys = true }
+fn TypeAhead.is_skipping(self) -> Bool { @skips_keys }
+
+fn TypeAhead.reach_ctrl_c(edit self) {
+  @skips_keys = false
+
+  // The view's parser stops waiting for the end of an escape sequence, so it can find one more.
+  if @ctrl_c_count > 0 { @ctrl_c_count -= 1 }
+}
 
 // Wraps the terminal, so that every key goes through `Typed`.
 pub data Keyboard {}

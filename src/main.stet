@@ -8,6 +8,7 @@ import system
 import tasks
 import terminal
 import extra/term_ui as ui
+import extra/tui
 import ./app { App }
 import ./fill
 import ./home { Home }
@@ -83,29 +84,31 @@ fn run_view(edit app: App, screen: terminal.Screen) -> ui.Ending {
   options = ui.Options { uses_mouse: false, uses_alt: false }
   with ScreenIo = screen.io(), Typed = keyboard.TypeAhead.new() {
     with ScreenIo = Keyboard {} {
-      ending = ui.run(
-        edit app,
-        options,
-        (edit draft, edit provider) => with ui.View = edit provider {
-          // After a signal, the keys that were typed ahead are dropped.
-          ui.intercept_keys(_ => not tasks.yield_now())
-          view.show(edit draft, () => stop_at_ctrl_c(screen))
-        },
-      )
-
-      if Typed.was_cut_short() { :interrupted } else { ending }
+      ui.run(edit app, options, (edit draft, edit provider) => with ui.View = edit provider {
+        // After a signal, the keys that were typed ahead are dropped.
+        ui.intercept_keys(_ => not tasks.yield_now())
+        ui.intercept_keys(event => takes_key(edit draft, event))
+        view.show(edit draft, (edit repacked) => stop_at_ctrl_c(edit repacked, screen))
+      })
     }
   }
 }
 
-// If Ctrl-C has been typed, ends the view without the keys that are waiting before it.
-fn stop_at_ctrl_c(screen: terminal.Screen) {
+// Ctrl-C is handled while the view is running, so that it can stay open if the work can't be kept.
+fn takes_key(edit app: App, event: tui.Event) -> Bool {
+  if not keyboard.is_ctrl_c(event) { return Typed.is_skipping() }
+  Typed.reach_ctrl_c()
+  if app.interrupt() { ui.quit() }
+  true
+}
+
+// If Ctrl-C has been typed, acts on it now, without the keys that are waiting before it.
+fn stop_at_ctrl_c(edit app: App, screen: terminal.Screen) {
   with ScreenIo = screen.io() {
-    if keyboard.is_ctrl_c_waiting() {
-      Typed.cut_short()
-      ui.quit()
-    }
+    if not keyboard.is_ctrl_c_waiting() { return }
   }
+
+  if app.interrupt() { ui.quit() } else { Typed.skip_to_ctrl_c() }
 }
 
 // Takes over the terminal, runs the view until it ends, and then puts the terminal back.
@@ -131,26 +134,35 @@ fn plan(options: Options) -> ui.Ending {
   var app = open(folder, options)
   ending = run_on_screen(edit app)
 
-  // Someone who quits has been asked about their changes. Someone who's interrupted hasn't.
-  if ending is :interrupted and app.needs_saving() {
-    home.secure()
-    storage.keep_unsaved(Home.path(), app.work())
-    if Home.take_news() is some(moved) { io.print_error("plywood: {moved}") }
-  } else if home.holds() {
-    if app.is_discarded { storage.drop_unsaved(Home.path()) }
-
-    // A save on the way out leaves no time to read its message.
-    name = Home.path().display()
-    if name != folder.display() and io.exists("{Home.path()}/job.json") {
-      io.print_error("plywood: this job is now in {name}")
+  // A signal or a closed terminal ends the program, whether or not the work can be kept.
+  if ending is :interrupted {
+    app.keep_unsaved() catch e {
+      fail Failure { message: "{e.unquoted()}, so your unsaved changes are lost" }
     }
   }
 
-  if home.holds() and storage.has_unsaved(Home.path()) {
-    io.print_error("plywood: your unsaved work will be there when you open this job again")
+  if home.holds() {
+    if app.parting == :discarded { storage.drop_unsaved(Home.path()) }
+    say_where_work_is(folder)
   }
 
-  ending
+  if app.parting == :set_aside { :interrupted } else { ending }
+}
+
+// A write on the way out leaves no time to read a message on the screen.
+fn say_where_work_is(opened_as: Path) {
+  folder = Home.path()
+  is_set_aside = storage.has_unsaved(folder)
+  if not is_set_aside and not io.exists("{folder}/job.json") { return }
+  if Home.take_news() is some(moved) {
+    io.print_error("plywood: {moved}")
+  } else if folder.display() != opened_as.display() {
+    io.print_error("plywood: this job is now in {folder.display()}")
+  }
+
+  if is_set_aside {
+    io.print_error("plywood: your unsaved work will be there when you open this job again")
+  }
 }
 
 fn main() -> u8 {
@@ -174,7 +186,8 @@ fn main() -> u8 {
 fn run(folder: Path, options: Options) -> u8 {
   with Home = home.Place.new(home.name_of(folder)) {
     ending = plan(options) catch e {
-      home.tidy()
+      // The first failure may say that work is lost, so another mustn't take its place.
+      home.tidy() catch _ {}
       fail e
     }
 

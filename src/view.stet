@@ -48,7 +48,7 @@ table hints_for(tab: Tab) -> Str {
   :materials => "↑↓ material|e rename"
 }
 
-pub fn show(edit app: App, after_repack: fn()) {
+pub fn show(edit app: App, after_repack: fn(edit App)) {
   // The keys come first, so that a table doesn't take the arrows from a panel that's being moved.
   handle_keys(edit app, after_repack)
 
@@ -115,7 +115,7 @@ fn quit_dialog(edit app: App) {
   })
 }
 
-fn handle_keys(edit app: App, after_repack: fn()) {
+fn handle_keys(edit app: App, after_repack: fn(edit App)) {
   ui.intercept_keys(_ => {
     app.notice = none
     false
@@ -202,7 +202,7 @@ fn hints(text: Str) {
   ui.styled_text(runs, wraps: false)
 }
 
-fn common_keys(edit app: App, after_repack: fn()) {
+fn common_keys(edit app: App, after_repack: fn(edit App)) {
   for index, tab in Tab.all {
     if ui.is_pressed(:char(Char(u8(49 + index)))) { app.switch_to(tab) }
   }
@@ -211,7 +211,7 @@ fn common_keys(edit app: App, after_repack: fn()) {
   if ui.is_pressed(:char('o')) { app.edit_settings() }
   if ui.is_pressed(:char('r')) {
     app.repack()
-    after_repack()
+    after_repack(edit app)
   }
 
   if ui.is_pressed(:char('u')) { app.undo() }

@@ -36,7 +36,7 @@ fn Tester.press(edit self, keys: Str) -> Text {
   @session.send_keys(keys, uses_alt: false)
   @session
     .render((edit provider) => with ui.View = edit provider {
-      show(edit @app, () => {})
+      show(edit @app, (edit _app) => {})
     })
     .text()
 }

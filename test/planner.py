@@ -28,13 +28,19 @@ CTRL_C = b"\x03"
 WIDEN_BLADE = "o\t\x155/32\r"
 
 
-def run(arguments, keys):
-    """Runs the program until the keys quit it."""
+def start(arguments, stderr=None):
+    """Returns the other end of the program's terminal, and the program."""
     keyboard, terminal = pty.openpty()
     fcntl.ioctl(terminal, termios.TIOCSWINSZ, struct.pack("4H", 40, 120, 0, 0))
-    started = time.monotonic()
-    program = subprocess.Popen([os.environ["PROGRAM"], *arguments], stdin=terminal, stdout=terminal)
+    program = subprocess.Popen([os.environ["PROGRAM"], *arguments], stdin=terminal, stdout=terminal, stderr=stderr)
     os.close(terminal)
+    return keyboard, program
+
+
+def run(arguments, keys):
+    """Runs the program until the keys quit it."""
+    started = time.monotonic()
+    keyboard, program = start(arguments)
     screen = b""
     try:
         while select.select([keyboard], [], [], 120)[0]:
@@ -218,10 +224,7 @@ def check_pins_survive(arguments, pin_keys, slow_keys, ending):
 
     `ending` is a signal, CTRL_C, or None to close the terminal.
     """
-    keyboard, terminal = pty.openpty()
-    fcntl.ioctl(terminal, termios.TIOCSWINSZ, struct.pack("4H", 40, 120, 0, 0))
-    program = subprocess.Popen([os.environ["PROGRAM"], *arguments], stdin=terminal, stdout=terminal)
-    os.close(terminal)
+    keyboard, program = start(arguments)
     try:
         wait_for(keyboard, "Attempts")
         os.write(keyboard, f"{pin_keys}?".encode())
