@@ -21,7 +21,8 @@ None.
    concerns, by selecting it. Only a reason that's too long for the screen is shortened.
 9. Moving or deleting my job's folder never costs me the work on the screen, and never harms another
    job.
-10. After Ctrl-C, I wait for one repack at most, and my work is kept, on the disk or else on the screen.
+10. After Ctrl-C, I wait for one repack at most, and my work is kept, on the disk or else on the
+    screen.
 11. No panel is ever laid on another material, and an offcut is always the material that it was cut
     from.
 12. If I add the sheets that I'm told to buy, every panel that fits them is placed.
@@ -55,7 +56,7 @@ None.
   then less stock, and then has larger offcuts. So leftovers are used when that saves a sheet.
 - Sheets to spare seldom make a repack use more. Of kitchens with leftovers that are repacked three
   times, at most one in ten would also fit with a sheet fewer on hand. A material with leftovers may
-  take up to twice as long to repack as its search otherwise would.
+  take up to twice as long to repack as one without.
 - Each repack is a fresh random search, so the same keys may give another layout.
 - Each material is repacked as it would be alone, and keeps the better of its old and new layouts.
   That mix is the attempt. If a repack finds only worse layouts, they're kept as an attempt and the
@@ -105,7 +106,7 @@ None.
   terminal still ends the program, which says that the unsaved changes are lost.
 - A signal, or closing the terminal, lets the key in hand finish, even a long repack, and drops any
   that were typed ahead. So does Ctrl-C during a repack. At other times Ctrl-C takes its turn, but
-  no key between the next repack and it is carried out.
+  any keys before it that follow a repack are dropped.
 - A save that fails may leave the old job or the new, and no cut list, but never one for another
   layout. Until a save succeeds, the work counts as unsaved, even if the change is undone.
 - If the job's folder is moved or deleted, saving or setting work aside makes it again, and says so.
