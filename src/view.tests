@@ -15,31 +15,12 @@ import ./length { Unit, inch, millimeter }
 import ./reasons
 import ./sample
 import ./storage { Work }
+import ./tester {
+  Name, RoomyColumns, RoomyRows, Tester, clear, down, escape, left, listed_reasons, right, start,
+  start_with_sheets, three_doors, to_material, to_spot, unplaced_list, up, words_of,
+}
 
 with Fs, Disk, FileInfo, FileControl = FakeDisk.new(), Home = home.Place.new("job")
-
-const down = "\x1b[B"
-const right = "\x1b[C"
-const left = "\x1b[D"
-
-type Tester { app: App, session: ui.Session }
-
-fn start(job: Job, size: (Int, Int) = (80, 24)) -> Tester {
-  Tester {
-    app: App.new(Work { plan: fill.complete(job, []) }, 20_000),
-    session: ui.Session.new(size),
-  }
-}
-
-// Returns the screen after these keys.
-fn Tester.press(edit self, keys: Str) -> Text {
-  @session.send_keys(keys, uses_alt: false)
-  @session
-    .render((edit provider) => with ui.View = edit provider {
-      show(edit @app, (edit _app) => {})
-    })
-    .text()
-}
 
 test "the parts are listed beside the sheets" {
   var tester = start(sample.cabinets())
@@ -73,14 +54,6 @@ test "a part that isn't placed stays in view with its reason" {
     and screen.contains("B Part ×2: larger than any stock")
   expect screen.contains("0/2")
 }
-
-const escape = "\x1b"
-
-fn Tester.selected_placement(self) -> layout.Placement {
-  @app.plan().find(@app.selected)?.1 else panic("it's placed")
-}
-
-fn three_doors() -> Job { job_of([part(30, 20, 3, :either)], [stock(96, 48, 2)]) }
 
 test "a panel is moved, put down and pinned, and that's one step to undo" {
   var tester = start(three_doors())
@@ -132,8 +105,6 @@ test "a door can't be turned against its grain" {
     and not tester.selected_placement().is_turned
 }
 
-const clear = "\x15"
-
 test "a job is typed in from nothing" {
   var tester = start(job_of([], []))
   expect tester.press("aDoor\t30 1/2\t15\t2\t" + right + "\r")
@@ -168,8 +139,6 @@ test "the options change the unit" {
   expect tester.press("o" + right + "\r").contains("762 × 508")
 }
 
-const up = "\x1b[A"
-
 test "attempts are compared, and an earlier one is taken up again" {
   var tester = start(sample.cabinets())
   first = copy tester.app.plan()
@@ -186,11 +155,7 @@ test "attempts are compared, and an earlier one is taken up again" {
 test "a job that's opened again gets new attempts, and not the ones that it already has" {
   var tester = start(sample.cabinets())
   _ = tester.press("rrr")
-  var reopened = Tester {
-    app: App.new(tester.app.work(), 20_000),
-    session: ui.Session.new((80, 24)),
-  }
-
+  var reopened = Tester.new(tester.app.work())
   _ = reopened.press("rrr")
   expect reopened.app.attempts().size > tester.app.attempts().size
 }
@@ -295,26 +260,9 @@ test "? lists the keys" {
     and not tester.press("?").contains("undo and redo")
 }
 
-// A new job in inches, with this many 96 × 48 sheets and no parts.
-fn start_with_sheets(count: Int, size: (Int, Int) = (80, 24)) -> Tester {
-  var tester = start(Job { settings: default_settings(:inches) }, size)
-  _ = tester.press("2aPly\t96\t48\t{count}\r1")
-  tester
-}
-
-// The keys that take a carried panel to this spot.
-fn to_spot(x: Size, y: Size) -> Text { "HHHHKKKK" + right.repeat(x) + down.repeat(y) }
-
 fn Tester.pin_door_in_the_middle(edit self) {
   _ = @press("aDoor\t30\t20\rm" + to_spot(30, 12) + "p")
   expect @selected_placement() == placed(0, 1, 30, 12, is_pinned: true)
-}
-
-// What the screen's list of unplaced parts says, with its rows joined by spaces.
-fn unplaced_list(screen: Str) -> Text {
-  below_title = screen.cut_text("╭ Not placed").1 else return ""
-  rows = below_title.cut_text("╰").0.lines().filter(line => line.starts_with("│"))
-  rows.map(row => row.trim_prefix("│").cut_text("│").0.trim()).join(" ")
 }
 
 test "a pin isn't in the way of a part that a repack has room for" {
@@ -415,17 +363,6 @@ test "a reason with forty pins is read whole" {
     .starts_with("K Back ×1: pinned {first_pins(40)} are in the way: unpin or add stock")
 }
 
-table Name | piece: Str | repeats: Size {
-  short    | "Top"      | 1
-  words    | "Side "    | 12
-  unbroken | "x"        | 150
-  wide     | "棚板"     | 40
-  lines    | "a\n\t"    | 30
-  endless  | "Long "    | 800
-}
-
-fn Name.text(self) -> Text { @piece.repeat(@repeats) }
-
 type NameLength = Int where 1 <= it <= 100
 
 test "whatever the stock is called, I can tell the sheets apart, and see where I'm moving a panel" (
@@ -448,12 +385,8 @@ test "whatever the stock is called, I can tell the sheets apart, and see where I
   }
 }
 
-fn words_of(screen: Str) -> Text { screen.words().map(word => Text(word)).join(" ") }
-
 data Unplaced { name: Name, is_too_large: Bool }
 type PinCount = Int where 1 <= it <= 500
-type RoomyColumns = Int where 80 <= it <= 200
-type RoomyRows = Int where 24 <= it <= 60
 
 // Part A is small panels that are all pinned, and none of the other parts has room beside them.
 fn start_crowded(pin_count: PinCount, others: [Unplaced], size: (Int, Int)) -> Tester {
@@ -468,10 +401,7 @@ fn start_crowded(pin_count: PinCount, others: [Unplaced], size: (Int, Int)) -> T
   job = job_of([part(3, 1, pin_count)] + parts, [
     Stock { ..stock(96, 48), name: others[0].name.text() },
   ])
-  Tester {
-    app: App.new(Work { plan: fill.complete(job, [sheet_of(pins)]) }, 0),
-    session: ui.Session.new(size),
-  }
+  Tester.new(Work { plan: fill.complete(job, [sheet_of(pins)]) }, size)
 }
 
 test "a reason goes right across the screen before it's shortened, however long the name is" {
@@ -501,11 +431,6 @@ test "a reason's material is cut short only if it's too long for the screen" {
   expect unplaced_list(tester.press("")) == "A Part ×1: no stock of {fitting}{rest}"
   list = unplaced_list(tester.press(down))
   expect list.starts_with("B Part ×1: no stock of Long Long") and list.ends_with("…{rest}")
-}
-
-// What the list says of each part, after its name.
-fn listed_reasons(list: Str) -> List<Text> {
-  list.split_text(" ×1: ").list()[1..].map(rest => Text(rest))
 }
 
 test "whatever is unplaced, the selected part's reason can be read, and the rest are counted" (
@@ -548,9 +473,6 @@ test "whatever is unplaced, the selected part's reason can be read, and the rest
     expect listed_reasons(list)[0].starts_with(opening) != others[row - 1].is_too_large
   }
 }
-
-// From a form's first field to its last.
-const to_material = "\t\t\t\t\t"
 
 test "materials are typed in, and the job's own spelling wins" {
   var tester = start(Job { settings: default_settings(:inches) })
@@ -725,7 +647,7 @@ test "a rename or a merge changes only that material's name, and moves no placed
   before = drawn.plan()
   materials = before.job.materials()
   (was, name) = (materials[row % materials.size], wood?.material else "oak")
-  var tester = Tester { app: App.new(Work { plan: before }, 0), session: ui.Session.new((80, 24)) }
+  var tester = Tester.new(Work { plan: before })
   _ = tester.press("5{down.repeat(row % materials.size)}e{clear}{name}\r")
 
   var expected = copy before.job
@@ -827,10 +749,7 @@ test "a trim can't be negative, but may leave nothing of a sheet" {
 // A job with no trim, and a 30 × 20 side at each of these places on its first sheet.
 fn start_with_sides(take placements: List<layout.Placement>) -> Tester {
   job = job_with_thin_blade([part(30, 20, placements.size)], [stock(96, 48, 2)])
-  Tester {
-    app: App.new(Work { plan: Plan.of(job, [sheet_of(placements)]) }, 0),
-    session: ui.Session.new((80, 24)),
-  }
+  Tester.new(Work { plan: Plan.of(job, [sheet_of(placements)]) })
 }
 
 test "raising the trim slides panels in together, lowering it doesn't, and each is one step to undo" {
@@ -903,7 +822,7 @@ test "any change of trim moves just the panels that it has to, by the least, and
   set_time_limit(120s)
   before = drawn.plan()
   job = trimmed(before.job, quarters * inch / 4)
-  var tester = Tester { app: App.new(Work { plan: before }, 0), session: ui.Session.new((80, 24)) }
+  var tester = Tester.new(Work { plan: before })
   screen = tester.press(set_trim("{Unit.inches.show(job.settings.trim)}in"))
   after = tester.app.plan()
   expect after.pinned_sheets() == before.pinned_sheets()
@@ -1045,7 +964,7 @@ test "undo and redo go back and forth through exactly what there was, attempts i
   set_time_limit(120s)
   home.open()
   first = Work { plan: drawn.plan() }
-  var tester = Tester { app: App.new(first, 1000), session: ui.Session.new((80, 24)) }
+  var tester = Tester.new(first, effort: 1000)
   var timeline = Timeline { works: [first], saved: first }
 
   // There are soon several attempts, since each has other pins.
