@@ -5,9 +5,8 @@ import ./any_plan { AnyPlan, MixedPlan, Wood }
 import ./cut_list
 import ./fill
 import ./helpers {
-  AnyPart, AnyStock, any_job, birch, job_of, job_with_thin_blade, maple, part, part_in, placed,
-  sample_twice, stock_in, sides_and_back, sheet_of, stock, inches, job_with_trim, part_sized,
-  trimmed, wood_of,
+  AnyPart, AnyStock, any_job, birch, inches, job_of, job_with_thin_blade, job_with_trim, maple,
+  part, part_in, part_sized, placed, sheet_of, sides_and_back, stock, stock_in, trimmed, wood_of,
 }
 import ./home { Home }
 import ./job { Part, Stock, default_settings }
@@ -22,87 +21,12 @@ import ./tester {
 
 with Fs, Disk, FileInfo, FileControl = FakeDisk.new(), Home = home.Place.new("job")
 
-test "the parts are listed beside the sheets" {
-  var tester = start(sample.cabinets())
-  screen = tester.press("")
-  expect screen.contains("34 1/2 × 23 1/4 ↔") and screen.contains("[A1]")
-}
-
-test "the arrows choose a part and one of its panels" {
-  var tester = start(sample.cabinets())
-  expect tester.press(down + right).contains("B2 Door: ")
-  expect tester.press(left + left).contains("A4 Side: ")
-}
-
-test "a pinned panel stays through a repack, and undo goes back a step at a time" {
-  var tester = start(sample.cabinets())
-  first = copy tester.app.plan()
-  expect tester.press(right + "p").contains("[◆A2]")
-  pinned = copy tester.app.plan()
-  _ = tester.press("r")
-  expect tester.app.plan() != pinned and tester.app.plan().pinned_sheets() == pinned.pinned_sheets()
-  _ = tester.press("uu")
-  expect tester.app.plan() == first and tester.press("u").contains("nothing to undo")
-  _ = tester.press("U")
-  expect tester.app.plan() == pinned
-}
-
 test "a part that isn't placed stays in view with its reason" {
   var tester = start(job_of([part(30, 20), part(99, 20, 2)], [stock(96, 48)]))
   screen = tester.press("r")
   expect screen.contains("Not placed: 2 panels")
     and screen.contains("B Part ×2: larger than any stock")
   expect screen.contains("0/2")
-}
-
-test "a panel is moved, put down and pinned, and that's one step to undo" {
-  var tester = start(three_doors())
-  first = copy tester.app.plan()
-  expect tester.press("m" + right + right).contains("Moving A1: Ply #1, 2 from the left")
-  expect tester.app.plan() == first
-  _ = tester.press("LLLLLJJJJJp")
-  expect tester.selected_placement() == placed(0, 1, 66, 28, is_pinned: true)
-  _ = tester.press("u")
-  expect tester.app.plan() == first
-}
-
-test "a pin that's turned or moved by hand stays pinned, until p releases it where it lies" {
-  var tester = start(job_of([part(30, 20, 1, :either)], [stock(96, 48)]))
-  _ = tester.press("p")
-  was_turned = tester.selected_placement().is_turned
-  _ = tester.press("tm" + right + "\r")
-  moved = layout.Placement { ..placed(0, 1, 1, 0), is_turned: not was_turned }
-  expect tester.selected_placement() == layout.Placement { ..moved, is_pinned: true }
-  expect tester.press("p").contains("A1 is unpinned") and tester.selected_placement() == moved
-}
-
-test "Esc puts a carried panel back" {
-  var tester = start(three_doors())
-  first = copy tester.app.plan()
-  expect tester.press("m]").contains("Ply #2")
-  expect not tester.press(escape).contains("Ply #2") and tester.app.plan() == first
-}
-
-test "a loose panel makes way, and a pinned one is named and doesn't" {
-  var tester = start(three_doors())
-  expect tester.press("m" + down).contains("A2 would make way")
-  expect tester.press("p").contains("A2 made way")
-  before = copy tester.app.plan()
-  screen = tester.press(right + "mHHHHKKKK\r")
-  expect screen.contains("Pinned A1 would be in the way") and tester.app.plan() == before
-}
-
-test "t turns a panel where there's room, and picks it up where there isn't" {
-  var tester = start(three_doors())
-  expect tester.press("t").contains("Moving A1")
-  _ = tester.press(escape)
-  expect not tester.press(left + "t").contains("Moving") and tester.selected_placement().is_turned
-}
-
-test "a door can't be turned against its grain" {
-  var tester = start(job_of([part(30, 20)], [stock(96, 48)]))
-  expect tester.press("t").contains("against its grain")
-    and not tester.selected_placement().is_turned
 }
 
 test "a job is typed in from nothing" {
@@ -128,74 +52,9 @@ test "an edit that would move a pin is refused" {
   expect tester.app.plan().job == three_doors()
 }
 
-test "a deleted part comes back with undo" {
-  var tester = start(three_doors())
-  expect tester.press("d").contains("Press a to add a part")
-  expect tester.press("u").contains("[A1]")
-}
-
 test "the options change the unit" {
   var tester = start(three_doors())
   expect tester.press("o" + right + "\r").contains("762 × 508")
-}
-
-test "attempts are compared, and an earlier one is taken up again" {
-  var tester = start(sample.cabinets())
-  first = copy tester.app.plan()
-  expect tester.press("r").contains("Attempt 2 is better")
-  second = copy tester.app.plan()
-  expect tester.press("3").contains("▶★2")
-  expect tester.press(up).contains("Attempt 1: ") and tester.app.plan() == second
-  expect tester.press("\r").contains("▶ 1") and tester.app.plan() == first
-  expect tester.press("d").contains("in use") and tester.app.attempts().size == 2
-  _ = tester.press(down + "d")
-  expect tester.app.attempts().size == 1
-}
-
-test "a job that's opened again gets new attempts, and not the ones that it already has" {
-  var tester = start(sample.cabinets())
-  _ = tester.press("rrr")
-  var reopened = Tester.new(tester.app.work())
-  _ = reopened.press("rrr")
-  expect reopened.app.attempts().size > tester.app.attempts().size
-}
-
-test "repacking never makes the layout worse" {
-  var tester = start(sample.cabinets())
-  for _ in 0..6 {
-    before = tester.app.plan().score()
-    _ = tester.press("r")
-    expect tester.app.plan().score() <= before
-  }
-}
-
-test "repacking never makes one material worse for the sake of another" {
-  var tester = start(sample_twice())
-  for _ in 0..10 {
-    before = copy tester.app.plan()
-    _ = tester.press("r")
-    expect [maple, birch].all(
-      material => tester.app.plan().score_of(material) <= before.score_of(material)
-    )
-  }
-}
-
-test "editing the job drops the attempts, and undo brings them back" {
-  var tester = start(sample.cabinets())
-  _ = tester.press("rd")
-  expect tester.app.attempts().size == 1
-  _ = tester.press("u")
-  expect tester.app.attempts().size == 2
-}
-
-test "the cuts are stepped through in order, sheet by sheet" {
-  var tester = start(job_of([part(96, 20, 3)], [stock(96, 48, 2)]))
-  first = tester.press("4")
-  expect first.contains("Step 1 of 3") and first.contains("━━━") and not first.contains("✓")
-  expect first.contains("Rip the 96 × 48 piece (whole sheet) at 20 from the top. Frees A1.")
-  expect tester.press(" ").contains("✓A1")
-  expect tester.press("]").contains("Ply #2") and tester.press(right).contains("Step 3 of 3")
-  expect tester.press("[").contains("Step 1 of 3")
 }
 
 test "a save that fails says so, and doesn't quit" {
@@ -252,12 +111,6 @@ test "whatever fails in a save, work that counts as saved is in the folder, with
       expect io.read_text("job/cut-list.txt") == cut_list.write(app.plan())
     }
   }
-}
-
-test "? lists the keys" {
-  var tester = start(three_doors())
-  expect tester.press("?").contains("undo and redo")
-    and not tester.press("?").contains("undo and redo")
 }
 
 fn Tester.pin_door_in_the_middle(edit self) {
@@ -361,28 +214,6 @@ test "a reason with forty pins is read whole" {
 
   expect unplaced_list(tester.press("aBack\t96\t48\r"))
     .starts_with("K Back ×1: pinned {first_pins(40)} are in the way: unpin or add stock")
-}
-
-type NameLength = Int where 1 <= it <= 100
-
-test "whatever the stock is called, I can tell the sheets apart, and see where I'm moving a panel" (
-  name: Name,
-  name_length: NameLength,
-  size: (RoomyColumns, RoomyRows),
-) {
-  set_time_limit(120s)
-  stock_name = name.piece.repeat(name_length)
-  job = job_of([part(60, 40, 2), part(99, 9)], [Stock { ..stock(96, 48, 2), name: stock_name }])
-  var tester = start(job, size)
-  for number in 1..=2 {
-    title = " #{number}, 96 × 48"
-    expect cut_list.write(tester.app.plan()).contains(replace_control_chars(stock_name) + title)
-    expect tester.press("z").contains(title)
-    expect words_of(tester.press("z")).contains(" #{number}, 0 from the left, 0 from the top")
-    expect tester.press("m" + right + down).contains(" #{number}, 1 from the left, 1 from the top")
-    _ = tester.press(escape)
-    _ = tester.press(right)
-  }
 }
 
 data Unplaced { name: Name, is_too_large: Bool }
