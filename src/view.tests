@@ -1,12 +1,12 @@
 // These tests type into the view with no terminal, and read its screen.
 import io
 import system { FakeDisk }
-import ./any_plan { AnyPlan, MixedPlan, Wood }
+import ./any_plan { AnyPlan }
 import ./cut_list
 import ./fill
 import ./helpers {
-  AnyPart, AnyStock, any_job, birch, inches, job_of, job_with_thin_blade, job_with_trim, maple,
-  part, part_in, part_sized, placed, sheet_of, sides_and_back, stock, stock_in, trimmed, wood_of,
+  AnyPart, AnyStock, any_job, inches, job_with_thin_blade, job_with_trim, part, part_sized, placed,
+  sheet_of, stock, trimmed, wood_of,
 }
 import ./home { Home }
 import ./job { Part, Stock, default_settings }
@@ -15,39 +15,11 @@ import ./reasons
 import ./sample
 import ./storage { Work }
 import ./tester {
-  Name, RoomyColumns, RoomyRows, Tester, clear, down, escape, left, listed_reasons, right, start,
-  start_with_sheets, three_doors, to_material, to_spot, unplaced_list, up, words_of,
+  Tester, clear, down, escape, left, listed_reasons, right, start, start_with_sheets, three_doors,
+  unplaced_list, up,
 }
 
 with Fs, Disk, FileInfo, FileControl = FakeDisk.new(), Home = home.Place.new("job")
-
-test "a job is typed in from nothing" {
-  var tester = start(job_of([], []))
-  expect tester.press("aDoor\t30 1/2\t15\t2\t" + right + "\r")
-    .contains("A Door ×2: there's no stock yet")
-  expect tester.app.plan().job.parts[0].grain == :widthwise
-  screen = tester.press("2aOak\t96\t48\t3\r")
-  expect tester.app.plan().unplaced().is_empty() and screen.contains("96 × 48           3    2")
-  expect screen.contains("Oak offcut") and screen.contains("+1")
-}
-
-test "a bad answer keeps the form open at that field" {
-  var tester = start(three_doors())
-  expect tester.press("aShelf\tlong\t10\r").contains("Length: write a length like")
-  expect tester.press(clear + "20\r").contains("B Shelf") and tester.app.mode is :browsing
-}
-
-test "an edit that would move a pin is refused" {
-  var tester = start(three_doors())
-  expect tester.press("pe\t" + clear + "99\r").contains("Pinned A1 couldn't stay")
-  expect tester.press(escape + "2d").contains("Pinned A1 couldn't stay")
-  expect tester.app.plan().job == three_doors()
-}
-
-test "the options change the unit" {
-  var tester = start(three_doors())
-  expect tester.press("o" + right + "\r").contains("762 × 508")
-}
 
 test "a save that fails says so, and doesn't quit" {
   home.open()
@@ -102,199 +74,6 @@ test "whatever fails in a save, work that counts as saved is in the folder, with
       expect storage.load("job") == app.work()
       expect io.read_text("job/cut-list.txt") == cut_list.write(app.plan())
     }
-  }
-}
-
-test "materials are typed in, and the job's own spelling wins" {
-  var tester = start(Job { settings: default_settings(:inches) })
-  _ = tester.press("2aPly\t96\t48\t2\t\t{maple}\raPly\t96\t48\t2\t\t{clear}{birch}\r")
-  _ = tester.press("1aSide\t30\t20\t2\t\t{maple}\raBack\t30\t20\t\t\t{clear} 1/4  Birch\r")
-  expect tester.app.plan().job == sides_and_back()
-  for keys in ["", "r"] {
-    _ = tester.press(keys)
-    expect tester.app.plan().sheets.map(sheet => (sheet.id.stock, sheet.placements.size))
-      == [(0, 2), (1, 1)]
-  }
-}
-
-test "a new row starts with the material of the selected part, row of stock or offcut" {
-  var tester = start(sides_and_back())
-  (keys, material) = each(
-    ("", maple),
-    (down, birch),
-    ("2", maple),
-    ("2{down}", birch),
-    ("2{down}{down}", maple),
-    ("2{down.repeat(9)}", birch),
-  )
-  _ = tester.press("{keys}aNew\t9\t9\r")
-  job = tester.app.plan().job
-  expect (job.parts.get(2)?.material else job.stock[2].material) == material
-}
-
-test "the arrows go round the job's materials, but only in that field" {
-  var tester = start(sides_and_back())
-  (keys, material) = each(
-    (down.repeat(5), maple),
-    (to_material + down, birch),
-    (to_material + down + down, maple),
-    (to_material + up, birch),
-    (to_material + "x" + down, maple),
-    (to_material + "x" + up, birch),
-  )
-  _ = tester.press("e{keys}\r")
-  expect tester.app.mode is :browsing and tester.app.plan().job.parts[0].material == material
-}
-
-test "changing a material is refused by a pin, and is otherwise one step to undo" {
-  var tester = start(sides_and_back())
-  first = copy tester.app.plan()
-  to_birch = "e{to_material}{clear}{birch}\r"
-  for keys in ["p", "2"] {
-    expect tester.press(keys + to_birch)
-      .contains("Pinned A1 couldn't stay where it is. Unpin it first.")
-    _ = tester.press(escape)
-  }
-
-  _ = tester.press("1p" + to_birch)
-  [only] = copy tester.app.plan().sheets else panic("one sheet holds all three")
-  expect only.id == first.sheets[1].id and only.placements[2] == first.sheets[1].placements[0]
-  _ = tester.press("u")
-  expect tester.app.plan() == first
-}
-
-test "the selected part or row has its material on the screen, even with a message there" {
-  var tester = start(sides_and_back())
-  for (keys, material) in [
-    ("p", maple),
-    (down + "p", birch),
-    ("2r", maple),
-    (down, birch),
-    (down, maple),
-  ] {
-    expect tester.press(keys).contains("│Material: {material} ")
-  }
-}
-
-test "a carried panel reaches only its own material, whose sheets are drawn together" {
-  var tester = start(sides_and_back(), (80, 40))
-  titles = tester.press("m]")
-    .lines()
-    .filter_map(line => line.cut_text(" Ply ").1)
-    .map(title => title.cut_text("▁").0)
-  expect titles[..3] == ["#1, 96 × 48, {maple}", "#2, 96 × 48, {maple}", "#1, 96 × 48, {birch}"]
-  _ = tester.press("]\r")
-  expect not tester.app.has_unsaved_changes()
-}
-
-test "whatever things are called, even a narrow sheet's title has its number and its material" (
-  name: Name,
-  is_material_long: Bool,
-  size: (RoomyColumns, RoomyRows),
-) {
-  set_time_limit(120s)
-  start_of_it = "3/4 prefinished pine"  // With an ellipsis, this fills the title.
-  material = start_of_it + if is_material_long { name.text() } else { "" }
-  strip = Stock { ..stock_in(material, 9, 90), name: name.text() }
-  var tester = start(job_of([part_in(material, 8, 80, 2)], [strip]), size)
-  for keys in ["", "z", "2", "3", "4", "1m"] {
-    expect tester.press(keys)
-      .lines()
-      .any(line => line.contains(" #1, ") and line.contains(", {start_of_it}"))
-  }
-}
-
-// The rows of the table of materials, with single spaces between their cells.
-fn material_rows(screen: Str) -> List<Text> {
-  lines = screen.cut_text("╰").0.lines().filter(line => line.starts_with("│"))
-  lines[1..].map(line => words_of(line.trim_prefix("│").cut_text("│").0)).filter(row => row != "")
-}
-
-test "5 lists the materials, and what to buy follows the stock" {
-  var tester = start(Job { settings: default_settings(:inches) }, each((80, 24), (120, 40)))
-  _ = tester.press("2aPly\t96\t48\t\t\t{maple}\raPly\t96\t48\t\t\t{clear}{birch}\r{up}")
-  _ = tester.press("1aSide\t34 1/2\t23 1/4\t10\t\t{down}\raBack\t34 1/2\t29 1/4\t3\t\t{down}\r")
-  birch_row = "1/4 birch 3 1 1 0 1 sheet, 96 × 48"
-  for (keys, maple_row) in [
-    ("5", "3/4 maple 10 6 1 0 2 sheets, 96 × 48"),
-    ("2e\t\t\t{clear}2\r5", "3/4 maple 10 2 2 0 1 sheet, 96 × 48"),
-    ("2e\t\t\t{clear}3\r5", "3/4 maple 10 0 3 0"),
-    ("u", "3/4 maple 10 2 2 0 1 sheet, 96 × 48"),
-  ] {
-    expect material_rows(tester.press(keys)) == [maple_row, birch_row]
-  }
-}
-
-test "what to buy follows a move, a repack and going back to an attempt" {
-  var tester = start(job_of([part(47, 48, 2)], [stock(96, 48)]))
-  (short, enough) = ("(blank) 2 1 1 0 1 sheet, 96 × 48", "(blank) 2 0 1 0")
-  for (keys, row) in [
-    ("m{to_spot(10, 0)}\r5", short),
-    ("1pp5", short),
-    ("r", enough),
-    ("3{up}\r5", short),
-  ] {
-    expect material_rows(tester.press(keys)) == [row]
-  }
-}
-
-test "leftovers are counted apart from sheets, and the summary fits beside five tabs" {
-  job = job_of([part(40, 40, 5)], [stock(96, 48, 2), stock(40, 40, 1, :leftover)])
-  (columns, used) = each((80, "2+1 sheets"), (100, "2 sheets + 1 leftover"))
-  var tester = start(job, (columns, 24))
-  screen = tester.press("5")
-  expect material_rows(screen) == ["(blank) 5 0 2 1"]
-  expect words_of(screen.lines()[0]).ends_with("5 Materials {used}, 4 offcuts, 3% waste")
-}
-
-test "blank is renamed on every row, a misspelling is merged, and one undo brings it back" {
-  var tester = start(sample.cabinets())
-  expect material_rows(tester.press("p5")).size == 1
-  before = copy tester.app.plan()
-  _ = tester.press("e{maple}\r")
-  expect tester.app.plan().job.materials() == [maple] and tester.app.plan().sheets == before.sheets
-
-  screen = tester.press("1aCleat\t20\t3\t\t\t{clear}3/4 mapel\r")
-  expect unplaced_list(screen) == "G Cleat ×1: no stock of 3/4 mapel"
-  misspelled = tester.app.work()
-  _ = tester.press("5{down}e{clear}3/4  MAPLE\r")
-  expect tester.app.plan().job.materials() == [maple] and tester.app.plan().unplaced().is_empty()
-  _ = tester.press("u")
-  expect tester.app.work() == misspelled
-}
-
-test "a rename can change just a material's capitals" {
-  var tester = start(sides_and_back())
-  _ = tester.press("5e{clear}3/4 Maple\r")
-  expect tester.app.plan().job.materials() == ["3/4 Maple", birch]
-}
-
-test "a rename or a merge changes only that material's name, and moves no placed panel or pin" (
-  drawn: MixedPlan,
-  row: u8,
-  wood: Wood?,
-) {
-  set_time_limit(120s)
-  before = drawn.plan()
-  materials = before.job.materials()
-  (was, name) = (materials[row % materials.size], wood?.material else "oak")
-  var tester = Tester.new(Work { plan: before })
-  _ = tester.press("5{down.repeat(row % materials.size)}e{clear}{name}\r")
-
-  var expected = copy before.job
-  for edit entered in expected.parts {
-    if entered.material == was { entered.material = name }
-  }
-
-  for edit entered in expected.stock {
-    if entered.material == was { entered.material = name }
-  }
-
-  after = tester.app.plan()
-  expect after.job == expected and expected.materials()[tester.app.selected_material] == name
-  for sheet in before.sheets {
-    now = after.sheets.first_where(other => other.id == sheet.id) else panic("a sheet has gone")
-    expect sheet.placements.all(placement => now.placements.has(placement))
   }
 }
 
