@@ -1,73 +1,14 @@
-// These tests type into the view with no terminal, and read its screen.
-import io
+// What has to hold whatever is typed. Each part of the view has its own tests beside it, and
+// tester.tests has their helpers.
 import system { FakeDisk }
 import ./any_plan { AnyPlan }
-import ./cut_list
-import ./fill
 import ./helpers { AnyPart, AnyStock, any_job }
 import ./home { Home }
 import ./reasons
-import ./sample
 import ./storage { Work }
-import ./tester { Tester, escape, right, start, three_doors, up }
+import ./tester { Tester, escape, right, start, up }
 
 with Fs, Disk, FileInfo, FileControl = FakeDisk.new(), Home = home.Place.new("job")
-
-test "a save that fails says so, and doesn't quit" {
-  home.open()
-  var tester = start(three_doors())
-  Fs.free_bytes = 0
-  screen = tester.press("pqy")
-  expect screen.contains("Not saved")
-    and screen.contains("unsaved")
-    and not tester.session.has_quit()
-}
-
-test "after a save that fails halfway, undoing the change still leaves something to save" {
-  home.open()
-
-  // A long name widens every row of the printed parts, so the cut list is the larger file.
-  var job = sample.cabinets()
-  job.parts[1].name = "Door".repeat(100)
-  var tester = start(job)
-  storage.save("job", tester.app.work())
-  _ = tester.press("d")
-
-  // There's room for the job, but not for its cut list.
-  Fs.free_bytes = storage.encode(tester.app.work()).size
-  Fs.max_file_size = Fs.free_bytes
-  expect tester.press("s").contains("Not saved") and storage.load("job") == tester.app.work()
-  expect tester.press("uq").contains("Save before you quit?")
-}
-
-type DiskChanges = Int where 0 <= it <= 16
-type Chore = pin | undo | redo | save | failing_save(after: DiskChanges)
-
-test "whatever fails in a save, work that counts as saved is in the folder, with its cut list" (
-  chores: [Chore; 8],
-) {
-  home.open()
-  var app = App.new(Work { plan: fill.complete(three_doors(), []) }, 0)
-  expect app.save()
-  for chore in chores {
-    match chore {
-      :pin => app.toggle_pin()
-      :undo => app.undo()
-      :redo => app.redo()
-      :save => expect app.save() and not app.has_unsaved_changes()
-      :failing_save(after) => {
-        Fs.failing_changes = [after]
-        _ = app.save()
-        Fs.failing_changes = []
-      }
-    }
-
-    if not app.has_unsaved_changes() {
-      expect storage.load("job") == app.work()
-      expect io.read_text("job/cut-list.txt") == cut_list.write(app.plan())
-    }
-  }
-}
 
 // Things that a user might do, in any order, whatever is on the screen.
 table Action    | keys: Str {
@@ -106,44 +47,16 @@ table Action    | keys: Str {
 
 type Columns = Int where 1 <= it <= 140
 type Rows = Int where 1 <= it <= 50
+type Few = Int where 0 <= it <= 3
 
-test "whatever is typed, repacking keeps the pins, nothing goes missing and undo goes all the way back" (
-  parts: List<AnyPart>,
-  on_hand: List<AnyStock>,
-  actions: List<Action>,
-  size: (Columns, Rows),
-) {
-  set_time_limit(120s)
-  var tester = start(any_job(parts, on_hand), size)
-  first = tester.app.work()
-  for action in actions.first_items(30) {
-    before = copy tester.app.plan()
-    was_browsing = tester.app.mode is :browsing
-    _ = tester.press(action.keys)
-
-    plan = tester.app.plan()
-    if action is :repack and was_browsing { expect plan.pinned_sheets() == before.pinned_sheets() }
-    explained = tester.app.shortfalls().sum(shortfall => shortfall.panels.size)
-    expect layout.placed_panels(plan.sheets).size + explained
-      == plan.job.parts.sum(row => row.quantity)
-  }
-
-  _ = tester.press(escape)
-  _ = tester.press("u".repeat(100))
-  expect tester.app.work() == first and not tester.app.has_unsaved_changes()
-}
-
-// An arrow is three bytes, and any other key that an Action sends is one.
-fn single_keys(keys: Str) -> List<Text> {
-  var singles = List<Text>(), at = 0
-  while at < keys.size {
-    size = if keys[at..].starts_with("\x1b[") { 3 } else { 1 }
-    singles.push(keys[at..at + size])
-    at += size
-  }
-
-  singles
-}
+type Doing =
+  | any_action(Action)
+  | pin_and_repack
+  | use_attempt(rows_up: Few)
+  | delete_attempt(rows_up: Few)
+  | undo(Few)
+  | redo(Few)
+  | save
 
 // Undo as the user sees it: all that they've had, in order, and which of those they have now.
 type Timeline { works: List<Work>, now: Size = 0, saved: Work }
@@ -171,16 +84,43 @@ fn Timeline.follow(edit self, edit tester: Tester, keys: Str) {
   }
 }
 
-type Few = Int where 0 <= it <= 3
+// An arrow is three bytes, and any other key that an Action sends is one.
+fn single_keys(keys: Str) -> List<Text> {
+  var singles = List<Text>(), at = 0
+  while at < keys.size {
+    size = if keys[at..].starts_with("\x1b[") { 3 } else { 1 }
+    singles.push(keys[at..at + size])
+    at += size
+  }
 
-type Doing =
-  | any_action(Action)
-  | pin_and_repack
-  | use_attempt(rows_up: Few)
-  | delete_attempt(rows_up: Few)
-  | undo(Few)
-  | redo(Few)
-  | save
+  singles
+}
+
+test "whatever is typed, repacking keeps the pins, nothing goes missing and undo goes all the way back" (
+  parts: List<AnyPart>,
+  on_hand: List<AnyStock>,
+  actions: List<Action>,
+  size: (Columns, Rows),
+) {
+  set_time_limit(120s)
+  var tester = start(any_job(parts, on_hand), size)
+  first = tester.app.work()
+  for action in actions.first_items(30) {
+    before = copy tester.app.plan()
+    was_browsing = tester.app.mode is :browsing
+    _ = tester.press(action.keys)
+
+    plan = tester.app.plan()
+    if action is :repack and was_browsing { expect plan.pinned_sheets() == before.pinned_sheets() }
+    explained = tester.app.shortfalls().sum(shortfall => shortfall.panels.size)
+    expect layout.placed_panels(plan.sheets).size + explained
+      == plan.job.parts.sum(row => row.quantity)
+  }
+
+  _ = tester.press(escape)
+  _ = tester.press("u".repeat(100))
+  expect tester.app.work() == first and not tester.app.has_unsaved_changes()
+}
 
 test "undo and redo go back and forth through exactly what there was, attempts included" (
   drawn: AnyPlan,
