@@ -1,58 +1,14 @@
 // These tests run the real main on a simulated machine.
-import file_details
 import sim
-import extra/tui
-import server/scenarios {
-  HostProcess, becomes_true, main_host, read_file, run_command, start_command, write_file,
+import server/scenarios { HostProcess, main_host, read_file, run_command, write_file }
+import ./machine {
+  DiskChanges, Leaving, add_shelf, ctrl_c, delete, delete_part, enter_a_job, enter_two_materials,
+  fail_disk_after, file_names, files_in, interrupt, is_folder, job_file, press, quit, rename,
+  reopened, screen, set_disk_full, start, with_machine,
 }
 
-fn with_machine(scene: fn()) {
-  scenarios.run(
-    main,
-    autostart: false,
-    other_programs: name => file_tool(name) catch _ { 1 },
-    scene,
-  )
-}
-
-// What the user might run in another window.
-fn file_tool(name: Str) -> u8 {
-  arguments = Env.args()
-  match name {
-    "mv" => io.rename("{arguments[0]}", "{arguments[1]}")
-    "rm" => io.remove_tree("{arguments[0]}")
-    "mkdir" => io.make_folders("{arguments[0]}")
-    "ln" => file_details.make_symlink("{arguments[0]}", "{arguments[1]}")
-    else => return 127
-  }
-
-  0
-}
-
-fn screen(planner: HostProcess) -> Text {
-  var pane = tui.Pane.new(80, 24, 0)
-  _ = pane.push(planner.terminal_output().bytes)
-  pane.frame(0).text()
-}
-
-// Types the keys, and waits for the screen to show the text.
-fn press(planner: HostProcess, keys: Str, expected: Str) {
-  planner.type_text(keys)
-  expect becomes_true(2s, () => screen(planner).contains(expected))
-}
-
-fn start(arguments: Str) -> HostProcess {
-  planner = start_command(arguments, has_terminal: true)
-  expect becomes_true(2s, () => screen(planner).contains("1 Parts"))
-  planner
-}
-
-fn quit(planner: HostProcess, keys: Str) {
-  planner.type_text(keys)
-  expect planner.wait_for_exit(2s) == 0
-}
-
-const enter_a_job = "2aOak\t96\t48\t2\r1aDoor\t60\t48\r"
+// Only this file can name `main`.
+pub fn run_main() -> u8 { main() }
 
 test "a job is saved with its cut list, and the next one starts with its offcut" with scenarios {
   with_machine(() => {
@@ -90,7 +46,7 @@ test "work that's interrupted is there next time, and the saved job is left alon
     press(first, enter_a_job + "s", "Saved")
     saved = read_file("kitchen/job.json")
     press(first, "p", "is pinned")
-    if each(true, false) { first.type_text("\x03") } else { first.signal(:hup) }
+    each(Leaving.ctrl_c, Leaving.hang_up).begin(first)
     expect first.wait_for_exit(10s) != 0 and read_file("kitchen/job.json") == saved
 
     second = start("kitchen")
@@ -124,17 +80,6 @@ test "it refuses to start where it would lose something" with scenarios {
   })
 }
 
-fn rename(from: Str, to: Str) {
-  expect run_command("{from} {to}", program: "mv").exit_code == 0
-}
-
-fn delete(folder: Str) { expect run_command(folder, program: "rm").exit_code == 0 }
-
-const file_names: List<Text> = ["job.json", "cut-list.txt", "unsaved.json"]
-
-fn is_folder(name: Str) -> Bool { main_host().edit_disk(disk => disk.is_folder(name)) }
-fn files_in(folder: Str) -> List<Text?> { file_names.map(name => read_file("{folder}/{name}")) }
-
 fn has_saved_pin(folder: Str) -> Bool {
   read_file("{folder}/job.json") is some(job)
     and job.contains(`"is_pinned": true`)
@@ -167,8 +112,7 @@ test "work that's interrupted after its folder was deleted is there next time" w
   with_machine(() => {
     first = start_with_pin()
     delete("kitchen")
-    if each(true, false) { first.type_text("\x03") } else { first.signal(:hup) }
-    expect first.wait_for_exit(10s) is not none
+    each(Leaving.ctrl_c, Leaving.hang_up).leave(first)
 
     second = start("kitchen")
     expect screen(second).contains("◆A1") and screen(second).contains("unsaved work from last time")
@@ -196,7 +140,6 @@ test "a save goes to a folder of its own if another job has taken the name" with
 }
 
 type Newcomer = nobody | empty_folder | saved_job | set_aside_job | open_job
-type Leaving = save_and_quit | quit_and_save | quit_and_discard | ctrl_c | hang_up
 
 fn Newcomer.take_kitchen(self) {
   match self {
@@ -204,9 +147,8 @@ fn Newcomer.take_kitchen(self) {
     :empty_folder => expect run_command("kitchen", program: "mkdir").exit_code == 0
     :saved_job => quit(start("kitchen --metric"), "sq")
     :set_aside_job => {
-      other = start("kitchen --metric")
-      other.type_text("aShelf\t600\t300\r\x03")
-      expect other.wait_for_exit(2s) == 130 and read_file("kitchen/unsaved.json") is not none
+      interrupt(start("kitchen --metric"), "aShelf\t600\t300\r")
+      expect read_file("kitchen/unsaved.json") is not none
     }
     :open_job => _ = start("kitchen")
   }
@@ -225,15 +167,11 @@ test "whatever happens to its folder, and however I leave, my work is kept and n
     (theirs, moved) = (files_in("kitchen"), files_in("kitchen-2"))
 
     is_only_on_screen = is_deleted or not was_pin_saved
-    match leaving {
-      :save_and_quit => mine.type_text("sq")
-      :quit_and_save => mine.type_text(if is_only_on_screen { "qy" } else { "q" })
-      :quit_and_discard => mine.type_text(if is_only_on_screen { "qn" } else { "q" })
-      :ctrl_c => mine.type_text("\x03")
-      :hang_up => mine.signal(:hup)
+    if leaving is :quit_and_save | :quit_and_discard and not is_only_on_screen {
+      quit(mine, "q")  // There's nothing to ask about.
+    } else {
+      leaving.leave(mine)
     }
-
-    expect mine.wait_for_exit(10s) is not none
 
     is_taken = newcomer is :saved_job | :set_aside_job | :open_job
     if is_taken {
@@ -266,21 +204,6 @@ fn files_outside(folder: Str) -> Map<Text, List<u8>> {
   files.retain((path, _) => not path.starts_with("{folder}/"))
   files
 }
-
-fn Leaving.leave(self, planner: HostProcess) {
-  match self {
-    :save_and_quit => planner.type_text("sq")
-    :quit_and_save => planner.type_text("qy")
-    :quit_and_discard => planner.type_text("qn")
-    :ctrl_c => planner.type_text("\x03")
-    :hang_up => planner.signal(:hup)
-  }
-
-  expect planner.wait_for_exit(10s) is not none
-}
-
-const enter_two_materials = "2aPly\t96\t48\t2\t\t3/4 maple\raPly\t96\t48\t2\t\t\x151/4 birch\r"
-  + "1aSide\t30\t20\t2\t\t3/4 maple\raBack\t30\t20\t\t\t\x15 1/4  Birch\r"
 
 test "a job gets another's materials, and however I leave, no file outside its folder changes"
     with scenarios {
@@ -397,13 +320,10 @@ test "a repack that panics says so, and neither ends the program nor loses the w
   })
 }
 
-// A repack of one pinned door leaves nothing to show that it ran, but this key does.
-const delete_part = "d"
-
 test "Ctrl-C during a repack drops the keys that are waiting, and keeps the work" with scenarios {
   with_machine(() => {
     first = start_with_pin()
-    first.type_text("r".repeat(30) + delete_part + "\x03")
+    first.type_text("r".repeat(30) + delete_part + ctrl_c)
     expect first.wait_for_exit(10s) == 130
     expect screen(start("kitchen")).contains("◆A1")
   })
@@ -417,32 +337,16 @@ test "however many keys are waiting, only Ctrl-C drops them, and only after a re
     press(first, enter_a_job + "s", "Saved")
 
     // A paste fills the queue cheaply, and a Ctrl-C inside one isn't a key.
-    paste = "\x1b[200~\x03{"x".repeat(each(0, 70_000))}\x1b[201~"
+    paste = "\x1b[200~{ctrl_c}{"x".repeat(each(0, 70_000))}\x1b[201~"
     is_interrupted = each(true, false)
-    first.type_text("pr{paste}r{delete_part}{if is_interrupted { "\x03" } else { "sq" }}")
+    first.type_text("pr{paste}r{delete_part}{if is_interrupted { ctrl_c } else { "sq" }}")
     expect first.wait_for_exit(10s) == if is_interrupted { 130 } else { 0 }
     expect screen(start("kitchen")).contains(if is_interrupted { "◆A1" } else { "Press a to add" })
   })
 }
 
-const ctrl_c = "\x03"
 const add_side = "aSide\t30\t20\r"
-const add_shelf = "aShelf\t20\t10\r"
 const work_is_kept = "your unsaved work will be there when you open this job again"
-
-fn interrupt(planner: HostProcess, keys: Str) {
-  planner.type_text(keys + ctrl_c)
-  expect planner.wait_for_exit(2s) == 130
-}
-
-// The screen that the job opens with.
-fn reopened(folder: Str) -> Text {
-  planner = start(folder)
-  shown = screen(planner)
-  planner.signal(:kill)
-  expect planner.wait_for_exit(2s) is not none
-  shown
-}
 
 test "recovered work is still there after I undo it and leave" with scenarios {
   with_machine(() => {
@@ -527,7 +431,7 @@ fn Versions.leave(edit self, planner: HostProcess, leaving: Leaving) {
     :save_and_quit => @save()
     :quit_and_save => if is_changed { @save() }
     :quit_and_discard => if is_changed { @set_aside = none }
-    :ctrl_c | :hang_up => if is_changed { @set_aside = @history[@now] }
+    :ctrl_c | :term | :hang_up | :end_of_input => if is_changed { @set_aside = @history[@now] }
   }
 
   expect planner.stderr().contains(work_is_kept) == (@set_aside is not none)
@@ -556,8 +460,6 @@ fn replace_file(path: Str, contents: Str) {
   write_file("incoming", contents)
   rename("incoming", path)
 }
-
-fn job_file(folder: Str) -> Text { read_file("{folder}/job.json") else panic("it was saved") }
 
 fn another_job() -> Text {
   quit(start("other --metric"), "sq")
@@ -612,10 +514,10 @@ test "a job file that's rewritten with the same contents is still mine" with sce
 
 // Saves on a disk that fails after this many changes, and again if that failed.
 fn save_despite_failure(planner: HostProcess, after: Int) {
-  main_host().edit_disk(disk => { disk.failing_changes = [after] })
+  fail_disk_after(after)
   planner.type_text("s")
   _ = tasks.sleep(100ms)
-  main_host().edit_disk(disk => { disk.failing_changes = [] })
+  fail_disk_after(none)
   if screen(planner).contains("Not saved") { press(planner, "s", "Saved") }
 }
 
@@ -629,7 +531,6 @@ test "a save that fails partway, and is tried again, goes to the same folder" wi
 }
 
 type Intruder = other_job | my_backup | junk | empty_file | others_unsaved_work
-type DiskChanges = Int where 0 <= it <= 20
 
 type Happening = add_part | save | failing_save(after: DiskChanges) | rewrite | intrusion(Intruder)
 
@@ -682,12 +583,6 @@ test "whatever is put in my folder, and when, it's never changed, and only then 
 }
 
 const changes_are_lost = "your unsaved changes are lost"
-
-fn set_disk_full(is_full: Bool) {
-  main_host().edit_disk(disk => {
-    disk.free_bytes = if is_full { 0 } else { 1_000_000_000 }
-  })
-}
 
 fn start_with_unsaved_shelf() -> HostProcess {
   mine = start_saved_job()
@@ -744,7 +639,6 @@ table Occupation | keys: Str {
 }
 
 type Mishap = no_mishap | folder_deleted | job_replaced
-type Ending = ctrl_c | ctrl_c_in_repack | term | hang_up | end_of_input
 type DiskFault = full | fails_once(after: DiskChanges)
 
 test "however I'm interrupted, and whatever fails, my work is kept, or I'm told that it isn't" (
@@ -752,9 +646,16 @@ test "however I'm interrupted, and whatever fails, my work is kept, or I'm told 
   mishap: Mishap,
   is_saved: Bool,
   fault: DiskFault,
-  ending: Ending,
 ) with scenarios {
   set_time_limit(120s)
+  (leaving, is_repacking) = sim.one_of([
+    (Leaving.ctrl_c, false),
+    (Leaving.ctrl_c, true),
+    (Leaving.term, false),
+    (Leaving.hang_up, false),
+    (Leaving.end_of_input, false),
+  ])
+
   with_machine(() => {
     mine = start_with_pin()
     if is_saved and mishap is not :no_mishap { press(mine, "s", "Saved") }
@@ -764,26 +665,19 @@ test "however I'm interrupted, and whatever fails, my work is kept, or I'm told 
       :job_replaced => write_file("kitchen/job.json", "shopping list")
     }
 
-    if ending is not :ctrl_c_in_repack { mine.type_text(occupation.keys) }
+    if not is_repacking { mine.type_text(occupation.keys) }
     _ = tasks.sleep(100ms)
     match fault {
       :full => set_disk_full(true)
-      :fails_once(after) => main_host().edit_disk(disk => { disk.failing_changes = [after] })
+      :fails_once(after) => fail_disk_after(after)
     }
 
-    match ending {
-      :ctrl_c => mine.type_text(ctrl_c)
-      :ctrl_c_in_repack => mine.type_text("rr" + delete_part + ctrl_c)
-      :term => mine.signal(:term)
-      :hang_up => mine.signal(:hup)
-      :end_of_input => mine.close_input()
-    }
-
+    if is_repacking { mine.type_text("rr" + delete_part + ctrl_c) } else { leaving.begin(mine) }
     is_open = mine.wait_for_exit(10s) is none
     set_disk_full(false)
-    main_host().edit_disk(disk => { disk.failing_changes = [] })
+    fail_disk_after(none)
     if is_open {
-      expect ending is :ctrl_c | :ctrl_c_in_repack and screen(mine).contains("Not saved: ")
+      expect leaving is :ctrl_c and screen(mine).contains("Not saved: ")
 
       // That Ctrl-C is over, so it doesn't end the next repack.
       if not is_saved { press(mine, "r", "Attempt ") }
@@ -792,7 +686,7 @@ test "however I'm interrupted, and whatever fails, my work is kept, or I'm told 
 
     told = mine.stderr()
     if told.contains(changes_are_lost) {
-      expect ending is :term | :hang_up | :end_of_input and not told.contains(work_is_kept)
+      expect leaving is not :ctrl_c and not told.contains(work_is_kept)
     } else {
       folder = told.cut_text("is now in ").1?.cut('.').0 else "kitchen"
       expect told.contains(work_is_kept) and reopened(folder).contains("◆A1")
