@@ -72,6 +72,17 @@ pub fn start(arguments: Str) -> HostProcess {
   planner
 }
 
+// A window on a saved job with one door. Unless it's reopened, it's the window that saved it.
+pub fn start_saved_job(folder: Str = "kitchen", is_reopened: Bool = false) -> HostProcess {
+  first = start(folder)
+  press(first, enter_a_job + "s", "Saved")
+  if not is_reopened { return first }
+  quit(first, "q")
+  start(folder)
+}
+
+pub fn pin_door(planner: HostProcess) { press(planner, "p", "is pinned") }
+
 pub fn quit(planner: HostProcess, keys: Str) {
   planner.type_text(keys)
   expect planner.wait_for_exit(2s) == 0

@@ -3,8 +3,8 @@ import sim
 import server/scenarios { HostProcess, main_host, read_file, run_command, write_file }
 import ./machine {
   DiskChanges, Leaving, add_shelf, ctrl_c, delete, delete_part, enter_a_job, enter_two_materials,
-  fail_disk_after, file_names, files_in, interrupt, is_folder, job_file, press, quit, rename,
-  reopened, screen, set_disk_full, start, with_machine,
+  fail_disk_after, file_names, files_in, interrupt, is_folder, job_file, pin_door, press, quit,
+  rename, reopened, screen, set_disk_full, start, start_saved_job, with_machine,
 }
 
 // Only this file can name `main`.
@@ -42,10 +42,9 @@ test "quitting asks about unsaved changes" with scenarios {
 
 test "work that's interrupted is there next time, and the saved job is left alone" with scenarios {
   with_machine(() => {
-    first = start("kitchen")
-    press(first, enter_a_job + "s", "Saved")
+    first = start_saved_job()
     saved = read_file("kitchen/job.json")
-    press(first, "p", "is pinned")
+    pin_door(first)
     each(Leaving.ctrl_c, Leaving.hang_up).begin(first)
     expect first.wait_for_exit(10s) != 0 and read_file("kitchen/job.json") == saved
 
@@ -87,17 +86,10 @@ fn has_saved_pin(folder: Str) -> Bool {
     and list.contains("*A1")
 }
 
-// A saved job, with a pin that isn't saved.
-fn start_with_pin(arguments: Str = "kitchen") -> HostProcess {
-  planner = start(arguments)
-  press(planner, enter_a_job + "s", "Saved")
-  press(planner, "p", "is pinned")
-  planner
-}
-
 test "a save makes a folder that was moved again, and leaves the moved one alone" with scenarios {
   with_machine(() => {
-    first = start_with_pin()
+    first = start_saved_job()
+    pin_door(first)
     rename("kitchen", "old")
     moved = files_in("old")
     press(first, "s", "Made the folder kitchen again")
@@ -110,7 +102,8 @@ test "a save makes a folder that was moved again, and leaves the moved one alone
 
 test "work that's interrupted after its folder was deleted is there next time" with scenarios {
   with_machine(() => {
-    first = start_with_pin()
+    first = start_saved_job()
+    pin_door(first)
     delete("kitchen")
     each(Leaving.ctrl_c, Leaving.hang_up).leave(first)
 
@@ -122,14 +115,15 @@ test "work that's interrupted after its folder was deleted is there next time" w
 
 test "a save goes to a folder of its own if another job has taken the name" with scenarios {
   with_machine(() => {
-    first = start_with_pin(each("kitchen", "kitchen/"))
+    first = start_saved_job(each("kitchen", "kitchen/"))
+    pin_door(first)
     rename("kitchen", "old")
     second = start("kitchen --demo")
     press(second, "s", "Saved")
     if each(true, false) { quit(second, "q") }
     theirs = files_in("kitchen")
 
-    press(first, "s", "Another job has taken kitchen, so this one is now in kitchen-2.")
+    press(first, "s", taken)
     expect has_saved_pin("kitchen-2")
     press(first, "p", "is unpinned")
     press(first, "s", "Print kitchen-2/cut-list.txt")
@@ -160,7 +154,8 @@ test "whatever happens to its folder, and however I leave, my work is kept and n
   with_machine(() => {
     (is_deleted, was_pin_saved) = (each(true, false), each(true, false))
     (newcomer, leaving) = (each(Newcomer.all), each(Leaving.all))
-    mine = start_with_pin()
+    mine = start_saved_job()
+    pin_door(mine)
     if was_pin_saved { press(mine, "s", "Saved") }
     if is_deleted { delete("kitchen") } else { rename("kitchen", "kitchen-2") }
     newcomer.take_kitchen()
@@ -227,7 +222,8 @@ test "a job gets another's materials, and however I leave, no file outside its f
 test "a link in my job's folder doesn't lead a write out of it, or cost me my work" with scenarios {
   set_time_limit(120s)
   with_machine(() => {
-    mine = start_with_pin()
+    mine = start_saved_job()
+    pin_door(mine)
     quit(start("other --metric"), "sq")
     (link, target) = ("kitchen/{each(file_names)}", each("../other/job.json", "../other/missing"))
     delete(link)
@@ -310,7 +306,7 @@ test "a repack that panics says so, and neither ends the program nor loses the w
   sim.allow_panics(1)
   scenarios.run(main_with_faulty_repack, autostart: false, () => {
     planner = start("")
-    press(planner, "p", "is pinned")
+    pin_door(planner)
     press(planner, "r", "A bug stopped the last change")
     press(planner, "s", "Saved")
     expect read_file("kitchen/cut-list.txt") is some(list) and list.contains("*A1")
@@ -322,7 +318,8 @@ test "a repack that panics says so, and neither ends the program nor loses the w
 
 test "Ctrl-C during a repack drops the keys that are waiting, and keeps the work" with scenarios {
   with_machine(() => {
-    first = start_with_pin()
+    first = start_saved_job()
+    pin_door(first)
     first.type_text("r".repeat(30) + delete_part + ctrl_c)
     expect first.wait_for_exit(10s) == 130
     expect screen(start("kitchen")).contains("◆A1")
@@ -333,8 +330,7 @@ test "however many keys are waiting, only Ctrl-C drops them, and only after a re
     with scenarios {
   set_time_limit(120s)
   with_machine(() => {
-    first = start("kitchen")
-    press(first, enter_a_job + "s", "Saved")
+    first = start_saved_job()
 
     // A paste fills the queue cheaply, and a Ctrl-C inside one isn't a key.
     paste = "\x1b[200~{ctrl_c}{"x".repeat(each(0, 70_000))}\x1b[201~"
@@ -345,25 +341,24 @@ test "however many keys are waiting, only Ctrl-C drops them, and only after a re
   })
 }
 
-const add_side = "aSide\t30\t20\r"
 const work_is_kept = "your unsaved work will be there when you open this job again"
 
 test "recovered work is still there after I undo it and leave" with scenarios {
   with_machine(() => {
-    interrupt(start("mine"), add_side + each("s", "") + add_shelf)
-    second = start("mine")
+    interrupt(start("kitchen"), enter_a_job + each("s", "") + add_shelf)
+    second = start("kitchen")
     if each(true, false) { quit(second, "uq") } else { interrupt(second, "u") }
-    expect second.stderr().contains(work_is_kept) and reopened("mine").contains("Shelf")
+    expect second.stderr().contains(work_is_kept) and reopened("kitchen").contains("Shelf")
   })
 }
 
 test "recovered work is dropped when I save without it, or say not to save it" with scenarios {
   with_machine(() => {
-    interrupt(start("mine"), add_side + "s" + add_shelf)
-    second = start("mine")
+    interrupt(start("kitchen"), enter_a_job + "s" + add_shelf)
+    second = start("kitchen")
     quit(second, each("usq", "qn"))
-    shown = reopened("mine")
-    expect second.stderr() == "" and shown.contains("Side") and not shown.contains("Shelf")
+    shown = reopened("kitchen")
+    expect second.stderr() == "" and shown.contains("Door") and not shown.contains("Shelf")
   })
 }
 
@@ -384,7 +379,7 @@ fn Versions.open(edit self) -> HostProcess {
   @history = [@saved]
   if @set_aside is some(work) { @history.push_unique(work) }
   @now = @history.size - 1
-  planner = start("mine")
+  planner = start("kitchen")
   planner.type_text("2")
   @expect_shown(planner)
   planner
@@ -453,7 +448,7 @@ test "whatever I do, work that's set aside stays until I save, say no, or set ne
   })
 }
 
-const taken = "Another job has taken mine, so this one is now in mine-2."
+const taken = "Another job has taken kitchen, so this one is now in kitchen-2."
 
 // Puts a new file in place of the old, as a sync or a restore does.
 fn replace_file(path: Str, contents: Str) {
@@ -466,26 +461,21 @@ fn another_job() -> Text {
   job_file("other")
 }
 
-fn start_saved_job() -> HostProcess {
-  quit(start("mine"), add_side + "sq")
-  start("mine")
-}
-
 test "a job that's copied over mine is left alone, and mine goes to the next folder"
     with scenarios {
   with_machine(() => {
-    mine = start_saved_job()
-    write_file("mine/job.json", another_job())
-    theirs = files_in("mine")
+    mine = start_saved_job(is_reopened: true)
+    write_file("kitchen/job.json", another_job())
+    theirs = files_in("kitchen")
     match each(0..3) {
       0 => {
         press(mine, "s", taken)
         quit(mine, "q")
-        expect read_file("mine-2/job.json") is not none
+        expect read_file("kitchen-2/job.json") is not none
       }
       1 => {
         interrupt(mine, "")
-        expect mine.stderr().contains(taken) and read_file("mine-2/unsaved.json") is not none
+        expect mine.stderr().contains(taken) and read_file("kitchen-2/unsaved.json") is not none
       }
       else => {
         press(mine, "q", "Save before you quit?")
@@ -493,22 +483,22 @@ test "a job that's copied over mine is left alone, and mine goes to the next fol
       }
     }
 
-    expect files_in("mine") == theirs and reopened("mine-2").contains("Side")
+    expect files_in("kitchen") == theirs and reopened("kitchen-2").contains("Door")
   })
 }
 
 test "a job file that's rewritten with the same contents is still mine" with scenarios {
   with_machine(() => {
-    mine = start_saved_job()
-    replace_file("mine/job.json", job_file("mine"))
-    for name in ["Shelf", "Door"] {
+    mine = start_saved_job(is_reopened: true)
+    replace_file("kitchen/job.json", job_file("kitchen"))
+    for name in ["Shelf", "Rail"] {
       press(mine, "a{name}\t20\t10\r", name)
-      press(mine, "s", "Print mine/cut-list.txt")
-      expect job_file("mine").contains(name)
+      press(mine, "s", "Print kitchen/cut-list.txt")
+      expect job_file("kitchen").contains(name)
     }
 
     quit(mine, "q")
-    expect not is_folder("mine-2")
+    expect not is_folder("kitchen-2")
   })
 }
 
@@ -523,10 +513,10 @@ fn save_despite_failure(planner: HostProcess, after: Int) {
 
 test "a save that fails partway, and is tried again, goes to the same folder" with scenarios {
   with_machine(() => {
-    mine = start_saved_job()
+    mine = start_saved_job(is_reopened: true)
     press(mine, add_shelf, "Shelf")
     save_despite_failure(mine, each(0..16))
-    expect job_file("mine").contains("Shelf") and not is_folder("mine-2")
+    expect job_file("kitchen").contains("Shelf") and not is_folder("kitchen-2")
   })
 }
 
@@ -547,10 +537,10 @@ test "whatever is put in my folder, and when, it's never changed, and only then 
   set_time_limit(120s)
   with_machine(() => {
     other = another_job()
-    mine = start_saved_job()
-    backup = job_file("mine")
+    mine = start_saved_job(is_reopened: true)
+    backup = job_file("kitchen")
     press(mine, add_shelf + "s", "Saved")
-    var folder = "mine", theirs = Map<Text, List<Text?>>()
+    var folder = "kitchen", theirs = Map<Text, List<Text?>>()
     for happening in happenings {
       match happening {
         :add_part => press(mine, add_shelf, "unsaved")
@@ -584,15 +574,10 @@ test "whatever is put in my folder, and when, it's never changed, and only then 
 
 const changes_are_lost = "your unsaved changes are lost"
 
-fn start_with_unsaved_shelf() -> HostProcess {
-  mine = start_saved_job()
-  press(mine, add_shelf, "unsaved")
-  mine
-}
-
 test "Ctrl-C stays open with my work and its undo, until the work can be set aside" with scenarios {
   with_machine(() => {
-    mine = start_with_unsaved_shelf()
+    mine = start_saved_job(is_reopened: true)
+    press(mine, add_shelf, "unsaved")
     set_disk_full(true)
     for _ in 0..2 {
       press(mine, ctrl_c, "Not saved: ")
@@ -605,28 +590,30 @@ test "Ctrl-C stays open with my work and its undo, until the work can be set asi
 
     set_disk_full(false)
     interrupt(mine, "")
-    expect mine.stderr().contains(work_is_kept) and reopened("mine").contains("Shelf")
+    expect mine.stderr().contains(work_is_kept) and reopened("kitchen").contains("Shelf")
   })
 }
 
 test "after Ctrl-C on a full disk, I can still leave without saving" with scenarios {
   with_machine(() => {
-    mine = start_with_unsaved_shelf()
+    mine = start_saved_job(is_reopened: true)
+    press(mine, add_shelf, "unsaved")
     set_disk_full(true)
     quit(mine, ctrl_c + ctrl_c + "qn")
-    expect not reopened("mine").contains("Shelf")
+    expect not reopened("kitchen").contains("Shelf")
   })
 }
 
 test "a signal on a full disk ends the program, which says that my changes are lost"
     with scenarios {
   with_machine(() => {
-    mine = start_with_unsaved_shelf()
+    mine = start_saved_job(is_reopened: true)
+    press(mine, add_shelf, "unsaved")
     set_disk_full(true)
     mine.signal(:term)
     expect mine.wait_for_exit(10s) is not none and mine.stderr().contains(changes_are_lost)
-    shown = reopened("mine")
-    expect shown.contains("Side") and not shown.contains("Shelf")
+    shown = reopened("kitchen")
+    expect shown.contains("Door") and not shown.contains("Shelf")
   })
 }
 
@@ -657,7 +644,8 @@ test "however I'm interrupted, and whatever fails, my work is kept, or I'm told 
   ])
 
   with_machine(() => {
-    mine = start_with_pin()
+    mine = start_saved_job()
+    pin_door(mine)
     if is_saved and mishap is not :no_mishap { press(mine, "s", "Saved") }
     match mishap {
       :no_mishap => {}
