@@ -1,6 +1,6 @@
 import ./helpers { birch, maple, sample_twice }
 import ./sample
-import ./tester { Tester, down, start, up }
+import ./tester { Tester, down, start, start_with_sheets, up, words_of }
 
 test "attempts are compared, and an earlier one is taken up again" {
   var tester = start(sample.cabinets())
@@ -13,6 +13,15 @@ test "attempts are compared, and an earlier one is taken up again" {
   expect tester.press("d").contains("in use") and tester.app.attempts().size == 2
   _ = tester.press(down + "d")
   expect tester.app.attempts().size == 1
+}
+
+test "an attempt has its figures, and is drawn from its first sheet whichever panel is selected" {
+  var tester = start_with_sheets(3)
+  screen = tester.press("aTop\t90\t40\t3\r[z3")
+  expect screen.contains("sheet 1 of 3")
+  expect words_of(screen).contains("▶★1 3 0 0% 96 × 7 7/8")
+  expect screen.contains("Attempt 1: 3 sheets, 6 offcuts, 0% waste, 6 cuts, 0 pins")
+  expect tester.press("]").contains("sheet 2 of 3")
 }
 
 test "a job that's opened again gets new attempts, and not the ones that it already has" {

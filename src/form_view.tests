@@ -1,6 +1,5 @@
 import ./helpers { birch, job_of, maple, sides_and_back }
-import ./job { default_settings }
-import ./tester { clear, down, escape, right, start, three_doors, to_material, up }
+import ./tester { clear, down, escape, right, start, start_empty, three_doors, to_material, up }
 
 test "a job is typed in from nothing" {
   var tester = start(job_of([], []))
@@ -31,7 +30,7 @@ test "the options change the unit" {
 }
 
 test "materials are typed in, and the job's own spelling wins" {
-  var tester = start(Job { settings: default_settings(:inches) })
+  var tester = start_empty()
   _ = tester.press("2aPly\t96\t48\t2\t\t{maple}\raPly\t96\t48\t2\t\t{clear}{birch}\r")
   _ = tester.press("1aSide\t30\t20\t2\t\t{maple}\raBack\t30\t20\t\t\t{clear} 1/4  Birch\r")
   expect tester.app.plan().job == sides_and_back()

@@ -102,6 +102,20 @@ test "work that's interrupted after its folder was deleted is there next time" w
   })
 }
 
+test "a job's missing folders are made, and if just its job.json is deleted, it's saved there again"
+    with scenarios {
+  with_machine(() => {
+    hall = "shop/2027/hall"
+    mine = start(hall)
+    press(mine, "aSide\t30\t20\rs", "Saved")
+    delete("{hall}/job.json")
+    press(mine, "q", "Save before you quit?")
+    quit(mine, "y")
+    expect job_file(hall).contains("Side") and read_file("{hall}/cut-list.txt") is not none
+    expect not is_folder("{hall}-2")
+  })
+}
+
 test "a save goes to a folder of its own if another job has taken the name" with scenarios {
   with_machine(() => {
     first = start_saved_job(each("kitchen", "kitchen/"))

@@ -174,6 +174,18 @@ test "Ctrl-C stays open with my work and its undo, until the work can be set asi
   })
 }
 
+test "a Ctrl-C that can't keep the work puts back the panel that I'm carrying" with scenarios {
+  with_machine(() => {
+    mine = start("kitchen")
+    press(mine, "2a\t96\t48\r1a\t30\t20\r2", "Plywood (sheet): this job uses 1 of 1.")
+    press(mine, "1mL", "Moving A1: Plywood #1, 66 from the left")
+    set_disk_full(true)
+    press(mine, ctrl_c, "Not saved")
+    expect mine.wait_for_exit(1s) is none and not screen(mine).contains("Moving")
+    press(mine, "1", "A1 Part: Plywood #1, 0 from the left, 0 from the top")
+  })
+}
+
 test "after Ctrl-C on a full disk, I can still leave without saving" with scenarios {
   with_machine(() => {
     mine = start_saved_job(is_reopened: true)

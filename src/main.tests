@@ -3,7 +3,8 @@
 import sim
 import server/scenarios { read_file, run_command, write_file }
 import ./machine {
-  enter_a_job, enter_two_materials, files_in, pin_door, press, quit, screen, start, with_machine,
+  enter_a_job, enter_two_materials, files_in, is_folder, pin_door, press, quit, screen, start,
+  with_machine,
 }
 
 // Only this file can name `main`.
@@ -34,6 +35,22 @@ test "a job is saved with its cut list, and the next one starts with its offcut"
     press(next, "2", "Oak offcut     35 7/8 × 48       1    1")
     expect screen(next).contains("96 × 48           1    1") and screen(next).count("Oak") == 3
     quit(next, "q")
+  })
+}
+
+test "with no folder named, the job is plywood-job, which is kept only if it's saved"
+    with scenarios {
+  with_machine(() => {
+    quit(start(""), "q")
+    expect not is_folder("plywood-job")
+
+    again = start("")
+    press(
+      again,
+      "aSide\t30\t20\rs",
+      "Saved, with 0 offcuts added to stock. Print plywood-job/cut-list.txt",
+    )
+    quit(again, "q")
   })
 }
 

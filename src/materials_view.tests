@@ -1,11 +1,12 @@
 // The table of materials, renaming them, and where the other views show them.
 import ./any_plan { MixedPlan, Wood }
 import ./helpers { birch, job_of, maple, part, part_in, sides_and_back, stock, stock_in }
-import ./job { Stock, default_settings }
+import ./job { Stock }
 import ./sample
 import ./storage { Work }
 import ./tester {
-  Name, RoomyColumns, RoomyRows, Tester, clear, down, start, to_spot, unplaced_list, up, words_of,
+  Name, RoomyColumns, RoomyRows, Tester, clear, down, start, start_empty, to_spot, unplaced_list,
+  up, words_of,
 }
 
 // The rows of the table of materials, with single spaces between their cells.
@@ -15,7 +16,7 @@ fn material_rows(screen: Str) -> List<Text> {
 }
 
 test "5 lists the materials, and what to buy follows the stock" {
-  var tester = start(Job { settings: default_settings(:inches) }, each((80, 24), (120, 40)))
+  var tester = start_empty(size: each((80, 24), (120, 40)))
   _ = tester.press("2aPly\t96\t48\t\t\t{maple}\raPly\t96\t48\t\t\t{clear}{birch}\r{up}")
   _ = tester.press("1aSide\t34 1/2\t23 1/4\t10\t\t{down}\raBack\t34 1/2\t29 1/4\t3\t\t{down}\r")
   birch_row = "1/4 birch 3 1 1 0 1 sheet, 96 × 48"

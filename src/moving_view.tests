@@ -2,8 +2,11 @@ import ./cut_list
 import ./helpers { job_of, part, placed, stock }
 import ./job { Stock }
 import ./tester {
-  Name, RoomyColumns, RoomyRows, down, escape, left, right, start, three_doors, words_of,
+  Name, RoomyColumns, RoomyRows, down, escape, left, right, start, start_empty, start_with_sheets,
+  three_doors, words_of,
 }
+
+const shift_down = "\x1b[1;2B"
 
 type NameLength = Int where 1 <= it <= 100
 
@@ -16,6 +19,33 @@ test "a panel is moved, put down and pinned, and that's one step to undo" {
   expect tester.selected_placement() == placed(0, 1, 66, 28, is_pinned: true)
   _ = tester.press("u")
   expect tester.app.plan() == first
+}
+
+test "an arrow's step goes from 1/16 in to 6 in, and Shift slides the panel to the edge" {
+  var tester = start_with_sheets(1)
+  _ = tester.press("aSide\t30\t20\r\r")
+  for (keys, place) in [
+    (right, "1 from the left, 0"),
+    ("+" + right, "6 from the left, 0"),
+    ("=" + right, "12 from the left, 0"),
+    ("-----" + right, "12 1/16 from the left, 0"),
+    ("=" + right, "12 1/4 from the left, 0"),
+    (shift_down, "12 1/4 from the left, 28"),
+  ] {
+    expect tester.press(keys).contains("Moving A1: Ply #1, {place} from the top")
+  }
+
+  expect tester.press("m").contains("A1 Side: Ply #1, 12 1/4 from the left, 28 from the top")
+}
+
+test "in a metric job, an arrow's step goes from 1 mm to 150 mm" {
+  var tester = start_empty(:millimeters)
+  _ = tester.press("2aPly\t2440\t1220\r1aSide\t600\t400\rm")
+  for (keys, x) in [(right, 25), ("+" + right, 150), ("--" + right, 155), ("-" + right, 156)] {
+    expect tester.press(keys).contains("Moving A1: Ply #1, {x} from the left")
+  }
+
+  expect tester.press("").contains("←↓↑→ 1mm ")
 }
 
 test "a pin that's turned or moved by hand stays pinned, until p releases it where it lies" {

@@ -6,6 +6,7 @@ import ./fill
 import ./helpers { job_of, part, stock }
 import ./job { Job, default_settings }
 import ./layout { Placement }
+import ./length { Unit }
 import ./storage { Work }
 import ./view
 
@@ -33,9 +34,14 @@ pub fn start(job: Job, size: (Int, Int) = (80, 24)) -> Tester {
   Tester.new(Work { plan: fill.complete(job, []) }, size)
 }
 
+// A job with the default options, and nothing in it.
+pub fn start_empty(unit: Unit = :inches, size: (Int, Int) = (80, 24)) -> Tester {
+  start(Job { settings: default_settings(unit) }, size)
+}
+
 // A new job in inches, with this many 96 × 48 sheets and no parts.
 pub fn start_with_sheets(count: Int, size: (Int, Int) = (80, 24)) -> Tester {
-  var tester = start(Job { settings: default_settings(:inches) }, size)
+  var tester = start_empty(size: size)
   _ = tester.press("2aPly\t96\t48\t{count}\r1")
   tester
 }

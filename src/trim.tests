@@ -9,13 +9,14 @@ import ./helpers {
   wood_of,
 }
 import ./home { Home }
-import ./job { Job, default_settings }
+import ./job { Job }
 import ./layout { Placement, Sheet }
 import ./length { Unit, inch, millimeter }
 import ./plan { Plan }
 import ./storage { Work }
 import ./tester {
-  Tester, clear, down, left, listed_reasons, right, start, start_with_sheets, unplaced_list, up,
+  Tester, clear, down, left, listed_reasons, right, start, start_empty, start_with_sheets,
+  unplaced_list, up,
 }
 
 with Fs, Disk, FileInfo, FileControl = FakeDisk.new(), Home = home.Place.new("job")
@@ -100,7 +101,7 @@ test "a part that the trim keeps off says so, and nothing is bought for it" {
 }
 
 test "a metric job's trim is typed and printed in millimeters" {
-  var tester = start(Job { settings: default_settings(:millimeters) })
+  var tester = start_empty(:millimeters)
   _ = tester.press(set_trim("10") + "2aPly\t2440\t1220\r1aTop\t2420\t1200\r")
   expect tester.app.plan().job.settings.trim == 10 * millimeter and tester.spots() == ["10, 10"]
   expect cut_list.write(tester.app.plan()).contains("\nWhole sheets lose 10 at each edge.\n")

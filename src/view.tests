@@ -1,12 +1,12 @@
-// What has to hold whatever is typed. Each part of the view has its own tests beside it, and
-// tester.tests has their helpers.
+// The view as a whole, and what has to hold whatever is typed. Each part of it has its own tests
+// beside it, and tester.tests has their helpers.
 import system { FakeDisk }
 import ./any_plan { AnyPlan }
 import ./helpers { AnyPart, AnyStock, any_job }
 import ./home { Home }
 import ./reasons
 import ./storage { Work }
-import ./tester { Tester, escape, right, start, up }
+import ./tester { Tester, escape, right, start, start_empty, up }
 
 with Fs, Disk, FileInfo, FileControl = FakeDisk.new(), Home = home.Place.new("job")
 
@@ -94,6 +94,15 @@ fn single_keys(keys: Str) -> List<Text> {
   }
 
   singles
+}
+
+test "an empty job has nothing to pack, redo, cut or draw" {
+  var tester = start_empty()
+  expect tester.press("r").contains("There are no parts to pack.")
+  expect tester.press("U").contains("There's nothing to redo.")
+  cuts = tester.press("4")
+  expect cuts.contains("There's nothing to cut yet.")
+    and cuts.contains("Nothing is on a sheet yet.")
 }
 
 test "whatever is typed, repacking keeps the pins, nothing goes missing and undo goes all the way back" (
