@@ -8,7 +8,9 @@ import sys
 import tempfile
 
 sys.path.insert(0, os.path.join(os.path.dirname(os.path.abspath(__file__)), "..", "test"))
-from planner import MATERIALS, RIGHT, buy_and_check, check_pins_survive, random_parts, work_through, write_job
+from planner import (
+    MATERIALS, RIGHT, buy_and_check, check_pins_survive, close_terminal, random_parts, work_through, write_job,
+)
 
 with tempfile.TemporaryDirectory() as folder:
     os.chdir(folder)
@@ -26,4 +28,4 @@ with tempfile.TemporaryDirectory() as folder:
 
     # With so many scattered pins, the terminal closes early in a single repack of half a minute.
     write_job("interrupted", [((2, 2), 1000, "either")], sheet_count=2)
-    check_pins_survive(["interrupted"], "r" + (RIGHT * 7 + "p") * 100, "r", ending=None)
+    check_pins_survive(["interrupted"], "r" + (RIGHT * 7 + "p") * 100, "r", close_terminal)

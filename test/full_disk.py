@@ -5,7 +5,7 @@ import resource
 import signal
 import subprocess
 
-from planner import CTRL_C, read_screen, start, wait_for
+from planner import CTRL_C, press_ctrl_c, signal_with, start, wait_for
 
 
 def allow_writes(program, is_allowed):
@@ -13,8 +13,8 @@ def allow_writes(program, is_allowed):
     resource.prlimit(program.pid, resource.RLIMIT_FSIZE, (most if is_allowed else 0, most))
 
 
-for ending in [CTRL_C, signal.SIGTERM]:
-    folder = "freed" if ending == CTRL_C else "ended"
+def end_on_full_disk(folder, interrupt):
+    """Ctrl-C has to leave the work open, and then this ends it. Returns the exit code, and what was said."""
     keyboard, program = start([folder], stderr=subprocess.PIPE)
     try:
         wait_for(keyboard, "Attempts")
@@ -25,20 +25,23 @@ for ending in [CTRL_C, signal.SIGTERM]:
         wait_for(keyboard, "Undone.")
         os.write(keyboard, b"U")
         wait_for(keyboard, "Shelf")
-        if ending == CTRL_C:
-            allow_writes(program, True)
-            os.write(keyboard, CTRL_C)
-        else:
-            program.send_signal(ending)
-        while read_screen(keyboard):
-            pass
+        interrupt(keyboard, program)
         told = program.communicate(timeout=120)[1].decode()
     finally:
         program.kill()
 
-    if ending == CTRL_C:
-        with open(f"{folder}/unsaved.json") as file:
-            assert program.returncode == 130 and "will be there" in told and "Shelf" in file.read()
-    else:
-        assert program.returncode == -ending and "your unsaved changes are lost" in told, told
-        assert sorted(os.listdir(folder)) == ["cut-list.txt", "job.json"]
+    return program.returncode, told
+
+
+def make_room_and_press_ctrl_c(keyboard, program):
+    allow_writes(program, True)
+    press_ctrl_c(keyboard, program)
+
+
+code, told = end_on_full_disk("freed", make_room_and_press_ctrl_c)
+with open("freed/unsaved.json") as file:
+    assert code == 130 and "will be there" in told and "Shelf" in file.read()
+
+code, told = end_on_full_disk("ended", signal_with(signal.SIGTERM))
+assert code == -signal.SIGTERM and "your unsaved changes are lost" in told, told
+assert sorted(os.listdir("ended")) == ["cut-list.txt", "job.json"]

@@ -37,23 +37,61 @@ def start(arguments, stderr=None):
     return keyboard, program
 
 
+def read_screen(keyboard):
+    """Returns what has been drawn, which is nothing once the program has closed the terminal."""
+    assert select.select([keyboard], [], [], 120)[0], "the program has stalled"
+    try:
+        return os.read(keyboard, 65536)
+    except OSError:
+        return b""  # On Linux, this is how a read says that the program has closed the terminal.
+
+
+def wait_for(keyboard, text):
+    screen = b""
+    while text.encode() not in screen:
+        drawn = read_screen(keyboard)
+        assert drawn, screen[-2000:]
+        screen += drawn
+
+
+def read_to_end(keyboard):
+    screen = b""
+    while drawn := read_screen(keyboard):
+        screen += drawn
+    return screen
+
+
 def run(arguments, keys):
     """Runs the program until the keys quit it."""
     started = time.monotonic()
     keyboard, program = start(arguments)
-    screen = b""
     try:
-        while select.select([keyboard], [], [], 120)[0]:
-            screen += os.read(keyboard, 65536)
-            if keys and b"Attempts" in screen:
-                os.write(keyboard, keys.encode())
-                keys = ""
+        wait_for(keyboard, "Attempts")
+        os.write(keyboard, keys.encode())
+        screen = read_to_end(keyboard)
+        assert program.wait() == 0, screen[-2000:]
+    finally:
         program.kill()
-    except OSError:
-        pass  # On Linux, this is how a read says that the program has closed the terminal.
 
-    assert program.wait() == 0, screen[-2000:]
     print(f"{arguments[0]}: {time.monotonic() - started:.1f} s")
+
+
+# The ways to interrupt the program. Each is called with what `start` returned.
+def press_ctrl_c(keyboard, _program):
+    os.write(keyboard, CTRL_C)
+    read_to_end(keyboard)
+
+
+def close_terminal(keyboard, program):
+    os.close(keyboard)
+    program.send_signal(signal.SIGHUP)
+
+
+def signal_with(number):
+    def interrupt(keyboard, program):
+        program.send_signal(number)
+        read_to_end(keyboard)
+    return interrupt
 
 
 def letter(index):
@@ -202,28 +240,8 @@ def buy_and_check(folder):
     assert len(saved["layout"]) == sum(counts)
 
 
-def read_screen(keyboard):
-    """Returns what has been drawn, which is nothing once the program has closed the terminal."""
-    assert select.select([keyboard], [], [], 120)[0], "the program has stalled"
-    try:
-        return os.read(keyboard, 65536)
-    except OSError:
-        return b""
-
-
-def wait_for(keyboard, text):
-    screen = b""
-    while text.encode() not in screen:
-        drawn = read_screen(keyboard)
-        assert drawn, screen[-2000:]
-        screen += drawn
-
-
-def check_pins_survive(arguments, pin_keys, slow_keys, ending):
-    """Pins panels, types the slow keys, and ends the program before it's through with them.
-
-    `ending` is a signal, CTRL_C, or None to close the terminal.
-    """
+def check_pins_survive(arguments, pin_keys, slow_keys, interrupt):
+    """Pins panels, types the slow keys, and interrupts the program before it's through with them."""
     keyboard, program = start(arguments)
     try:
         wait_for(keyboard, "Attempts")
@@ -231,14 +249,7 @@ def check_pins_survive(arguments, pin_keys, slow_keys, ending):
         wait_for(keyboard, "closes")
         os.write(keyboard, f"?{slow_keys}".encode())
         time.sleep(0.1)
-        if ending is None:
-            os.close(keyboard)
-        if ending == CTRL_C:
-            os.write(keyboard, CTRL_C)
-        else:
-            program.send_signal(ending or signal.SIGHUP)
-        while ending and read_screen(keyboard):
-            pass
+        interrupt(keyboard, program)
         program.wait(120)
     finally:
         program.kill()
