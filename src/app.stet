@@ -15,7 +15,7 @@ import ./reasons { Shortfall, shortfalls }
 import ./repack { best_of_each_material, repack }
 import ./shopping { Purchase }
 import ./steps { all_steps }
-import ./storage { Work }
+import ./storage { File, Work }
 import ./summary
 
 // A plan, with the facts about it that are too slow to work out for every frame.

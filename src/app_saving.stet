@@ -40,7 +40,8 @@ pub fn App.save(edit self) -> Bool {
 
   @saved = @history.current
   offcuts = @plan().all_offcuts().size.with_noun("offcut", "offcuts")
-  saved = "Saved, with {offcuts} added to stock. Print {Home.path().display()}/cut-list.txt"
+  cut_list = "{Home.path().display()}/{File.cut_list.file_name()}"
+  saved = "Saved, with {offcuts} added to stock. Print {cut_list}"
   @say(if news is some(moved) { "{moved} {saved}" } else { saved })
   true
 }

@@ -292,6 +292,15 @@ test "a job gets another's materials, and however I leave, no file outside its f
   })
 }
 
+test "a job whose job.json is a link to another folder still opens" with scenarios {
+  with_machine(() => {
+    quit(start_saved_job("other"), "q")
+    expect run_command("kitchen", program: "mkdir").exit_code == 0
+    expect run_command("../other/job.json kitchen/job.json", program: "ln").exit_code == 0
+    expect reopened("kitchen").contains("Door")
+  })
+}
+
 test "a link in my job's folder doesn't lead a write out of it, or cost me my work" with scenarios {
   set_time_limit(120s)
   with_machine(() => {

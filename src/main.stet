@@ -16,7 +16,7 @@ import ./job { Job, default_settings }
 import ./keyboard { Keyboard, Typed }
 import ./repack
 import ./sample
-import ./storage { Unreadable, Work }
+import ./storage { File, Unreadable, Work }
 import ./view
 
 // Lays out cabinet parts on sheet stock. JOB is the folder that the job is saved in, which is
@@ -152,8 +152,8 @@ fn plan(options: Options) -> ui.Ending {
 // A write on the way out leaves no time to read a message on the screen.
 fn say_where_work_is(opened_as: Path) {
   folder = Home.path()
-  is_set_aside = storage.has_unsaved(folder)
-  if not is_set_aside and not io.exists("{folder}/job.json") { return }
+  is_set_aside = File.unsaved.exists(folder)
+  if not is_set_aside and not File.job.exists(folder) { return }
   if Home.take_news() is some(moved) {
     io.print_error("plywood: {moved}")
   } else if folder.display() != opened_as.display() {

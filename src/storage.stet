@@ -1,8 +1,4 @@
-// A job's folder, which holds:
-//
-//     job.json       the job, its layouts and the stock that's left after it
-//     cut-list.txt   the cut list for that job.json
-//     unsaved.json   only after an interruption: the work that hadn't been saved
+// Reads and writes the files in a job's folder.
 import io
 import json { Json }
 import ./cut_list
@@ -11,6 +7,11 @@ import ./job { Job, Stock }
 import ./known { Known }
 import ./layout { Sheet }
 import ./plan { Flaw, Plan }
+
+pub type File =
+  | job       // the job, its layouts and the stock that's left after it
+  | cut_list  // the cut list for that job
+  | unsaved   // only after an interruption: the work that hadn't been saved
 
 // A plan, and other attempts at the same job.
 pub data Work { plan: Plan, attempts: List<Plan> = [] }
@@ -30,6 +31,20 @@ data CheckedJob { work: Work, stock_left: List<Stock> }
 
 pub data Unreadable { message: Text }
 
+// These have to be literals. A path whose name is data can't be read through a link that leaves the
+// folder.
+pub fn File.path(self, folder: Path) -> Path {
+  match self {
+    :job => "{folder}/job.json"
+    :cut_list => "{folder}/cut-list.txt"
+    :unsaved => "{folder}/unsaved.json"
+  }
+}
+
+pub fn File.file_name(self) -> Text { "{@path(".").name() else panic("each path ends in a name")}" }
+
+pub fn File.exists(self, folder: Path) -> Bool { io.exists(@path(folder)) }
+
 // Whenever this stops, the folder has the old job or the new, and no cut list but that job's. A cut
 // list for another layout could ruin a sheet, so the old one goes first.
 pub fn save(folder: Path, work: Work) {
@@ -43,27 +58,27 @@ pub fn save(folder: Path, work: Work) {
   if is_taken(folder) { fail io.error(folder, :changed) }
 
   // Unsaved work is what's shown when the job is opened, so it must never be older than the job.
-  if has_unsaved(folder) { write(folder, "unsaved.json", job_text) }
-  io.remove("{folder}/cut-list.txt")
-  write(folder, "job.json", job_text)
-  write(folder, "cut-list.txt", list_text)
+  if File.unsaved.exists(folder) { write(folder, :unsaved, job_text) }
+  io.remove(File.cut_list.path(folder))
+  write(folder, :job, job_text)
+  write(folder, :cut_list, list_text)
   drop_unsaved(folder)
 }
-
-pub fn has_unsaved(folder: Path) -> Bool { io.exists("{folder}/unsaved.json") }
 
 pub fn keep_unsaved(folder: Path, work: Work) {
   claim before write(_, _, _) { is_taken(folder) returned false }
 
   text = encode(work)
   if is_taken(folder) { fail io.error(folder, :changed) }
-  write(folder, "unsaved.json", text)
+  write(folder, :unsaved, text)
 }
 
-pub fn drop_unsaved(folder: Path) { io.remove("{folder}/unsaved.json") }
+pub fn drop_unsaved(folder: Path) { io.remove(File.unsaved.path(folder)) }
 
 // A link could lead out of the folder, so it's the link that's replaced, and not its target.
-fn write(folder: Path, name: Str, text: Str) {
+fn write(folder: Path, file: File, text: Str) {
+  // With the name as data, no write can follow a link out, even one that's in the draft's place.
+  name = file.file_name()
   path: Path = "{folder}/{name}"
   Known.note_attempt(path.display(), text)
   if io.stat_no_follow(path)?.kind == :link {
@@ -80,11 +95,11 @@ fn write(folder: Path, name: Str, text: Str) {
 // Whether the folder has a job that this window didn't read or write, saved or set aside. Replacing
 // a link that's named unsaved.json loses no work, so only a file counts there.
 pub fn is_taken(folder: Path) -> Bool {
-  unsaved: Path = "{folder}/unsaved.json"
+  unsaved = File.unsaved.path(folder)
   is_job_replaced(folder) or (io.stat_no_follow(unsaved)?.kind == :file and is_unknown(unsaved))
 }
 
-pub fn is_job_replaced(folder: Path) -> Bool { is_unknown("{folder}/job.json") }
+pub fn is_job_replaced(folder: Path) -> Bool { is_unknown(File.job.path(folder)) }
 
 // Whether there's anything there but what this window last read or wrote.
 fn is_unknown(path: Path) -> Bool {
@@ -96,16 +111,16 @@ fn is_unknown(path: Path) -> Bool {
 
 // Whether a job is saved or set aside there.
 pub fn has_job(folder: io.Folder) -> Bool {
-  folder.exists("job.json") or folder.exists("unsaved.json")
+  folder.exists(File.job.file_name()) or folder.exists(File.unsaved.file_name())
 }
 
-pub fn load(folder: Path) -> Work? { read_job("{folder}/job.json")?.work }
-pub fn load_unsaved(folder: Path) -> Work? { read_job("{folder}/unsaved.json")?.work }
+pub fn load(folder: Path) -> Work? { read_job(File.job.path(folder))?.work }
+pub fn load_unsaved(folder: Path) -> Work? { read_job(File.unsaved.path(folder))?.work }
 
 // A job with no parts yet, which has the settings of the one in `folder` and the stock that it
 // left.
 pub fn job_after(folder: Path) -> Job? {
-  saved = try read_job("{folder}/job.json")
+  saved = try read_job(File.job.path(folder))
   Job { settings: saved.work.plan.job.settings, stock: saved.stock_left }.respelled()
 }
 
