@@ -50,12 +50,12 @@ pub fn App.save(edit self) -> Bool {
 fn write_to_folder(work: Work) -> Text? {
   home.secure()
   storage.save(Home.path(), work)
-  Home.note_job()
+  Home.note_saved()
   Home.take_news()
 }
 
 // Whether ending the program now would lose work.
-pub fn App.needs_saving(self) -> Bool { @has_unsaved_changes() or home.has_lost_job() }
+pub fn App.needs_saving(self) -> Bool { @has_unsaved_changes() or home.is_job_lost() }
 
 pub fn App.ask_before_quitting(edit self) { @mode = :quitting }
 pub fn App.discard(edit self) { @parting = :discarded }

@@ -141,7 +141,7 @@ fn plan(options: Options) -> ui.Ending {
     }
   }
 
-  if home.holds() {
+  if home.is_mine() {
     if app.parting == :discarded { storage.drop_unsaved(Home.path()) }
     say_where_work_is(folder)
   }

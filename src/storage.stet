@@ -1,4 +1,5 @@
-// Reads and writes the files in a job's folder.
+// Reads and writes the files in a job's folder. Whatever is loaded or written is noted in `Known`,
+// which makes it this window's own to replace.
 import io
 import json { Json }
 import ./cut_list
@@ -92,35 +93,30 @@ fn write(folder: Path, file: File, text: Str) {
   Known.note(path.display(), text)
 }
 
-// Whether the folder has a job that this window didn't read or write, saved or set aside. Replacing
-// a link that's named unsaved.json loses no work, so only a file counts there.
+// Whether the folder has someone else's job, saved or set aside.
 pub fn is_taken(folder: Path) -> Bool {
-  unsaved = File.unsaved.path(folder)
-  is_job_replaced(folder) or (io.stat_no_follow(unsaved)?.kind == :file and is_unknown(unsaved))
+  File.job.is_foreign(folder) or File.unsaved.is_foreign(folder)
 }
 
-pub fn is_job_replaced(folder: Path) -> Bool { is_unknown(File.job.path(folder)) }
-
 // Whether there's anything there but what this window last read or wrote.
-fn is_unknown(path: Path) -> Bool {
+pub fn File.is_foreign(self, folder: Path) -> Bool {
+  path = @path(folder)
+
+  // Replacing a link that's in place of unsaved work loses nothing, so only a file counts there.
+  if self is :unsaved and io.stat_no_follow(path)?.kind != :file { return false }
   found = io.stat(path) else return false
   if found.kind != :file { return true }
   bytes = io.read(path) catch io.Error { reason: :denied, .. } { return true }
   not Known.has(path.display(), bytes)
 }
 
-// Whether a job is saved or set aside there.
-pub fn has_job(folder: io.Folder) -> Bool {
-  folder.exists(File.job.file_name()) or folder.exists(File.unsaved.file_name())
-}
-
-pub fn load(folder: Path) -> Work? { read_job(File.job.path(folder))?.work }
-pub fn load_unsaved(folder: Path) -> Work? { read_job(File.unsaved.path(folder))?.work }
+pub fn load(folder: Path) -> Work? { read_and_note(File.job.path(folder))?.work }
+pub fn load_unsaved(folder: Path) -> Work? { read_and_note(File.unsaved.path(folder))?.work }
 
 // A job with no parts yet, which has the settings of the one in `folder` and the stock that it
 // left.
 pub fn job_after(folder: Path) -> Job? {
-  saved = try read_job(File.job.path(folder))
+  saved = try read_and_note(File.job.path(folder))
   Job { settings: saved.work.plan.job.settings, stock: saved.stock_left }.respelled()
 }
 
@@ -133,10 +129,14 @@ pub fn encode(work: Work) -> Text {
   }))
 }
 
-// The file may have been edited, so each of its layouts is checked like any other.
-fn read_job(path: Path) -> CheckedJob? {
+fn read_and_note(path: Path) -> CheckedJob? {
   bytes = io.read(path) catch io.Error { reason: :missing, .. } { return none }
   Known.note(path.display(), bytes)
+  decode(path, bytes)
+}
+
+// The file may have been edited, so each of its layouts is checked like any other.
+fn decode(path: Path, bytes: [u8]) -> CheckedJob {
   saved = json.decode_saved<SavedJob>(bytes) catch e {
     fail Unreadable { message: "{path.display()} isn't a saved job: {e}" }
   }
