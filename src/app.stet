@@ -34,8 +34,13 @@ pub data Notice { text: Text, is_warning: Bool = false }
 pub type Mode = browsing | moving(Move) | editing(Editing) | helping | quitting
 pub type Tab = parts | stock | attempts | cuts | materials
 
-// What became of any unsaved work, when the user left by `n` or by Ctrl-C.
-pub type Parting = discarded | set_aside
+// How the program ends. 130 is how a shell reports Ctrl-C.
+pub table Ending | exit_code: u8 {
+  quit           | 0    // with nothing left to save
+  discarded      | 0    // by answering n, which throws away the unsaved work
+  set_aside      | 130  // by Ctrl-C, once any unsaved work has been kept
+  cut_off        | 130  // by a signal or a closed terminal, which the view never hears of
+}
 
 pub type App {
   history: History<Version>,
@@ -55,7 +60,7 @@ pub type App {
   pub readonly tab: Tab = :parts,
   pub notice: Notice? = none,
   pub is_zoomed: Bool = false,
-  pub readonly parting: Parting? = none,
+  pub ending: Ending = :cut_off,  // until the user chooses another
 }
   // No other action moves a pin, releases one or adds one. The first five say which pins they may
   // change, and the rest bring back a whole layout.

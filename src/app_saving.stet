@@ -58,7 +58,6 @@ fn write_to_folder(work: Work) -> Text? {
 pub fn App.needs_saving(self) -> Bool { @has_unsaved_changes() or home.is_job_lost() }
 
 pub fn App.ask_before_quitting(edit self) { @mode = :quitting }
-pub fn App.discard(edit self) { @parting = :discarded }
 
 // Keeps any unsaved work for the next time that the job is opened.
 pub fn App.keep_unsaved(self) {
@@ -81,6 +80,5 @@ pub fn App.interrupt(edit self) -> Bool {
     return false
   }
 
-  @parting = :set_aside
   true
 }

@@ -9,7 +9,7 @@ import tasks
 import terminal
 import extra/term_ui as ui
 import extra/tui
-import ./app { App }
+import ./app { App, Ending }
 import ./fill
 import ./home { Home }
 import ./job { Job, default_settings }
@@ -80,11 +80,12 @@ fn open(folder: Path, options: Options) -> App {
   app
 }
 
-fn run_view(edit app: App, screen: terminal.Screen) -> ui.Ending {
+fn run_view(edit app: App, screen: terminal.Screen) {
   options = ui.Options { uses_mouse: false, uses_alt: false }
   with ScreenIo = screen.io(), Typed = keyboard.TypeAhead.new() {
     with ScreenIo = Keyboard {} {
-      ui.run(edit app, options, (edit draft, edit provider) => with ui.View = edit provider {
+      // `app.ending` says why it returned.
+      _ = ui.run(edit app, options, (edit draft, edit provider) => with ui.View = edit provider {
         // After a signal, the keys that were typed ahead are dropped.
         ui.intercept_keys(_ => not tasks.yield_now())
         ui.intercept_keys(event => takes_key(edit draft, event))
@@ -98,7 +99,7 @@ fn run_view(edit app: App, screen: terminal.Screen) -> ui.Ending {
 fn takes_key(edit app: App, event: tui.Event) -> Bool {
   if not keyboard.is_ctrl_c(event) { return Typed.is_skipping() }
   Typed.reach_ctrl_c()
-  if app.interrupt() { ui.quit() }
+  if app.interrupt() { view.end(edit app, :set_aside) }
   true
 }
 
@@ -108,45 +109,42 @@ fn stop_at_ctrl_c(edit app: App, screen: terminal.Screen) {
     if not keyboard.is_ctrl_c_waiting() { return }
   }
 
-  if app.interrupt() { ui.quit() } else { Typed.skip_to_ctrl_c() }
+  if app.interrupt() { view.end(edit app, :set_aside) } else { Typed.skip_to_ctrl_c() }
 }
 
 // Takes over the terminal, runs the view until it ends, and then puts the terminal back.
-fn run_on_screen(edit app: App) -> ui.Ending {
-  (ending, received) = terminal.full_screen(
-    time_to_stop,
-    screen => run_view(edit app, screen),
-  ) catch e {
+fn run_on_screen(edit app: App) {
+  (_, received) = terminal.full_screen(time_to_stop, screen => run_view(edit app, screen)) catch e {
     fail Failure { message: "can't use the terminal: {e}" }
   }
 
   // If a signal stopped the program, it exits by that signal once main has returned.
   if received is some(signal) { Signals.exit_with_signal(signal) }
-  ending
 }
 
-fn plan(options: Options) -> ui.Ending {
+fn work_on_job(options: Options) -> Ending {
   folder = Home.path()
   home.open() catch io.Error { reason: :busy, .. } {
     fail Failure { message: "{folder.display()} is already open in another window" }
   }
 
   var app = open(folder, options)
-  ending = run_on_screen(edit app)
+  run_on_screen(edit app)
+  settle_unsaved_work(app, folder)
+  app.ending
+}
 
+fn settle_unsaved_work(app: App, opened_as: Path) {
   // A signal or a closed terminal ends the program, whether or not the work can be kept.
-  if ending is :interrupted {
+  if app.ending is :cut_off {
     app.keep_unsaved() catch e {
       fail Failure { message: "{e.unquoted()}, so your unsaved changes are lost" }
     }
   }
 
-  if home.is_mine() {
-    if app.parting == :discarded { storage.drop_unsaved(Home.path()) }
-    say_where_work_is(folder)
-  }
-
-  if app.parting == :set_aside { :interrupted } else { ending }
+  if not home.is_mine() { return }
+  if app.ending is :discarded { storage.drop_unsaved(Home.path()) }
+  say_where_work_is(opened_as)
 }
 
 // A write on the way out leaves no time to read a message on the screen.
@@ -185,20 +183,13 @@ fn main() -> u8 {
 
 fn run(folder: Path, options: Options) -> u8 {
   with Home = home.Place.new(home.name_of(folder)) {
-    ending = plan(options) catch e {
+    ending = work_on_job(options) catch e {
       // The first failure may say that work is lost, so another mustn't take its place.
       home.tidy() catch _ {}
       fail e
     }
 
     home.tidy()
-    exit_code(ending)
-  }
-}
-
-fn exit_code(ending: ui.Ending) -> u8 {
-  match ending {
-    :quit => 0
-    :interrupted => 130  // as a shell reports Ctrl-C
+    ending.exit_code
   }
 }

@@ -15,8 +15,8 @@ fn main_with_faulty_repack() -> u8 {
   work = Work { plan: fill.complete(sample.cabinets(), []) }
   var app = App.new(work, repack.full_effort + 1)
   with Home = home.Place.new("kitchen") {
-    ending = run_on_screen(edit app) catch _ { return 1 }
-    if ending is :quit { 0 } else { 1 }
+    run_on_screen(edit app) catch _ { return 1 }
+    app.ending.exit_code
   }
 }
 

@@ -14,7 +14,7 @@ part unplaced_view
 import printf { replace_control_chars }
 import extra/term_ui as ui
 import extra/tui { Frame, Key, Run, Style }
-import ./app { App, Attempt, Editing, Move, Notice, Tab }
+import ./app { App, Attempt, Editing, Ending, Move, Notice, Tab }
 import ./drawing { Picture }
 import ./gallery
 import ./geometry { Axis, Rect }
@@ -102,15 +102,17 @@ fn body(edit app: App, columns: Size, rows: Size) {
   if not under_table.is_whole { unplaced_panel(app, list_unplaced(app, columns, rows)) }
 }
 
+// Every key that ends the program goes through here.
+pub fn end(edit app: App, ending: Ending) {
+  app.ending = ending
+  ui.quit()
+}
+
 fn quit_dialog(edit app: App) {
   ui.dialog("quit", "Save before you quit?", () => {
     hints("y save and quit|n don't save|Esc go back")
-    if ui.is_pressed(:char('y')) and app.save() { ui.quit() }
-    if ui.is_pressed(:char('n')) {
-      app.discard()
-      ui.quit()
-    }
-
+    if ui.is_pressed(:char('y')) and app.save() { end(edit app, :quit) }
+    if ui.is_pressed(:char('n')) { end(edit app, :discarded) }
     if ui.is_pressed(:escape) { app.cancel() }
   })
 }
@@ -219,7 +221,7 @@ fn common_keys(edit app: App, after_repack: fn(edit App)) {
   if ui.is_pressed(:char('z')) { app.is_zoomed = not app.is_zoomed }
   if ui.is_pressed(:char('s')) { _ = app.save() }
   if ui.is_pressed(:char('q')) {
-    if app.needs_saving() { app.ask_before_quitting() } else { ui.quit() }
+    if app.needs_saving() { app.ask_before_quitting() } else { end(edit app, :quit) }
   }
 }
 
