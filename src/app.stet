@@ -10,9 +10,10 @@ import ./home { Home }
 import ./inventory
 import ./layout { Panel, Placement, Sheet, has_same_pins, has_same_pins_except, labels, lies_on }
 import ./length { Side, inch, millimeter }
-import ./plan { Plan, Score }
+import ./plan { Plan }
 import ./reasons { Shortfall, shortfalls }
 import ./repack { best_of_each_material, repack }
+import ./score { Score }
 import ./shopping { Purchase }
 import ./steps { all_steps }
 import ./storage { File, Work }

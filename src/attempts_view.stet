@@ -32,8 +32,8 @@ fn attempt_cell(attempt: Attempt, column: Size) -> Text {
   plan = attempt.plan.value
   match column {
     1 => {
-      leftovers = plan.sheets.size - plan.whole_sheet_count()
-      if leftovers == 0 { "{plan.sheets.size}" } else { "{plan.whole_sheet_count()} + {leftovers}" }
+      used = attempt.score.cost.stock
+      if used.leftovers == 0 { "{used.sheets}" } else { "{used.sheets} + {used.leftovers}" }
     }
     2 => "{attempt.unplaced_count()}"
     3 => "{summary.waste_percent(plan)}%"

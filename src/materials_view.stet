@@ -42,8 +42,8 @@ fn material_cell(app: App, material: Str, column: Size) -> Text {
     0 => material_title(material)
     1 => "{job.only(material).panel_count()}"
     2 => "{unplaced_count(app, material)}"
-    3 => "{used_count(app.plan(), material, :sheet)}"
-    4 => "{used_count(app.plan(), material, :leftover)}"
+    3 => "{app.plan().stock_used_of(material).sheets}"
+    4 => "{app.plan().stock_used_of(material).leftovers}"
     else => {
       purchase = purchase_of(app, material) else return ""
       " {purchase.count.with_noun("sheet", "sheets")}, {purchase.size(job)}"
@@ -55,13 +55,6 @@ fn unplaced_count(app: App, material: Str) -> Int {
   parts = app.plan().job.parts
   app.shortfalls().sum(shortfall => {
     if parts[shortfall.part].material == material { shortfall.panels.size } else { 0 }
-  })
-}
-
-fn used_count(plan: Plan, material: Str, kind: StockKind) -> Size {
-  plan.sheets.count(sheet => {
-    stock = plan.job.stock[sheet.id.stock]
-    stock.material == material and stock.kind == kind
   })
 }
 

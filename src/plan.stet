@@ -3,9 +3,10 @@
 import ./geometry { Rect }
 import ./guillotine
 import ./job { Job, Part, allows }
-import ./layout { Panel, Placement, Sheet, SheetId, has_same_pins, placed_panels, unplaced_panels }
+import ./layout { Panel, Placement, Sheet, has_same_pins, placed_panels, unplaced_panels }
 import ./length { millimeter }
 import ./saw { Sawing }
+import ./score { Cost, Score, StockUsed }
 
 // `sawings[i]` frees the panels of `sheets[i]`, in the same order, and then its offcuts.
 pub type Plan {
@@ -131,17 +132,22 @@ pub fn Plan.pinned_sheets(self) -> List<Sheet> {
     .filter(sheet => sheet.placements.size > 0)
 }
 
-pub fn Plan.whole_sheet_count(self) -> Size {
-  @sheets.count(sheet => @job.stock[sheet.id.stock].kind is :sheet)
+pub fn Plan.stock_used(self) -> StockUsed { @stock_used_where(_ => true) }
+
+pub fn Plan.stock_used_of(self, material: Str) -> StockUsed {
+  @stock_used_where(each => each == material)
 }
 
-pub fn Plan.stock_area(self) -> i128 { @sheets.sum(sheet => sheet.id.rect(@job).area()) }
+fn Plan.stock_used_where(self, is_counted: fn(Str) -> Bool) -> StockUsed {
+  var used = StockUsed {}
+  for sheet in @sheets {
+    row = @job.stock[sheet.id.stock]
+    if is_counted(row.material) { used.add(row) }
+  }
 
-pub type Score = (i128, Int, Int, i128, i128)
+  used
+}
 
-// Lower is better. First comes placing everything, then fewer whole sheets, fewer pieces of stock
-// and less of it, and then larger offcuts: squaring makes one offcut worth more than its two
-// halves.
 pub fn Plan.score(self) -> Score { @score_where(_ => true) }
 
 // The score that this material would have as a job of its own.
@@ -151,22 +157,20 @@ fn Plan.score_where(self, is_counted: fn(Str) -> Bool) -> Score {
   var unplaced_area = @job.parts
     .filter(part => is_counted(part.material))
     .sum(part => part.area() * i128(part.quantity))
-  var used = List<SheetId>(), offcuts = List<Rect>()
+  var offcuts = List<Rect>()
   for index, sheet in @sheets {
     if not is_counted(sheet.id.material(@job)) { continue }
     unplaced_area -= sheet.rects(@job).sum(rect => rect.area())
-    used.push(sheet.id)
     offcuts.extend(@offcuts(index))
   }
 
+  // Squaring makes one offcut worth more than its two halves.
   square_millimeter = i128(millimeter * millimeter)
-  (
-    unplaced_area,
-    used.count(id => @job.stock[id.stock].kind is :sheet),
-    used.size,
-    used.sum(id => id.rect(@job).area()),
-    -offcuts.map(offcut => offcut.area() / square_millimeter).sum(area => area * area),
-  )
+  worth = offcuts.map(offcut => offcut.area() / square_millimeter).sum(area => area * area)
+  Score {
+    cost: Cost { unplaced_area, stock: @stock_used_where(is_counted) },
+    offcut_penalty: -worth,
+  }
 }
 
 // Returns the position of the panel's sheet, and where it lies there.

@@ -12,7 +12,7 @@ import ./sample
 
 test "the sample's two cabinets come out of two sheets" {
   plan = repack(Plan.empty(sample.cabinets()), 0, 500_000)
-  expect plan.whole_sheet_count() == 2 and plan.unplaced().is_empty()
+  expect plan.stock_used().sheets == 2 and plan.unplaced().is_empty()
 }
 
 test "a pin keeps its sheet even when the sheets before it are no longer needed" {
@@ -155,7 +155,7 @@ test "leftovers save a sheet, however many sheets are on hand" {
     ],
   )
   plan = repacked(fill.complete(job, []), 3, 200_000)
-  expect plan.unplaced().is_empty() and plan.whole_sheet_count() <= 3
+  expect plan.unplaced().is_empty() and plan.stock_used().sheets <= 3
 }
 
 fn drawers_and_strips() -> Job {
@@ -164,13 +164,13 @@ fn drawers_and_strips() -> Job {
 
 test "thirty leftovers are used to save one sheet" {
   plan = repack(Plan.empty(drawers_and_strips()), 0, 100_000)
-  expect plan.sheets.size == 30 and plan.whole_sheet_count() == 0
+  expect plan.sheets.size == 30 and plan.stock_used().sheets == 0
 }
 
 test "a sheet that leftovers would save isn't just swapped for one of another size" {
   var job = drawers_and_strips()
   job.stock.push(stock(60, 60, 2))
-  expect repack(Plan.empty(job), 0, 100_000).whole_sheet_count() == 0
+  expect repack(Plan.empty(job), 0, 100_000).stock_used().sheets == 0
 }
 
 test "leftovers are kept if a pin means that the sheet is cut anyway" {
@@ -202,7 +202,7 @@ test "sheets to spare make at most one kitchen in ten use more than it would wit
     var job = kitchen(seed)
     plan = repacked(fill.complete(job, []), 3, 100_000)
     expect plan.unplaced().is_empty()
-    match plan.whole_sheet_count() {
+    match plan.stock_used().sheets {
       0 => continue
       1 => _ = job.stock.remove(0)
       used => job.stock[0].count = used - 1

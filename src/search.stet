@@ -7,6 +7,7 @@ import ./geometry { Axis, Rect }
 import ./guillotine
 import ./job { Job, Part }
 import ./layout { Panel, Placement, Sheet, SheetId, has_same_pins, unplaced_panels, unused_sheet }
+import ./score { Cost, StockUsed }
 
 // A sheet that's being packed. `pinned` is its position among the sheets that have pins. Whatever
 // else is in a spot's space was put there after it.
@@ -346,14 +347,11 @@ fn Problem.worth(self, free: Rect) -> F64 {
   if free.is_empty() { 0.0 } else { (float_area(free) / @largest_area).powi(2) }
 }
 
-// What a step may never make worse, the most important first. It follows `Plan.score`.
-fn Problem.cost(self, packing: Packing) -> (i128, Int, Int, i128) {
-  (
-    @waiting_area(packing),
-    packing.bins.count(bin => @is_whole_sheet(bin.stock)),
-    packing.bins.size,
-    packing.bins.sum(bin => @job.stock[bin.stock].rect().area()),
-  )
+// What a step may never make worse.
+fn Problem.cost(self, packing: Packing) -> Cost {
+  var stock = StockUsed {}
+  for bin in packing.bins { stock.add(@job.stock[bin.stock]) }
+  Cost { unplaced_area: @waiting_area(packing), stock }
 }
 
 // Rewards large offcuts. It also rewards a sheet for being emptier than the others, which is the

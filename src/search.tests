@@ -21,7 +21,7 @@ test "the spare wood is left in one piece" {
 
 test "leftovers are used if that saves a sheet, and otherwise kept" {
   on_hand: List<Stock> = [stock(96, 48, 2), stock(30, 30, 2, :leftover)]
-  expect packed(job_of([part(28, 28, 2)], on_hand)).whole_sheet_count() == 0
+  expect packed(job_of([part(28, 28, 2)], on_hand)).stock_used().sheets == 0
   expect packed(job_of([part(28, 28, 3)], on_hand)).sheets.size == 1
 }
 

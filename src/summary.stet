@@ -1,14 +1,14 @@
 // Figures about a plan, in words, for the screen and the cut list.
 import ./plan { Plan }
+import ./score { StockUsed }
 
 // Such as "2 sheets + 1 leftover".
-pub fn stock_used(plan: Plan) -> Text {
-  whole = plan.whole_sheet_count()
-  sheets = whole.with_noun("sheet", "sheets")
-  leftovers = (plan.sheets.size - whole).with_noun("leftover", "leftovers")
-  if whole == plan.sheets.size {
+fn in_words(used: StockUsed) -> Text {
+  sheets = used.sheets.with_noun("sheet", "sheets")
+  leftovers = used.leftovers.with_noun("leftover", "leftovers")
+  if used.leftovers == 0 {
     sheets
-  } else if whole == 0 {
+  } else if used.sheets == 0 {
     leftovers
   } else {
     "{sheets} + {leftovers}"
@@ -18,19 +18,19 @@ pub fn stock_used(plan: Plan) -> Text {
 // How much of the stock that's used ends up as neither a panel nor an offcut, to the nearest
 // percent.
 pub fn waste_percent(plan: Plan) -> Int {
-  total = plan.stock_area()
+  total = plan.stock_used().area
   if total == 0 { return 0 }
   kept = plan.sawings.sum(sawing => sawing.wanted.sum(piece => piece.area()))
   Int(((total - kept) * 100 + total / 2) / total)
 }
 
-pub fn one_line(plan: Plan) -> Text { "{stock_used(plan)}, {what_is_left(plan)}" }
+pub fn one_line(plan: Plan) -> Text { "{in_words(plan.stock_used())}, {what_is_left(plan)}" }
 
 // Counts any leftovers after the sheets, as in "2+1 sheets".
 pub fn short_line(plan: Plan) -> Text {
-  whole = plan.whole_sheet_count()
-  if whole == 0 or whole == plan.sheets.size { return one_line(plan) }
-  "{whole}+{plan.sheets.size - whole} sheets, {what_is_left(plan)}"
+  used = plan.stock_used()
+  if used.sheets == 0 or used.leftovers == 0 { return one_line(plan) }
+  "{used.sheets}+{used.leftovers} sheets, {what_is_left(plan)}"
 }
 
 fn what_is_left(plan: Plan) -> Text {

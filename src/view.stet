@@ -19,7 +19,7 @@ import ./drawing { Picture }
 import ./gallery
 import ./geometry { Axis, Rect }
 import ./inventory
-import ./job { Job, StockKind, part_letter }
+import ./job { Job, part_letter }
 import ./layout
 import ./plan { Plan }
 import ./reasons { Shortfall }
