@@ -13,13 +13,16 @@ import ./score { Cost, StockUsed }
 // else is in a spot's space was put there after it.
 data Bin { stock: Size, pinned: Size?, spots: List<Spot>, free: List<Rect> }
 
-// Some sheets, the parts of the panels that aren't on them, and how many of each stock are unused.
-// Stock of another material has none to spare. `quota` is how many more whole sheets, of any size,
-// may be started.
-data Packing { bins: List<Bin>, waiting: List<Size>, spare: List<Int>, quota: Int }
+// How many of each row of stock are unused, which is 0 for another material's. If whole sheets are
+// rationed, `sheets_allowed` is how many more may be started, of any size.
+data Spare { counts: List<Int>, sheets_allowed: Int? = none }
 
-// A step is judged as a finished layout would be, or only by the area that it leaves waiting.
-type Aim = best_layout | place_more
+// Some sheets, the parts of the panels that aren't on them, and the stock that's still to spare.
+data Packing { bins: List<Bin>, waiting: List<Size>, spare: Spare }
+
+// A few sheets and waiting panels that were lifted out of a packing, as they were and repacked.
+// `work` is roughly how much that took.
+data Change { before: Packing, after: Packing, work: Int }
 
 // `divisions[i]` has ways to divide the wood around the pins of pinned sheet i into rectangles.
 // `largest_area` and `stock_row_count` are of this material's stock.
@@ -35,7 +38,6 @@ const sheets_per_step = 3
 const waiting_per_step = 4
 const work_per_step = 100
 const work_to_copy_bin = 20
-const unlimited = Size.largest()
 
 // In the units of `Problem.reward`.
 const first_temperature = 0.02
@@ -64,8 +66,9 @@ pub fn pack(job: Job, material: Str, pinned: [Sheet], seed: Int, effort: Size) -
   var packing = Packing {
     bins: [],
     waiting: panels.map(panel => panel.part),
-    spare: job.stock.map(stock => if stock.material == material { stock.count } else { 0 }),
-    quota: unlimited,
+    spare: Spare {
+      counts: job.stock.map(stock => if stock.material == material { stock.count } else { 0 }),
+    },
   }
 
   packing.waiting.retain(
@@ -79,7 +82,7 @@ pub fn pack(job: Job, material: Str, pinned: [Sheet], seed: Int, effort: Size) -
       free: problem.divisions[index][0],
     })
 
-    packing.spare[sheet.id.stock] -= 1
+    packing.spare.add(job, sheet.id.stock, -1)
   }
 
   problem.place_waiting(edit packing, edit rng)
@@ -93,7 +96,7 @@ pub fn pack(job: Job, material: Str, pinned: [Sheet], seed: Int, effort: Size) -
 
     progress = F64(work) / F64(effort)
     temperature = first_temperature * (last_temperature / first_temperature).pow(progress)
-    work += problem.try_change(edit packing, :best_layout, temperature, edit rng)
+    work += problem.try_better_layout(edit packing, temperature, edit rng)
   }
 
   if pinned is [sheet] and on_one_sheet(job, sheet, packing) is some(bin) { packing.bins = [bin] }
@@ -140,13 +143,14 @@ fn Problem.save_sheets(self, edit packing: Packing, effort: Size, edit rng: Rng)
     goal = @waiting_area(packing)
     while @waiting_area(trial) > goal {
       if work >= effort { return }
-      work += @try_change(edit trial, :place_more, placing_temperature, edit rng)
+      work += @try_placing_more(edit trial, edit rng)
 
       // Here, each step also adds up what's waiting, and looks through the stock for some of it.
       work += trial.waiting.size + @stock_row_count
     }
 
-    packing = Packing { ..trial, quota: unlimited }
+    trial.spare.sheets_allowed = none
+    packing = trial
   }
 }
 
@@ -154,16 +158,17 @@ fn Problem.save_sheets(self, edit packing: Packing, effort: Size, edit rng: Rng)
 fn Problem.without_a_sheet(self, packing: Packing) -> Packing? {
   index = try packing.bins.find_min_by(bin => (not @may_go(bin), bin.filled_area(@job)))
   if not @may_go(packing.bins[index]) { return none }
-  var fewer = Packing { ..packing, quota: 0 }
+  var fewer = packing
   bin = fewer.bins.swap_remove(index)
-  fewer.spare[bin.stock] += 1
+  fewer.spare.add(@job, bin.stock, 1)
+  fewer.spare.sheets_allowed = 0
   fewer.waiting.append(bin.spots.map(spot => spot.part))
   fewer
 }
 
-fn Problem.may_go(self, bin: Bin) -> Bool { bin.pinned is none and @is_whole_sheet(bin.stock) }
-
-fn Problem.is_whole_sheet(self, stock: Size) -> Bool { @job.stock[stock].kind is :sheet }
+fn Problem.may_go(self, bin: Bin) -> Bool {
+  bin.pinned is none and @job.stock[bin.stock].kind is :sheet
+}
 
 fn Problem.waiting_area(self, packing: Packing) -> i128 {
   packing.waiting.sum(part => @job.parts[part].area())
@@ -171,23 +176,49 @@ fn Problem.waiting_area(self, packing: Packing) -> i128 {
 
 fn Bin.filled_area(self, job: Job) -> i128 { @spots.sum(spot => job.parts[spot.part].area()) }
 
-// Repacks part of the layout, and keeps the change unless it's worse by more than the heat allows.
-// Returns roughly how much work that was.
-fn Problem.try_change(
-  self,
-  edit packing: Packing,
-  aim: Aim,
-  temperature: F64,
-  edit rng: Rng,
-) -> Int {
-  var before = Packing { bins: [], waiting: [], spare: packing.spare, quota: packing.quota }
-  if aim is :best_layout
-      and rng.below(2) == 0
+// Makes a change, and keeps it unless the layout is worse by more than the heat allows. Returns
+// roughly how much work that was.
+fn Problem.try_better_layout(self, edit packing: Packing, temperature: F64, edit rng: Rng) -> Int {
+  // The emptiest sheet is the likeliest to be saved, so half of the changes include it.
+  var lifted = List<Bin>()
+  if rng.below(2) == 0
       and packing.bins.find_min_by(bin => (bin.pinned is not none, bin.spots.size))
         is some(emptiest) {
-    before.bins.push(packing.bins.swap_remove(emptiest))
+    lifted.push(packing.bins.swap_remove(emptiest))
   }
 
+  Change { before, after, work } = @lift_and_repack(edit packing, lifted, edit rng)
+  allowance = draw_allowance(temperature, edit rng)
+  (old_cost, new_cost) = (@cost(before), @cost(after))
+  is_kept =
+    new_cost < old_cost or (new_cost == old_cost and @reward(after) + allowance >= @reward(before))
+  packing.put_back(if is_kept { after } else { before })
+  work
+}
+
+// Makes a change, and judges it only by the area that it leaves waiting. Returns roughly how much
+// work that was.
+fn Problem.try_placing_more(self, edit packing: Packing, edit rng: Rng) -> Int {
+  Change { before, after, work } = @lift_and_repack(edit packing, [], edit rng)
+  allowance = draw_allowance(placing_temperature, edit rng)
+  is_kept = F64(@waiting_area(after) - @waiting_area(before)) / @largest_area <= allowance
+  packing.put_back(if is_kept { after } else { before })
+  work
+}
+
+// How much worse a change may be, and still be kept.
+fn draw_allowance(temperature: F64, edit rng: Rng) -> F64 {
+  -temperature * (1.0 - rng.float()).ln()
+}
+
+// Lifts out a few more sheets to join `lifted`. One side of the change has to be put back.
+fn Problem.lift_and_repack(
+  self,
+  edit packing: Packing,
+  take lifted: List<Bin>,
+  edit rng: Rng,
+) -> Change {
+  var before = Packing { bins: lifted, waiting: [], spare: packing.spare }
   move_some(edit packing.bins, edit before.bins, 1 + rng.below(sheets_per_step), edit rng)
   move_some(edit packing.waiting, edit before.waiting, waiting_per_step, edit rng)
 
@@ -198,22 +229,14 @@ fn Problem.try_change(
   work = work_per_step
     + packing.bins.size / 8
     + after.bins.sum(bin => bin.spots.size + moved_count * (bin.free.size + 1))
+  Change { before, after, work }
+}
 
-  allowance = -temperature * (1.0 - rng.float()).ln()
-  is_kept = match aim {
-    :best_layout => {
-      (old_cost, new_cost) = (@cost(before), @cost(after))
-      new_cost < old_cost
-        or (new_cost == old_cost and @reward(after) + allowance >= @reward(before))
-    }
-    :place_more => F64(@waiting_area(after) - @waiting_area(before)) / @largest_area <= allowance
-  }
-
-  Packing { bins, waiting, spare, quota } = if is_kept { after } else { before }
-  packing.bins.append(bins)
-  packing.waiting.append(waiting)
-  (packing.spare, packing.quota) = (spare, quota)
-  work
+fn Packing.put_back(edit self, take lifted: Packing) {
+  Packing { bins, waiting, spare } = take lifted
+  @bins.append(bins)
+  @waiting.append(waiting)
+  @spare = spare
 }
 
 fn move_some<T: Owned>(edit source: List<T>, edit target: List<T>, count: Int, edit rng: Rng) {
@@ -242,10 +265,7 @@ fn Problem.take_apart(self, edit packing: Packing, edit rng: Rng) {
       bin.free.push(space)
     }
 
-    if bin.is_bare() {
-      packing.spare[bin.stock] += 1
-      if @is_whole_sheet(bin.stock) { packing.quota += 1 }
-    }
+    if bin.is_bare() { packing.spare.add(@job, bin.stock, 1) }
   }
 
   packing.bins.retain(bin => not bin.is_bare())
@@ -280,16 +300,13 @@ fn Problem.place_waiting(self, edit packing: Packing, edit rng: Rng) {
 fn Problem.open_sheet(self, edit packing: Packing, part: Size, edit rng: Rng) -> Bool {
   var choices = List<Size>()
   for index, stock in @job.stock {
-    if packing.spare[index] > 0
-        and (stock.kind is :leftover or packing.quota > 0)
-        and @job.parts[part].fits(stock.usable(@job.settings)) {
+    if packing.spare.has(@job, index) and @job.parts[part].fits(stock.usable(@job.settings)) {
       choices.push(index)
     }
   }
 
   stock = rng.choice(choices) else return false
-  packing.spare[stock] -= 1
-  if @is_whole_sheet(stock) { packing.quota -= 1 }
+  packing.spare.add(@job, stock, -1)
   packing.bins.push(Bin {
     stock,
     pinned: none,
@@ -298,6 +315,18 @@ fn Problem.open_sheet(self, edit packing: Packing, part: Size, edit rng: Rng) ->
   })
 
   true
+}
+
+// Whether a piece from this row of stock may be started.
+fn Spare.has(self, job: Job, stock: Size) -> Bool {
+  @counts[stock] > 0 and not (@sheets_allowed == 0 and job.stock[stock].kind is :sheet)
+}
+
+fn Spare.add(edit self, job: Job, stock: Size, count: Int) {
+  @counts[stock] += count
+  if @sheets_allowed is some(allowed) and job.stock[stock].kind is :sheet {
+    @sheets_allowed = allowed + count
+  }
 }
 
 // Puts a panel where it spoils the least free wood, give or take some chance.
