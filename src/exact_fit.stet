@@ -1,24 +1,32 @@
 // Fits a few panels around a few pins on one sheet, if any cuts can. It tries every way to make the
 // first cut, and then the same on each side of it, so the time grows very quickly with the panels.
-import ./geometry { Axis, Rect }
-import ./job { Job, allows }
+part of search
 
-pub const max_pins = 2
-pub const max_panels = 3
+const max_exact_pins = 2
+const max_exact_panels = 3
 
-// A panel of this part, in the corner of `space`.
-pub data Spot { part: Size, is_turned: Bool, space: Rect }
+// The search divides the wood around pins without regard to the panels, so it can miss a fit. If it
+// has, and there are few enough to try every way, returns just the pinned sheet with all of them on
+// it.
+fn Problem.exact_fit(self, packing: Packing) -> List<Bin>? {
+  [sheet] = @pinned else return none
+  if packing.bins.size == 1 and packing.waiting.is_empty() { return none }
+  parts = packing.waiting + packing.bins.flat_map(bin => bin.spots.map(spot => spot.part))
+  if sheet.placements.size > max_exact_pins or parts.size > max_exact_panels { return none }
+  spots = try find_spots(@job, sheet.id.usable(@job), sheet.rects(@job), parts)
+  [Bin { stock: sheet.id.stock, pinned: 0, spots, free: [] }]
+}
 
 // Returns a spot for each of `parts`, or none if they can't all be sawn from `wood` along with the
 // pins. The pins themselves have to be possible to saw from it.
-pub fn find(job: Job, wood: Rect, pins: [Rect], parts: [Size]) -> List<Spot>? {
+fn find_spots(job: Job, wood: Rect, pins: [Rect], parts: [Size]) -> List<Spot>? {
   if parts.is_empty() { return [] }
   if not parts.all(part => job.parts[part].fits(wood)) { return none }
   if pins.is_empty() and parts is [part] {
     return [Spot { part, is_turned: not job.parts[part].fits_lying(wood, false), space: wood }]
   }
 
-  for (near_parts, far_parts) in divisions(parts) {
+  for (near_parts, far_parts) in ways_to_share(parts) {
     for axis in Axis.all {
       // If only pins are beyond the cut, they need no room to spare.
       starts = if far_parts.is_empty() {
@@ -33,8 +41,8 @@ pub fn find(job: Job, wood: Rect, pins: [Rect], parts: [Size]) -> List<Spot>? {
         far_pins = pins.filter(pin => far.contains(pin))
         spares_pins = near_pins.size + far_pins.size == pins.size
         if not spares_pins or (near_pins.is_empty() and near_parts.is_empty()) { continue }
-        near_spots = find(job, near, near_pins, near_parts) else continue
-        far_spots = find(job, far, far_pins, far_parts) else continue
+        near_spots = find_spots(job, near, near_pins, near_parts) else continue
+        far_spots = find_spots(job, far, far_pins, far_parts) else continue
         return near_spots + far_spots
       }
     }
@@ -44,10 +52,10 @@ pub fn find(job: Job, wood: Rect, pins: [Rect], parts: [Size]) -> List<Spot>? {
 }
 
 // Every way to put each of these on the near side of a cut or the far side.
-fn divisions(parts: [Size]) -> List<(List<Size>, List<Size>)> {
+fn ways_to_share(parts: [Size]) -> List<(List<Size>, List<Size>)> {
   first = parts.first() else return [([], [])]
   var all = List<(List<Size>, List<Size>)>()
-  for (near, far) in divisions(parts[1..]) {
+  for (near, far) in ways_to_share(parts[1..]) {
     all.push((near + [first], far))
     all.push((near, far + [first]))
   }

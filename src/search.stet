@@ -1,13 +1,17 @@
 // Searches for a good layout around the pins, by simulated annealing. Each step takes a few panels
 // off a few sheets and puts them back another way. A panel always goes in the corner of a free
 // rectangle, and two cuts divide what's left, so every layout that's tried can be sawn.
+part exact_fit
+
 import random { Rng }
-import ./exact_fit { Spot }
 import ./geometry { Axis, Rect }
 import ./guillotine
-import ./job { Job, Part }
+import ./job { Job, Part, Stock, allows }
 import ./layout { Panel, Placement, Sheet, SheetId, has_same_pins, unplaced_panels, unused_sheet }
 import ./score { Cost, StockUsed }
+
+// A panel of this part, in the corner of `space`.
+data Spot { part: Size, is_turned: Bool, space: Rect }
 
 // A sheet that's being packed. `pinned` is its position among the sheets that have pins. Whatever
 // else is in a spot's space was put there after it.
@@ -24,20 +28,30 @@ data Packing { bins: List<Bin>, waiting: List<Size>, spare: Spare }
 // `work` is roughly how much that took.
 data Change { before: Packing, after: Packing, work: Int }
 
-// `divisions[i]` has ways to divide the wood around the pins of pinned sheet i into rectangles.
-// `largest_area` and `stock_row_count` are of this material's stock.
+// `divisions[i]` has ways to divide the wood around the pins of `pinned[i]` into rectangles.
+// `on_hand` and `largest_area` are of this material's stock.
 data Problem {
   job: read Job,
+  material: Str,
+  pinned: [Sheet],
   divisions: List<List<List<Rect>>>,
+  on_hand: List<Stock>,
   largest_area: F64,
-  stock_row_count: Size,
 }
+
+// The search cools as its work uses up its effort.
+data Cooling { effort: Size, work: Int = 0 }
 
 const divisions_per_sheet = 24
 const sheets_per_step = 3
 const waiting_per_step = 4
 const work_per_step = 100
 const work_to_copy_bin = 20
+
+// Saving sheets gets this share of the effort again, so leftovers can make a repack take 1.6 times
+// as long. That's within the double that NOTES.md allows, and enough for slow/spare_sheets.py to
+// find no kitchen that loses a sheet.
+const sheet_saving_percent = 60
 
 // In the units of `Problem.reward`.
 const first_temperature = 0.02
@@ -53,64 +67,59 @@ pub fn pack(job: Job, material: Str, pinned: [Sheet], seed: Int, effort: Size) -
   claim has_same_pins(result, pinned)
 
   var rng = random.new(seed)
-  alone = job.only(material)
+  problem = Problem.of(job, material, pinned, edit rng) else return copy pinned
   panels = unplaced_panels(job, pinned).filter(panel => job.parts[panel.part].material == material)
-  problem = Problem {
-    job,
-    divisions: pinned.map(sheet => divisions_around(job, sheet, alone.parts, edit rng)),
-    largest_area: alone.stock.map(stock => float_area(stock.rect())).max_by(area => area)
-      else return copy pinned,
-    stock_row_count: alone.stock.size,
-  }
-
-  var packing = Packing {
-    bins: [],
-    waiting: panels.map(panel => panel.part),
-    spare: Spare {
-      counts: job.stock.map(stock => if stock.material == material { stock.count } else { 0 }),
-    },
-  }
-
-  packing.waiting.retain(
-    part => alone.stock.any(stock => job.parts[part].fits(stock.usable(job.settings)))
-  )
-  for index, sheet in pinned {
-    packing.bins.push(Bin {
-      stock: sheet.id.stock,
-      pinned: index,
-      spots: [],
-      free: problem.divisions[index][0],
-    })
-
-    packing.spare.add(job, sheet.id.stock, -1)
-  }
-
-  problem.place_waiting(edit packing, edit rng)
-  var work = 0, may_save_sheets = alone.stock.any(stock => stock.kind is :leftover)
-  while work < effort {
-    // By now the sheets are well filled, and there's still time to tidy whatever this finds.
-    if may_save_sheets and work >= effort / 4 {
-      problem.save_sheets(edit packing, effort * 3 / 5, edit rng)
-      may_save_sheets = false
-    }
-
-    progress = F64(work) / F64(effort)
-    temperature = first_temperature * (last_temperature / first_temperature).pow(progress)
-    work += problem.try_better_layout(edit packing, temperature, edit rng)
-  }
-
-  if pinned is [sheet] and on_one_sheet(job, sheet, packing) is some(bin) { packing.bins = [bin] }
-  to_sheets(job, pinned, panels, packing.bins)
+  var packing = problem.first_packing(panels, edit rng)
+  problem.improve(edit packing, effort, edit rng)
+  to_sheets(job, pinned, panels, problem.exact_fit(packing) else packing.bins)
 }
 
-// The search divides the wood around pins without regard to the panels, so it can miss a fit. If it
-// has, and there are few enough to try every way, returns the pinned sheet with all of them on it.
-fn on_one_sheet(job: Job, sheet: Sheet, packing: Packing) -> Bin? {
-  if packing.bins.size == 1 and packing.waiting.is_empty() { return none }
-  parts = packing.waiting + packing.bins.flat_map(bin => bin.spots.map(spot => spot.part))
-  if sheet.placements.size > exact_fit.max_pins or parts.size > exact_fit.max_panels { return none }
-  spots = try exact_fit.find(job, sheet.id.usable(job), sheet.rects(job), parts)
-  Bin { stock: sheet.id.stock, pinned: 0, spots, free: [] }
+// Returns none if the material has no stock.
+fn Problem.of(job: Job, material: Str, pinned: [Sheet], edit rng: Rng) -> Problem? {
+  Job { parts, stock: on_hand, .. } = job.only(material)
+  largest_area = try on_hand.map(stock => float_area(stock.rect())).max_by(area => area)
+  divisions = pinned.map(sheet => divisions_around(job, sheet, parts, edit rng))
+  Problem { job, material, pinned, divisions, on_hand, largest_area }
+}
+
+// Places the panels in one pass, and leaves out any that no stock would hold.
+fn Problem.first_packing(self, panels: [Panel], edit rng: Rng) -> Packing {
+  waiting = panels
+    .map(panel => panel.part)
+    .filter(part => @on_hand.any(stock => @job.parts[part].fits(stock.usable(@job.settings))))
+  counts = @job.stock.map(stock => if stock.material == @material { Int(stock.count) } else { 0 })
+  var packing = Packing { bins: [], waiting, spare: Spare { counts } }
+  for index, sheet in @pinned {
+    stock = sheet.id.stock
+    packing.bins.push(Bin { stock, pinned: index, spots: [], free: @divisions[index][0] })
+    packing.spare.add(@job, stock, -1)
+  }
+
+  @place_waiting(edit packing, edit rng)
+  packing
+}
+
+fn Problem.improve(self, edit packing: Packing, effort: Size, edit rng: Rng) {
+  var cooling = Cooling { effort }
+  @anneal(edit packing, edit cooling, effort / 4, edit rng)
+
+  // By now the sheets are well filled, and there's still time to tidy whatever this finds.
+  if cooling.work < effort and @on_hand.any(stock => stock.kind is :leftover) {
+    @save_sheets(edit packing, effort * sheet_saving_percent / 100, edit rng)
+  }
+
+  @anneal(edit packing, edit cooling, effort, edit rng)
+}
+
+// Goes on until the work so far reaches `until`.
+fn Problem.anneal(self, edit packing: Packing, edit cooling: Cooling, until: Size, edit rng: Rng) {
+  while cooling.work < until {
+    cooling.work += @try_better_layout(edit packing, cooling.temperature(), edit rng)
+  }
+}
+
+fn Cooling.temperature(self) -> F64 {
+  first_temperature * (last_temperature / first_temperature).pow(F64(@work) / F64(@effort))
 }
 
 fn float_area(rect: Rect) -> F64 { F64(rect.length()) * F64(rect.width()) }
@@ -146,7 +155,7 @@ fn Problem.save_sheets(self, edit packing: Packing, effort: Size, edit rng: Rng)
       work += @try_placing_more(edit trial, edit rng)
 
       // Here, each step also adds up what's waiting, and looks through the stock for some of it.
-      work += trial.waiting.size + @stock_row_count
+      work += trial.waiting.size + @on_hand.size
     }
 
     trial.spare.sheets_allowed = none
@@ -211,14 +220,16 @@ fn draw_allowance(temperature: F64, edit rng: Rng) -> F64 {
   -temperature * (1.0 - rng.float()).ln()
 }
 
-// Lifts out a few more sheets to join `lifted`. One side of the change has to be put back.
+// Lifts out a few more sheets to join `lifted`, some waiting panels and all of the spare stock. One
+// side of the change then has to be put back.
 fn Problem.lift_and_repack(
   self,
   edit packing: Packing,
   take lifted: List<Bin>,
   edit rng: Rng,
 ) -> Change {
-  var before = Packing { bins: lifted, waiting: [], spare: packing.spare }
+  spare = replace(edit packing.spare, Spare { counts: [] })
+  var before = Packing { bins: lifted, waiting: [], spare }
   move_some(edit packing.bins, edit before.bins, 1 + rng.below(sheets_per_step), edit rng)
   move_some(edit packing.waiting, edit before.waiting, waiting_per_step, edit rng)
 
@@ -337,9 +348,10 @@ fn Problem.place(self, edit bins: List<Bin>, index: Size, edit rng: Rng) -> Bool
     for space_index, space in bin.free {
       for is_turned in [false, true] {
         if not part.fits_lying(space, is_turned) { continue }
+        worth = @worth(space)
         for axis in [Axis.x, Axis.y] {
           (beside, beyond) = @remainders(space, part, is_turned, axis)
-          loss = (@worth(space) - @worth(beside) - @worth(beyond)) * (1.0 + rng.float())
+          loss = (worth - @worth(beside) - @worth(beyond)) * (1.0 + rng.float())
           if loss < least_loss {
             (best, least_loss) = ((bin_index, space_index, is_turned, axis), loss)
           }
