@@ -51,21 +51,18 @@ fn App.is_offcut_selected(self) -> Bool {
   @plan().job.stock.size <= @selected_stock < @stock_row_count()
 }
 
-pub fn App.answer(edit self, field: Size, take answer: Answer) {
-  if edit @mode is :editing(editing) { editing.form.fields[field].answer = answer }
+pub fn App.answer(edit self, question: Question, take answer: Answer) {
+  if edit @mode is :editing(editing) { editing.form.field(question).answer = answer }
 }
 
-// Closes the form if it's accepted. Otherwise returns the field to correct, if one is to blame.
-pub fn App.submit(edit self) -> Size? {
+// Closes the form if it's accepted. Otherwise returns the answer to correct, if one is to blame.
+pub fn App.submit(edit self) -> Question? {
   :editing(editing) = copy @mode else return none
   filled = editing.form
   job = filled.apply(@plan().job) catch bad {
-    @mode = :editing(Editing {
-      form: filled,
-      problem: "{filled.fields[bad.field].label}: {bad.message}.",
-    })
+    @mode = :editing(Editing { form: filled, problem: "{bad.question.label}: {bad.message}." })
 
-    return bad.field
+    return bad.question
   }
 
   slid = arrange.slide_clear_of_trim(@plan(), job.settings)

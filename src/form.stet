@@ -5,55 +5,88 @@ import ./job {
 }
 import ./length { Length, Side, Unit }
 
+// No form asks the same question twice.
+pub table Question | label: Str {
+  name             | "Name"
+  length           | "Length"
+  width            | "Width"
+  quantity         | "Quantity"
+  on_hand          | "On hand"
+  grain            | "Grain"
+  kind             | "Kind"
+  material         | "Material"
+  unit             | "Units"
+  kerf             | "Blade width"
+  offcut_length    | "Offcut length"
+  offcut_width     | "Offcut width"
+  trim             | "Edge trim"
+}
+
 pub type Answer = typed(Text) | chosen(choices: List<Text>, choice: Size)
 
 // `hint` shows while nothing is typed. Any of the `offers` can be picked, to save typing it.
-pub data Field { label: Text, answer: Answer, hint: Text = "", offers: List<Text> = [] }
+pub data Field { question: Question, answer: Answer, hint: Text = "", offers: List<Text> = [] }
 
 // A position just past the end of its list means a new row.
 pub type Subject = part(Size) | stock(Size) | material(Text) | settings
 
 pub data Form { subject: Subject, title: Text, fields: List<Field> }
-pub data BadField { field: Size, message: Text }
+pub data BadField { question: Question, message: Text }
+
+// What a part and a row of stock have in common.
+data Row { name: Text, length: Side, width: Side, count: Count, material: Text }
+
+fn Row.of_part(part: Part) -> Row {
+  Part { name, length, width, quantity, material, .. } = part
+  Row { name, length, width, count: quantity, material }
+}
+
+fn Row.of_stock(stock: Stock) -> Row {
+  Stock { name, length, width, count, material, .. } = stock
+  Row { name, length, width, count, material }
+}
 
 // A new part starts with `material`.
 pub fn for_part(job: Job, index: Size, material: Str = "") -> Form {
   part = job.parts.get(index)
+  grains = Grain.all.map(grain => "{grain.title}")
+  choice = choice_field(:grain, grains, Int(part?.grain else :lengthwise))
   Form {
     subject: :part(index),
     title: if part is none { "New part" } else { "Part {part_letter(index)}" },
-    fields: [
-      Field { label: "Name", answer: :typed(part?.name else ""), hint: "Part" },
-      length_field("Length", part?.length, job.settings.unit),
-      length_field("Width", part?.width, job.settings.unit),
-      count_field("Quantity", part?.quantity),
-      Field {
-        label: "Grain",
-        answer: :chosen(Grain.all.map(grain => "{grain.title}"), Int(part?.grain else :lengthwise)),
-      },
-      material_field(job, part?.material else material),
-    ],
+    fields: row_fields(job, part.map(Row.of_part), "Part", :quantity, choice, material),
   }
 }
 
 // A new row starts with `material`.
 pub fn for_stock(job: Job, index: Size, material: Str = "") -> Form {
   stock = job.stock.get(index)
+  kinds = StockKind.all.map(kind => "{kind.name}")
+  choice = choice_field(:kind, kinds, Int(stock?.kind else :sheet))
   Form {
     subject: :stock(index),
     title: "{if stock is none { "New stock" } else { "Stock" }}: its grain runs along its length",
-    fields: [
-      Field { label: "Name", answer: :typed(stock?.name else ""), hint: "Plywood" },
-      length_field("Length", stock?.length, job.settings.unit),
-      length_field("Width", stock?.width, job.settings.unit),
-      count_field("On hand", stock?.count),
-      Field {
-        label: "Kind",
-        answer: :chosen(StockKind.all.map(kind => "{kind.name}"), Int(stock?.kind else :sheet)),
-      },
-      material_field(job, stock?.material else material),
-    ],
+    fields: row_fields(job, stock.map(Row.of_stock), "Plywood", :on_hand, choice, material),
   }
+}
+
+// `row` is none if it's new.
+fn row_fields(
+  job: Job,
+  row: Row?,
+  usual_name: Str,
+  how_many: Question,
+  take choice: Field,
+  new_material: Str,
+) -> List<Field> {
+  [
+    Field { question: :name, answer: :typed(row?.name else ""), hint: usual_name },
+    length_field(:length, row?.length, job.settings.unit),
+    length_field(:width, row?.width, job.settings.unit),
+    count_field(how_many, row?.count),
+    choice,
+    material_field(job, row?.material else new_material),
+  ]
 }
 
 pub fn for_material(job: Job, material: Str) -> Form {
@@ -69,38 +102,43 @@ pub fn for_settings(settings: Settings) -> Form {
     subject: :settings,
     title: "Options: the blade, the smallest offcut to keep, the trim",
     fields: [
-      Field {
-        label: "Units",
-        answer: :chosen(Unit.all.map(unit => "{unit.name}"), Int(settings.unit)),
-      },
-      field_with_suffix("Blade width", settings.kerf, settings.unit),
-      field_with_suffix("Offcut length", settings.offcut_length, settings.unit),
-      field_with_suffix("Offcut width", settings.offcut_width, settings.unit),
-      field_with_suffix("Edge trim", settings.trim, settings.unit),
+      choice_field(:unit, Unit.all.map(unit => "{unit.name}"), Int(settings.unit)),
+      field_with_suffix(:kerf, settings.kerf, settings.unit),
+      field_with_suffix(:offcut_length, settings.offcut_length, settings.unit),
+      field_with_suffix(:offcut_width, settings.offcut_width, settings.unit),
+      field_with_suffix(:trim, settings.trim, settings.unit),
     ],
   }
 }
 
-fn length_field(label: Str, value: Length?, unit: Unit) -> Field {
+fn length_field(question: Question, value: Length?, unit: Unit) -> Field {
   text = if value is some(known) { unit.show_for_editing(known) } else { "" }
   hint = if unit is :inches { "such as 23 1/2 or 600mm" } else { "such as 600 or 23 1/2in" }
-  Field { label, answer: :typed(text), hint }
+  Field { question, answer: :typed(text), hint }
 }
 
 // The suffix keeps the length as it is when the same form changes the unit.
-fn field_with_suffix(label: Str, value: Length, unit: Unit) -> Field {
+fn field_with_suffix(question: Question, value: Length, unit: Unit) -> Field {
   text = unit.show_for_editing(value)
   has_suffix = Unit.all.any(each => text.ends_with(each.symbol))
-  Field { label, answer: :typed(if has_suffix { text } else { text + unit.symbol }) }
+  Field { question, answer: :typed(if has_suffix { text } else { text + unit.symbol }) }
 }
 
-fn count_field(label: Str, value: Count?) -> Field {
-  Field { label, answer: :typed(if value is some(known) { "{known}" } else { "" }), hint: "1" }
+fn count_field(question: Question, value: Count?) -> Field {
+  Field { question, answer: :typed(if value is some(known) { "{known}" } else { "" }), hint: "1" }
+}
+
+fn choice_field(question: Question, take choices: List<Text>, choice: Size) -> Field {
+  Field { question, answer: :chosen(choices, choice) }
 }
 
 fn material_field(job: Job, material: Str) -> Field {
   offers: List<Text> = if job.names_a_material() { job.materials() } else { [] }
-  Field { label: "Material", answer: :typed(material), hint: "blank", offers }
+  Field { question: :material, answer: :typed(material), hint: "blank", offers }
+}
+
+pub fn Form.field(self, question: Question) -> edit Field {
+  @fields[@fields.find_where(field => field.question == question) else panic("this form asks that")]
 }
 
 // The offer after the one that's typed, or the one before, going round.
@@ -114,44 +152,29 @@ pub fn Field.next_offer(self, is_forward: Bool) -> Answer {
 
 // Returns the job as this form would have it.
 pub fn Form.apply(self, take job: Job) -> Job fails BadField {
-  unit = job.settings.unit
   match @subject {
     :part(index) => {
-      part = Part {
-        name: @text(0),
-        length: @side(1, unit),
-        width: @side(2, unit),
-        quantity: @count(3),
-        grain: Grain.all[@choice(4)],
-        material: spell_material(@typed(5), job.materials()),
-      }
-
-      if index == job.parts.size { job.parts.push(part) } else { job.parts[index] = part }
+      Row { name, length, width, count, material } = @row(job, :quantity)
+      grain = Grain.all[@choice(:grain)]
+      put(edit job.parts, index, Part { name, length, width, quantity: count, grain, material })
     }
     :stock(index) => {
-      stock = Stock {
-        name: @text(0),
-        length: @side(1, unit),
-        width: @side(2, unit),
-        count: @count(3),
-        kind: StockKind.all[@choice(4)],
-        material: spell_material(@typed(5), job.materials()),
-      }
-
-      if index == job.stock.size { job.stock.push(stock) } else { job.stock[index] = stock }
+      Row { name, length, width, count, material } = @row(job, :on_hand)
+      kind = StockKind.all[@choice(:kind)]
+      put(edit job.stock, index, Stock { name, length, width, count, kind, material })
     }
     :material(was) => {
       name = @new_name(job, was)
       job = job.with_materials(material => if material == was { name } else { material })
     }
     :settings => {
-      new_unit = Unit.all[@choice(0)]
+      unit = Unit.all[@choice(:unit)]
       job.settings = Settings {
-        unit: new_unit,
-        kerf: @length(1, new_unit),
-        offcut_length: @side(2, new_unit),
-        offcut_width: @side(3, new_unit),
-        trim: @length(4, new_unit),
+        unit,
+        kerf: @length(:kerf, unit),
+        offcut_length: @side(:offcut_length, unit),
+        offcut_width: @side(:offcut_width, unit),
+        trim: @length(:trim, unit),
       }
     }
   }
@@ -159,39 +182,54 @@ pub fn Form.apply(self, take job: Job) -> Job fails BadField {
   job
 }
 
-// What this form renames the material to. Its own old spelling doesn't win, or its capitals could
-// never be changed.
-pub fn Form.new_name(self, job: Job, was: Str) -> Text {
-  spell_material(@typed(0), job.materials().filter(other => other != was))
+fn put<T: Owned>(edit rows: List<T>, index: Size, take row: T) {
+  if index == rows.size { rows.push(row) } else { rows[index] = row }
 }
 
-// A blank name or count takes its hint.
-fn Form.text(self, field: Size) -> Text {
-  typed = @typed(field)
-  if typed.is_empty() { @fields[field].hint } else { typed }
-}
-
-fn Form.typed(self, field: Size) -> Text {
-  :typed(text) = @fields[field].answer else panic("this field is typed")
-  unicode.trim(text)
-}
-
-fn Form.choice(self, field: Size) -> Size {
-  :chosen(_, choice) = @fields[field].answer else panic("this field is a choice")
-  choice
-}
-
-fn Form.length(self, field: Size, unit: Unit) -> Length fails BadField {
-  length.parse(@typed(field), unit) catch problem {
-    fail BadField { field, message: problem.message }
+fn Form.row(self, job: Job, how_many: Question) -> Row fails BadField {
+  Row {
+    name: @text(:name),
+    length: @side(:length, job.settings.unit),
+    width: @side(:width, job.settings.unit),
+    count: @count(how_many),
+    material: spell_material(@typed(:material), job.materials()),
   }
 }
 
-fn Form.side(self, field: Size, unit: Unit) -> Side fails BadField {
-  Side.of(@length(field, unit)) else fail BadField { field, message: "it has to be more than 0" }
+// What this form renames the material to. Its own old spelling doesn't win, or its capitals could
+// never be changed.
+pub fn Form.new_name(self, job: Job, was: Str) -> Text {
+  spell_material(@typed(:material), job.materials().filter(other => other != was))
 }
 
-fn Form.count(self, field: Size) -> Count fails BadField {
-  if @text(field).to_int() is some(number) and Count.of(number) is some(count) { return count }
-  fail BadField { field, message: "write a whole number from 1 to {max_count}" }
+// A blank name or count takes its hint.
+fn Form.text(self, question: Question) -> Text {
+  typed = @typed(question)
+  if typed.is_empty() { @field(question).hint } else { typed }
+}
+
+fn Form.typed(self, question: Question) -> Text {
+  :typed(text) = @field(question).answer else panic("this field is typed")
+  unicode.trim(text)
+}
+
+fn Form.choice(self, question: Question) -> Size {
+  :chosen(_, choice) = @field(question).answer else panic("this field is a choice")
+  choice
+}
+
+fn Form.length(self, question: Question, unit: Unit) -> Length fails BadField {
+  length.parse(@typed(question), unit) catch problem {
+    fail BadField { question, message: problem.message }
+  }
+}
+
+fn Form.side(self, question: Question, unit: Unit) -> Side fails BadField {
+  Side.of(@length(question, unit))
+    else fail BadField { question, message: "it has to be more than 0" }
+}
+
+fn Form.count(self, question: Question) -> Count fails BadField {
+  if @text(question).to_int() is some(number) and Count.of(number) is some(count) { return count }
+  fail BadField { question, message: "write a whole number from 1 to {max_count}" }
 }

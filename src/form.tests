@@ -22,10 +22,13 @@ test "a new part needs only its size" {
 test "a bad answer is pointed out" {
   job = job_of([], [])
   form = for_stock(job, 0)
-  expect filled_in(form, ["Oak", "", "48"]).apply(job) fails BadField { field: 1, .. }
-  expect filled_in(form, ["Oak", "96", "0"]).apply(job) fails BadField { field: 2, .. }
+  expect filled_in(form, ["Oak", "", "48"]).apply(job) fails BadField { question: :length, .. }
+  expect filled_in(form, ["Oak", "96", "0"]).apply(job) fails BadField { question: :width, .. }
   count = each("0", "-1", "1.5", "10000")
-  expect filled_in(form, ["Oak", "96", "48", count]).apply(job) fails BadField { field: 3, .. }
+  expect filled_in(form, ["Oak", "96", "48", count]).apply(job) fails BadField {
+    question: :on_hand,
+    ..,
+  }
 }
 
 test "accepting a form untouched changes nothing" (part: Part, stock: Stock, settings: Settings) {
@@ -43,6 +46,6 @@ test "accepting a form untouched changes nothing" (part: Part, stock: Stock, set
 test "changing the unit keeps the blade's width and the trim" {
   job = trimmed(job_of([], []), inch / 4)
   var form = for_settings(job.settings)
-  form.fields[0].answer = :chosen([], Int(Unit.millimeters))
+  form.field(:unit).answer = :chosen([], Int(Unit.millimeters))
   expect form.apply(job).settings == Settings { ..job.settings, unit: :millimeters }
 }
