@@ -3,7 +3,7 @@ part app_attempts, app_editing, app_moving, app_saving
 
 import ./arrange
 import ./carry { Carry, Outlook }
-import ./form { Answer, Form, Question }
+import ./form { Answer, Applied, Form, Question }
 import ./geometry { Axis }
 import ./history { History }
 import ./home { Home }

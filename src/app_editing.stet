@@ -58,39 +58,36 @@ pub fn App.answer(edit self, question: Question, take answer: Answer) {
 // Closes the form if it's accepted. Otherwise returns the answer to correct, if one is to blame.
 pub fn App.submit(edit self) -> Question? {
   :editing(editing) = copy @mode else return none
-  filled = editing.form
-  job = filled.apply(@plan().job) catch bad {
-    @mode = :editing(Editing { form: filled, problem: "{bad.question.label}: {bad.message}." })
-
+  applied = editing.form.apply(@plan().job) catch bad {
+    @mode = :editing(Editing { ..editing, problem: "{bad.question.label}: {bad.message}." })
     return bad.question
   }
 
-  slid = arrange.slide_clear_of_trim(@plan(), job.settings)
-  plan = arrange.change_job(slid, job) catch reason {
-    @mode = :editing(Editing { form: filled, problem: reason.message() })
+  edited = arrange.edit_job(@plan(), applied.job) catch reason {
+    @mode = :editing(Editing { ..editing, problem: reason.message() })
     return none
   }
 
   @mode = :browsing
-  match filled.subject {
+  @select_subject(applied)
+  match edited.movement {
+    :stayed => {}
+    :slid => @say("Panels slid in together to clear the trim.")
+    :found_room => @say("Panels went wherever there was room. r looks for a better layout.")
+  }
+
+  @commit(edited.plan)
+  none
+}
+
+fn App.select_subject(edit self, applied: Applied) {
+  match applied.subject {
     :part(index) => @select_part(index)
     :stock(index) => @selected_stock = index
-    :material(was) => {
-      name = filled.new_name(@plan().job, was)
-      @selected_material = job.materials().find(name) else panic("its rows now have that name")
-    }
+    :material(name) =>
+      @selected_material = applied.job.materials().find(name) else panic("its rows have that name")
     :settings => {}
   }
-
-  // A merge may change just the order of the sheets.
-  if Set.of(plan.sheets) != Set.of(slid) {
-    @say("Panels went wherever there was room. r looks for a better layout.")
-  } else if slid != @plan().sheets {
-    @say("Panels slid in together to clear the trim.")
-  }
-
-  @commit(plan)
-  none
 }
 
 pub fn App.remove_part(edit self) {

@@ -15,6 +15,11 @@ pub type Refusal =
   | no_cut_between(List<Panel>)  // it would lock together with these pins
   | would_move_pin(Panel)
 
+// What an edit did to the panels. If some slid and others had to find room, it's the latter.
+pub type Movement = stayed | slid | found_room
+
+pub data Edited { plan: Plan, movement: Movement }
+
 pub fn Refusal.message(self) -> Text {
   match self {
     :off_the_sheet => "It doesn't fit on this sheet that way round."
@@ -140,9 +145,36 @@ fn lift(edit sheets: List<Sheet>, panel: Panel) {
   }
 }
 
+// Carries the plan over to an edited job. Only raising the trim slides panels.
+pub fn edit_job(plan: Plan, job: Job) -> Edited fails Refusal {
+  claim if succeeds {
+    result.plan.job == job and has_same_pins(result.plan.sheets, plan.sheets)
+  }
+
+  if job.settings.trim > plan.job.settings.trim {
+    slid = slide_clear_of_trim(plan, job.settings)
+    if slid != plan.sheets { return settle(slid, job, :slid) }
+  }
+
+  settle(plan.sheets, job, :stayed)
+}
+
+// `so_far` is what has already happened to these sheets' panels.
+fn settle(sheets: [Sheet], job: Job, so_far: Movement) -> Edited fails Refusal {
+  claim if succeeds {
+    result.plan.job == job and has_same_pins(result.plan.sheets, sheets)
+  }
+
+  plan = change_job(sheets, job)
+
+  // A merge may change just the order of the sheets.
+  movement = if Set.of(plan.sheets) == Set.of(sheets) { so_far } else { :found_room }
+  Edited { plan, movement }
+}
+
 // The plan's sheets, each with its panels slid in together to clear the trim in these settings. One
 // that has a pin, or whose panels are spread too wide, is left for `change_job` to deal with.
-pub fn slide_clear_of_trim(plan: Plan, settings: Settings) -> List<Sheet> {
+fn slide_clear_of_trim(plan: Plan, settings: Settings) -> List<Sheet> {
   claim has_same_pins(result, plan.sheets)
 
   job = plan.job

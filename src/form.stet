@@ -33,6 +33,9 @@ pub type Subject = part(Size) | stock(Size) | material(Text) | settings
 pub data Form { subject: Subject, title: Text, fields: List<Field> }
 pub data BadField { question: Question, message: Text }
 
+// The job as a form would have it. `subject` is the form's, but a material has its new name.
+pub data Applied { job: Job, subject: Subject }
+
 // What a part and a row of stock have in common.
 data Row { name: Text, length: Side, width: Side, count: Count, material: Text }
 
@@ -150,8 +153,7 @@ pub fn Field.next_offer(self, is_forward: Bool) -> Answer {
   :typed(@offers[(at + if is_forward { 1 } else { -1 }).floor_mod(@offers.size)])
 }
 
-// Returns the job as this form would have it.
-pub fn Form.apply(self, take job: Job) -> Job fails BadField {
+pub fn Form.apply(self, take job: Job) -> Applied fails BadField {
   match @subject {
     :part(index) => {
       Row { name, length, width, count, material } = @row(job, :quantity)
@@ -164,8 +166,10 @@ pub fn Form.apply(self, take job: Job) -> Job fails BadField {
       put(edit job.stock, index, Stock { name, length, width, count, kind, material })
     }
     :material(was) => {
-      name = @new_name(job, was)
-      job = job.with_materials(material => if material == was { name } else { material })
+      // Its own old spelling doesn't win, or its capitals could never be changed.
+      name = spell_material(@typed(:material), job.materials().filter(other => other != was))
+      renamed = job.with_materials(material => if material == was { name } else { material })
+      return Applied { job: renamed, subject: :material(name) }
     }
     :settings => {
       unit = Unit.all[@choice(:unit)]
@@ -179,7 +183,7 @@ pub fn Form.apply(self, take job: Job) -> Job fails BadField {
     }
   }
 
-  job
+  Applied { job, subject: @subject }
 }
 
 fn put<T: Owned>(edit rows: List<T>, index: Size, take row: T) {
@@ -194,12 +198,6 @@ fn Form.row(self, job: Job, how_many: Question) -> Row fails BadField {
     count: @count(how_many),
     material: spell_material(@typed(:material), job.materials()),
   }
-}
-
-// What this form renames the material to. Its own old spelling doesn't win, or its capitals could
-// never be changed.
-pub fn Form.new_name(self, job: Job, was: Str) -> Text {
-  spell_material(@typed(:material), job.materials().filter(other => other != was))
 }
 
 // A blank name or count takes its hint.

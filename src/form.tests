@@ -8,7 +8,7 @@ fn filled_in(take form: Form, answers: [Str]) -> Form {
 
 test "a new part needs only its size" {
   job = job_of([], [])
-  expect filled_in(for_part(job, 0), ["", "30 1/2", "600mm"]).apply(job).parts == [
+  expect filled_in(for_part(job, 0), ["", "30 1/2", "600mm"]).apply(job).job.parts == [
     Part {
       name: "Part",
       length: 61 * inch / 2,
@@ -39,7 +39,7 @@ test "accepting a form untouched changes nothing" (part: Part, stock: Stock, set
   }.respelled()
 
   for form in [for_part(job, 0), for_stock(job, 0), for_settings(settings)] {
-    expect form.apply(job) == job
+    expect form.apply(job).job == job
   }
 }
 
@@ -47,5 +47,5 @@ test "changing the unit keeps the blade's width and the trim" {
   job = trimmed(job_of([], []), inch / 4)
   var form = for_settings(job.settings)
   form.field(:unit).answer = :chosen([], Int(Unit.millimeters))
-  expect form.apply(job).settings == Settings { ..job.settings, unit: :millimeters }
+  expect form.apply(job).job.settings == Settings { ..job.settings, unit: :millimeters }
 }
