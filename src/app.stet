@@ -7,7 +7,7 @@ import ./form { Answer, Applied, Form, Question }
 import ./geometry { Axis }
 import ./history { History }
 import ./home { Home }
-import ./inventory
+import ./inventory { StockRow }
 import ./layout { Panel, Placement, Sheet, has_same_pins, has_same_pins_except, labels, lies_on }
 import ./length { Side, inch, millimeter }
 import ./plan { Plan }
@@ -172,7 +172,7 @@ fn App.record(edit self, take version: Version) {
 fn App.reset_selections(edit self) {
   @selected_cut = 0
   @selected_attempt = @position_in_use()
-  @selected_stock = min(@selected_stock, max(@stock_row_count() - 1, 0))
+  @selected_stock = min(@selected_stock, max(inventory.row_count(@plan()) - 1, 0))
   @selected_material = min(@selected_material, max(@plan().job.materials().size - 1, 0))
   parts = @plan().job.parts
   if parts.is_empty() {

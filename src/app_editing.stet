@@ -11,20 +11,18 @@ pub fn App.add_part(edit self) {
 }
 
 pub fn App.add_stock(edit self) {
-  @open(form.for_stock(@plan().job, @plan().job.stock.size, @selected_stock_material()))
+  material: Text = @selected_stock_row()?.stock().material else ""
+  @open(form.for_stock(@plan().job, @plan().job.stock.size, material))
 }
 
-// These two are blank if their table is empty.
+// It's blank if the table is empty.
 pub fn App.selected_part_material(self) -> Text {
   @plan().job.parts.get(@selected.part)?.material else ""
 }
 
-pub fn App.selected_stock_material(self) -> Text {
-  if @is_offcut_selected() {
-    return inventory.offcuts(@plan())[@selected_stock - @plan().job.stock.size].stock.material
-  }
-
-  @plan().job.stock.get(@selected_stock)?.material else ""
+// It's none if the table is empty.
+pub fn App.selected_stock_row(self) -> StockRow? {
+  inventory.row_at(@plan(), inventory.offcuts(@plan()), @selected_stock)
 }
 
 pub fn App.edit_settings(edit self) { @open(form.for_settings(@plan().job.settings)) }
@@ -32,7 +30,7 @@ pub fn App.edit_settings(edit self) { @open(form.for_settings(@plan().job.settin
 pub fn App.edit_part(edit self) { @open(form.for_part(@plan().job, @selected.part)) }
 
 pub fn App.edit_stock(edit self) {
-  if @is_offcut_selected() { return @warn(offcut_warning) }
+  if @selected_stock_row() is some(:offcut(_)) { return @warn(offcut_warning) }
   @open(form.for_stock(@plan().job, @selected_stock))
 }
 
@@ -43,13 +41,6 @@ pub fn App.rename_material(edit self) {
 
 const offcut_warning =
   "That offcut comes from this layout. Press o to set the smallest one to keep."
-
-// The stock table has the stock on hand, and then the job's offcuts.
-pub fn App.stock_row_count(self) -> Size { @plan().job.stock.size + @plan().all_offcuts().size }
-
-fn App.is_offcut_selected(self) -> Bool {
-  @plan().job.stock.size <= @selected_stock < @stock_row_count()
-}
 
 pub fn App.answer(edit self, question: Question, take answer: Answer) {
   if edit @mode is :editing(editing) { editing.form.field(question).answer = answer }
@@ -103,7 +94,7 @@ pub fn App.remove_stock(edit self) {
   claim @plan() == old @plan()
     or arrange.has_pins_without_stock(@plan().sheets, old @plan().sheets, old @selected_stock)
 
-  if @is_offcut_selected() { return @warn(offcut_warning) }
+  if @selected_stock_row() is some(:offcut(_)) { return @warn(offcut_warning) }
   name = (@plan().job.stock.get(@selected_stock) else return).name
   plan = arrange.remove_stock(@plan(), @selected_stock) catch reason {
     return @warn(reason.message())

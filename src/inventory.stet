@@ -7,6 +7,24 @@ import ./plan { Plan }
 // `sheet` is a position in the plan.
 pub data Offcut { sheet: Size, rect: Rect, stock: Stock }
 
+// The stock table has the stock on hand, and then the job's offcuts.
+pub type StockRow = on_hand(Stock) | offcut(Offcut)
+
+pub fn row_count(plan: Plan) -> Size { plan.job.stock.size + plan.all_offcuts().size }
+
+// `found` are the plan's offcuts, which are too slow to work out for every row.
+pub fn row_at(plan: Plan, found: [Offcut], index: Size) -> StockRow? {
+  if plan.job.stock.get(index) is some(stock) { return :on_hand(stock) }
+  :offcut(try found.get(index - plan.job.stock.size))
+}
+
+pub fn StockRow.stock(self) -> read Stock {
+  match self {
+    :on_hand(stock) => stock
+    :offcut(offcut) => offcut.stock
+  }
+}
+
 // How many sheets of this row of stock the plan doesn't touch.
 pub fn unused_count(plan: Plan, index: Size) -> Int {
   require index < plan.job.stock.size

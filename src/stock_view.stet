@@ -16,45 +16,42 @@ fn stock_table(edit app: App) {
     }
 
     offcuts = inventory.offcuts(plan)
-    app.selected_stock = ui.table_list(
+    selected = ui.table_list(
       "stock",
       stock_columns,
-      app.stock_row_count(),
+      inventory.row_count(plan),
       app.selected_stock,
       takes_focus: false,
-      (row, column) => {
-        is_on_hand = row < plan.job.stock.size
-        stock = if is_on_hand {
-          plan.job.stock[row]
-        } else {
-          offcuts[row - plan.job.stock.size].stock
-        }
-
-        text = match column {
-          0 => stock.name
-          1 => plan.job.settings.unit.show_size(stock.length, stock.width)
-          2 => if is_on_hand { "{stock.count}" } else { "" }
-          else => if is_on_hand { "{inventory.unused_count(plan, row)}" } else { "+1" }
-        }
-
-        ui.label(
-          text,
-          style: Style { color: if is_on_hand { :usual } else { :green } },
-          align: stock_columns[column].align,
-        )
+      (index, column) => {
+        row = inventory.row_at(plan, offcuts, index) else panic("the table has it")
+        stock_cell(plan, row, index, column)
       },
     )
-    selected_material_label(app, app.selected_stock_material())
+    selected_row = inventory.row_at(plan, offcuts, selected) else panic("the table has it")
+    selected_material_label(app, selected_row.stock().material)
+    app.selected_stock = selected
   })
 }
 
-fn selected_offcut(app: App) -> inventory.Offcut? {
-  inventory.offcuts(app.plan()).get(app.selected_stock - app.plan().job.stock.size)
+fn stock_cell(plan: Plan, row: StockRow, index: Size, column: Size) {
+  (stock, is_on_hand) = (row.stock(), row is :on_hand(_))
+  text = match column {
+    0 => stock.name
+    1 => plan.job.settings.unit.show_size(stock.length, stock.width)
+    2 => if is_on_hand { "{stock.count}" } else { "" }
+    else => if is_on_hand { "{inventory.unused_count(plan, index)}" } else { "+1" }
+  }
+
+  ui.label(
+    text,
+    style: Style { color: if is_on_hand { :usual } else { :green } },
+    align: stock_columns[column].align,
+  )
 }
 
 fn draw_stock(edit frame: Frame, app: App) {
   plan = app.plan()
-  offcut = selected_offcut(app)
+  offcut: Offcut? = if app.selected_stock_row() is some(:offcut(found)) { found } else { none }
   focus =
     offcut?.sheet else plan.sheets.find_where(sheet => sheet.id.stock == app.selected_stock) else 0
   draw_sheets(edit frame, app, sheet_bounds(plan), focus, index => {
@@ -69,13 +66,14 @@ fn draw_stock(edit frame: Frame, app: App) {
 
 fn describe_stock(app: App) -> Text {
   plan = app.plan()
-  if selected_offcut(app) is some(offcut) {
-    return "An offcut from {plan.sheets[offcut.sheet].id.title(plan.job)}. Saving adds it to the stock that's left."
+  row = app.selected_stock_row() else return ""
+  match row {
+    :on_hand(stock) => {
+      used = stock.count - inventory.unused_count(plan, app.selected_stock)
+      "{stock.name} ({stock.kind.name}): this job uses {used} of {stock.count}."
+    }
+    :offcut(offcut) => "An offcut from {plan.sheets[offcut.sheet].id.title(plan.job)}. Saving adds it to the stock that's left."
   }
-
-  stock = plan.job.stock.get(app.selected_stock) else return ""
-  used = stock.count - inventory.unused_count(plan, app.selected_stock)
-  "{stock.name} ({stock.kind.name}): this job uses {used} of {stock.count}."
 }
 
 fn stock_keys(edit app: App) {

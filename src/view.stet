@@ -18,7 +18,7 @@ import ./app { App, Attempt, Editing, Ending, Move, Notice, Tab }
 import ./drawing { Picture }
 import ./gallery
 import ./geometry { Axis, Rect }
-import ./inventory
+import ./inventory { Offcut, StockRow }
 import ./job { Job, part_letter }
 import ./layout
 import ./plan { Plan }
