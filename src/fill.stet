@@ -56,8 +56,8 @@ fn largest_part_first(job: Job, panels: [Panel]) -> List<List<Panel>> {
 fn put_in_order(job: Job, edit sheets: List<Sheet>) {
   claim has_panels_of(sheets, old sheets) and has_panels_of(old sheets, sheets)
 
-  ranks = layout.material_ranks(job)
-  sheets.sort_by(sheet => (ranks[sheet.id.stock], sheet.id.stock, sheet.id.number))
+  sheets.sort_by(sheet => (sheet.id.stock, sheet.id.number))
+  layout.sort_by_material(job, edit sheets, sheet => sheet.id)
   for edit sheet in sheets {
     sheet.placements.sort_by(placement => (placement.panel.part, placement.panel.number))
   }

@@ -83,10 +83,18 @@ pub fn unused_sheet(job: Job, sheets: [Sheet], stock: Size) -> SheetId? {
   SheetId { stock, number: 1 + try is_used.find(false) }
 }
 
-// For each row of stock, where its material comes in the order that sheets are shown and printed.
-pub fn material_ranks(job: Job) -> List<Size> {
+// Sheets are shown and printed one material after another, as the stock first lists them. Those of
+// one material keep their order, and any that isn't in stock goes last.
+pub fn sort_by_material<T: Equal + Owned>(
+  job: Job,
+  edit sheets: List<T>,
+  id_of: pure fn(T) -> SheetId,
+) {
+  claim every sheet: T { sheets.has(sheet) == (old sheets).has(sheet) }
+
   materials = job.materials()
-  job.stock.map(stock => materials.find(stock.material) else panic("the job has it"))
+  ranks = job.stock.map(stock => materials.find(stock.material) else panic("the job has it"))
+  sheets.sort_by(sheet => ranks.get(id_of(sheet).stock) else ranks.size)
 }
 
 pub spec fn is_made_of(job: Job, id: SheetId, material: Str) -> Bool {

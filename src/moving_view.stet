@@ -6,8 +6,7 @@ fn draw_move(edit frame: Frame, app: App, move: Move) {
   plan = app.plan()
   var sheets = plan.sheets.map(sheet => sheet.id)
   sheets.push_unique(move.carry.sheet)
-  ranks = layout.material_ranks(plan.job)
-  sheets.sort_by(id => ranks[id.stock])
+  layout.sort_by_material(plan.job, edit sheets, id => id)
   focus = sheets.find(move.carry.sheet) else panic("it was just added")
   draw_sheets(edit frame, app, sheets.map(id => id.rect(plan.job)), focus, index => {
     var picture = if plan.sheets.find_where(sheet => sheet.id == sheets[index]) is some(used) {

@@ -151,9 +151,8 @@ fn decode(path: Path, bytes: [u8]) -> CheckedJob {
 }
 
 fn checked(path: Path, job: Job, sheets: [Sheet]) -> Plan {
-  // A sheet that isn't in stock has no rank, and is about to be refused.
-  ranks = layout.material_ranks(job)
-  by_material = sheets.sorted_by(sheet => ranks.get(sheet.id.stock) else ranks.size)
+  var by_material = copy sheets
+  layout.sort_by_material(job, edit by_material, sheet => sheet.id)
   Plan.of(job, by_material) catch flaw {
     fail Unreadable { message: "{path.display()} has a bad layout: {flaw.message}" }
   }
