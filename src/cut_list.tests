@@ -2,9 +2,10 @@ import ./any_plan { AnyPlan }
 import ./fill
 import ./geometry { Rect }
 import ./helpers {
-  job_of, part, placed, sheet_of, short_five_ways, sides_and_back, stock, job_with_trim, part_sized,
+  job_of, part, part_sized, placed, sheet_of, short_five_ways, sides_and_back, stock, thin_blade,
 }
 import ./job { Part, Stock }
+import ./length { inch }
 
 test "the list has what's missing, the parts, a drawing, the cuts and the stock that's left" {
   job = job_of([Part { ..part(60, 20, 2), name: "Door" }, part(99, 9)], [stock(96, 42, 2)])
@@ -92,7 +93,8 @@ test "what to buy and the reasons come before the parts, and nothing bought is l
 }
 
 test "the trim is given after the blade, and is sawn off the whole sheet like other scrap" {
-  text = write(fill.complete(job_with_trim([part_sized("95 1/2", "47 1/2")], 2), []))
+  job = job_of([part_sized("95 1/2", "47 1/2")], [stock(96, 48, 2)], thin_blade, trim: inch / 4)
+  text = write(fill.complete(job, []))
   expect text.lines()[2..4] == [
     "The blade is 1/8 wide, and runs just beyond each measure.",
     "Whole sheets lose 1/4 at each edge.",

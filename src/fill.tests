@@ -1,6 +1,6 @@
 import ./helpers {
-  AnyPart, AnyStock, any_job, birch, job_of, maple, part, part_in, placed, sheet_of, sides_and_back,
-  stock, stock_in, job_with_trim, part_sized, trimmed,
+  AnyPart, AnyStock, any_job, birch, job_of, maple, part, part_in, part_sized, placed, sheet_of,
+  sides_and_back, stock, stock_in, thin_blade, trimmed,
 }
 import ./job { Grain }
 import ./length { inch }
@@ -62,7 +62,7 @@ test "the sheets come one material after another, as the stock first lists them"
 
 test "a panel as large as the trimmed sheet takes four cuts, even if the blade is wider than the trim" {
   (trim, length, width) = each((inch / 4, "95 1/2", "47 1/2"), (inch / 16, "95 7/8", "47 7/8"))
-  plan = complete(trimmed(job_with_trim([part_sized(length, width)]), trim), [])
+  plan = complete(job_of([part_sized(length, width)], [stock(96, 48)], thin_blade, trim), [])
   expect plan.sheets == [sheet_of([Placement { ..placed(0, 1, 0, 0), x: trim, y: trim }])]
   expect plan.sawings[0].cuts.size == 4 and plan.all_offcuts().is_empty()
 }
@@ -88,5 +88,5 @@ test "trimmed sheets are filled just as smaller sheets would be" (
     }
   }
 
-  expect complete(trimmed(job_of(wanted, [stock(96, 48, 2)]), trim * inch), []).sheets == expected
+  expect complete(job_of(wanted, [stock(96, 48, 2)], trim: trim * inch), []).sheets == expected
 }

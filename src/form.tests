@@ -1,4 +1,4 @@
-import ./helpers { job_of, trimmed }
+import ./helpers { job_of }
 import ./length { inch, millimeter }
 
 fn filled_in(take form: Form, answers: [Str]) -> Form {
@@ -44,7 +44,7 @@ test "accepting a form untouched changes nothing" (part: Part, stock: Stock, set
 }
 
 test "changing the unit keeps the blade's width and the trim" {
-  job = trimmed(job_of([], []), inch / 4)
+  job = job_of([], [], trim: inch / 4)
   var form = for_settings(job.settings)
   form.field(:unit).answer = :chosen([], Int(Unit.millimeters))
   expect form.apply(job).job.settings == Settings { ..job.settings, unit: :millimeters }

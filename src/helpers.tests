@@ -1,7 +1,8 @@
-// Short ways to write jobs and layouts in tests. Sizes are in inches, and the blade is 1 in wide.
+// Short ways to write jobs and layouts in tests. Sizes and positions are in inches, but a blade or
+// a trim is a Length, such as `inch / 4`. any_plan.tests has the generated ones.
 import ./fill
 import ./geometry { Rect }
-import ./job { Count, Grain, Job, Part, Settings, Stock, StockKind, default_settings }
+import ./job { Count, Grain, Job, Part, Settings, Stock, StockKind }
 import ./layout { Panel, Placement, Sheet, SheetId }
 import ./length { Length, inch, parse }
 import ./plan { Plan }
@@ -14,6 +15,27 @@ pub fn part(length: Int, width: Int, quantity: Count = 1, grain: Grain = :length
 pub fn stock(length: Int, width: Int, count: Count = 1, kind: StockKind = :sheet) -> Stock {
   Stock { name: "Ply", length: length * inch, width: width * inch, count, kind }
 }
+
+// A job in inches, with the usual smallest offcut. Unless it's given another, its blade is 1 in
+// wide, which keeps the sums easy.
+pub fn job_of(
+  take parts: List<Part>,
+  take on_hand: List<Stock>,
+  kerf: Length = inch,
+  trim: Length = 0,
+) -> Job {
+  settings = Settings {
+    unit: :inches,
+    kerf,
+    offcut_length: 12 * inch,
+    offcut_width: 4 * inch,
+    trim,
+  }
+
+  Job { settings, parts, stock: on_hand }
+}
+
+pub const thin_blade = inch / 8
 
 pub const maple = "3/4 maple"
 pub const birch = "1/4 birch"
@@ -34,18 +56,19 @@ pub fn stock_in(
 
 // Two maple sides and a birch back, which one sheet would have room for.
 pub fn sides_and_back() -> Job {
-  job_with_thin_blade(
+  job_of(
     [
       Part { ..part_in(maple, 30, 20, 2), name: "Side" },
       Part { ..part_in(birch, 30, 20), name: "Back" },
     ],
     [stock_in(maple, 96, 48, 2), stock_in(birch, 96, 48, 2)],
+    thin_blade,
   )
 }
 
 // Each part after the pinned door is left off for another reason.
 pub fn short_five_ways() -> Plan {
-  job = job_with_thin_blade(
+  job = job_of(
     [
       Part { ..part_in(maple, 30, 20), name: "Door" },
       Part { ..part_in(maple, 80, 24), name: "Top" },
@@ -55,6 +78,7 @@ pub fn short_five_ways() -> Plan {
       Part { ..part(20, 3), name: "Cleat" },
     ],
     [stock_in(maple, 96, 48), stock_in(birch, 60, 60)],
+    thin_blade,
   )
   fill.complete(job, [sheet_of([placed(0, 1, 33, 14, is_pinned: true)])])
 }
@@ -76,16 +100,6 @@ pub fn sample_twice() -> Job {
   }
 }
 
-// Its blade is 1/8 in wide.
-pub fn job_with_thin_blade(take parts: List<Part>, take on_hand: List<Stock>) -> Job {
-  Job { settings: default_settings(:inches), parts, stock: on_hand }
-}
-
-// The same with a trim of 1/4 in, and this many 96 × 48 sheets.
-pub fn job_with_trim(take parts: List<Part>, sheet_count: Count = 1) -> Job {
-  trimmed(job_with_thin_blade(parts, [stock(96, 48, sheet_count)]), inch / 4)
-}
-
 // For sizes such as 95 9/16.
 pub fn part_sized(length: Str, width: Str, quantity: Count = 1) -> Part {
   Part { ..part(1, 1, quantity), length: inches(length), width: inches(width) }
@@ -95,18 +109,7 @@ pub fn inches(text: Str) -> Length {
   parse(text, :inches) catch _ { panic("it isn't a length") }
 }
 
-pub fn job_of(take parts: List<Part>, take on_hand: List<Stock>) -> Job {
-  settings = Settings {
-    unit: :inches,
-    kerf: inch,
-    offcut_length: 12 * inch,
-    offcut_width: 4 * inch,
-  }
-
-  Job { settings, parts, stock: on_hand }
-}
-
-// Unlike the other sizes here, `trim` is in nanometers.
+// The same job with another trim.
 pub fn trimmed(job: Job, trim: Length) -> Job {
   Job { ..job, settings: Settings { ..job.settings, trim } }
 }

@@ -1,8 +1,8 @@
 import ./any_plan { AnyPlan, MixedPlan, alone }
 import ./arrange
 import ./helpers {
-  AnyPart, AnyStock, any_job, job_of, part, placed, sheet_of, short_five_ways, stock, job_with_trim,
-  part_sized, trimmed, wood_of,
+  AnyPart, AnyStock, any_job, job_of, part, part_sized, placed, sheet_of, short_five_ways, stock,
+  thin_blade, trimmed, wood_of,
 }
 import ./job { Grain, Stock }
 import ./layout { SheetId }
@@ -29,12 +29,13 @@ test "the trim is blamed before the grain, and only if the part would fit as it 
     ("97", "20", "larger than any stock"),
     ("20", "95 3/4", "larger than any stock"),
   )
-  plan = fill.complete(job_with_trim([part_sized(length, width)]), [])
+  job = job_of([part_sized(length, width)], [stock(96, 48)], thin_blade, trim: inch / 4)
+  plan = fill.complete(job, [])
   expect shortfalls(plan).map(shortfall => shortfall.reason.message()) == [message]
 }
 
 test "a pin is in the way if the only room beside it takes in the trim" {
-  job = trimmed(job_of([part(10, 10, 2), part(82, 40)], [stock(96, 48)]), 2 * inch)
+  job = job_of([part(10, 10, 2), part(82, 40)], [stock(96, 48)], trim: 2 * inch)
   pins = sheet_of([placed(0, 1, 2, 2, is_pinned: true), placed(0, 2, 2, 30, is_pinned: true)])
   expect message_of(fill.complete(job, [pins]))
     == "pinned A1, A2 are in the way: unpin or add stock"
@@ -325,9 +326,9 @@ fn crowded_sheet(first: Size, door: Size, door_x: Int = 5) -> Sheet {
   )
 }
 
-fn with_thin_blade(take parts: List<Part>, take sheets: List<Sheet>) -> Plan {
-  var job = job_of(parts, [stock(96, 48, sheets.size)])
-  job.settings.kerf = inch / 8
+// These sheets are all the stock that there is.
+fn filled(take parts: List<Part>, take sheets: List<Sheet>) -> Plan {
+  job = job_of(parts, [stock(96, 48, sheets.size)], thin_blade)
   fill.complete(job, sheets)
 }
 
@@ -336,18 +337,18 @@ fn three_rows() -> List<Part> { [part(31, 12, 3), part(23, 10, 4), part(31, 11, 
 
 test "the one pin to release on a crowded sheet is named, whenever its part was entered" {
   (door, top) = (part(25, 14), part(70, 14))
-  expect message_of(with_thin_blade(three_rows() + [door, top], [crowded_sheet(0, 3)]))
+  expect message_of(filled(three_rows() + [door, top], [crowded_sheet(0, 3)]))
     == "pinned D1 is in the way: unpin or add stock"
-  expect with_thin_blade(three_rows() + [door, top], [crowded_sheet(0, 3, 0)]).unplaced().is_empty()
-  expect message_of(with_thin_blade([door] + three_rows() + [top], [crowded_sheet(1, 0)]))
+  expect filled(three_rows() + [door, top], [crowded_sheet(0, 3, 0)]).unplaced().is_empty()
+  expect message_of(filled([door] + three_rows() + [top], [crowded_sheet(1, 0)]))
     == "pinned A1 is in the way: unpin or add stock"
 }
 
 test "a crowded sheet's pin is named along with another sheet's" {
   parts = three_rows() + [part(25, 14), part(40, 30), part(70, 14)]
-  pinned = with_thin_blade(parts, [crowded_sheet(0, 3), sheet_of([placed(4, 1, 28, 9, true)], 2)])
+  pinned = filled(parts, [crowded_sheet(0, 3), sheet_of([placed(4, 1, 28, 9, true)], 2)])
   expect message_of(pinned) == "pinned D1, E1 are in the way: unpin or add stock"
-  loose = with_thin_blade(parts, [crowded_sheet(0, 3), sheet_of([placed(4, 1, 28, 9)], 2)])
+  loose = filled(parts, [crowded_sheet(0, 3), sheet_of([placed(4, 1, 28, 9)], 2)])
   expect message_of(loose) == "pinned D1 is in the way: repack, unpin or add stock"
   expect repack(loose, 0, 20_000).unplaced().is_empty()
 }
@@ -355,12 +356,12 @@ test "a crowded sheet's pin is named along with another sheet's" {
 test "if either of two pins would do, the smaller is named, and then the earlier" {
   (left, top) = (placed(0, 1, 0, 0, is_pinned: true), part(60, 30))
   two_parts = sheet_of([left, placed(1, 1, 76, 0, is_pinned: true)])
-  expect message_of(with_thin_blade([part(30, 48), part(20, 48), top], [two_parts]))
+  expect message_of(filled([part(30, 48), part(20, 48), top], [two_parts]))
     == "pinned B1 is in the way: unpin or add stock"
-  expect message_of(with_thin_blade([part(20, 48), part(20, 48), top], [two_parts]))
+  expect message_of(filled([part(20, 48), part(20, 48), top], [two_parts]))
     == "pinned A1 is in the way: unpin or add stock"
   one_part = sheet_of([left, placed(0, 2, 76, 0, is_pinned: true)])
-  expect message_of(with_thin_blade([part(20, 48, 2), top], [one_part]))
+  expect message_of(filled([part(20, 48, 2), top], [one_part]))
     == "pinned A1 is in the way: unpin or add stock"
 }
 

@@ -2,8 +2,8 @@ import random { Rng }
 import ./any_plan { AnyJob, AnyPlan, MixedPlan, alone }
 import ./geometry { Axis, Rect }
 import ./helpers {
-  AnyPart, AnyStock, any_job, birch, job_of, job_with_thin_blade, maple, part, placed, sample_twice,
-  sheet_of, stock, wood_of,
+  AnyPart, AnyStock, any_job, birch, job_of, maple, part, placed, sample_twice, sheet_of, stock,
+  thin_blade, wood_of,
 }
 import ./job { Grain, Job, Part, Settings, Stock }
 import ./layout { placed_panels }
@@ -145,7 +145,7 @@ fn repacked(plan: Plan, count: Size, effort: Size) -> Plan {
 }
 
 test "leftovers save a sheet, however many sheets are on hand" {
-  job = job_with_thin_blade(
+  job = job_of(
     [part(34, 11, 18), part(22, 22, 9), part(28, 12, 18), part(22, 4, 18)],
     [
       stock(96, 48, each(4, 30)),
@@ -153,13 +153,14 @@ test "leftovers save a sheet, however many sheets are on hand" {
       stock(47, 8, 8, :leftover),
       stock(28, 15, 8, :leftover),
     ],
+    thin_blade,
   )
   plan = repacked(fill.complete(job, []), 3, 200_000)
   expect plan.unplaced().is_empty() and plan.stock_used().sheets <= 3
 }
 
 fn drawers_and_strips() -> Job {
-  job_with_thin_blade([part(20, 5, 30)], [stock(96, 48), stock(22, 6, 30, :leftover)])
+  job_of([part(20, 5, 30)], [stock(96, 48), stock(22, 6, 30, :leftover)], thin_blade)
 }
 
 test "thirty leftovers are used to save one sheet" {
@@ -182,7 +183,7 @@ test "leftovers are kept if a pin means that the sheet is cut anyway" {
 
 // Some 40 to 80 panels, 15 to 40 odd leftovers, and sheets to spare.
 fn kitchen(seed: Int) -> Job {
-  var rng = random.new(seed), job = job_with_thin_blade([], [stock(96, 48, 30)])
+  var rng = random.new(seed), job = job_of([], [stock(96, 48, 30)], thin_blade)
   for _ in 0..8 + rng.below(5) {
     job.parts.push(part(14 + rng.below(24), 4 + rng.below(20), 2 + rng.below(9)))
   }
@@ -218,7 +219,7 @@ test "sheets to spare make at most one kitchen in ten use more than it would wit
 fn with_pins_at(parts: [Part], spots: [(Int, Int)]) -> Plan {
   var pins = List<Placement>()
   for index, (x, y) in spots { pins.push(placed(index, 1, x, y, is_pinned: true)) }
-  fill.complete(job_with_thin_blade(copy parts, [stock(96, 48, 2)]), [sheet_of(pins)])
+  fill.complete(job_of(copy parts, [stock(96, 48, 2)], thin_blade), [sheet_of(pins)])
 }
 
 test "a few panels that can be sawn from around the pins are put there" {

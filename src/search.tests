@@ -1,5 +1,5 @@
+import ./helpers { AnyPart, AnyStock, any_job, job_of, part, placed, sheet_of, stock }
 import ./job { Stock }
-import ./helpers { AnyPart, AnyStock, any_job, job_of, part, placed, sheet_of, stock, trimmed }
 import ./length { inch }
 import ./plan { Plan }
 
@@ -32,7 +32,7 @@ test "it packs all around a pin in the middle of a sheet" {
 }
 
 test "it packs right up to the trim, with or without a pin" {
-  job = trimmed(job_of([part(31, 15, 9)], [stock(99, 51, 2)]), 2 * inch)
+  job = job_of([part(31, 15, 9)], [stock(99, 51, 2)], trim: 2 * inch)
   pinned = if each(true, false) {
     [sheet_of([placed(0, 1, 34, 18, is_pinned: true)])][..]
   } else {

@@ -1,10 +1,10 @@
 import ./any_plan { MixedPlan }
 import ./arrange
 import ./helpers {
-  job_of, maple, part, part_in, short_five_ways, stock, stock_in, job_with_trim, part_sized,
-  wood_of,
+  job_of, maple, part, part_in, part_sized, short_five_ways, stock, stock_in, thin_blade, wood_of,
 }
 import ./job { Stock }
+import ./length { inch }
 
 fn to_buy(plan: Plan) -> List<Purchase> { purchases(plan, reasons.shortfalls(plan)) }
 fn messages(plan: Plan) -> List<Text> { to_buy(plan).map(purchase => purchase.message(plan.job)) }
@@ -26,7 +26,12 @@ test "there's nothing to suggest for a material that has only leftovers" {
 }
 
 test "sheets are bought at their full size, for the panels that fit them once they're trimmed" {
-  job = job_with_trim([part_sized("47 15/16", "23 15/16", 4), part_sized("95 9/16", "20")])
+  job = job_of(
+    [part_sized("47 15/16", "23 15/16", 4), part_sized("95 9/16", "20")],
+    [stock(96, 48)],
+    thin_blade,
+    trim: inch / 4,
+  )
   expect messages(fill.complete(job, [])) == ["Buy 3 sheets, 96 × 48"]
 }
 

@@ -3,8 +3,7 @@ import system { FakeDisk }
 import ./any_plan { AnyPlan, MixedPlan }
 import ./fill
 import ./helpers {
-  AnyPart, AnyStock, any_job, birch, job_of, maple, part, sides_and_back, stock, placed, sheet_of,
-  trimmed,
+  AnyPart, AnyStock, any_job, birch, job_of, maple, part, placed, sheet_of, sides_and_back, stock,
 }
 import ./length { inch }
 
@@ -111,7 +110,7 @@ test "a file that has a panel on another material is refused" {
 }
 
 test "a file's trim is read, and passed to the next job, unless a panel lies in it" {
-  job = trimmed(job_of([part(30, 20)], [stock(96, 48)]), inch)
+  job = job_of([part(30, 20)], [stock(96, 48)], trim: inch)
   write_edited(job, [sheet_of([placed(0, 1, 1, 1)])])
   expect load("job")?.plan.job == job and job_after("job")?.settings == job.settings
 

@@ -5,8 +5,7 @@ import ./any_plan { AnyPlan }
 import ./cut_list
 import ./geometry { Rect }
 import ./helpers {
-  inches, job_with_thin_blade, job_with_trim, part, part_sized, placed, sheet_of, stock, trimmed,
-  wood_of,
+  inches, job_of, part, part_sized, placed, sheet_of, stock, thin_blade, trimmed, wood_of,
 }
 import ./home { Home }
 import ./job { Job }
@@ -36,7 +35,7 @@ fn Tester.spots(self) -> List<Text> {
 
 // A job with no trim, and a 30 × 20 side at each of these places on its first sheet.
 fn start_with_sides(take placements: List<Placement>) -> Tester {
-  job = job_with_thin_blade([part(30, 20, placements.size)], [stock(96, 48, 2)])
+  job = job_of([part(30, 20, placements.size)], [stock(96, 48, 2)], thin_blade)
   Tester.new(Work { plan: Plan.of(job, [sheet_of(placements)]) })
 }
 
@@ -86,7 +85,7 @@ test "a carried panel stops at the trim, and is placed from the untrimmed edges"
 }
 
 test "a part that the trim keeps off says so, and nothing is bought for it" {
-  var tester = start(job_with_trim([], 2))
+  var tester = start(job_of([], [stock(96, 48, 2)], thin_blade, trim: inch / 4))
   _ = tester.press("aTop\t95 1/2\t47 1/2\r")
   for (size, reason) in [
     ("95 9/16\t20", "would fit only without the edge trim"),
@@ -108,7 +107,7 @@ test "a metric job's trim is typed and printed in millimeters" {
 }
 
 test "quarters of a sheet need a sheet each once it's trimmed" {
-  var tester = start(trimmed(job_with_trim([part_sized("47 15/16", "23 15/16", 4)]), 0))
+  var tester = start(job_of([part_sized("47 15/16", "23 15/16", 4)], [stock(96, 48)], thin_blade))
   expect tester.spots().size == 4
   for keys in [set_trim("1/4"), "r"] {
     _ = tester.press(keys)
