@@ -1,9 +1,10 @@
-// Generated plans as a user would leave them: in either unit, with any blade, trim and sizes of
-// stock, and with panels that have been moved, turned, pinned and repacked.
+// Generated jobs, in either unit, with any blade, trim and sizes of stock. Generated plans are
+// those jobs as a user would leave them, with panels that have been moved, turned, pinned and
+// repacked.
 import ./arrange
 import ./carry
 import ./fill
-import ./helpers { wood_of }
+import ./helpers { birch, maple, wood_of }
 import ./job { Grain, Job, Part, Settings, Stock, StockKind }
 import ./layout { Panel, Placement, SheetId }
 import ./length { Unit, inch, millimeter }
@@ -27,23 +28,23 @@ pub type Blade = real | one_tick | three_ticks | knife
 // small sheet.
 pub type Trim = untrimmed | thin | one_tick | ten_ticks
 
-type PartSide = Int where 1 <= it <= 48
-type StockSide = Int where 20 <= it <= 96
+type PartSide = Int where 1 <= it <= 60
+type StockSide = Int where 3 <= it <= 96
 type OffcutSide = Int where 1 <= it <= 24
-type Few = Int where 1 <= it <= 3
+type Few = Int where 1 <= it <= 4
 type Twelfths = Int where 0 <= it <= 12
 
 pub data PartRow { length: PartSide, width: PartSide, quantity: Few, grain: Grain }
 pub data StockRow { length: StockSide, width: StockSide, count: Few, kind: StockKind }
 
+// It has up to six parts, which may not fit, and up to three rows of stock, which may run out.
 pub data AnyJob {
   ruler: Ruler,
   blade: Blade,
   trim: Trim,
   smallest_offcut: (OffcutSide, OffcutSide),
-  parts: [PartRow; 2],
-  more_parts: List<PartRow>,
-  stock: StockRow,
+  parts: List<PartRow>,
+  stock: StockRow?,  // none stands for one full sheet, so that most jobs have room for something
   more_stock: List<StockRow>,
 }
 
@@ -52,8 +53,9 @@ fn fine_step(unit: Unit) -> Int {
   if unit is :inches { inch / 16 } else { millimeter }
 }
 
-// Each row of stock has a name of its own, such as "Ply 0".
-pub fn AnyJob.job(self) -> Job {
+// Each row of stock has a name of its own, such as "Ply 0". A test that needs some parts passes
+// `first_parts`.
+pub fn AnyJob.job(self, first_parts: [PartRow] = []) -> Job {
   tick = @ruler.tick
   kerf = match @blade {
     :real => @ruler.real_blade
@@ -74,7 +76,7 @@ pub fn AnyJob.job(self) -> Job {
     settings: Settings { unit: @ruler.unit, kerf, offcut_length, offcut_width, trim },
   }
 
-  for row in @parts[..] + @more_parts.first_items(4) {
+  for row in (first_parts + @parts[..]).first_items(6) {
     PartRow { length, width, quantity, grain } = row
     job.parts.push(Part {
       name: "Part",
@@ -85,7 +87,8 @@ pub fn AnyJob.job(self) -> Job {
     })
   }
 
-  for index, row in [@stock] + @more_stock.first_items(2) {
+  first_stock = @stock else StockRow { length: 96, width: 48, count: 1, kind: :sheet }
+  for index, row in [first_stock] + @more_stock.first_items(2) {
     StockRow { length, width, count, kind } = row
     job.stock.push(Stock {
       name: "Ply {index}",
@@ -142,9 +145,15 @@ fn along(room: Int, twelfths: Twelfths, step: Int) -> Int {
   if room <= 0 { 0 } else if twelfths == 12 { room } else { room * twelfths / 12 / step * step }
 }
 
-pub data AnyPlan { job: AnyJob, drops: [AnyDrop; 3], is_repacked: Bool, later_drops: List<AnyDrop> }
+pub data AnyPlan {
+  job: AnyJob,
+  first_parts: [PartRow; 2],
+  drops: [AnyDrop; 3],
+  is_repacked: Bool,
+  later_drops: List<AnyDrop>,
+}
 
-pub fn AnyPlan.plan(self) -> Plan { @arrange(@job.job()) }
+pub fn AnyPlan.plan(self) -> Plan { @arrange(@job.job(@first_parts)) }
 
 fn AnyPlan.arrange(self, job: Job) -> Plan {
   var plan = fill.complete(job, [])
@@ -164,11 +173,17 @@ pub table Wood | material: Str {
 
 // A plan of up to three materials, whose rows come in any order. Some may have no parts or no
 // stock.
-pub data MixedPlan { drawn: AnyPlan, other: AnyJob, parts: [Wood; 12], stock: [Wood; 6] }
+pub data MixedPlan {
+  drawn: AnyPlan,
+  other: AnyJob,
+  other_parts: [PartRow; 2],
+  parts: [Wood; 12],
+  stock: [Wood; 6],
+}
 
 pub fn MixedPlan.plan(self) -> Plan {
-  var job = @drawn.job.job()
-  other = AnyJob { ..@other, ruler: @drawn.job.ruler }.job()
+  var job = @drawn.job.job(@drawn.first_parts)
+  other = AnyJob { ..@other, ruler: @drawn.job.ruler }.job(@other_parts)
   job.parts.extend(other.parts)
   job.stock.extend(other.stock)
   for index, edit part in job.parts { part.material = @parts[index].material }

@@ -1,4 +1,4 @@
-import ./any_plan { AnyDrop, AnyJob, AnyPlan }
+import ./any_plan { AnyDrop, AnyJob, AnyPlan, PartRow }
 import ./helpers { birch, job_of, part, placed, sheet_of, sides_and_back, stock }
 import ./length { inch }
 
@@ -115,9 +115,14 @@ fn is_plan(job: Job, sheets: [Sheet]) -> Bool {
 
 type Row = part(u8) | stock(u8) | settings
 
-test "an edit is refused only if the pins couldn't stay" (drawn: AnyPlan, row: Row, other: AnyJob) {
+test "an edit is refused only if the pins couldn't stay" (
+  drawn: AnyPlan,
+  row: Row,
+  other: AnyJob,
+  other_part: PartRow,
+) {
   plan = drawn.plan()
-  entered = AnyJob { ..other, ruler: drawn.job.ruler }.job()
+  entered = AnyJob { ..other, ruler: drawn.job.ruler }.job([other_part])
   var job = copy plan.job
   match row {
     :part(index) => job.parts[index % plan.job.parts.size] = entered.parts[0]

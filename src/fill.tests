@@ -1,6 +1,7 @@
+import ./any_plan { AnyJob }
 import ./helpers {
-  AnyPart, AnyStock, any_job, birch, job_of, maple, part, part_in, part_sized, placed, sheet_of,
-  sides_and_back, stock, stock_in, thin_blade, trimmed,
+  birch, job_of, maple, part, part_in, part_sized, placed, sheet_of, sides_and_back, stock,
+  stock_in, thin_blade, trimmed,
 }
 import ./job { Grain }
 import ./length { inch }
@@ -29,11 +30,8 @@ test "a gap is used first, then a leftover, and then a new sheet" {
   ]
 }
 
-test "a panel is left off only if there's no room for it" (
-  parts: List<AnyPart>,
-  on_hand: List<AnyStock>,
-) {
-  job = any_job(parts, on_hand)
+test "a panel is left off only if there's no room for it" (drawn: AnyJob) {
+  job = drawn.job()
   plan = complete(job, [])
   for panel in plan.unplaced() {
     left_off = job.parts[panel.part]
@@ -75,11 +73,8 @@ test "a sheet that's trimmed away holds nothing, and a leftover loses nothing" {
 
 type TrimInches = Int where 0 <= it <= 23
 
-test "trimmed sheets are filled just as smaller sheets would be" (
-  parts: List<AnyPart>,
-  trim: TrimInches,
-) {
-  wanted = any_job(parts, []).parts
+test "trimmed sheets are filled just as smaller sheets would be" (drawn: AnyJob, trim: TrimInches) {
+  wanted = AnyJob { ..drawn, ruler: :inches }.job().parts
   var expected = complete(job_of(wanted, [stock(96 - 2 * trim, 48 - 2 * trim, 2)]), []).sheets
   for edit sheet in expected {
     for edit placement in sheet.placements {

@@ -137,17 +137,3 @@ pub fn placed(index: Size, number: Count, x: Int, y: Int, is_pinned: Bool = fals
 pub fn sheet_of(take placements: List<Placement>, number: Count = 1) -> Sheet {
   Sheet { id: SheetId { stock: 0, number }, placements }
 }
-
-type Inches = Int where 3 <= it <= 60
-type Few = Int where 1 <= it <= 4
-pub data AnyPart { length: Inches, width: Inches, quantity: Few, grain: Grain }
-pub data AnyStock { length: Inches, width: Inches, count: Few, kind: StockKind }
-
-// A small job from generated rows. Some of its parts may not fit, and its stock may run out.
-pub fn any_job(parts: [AnyPart], on_hand: [AnyStock]) -> Job {
-  job_of(
-    parts.first_items(6).map(row => part(row.length, row.width, row.quantity, row.grain)),
-    [stock(96, 48)]
-      + on_hand.first_items(2).map(row => stock(row.length, row.width, row.count, row.kind)),
-  )
-}

@@ -1,6 +1,6 @@
-import ./any_plan { AnyPlan, MixedPlan }
+import ./any_plan { AnyJob, AnyPlan, MixedPlan }
 import ./fill
-import ./helpers { AnyPart, AnyStock, any_job, job_of, part, stock, wood_of }
+import ./helpers { job_of, part, stock, wood_of }
 
 test "used sheets go, and an offcut comes in with its grain" {
   plan = fill.complete(
@@ -18,18 +18,16 @@ test "an offcut of an offcut keeps its name" {
 
 fn total_area(rows: [Stock]) -> i128 { rows.sum(row => row.rect().area() * i128(row.count)) }
 
-test "no wood appears from nowhere, and no untouched sheet is lost" (
-  parts: List<AnyPart>,
-  on_hand: List<AnyStock>,
-) {
-  job = any_job(parts, on_hand)
+test "no wood appears from nowhere, and no untouched sheet is lost" (drawn: AnyJob) {
+  job = drawn.job()
   plan = fill.complete(job, [])
   left = stock_left(plan)
   in_panels = plan.sheets.sum(sheet => sheet.rects(job).sum(rect => rect.area()))
   expect total_area(left) + in_panels <= total_area(job.stock)
-  expect left.filter(row => row.name == "Ply").sum(row => row.count) + plan.sheets.size
+  expect left.filter(row => not row.name.ends_with(" offcut")).sum(row => row.count)
+      + plan.sheets.size
     == job.stock.sum(row => row.count)
-  expect left.count(row => row.name == "Ply offcut") == plan.all_offcuts().size
+  expect left.count(row => row.name.ends_with(" offcut")) == plan.all_offcuts().size
 }
 
 // What's lying around once this sheet is sawn and its panels are taken away, scrap included.

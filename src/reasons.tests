@@ -1,8 +1,6 @@
-import ./any_plan { AnyPlan, MixedPlan, alone }
-import ./arrange
+import ./any_plan { AnyJob, AnyPlan, MixedPlan, alone }
 import ./helpers {
-  AnyPart, AnyStock, any_job, job_of, part, part_sized, placed, sheet_of, short_five_ways, stock,
-  thin_blade, trimmed, wood_of,
+  job_of, part, part_sized, placed, sheet_of, short_five_ways, stock, thin_blade, trimmed, wood_of,
 }
 import ./job { Grain, Stock }
 import ./layout { SheetId }
@@ -101,8 +99,8 @@ test "a pin isn't blamed for a sheet that would be full anyway" {
     == ["no room left around pinned A1: repack, unpin or add stock"]
 }
 
-test "every unplaced panel has a reason" (parts: List<AnyPart>, on_hand: List<AnyStock>) {
-  plan = fill.complete(any_job(parts, on_hand), [])
+test "every unplaced panel has a reason" (drawn: AnyJob) {
+  plan = fill.complete(drawn.job(), [])
   found = shortfalls(plan)
   expect found.flat_map(shortfall => shortfall.panels) == plan.unplaced()
   expect found.all(shortfall => shortfall.reason is not :not_packed)
@@ -121,40 +119,6 @@ test "a shortened reason counts the pins that it leaves out, and keeps its advic
     == "pinned A1, A2 and 1 more pin are in the way: repack, unpin or add stock"
   expect reason.message(max_pins: 3)
     == "pinned A1, A2, A3 are in the way: repack, unpin or add stock"
-}
-
-type Twelfths = Int where 0 <= it <= 12
-type Inches = Int where 6 <= it <= 48
-type SheetNumber = Int where 1 <= it <= 3
-
-// A panel that's put down by hand, some way across and down its sheet.
-data Drop {
-  length: Inches,
-  width: Inches,
-  sheet: SheetNumber,
-  across: Twelfths,
-  down: Twelfths,
-  is_pinned: Bool,
-}
-
-data LargePart { half_length: Inches, width: Inches, is_pair: Bool, grain: Grain }
-
-// Some panels are put down and pinned, and then a part is added.
-fn arranged(drops: [Drop], sheet_count: SheetNumber, added: LargePart) -> Plan {
-  var job = job_of(drops.map(drop => part(drop.length, drop.width)), [stock(96, 48, sheet_count)])
-  var plan = fill.complete(job, [])
-  for index, drop in drops {
-    sheet = SheetId { stock: 0, number: 1 + (drop.sheet + index) % sheet_count }
-    (x, y) = ((96 - drop.length) * drop.across / 12, (48 - drop.width) * drop.down / 12)
-    plan = arrange.put_down(plan, sheet, placed(index, 1, x, y, drop.is_pinned)) catch _ {
-      continue  // The program refuses a drop on top of a pin.
-    }
-  }
-
-  job.parts.push(
-    part(2 * added.half_length, added.width, if added.is_pair { 2 } else { 1 }, added.grain)
-  )
-  fill.complete(job, plan.sheets)
 }
 
 // Whether the part could be sawn from this sheet along with `kept`, done slowly: tries it against
@@ -179,48 +143,6 @@ fn names(message: Str, pin: Placement) -> Bool {
   message.words().any(word => word.trim_suffix(",").trim_suffix(":") == pin.panel.label())
 }
 
-test "a part whose reason gives no advice to repack can't be placed by repacking" (
-  drops: List<Drop>,
-  sheet_count: SheetNumber,
-  added: LargePart,
-) {
-  plan = arranged(drops.first_items(6), sheet_count, added)
-  for shortfall in shortfalls(plan) {
-    if shortfall.reason.message().contains("repack") { continue }
-    repacked = repack(plan, 0, 2000)
-    expect repacked.sheets.all(sheet => {
-      sheet.placements.all(each => each.is_pinned or each.panel.part != shortfall.part)
-    })
-  }
-}
-
-test "a pin is in the way only where the pins alone leave no room" (
-  drops: List<Drop>,
-  sheet_count: SheetNumber,
-  added: LargePart,
-) {
-  plan = arranged(drops.first_items(6), sheet_count, added)
-  job = plan.job
-  for shortfall in shortfalls(plan) {
-    (wanted, message) = (job.parts[shortfall.part], shortfall.reason.message())
-    if not fits_beside(job, wanted, SheetId { stock: 0, number: 1 }, []) { continue }
-    if not message.contains("in the way") {
-      expect plan.sheets.all(sheet => sheet.pins().all(pin => names(message, pin)))
-      continue
-    }
-
-    for sheet in plan.sheets {
-      others = sheet.pins().filter(pin => not names(message, pin))
-      if others.size == sheet.pins().size { continue }
-      expect not fits_beside(job, wanted, sheet.id, sheet.pins())
-      expect fits_beside(job, wanted, sheet.id, others)
-    }
-
-    expect message.ends_with(" in the way: repack, unpin or add stock")
-      == plan.sheets.any(sheet => fits_beside(job, wanted, sheet.id, sheet.pins()))
-  }
-}
-
 type Share = Int where 4 <= it <= 12
 type Copies = Int where 1 <= it <= 4
 
@@ -229,15 +151,29 @@ data Latecomer { length: Share, width: Share, quantity: Copies, grain: Grain }
 
 fn with_latecomer(drawn: AnyPlan, added: Latecomer) -> Plan {
   plan = drawn.plan()
-  (first, tick) = (drawn.job.stock, drawn.job.ruler.tick)
+  (first, tick) = (plan.job.stock[0], drawn.job.ruler.tick)
   var job = plan.job
   job.parts.push(Part {
     ..part(1, 1, added.quantity, added.grain),
-    length: first.length * added.length / 12 * tick,
-    width: first.width * added.width / 12 * tick,
+    length: first.length / tick * added.length / 12 * tick,
+    width: first.width / tick * added.width / 12 * tick,
   })
 
   fill.complete(job, plan.sheets)
+}
+
+test "a part whose reason gives no advice to repack can't be placed by repacking" (
+  drawn: AnyPlan,
+  added: Latecomer,
+) {
+  plan = with_latecomer(drawn, added)
+  for shortfall in shortfalls(plan) {
+    if shortfall.reason.message().contains("repack") { continue }
+    repacked = repack(plan, 0, 2000)
+    expect repacked.sheets.all(sheet => {
+      sheet.placements.all(each => each.is_pinned or each.panel.part != shortfall.part)
+    })
+  }
 }
 
 test "on any stock and with any blade, the pins that have to go are named, and no others" (

@@ -2,8 +2,7 @@ import random { Rng }
 import ./any_plan { AnyJob, AnyPlan, MixedPlan, alone }
 import ./geometry { Axis, Rect }
 import ./helpers {
-  AnyPart, AnyStock, any_job, birch, job_of, maple, part, placed, sample_twice, sheet_of, stock,
-  thin_blade, wood_of,
+  birch, job_of, maple, part, placed, sample_twice, sheet_of, stock, thin_blade, wood_of,
 }
 import ./job { Grain, Job, Part, Settings, Stock }
 import ./layout { placed_panels }
@@ -30,13 +29,9 @@ test "a job with no parts or no stock can be repacked" {
   expect repack(Plan.empty(job), 0, 1000).sheets.is_empty()
 }
 
-test "whatever is pinned stays, and no panel goes missing" (
-  parts: List<AnyPart>,
-  on_hand: List<AnyStock>,
-  pin_bits: u32,
-) {
-  job = any_job(parts, on_hand)
-  var sheets = fill.complete(job, []).sheets, bits = pin_bits
+// Pins the first panel if the lowest bit is set, and so on.
+fn pinned_by_bits(plan: Plan, pin_bits: u32) -> Plan {
+  var sheets = plan.sheets, bits = pin_bits
   for edit sheet in sheets {
     for edit placement in sheet.placements {
       placement.is_pinned = bits % 2 == 1
@@ -44,16 +39,16 @@ test "whatever is pinned stays, and no panel goes missing" (
     }
   }
 
-  before = Plan.of(job, sheets)
-  after = repack(before, 0, 2000)
-  expect after.pinned_sheets() == before.pinned_sheets()
-  expect placed_panels(after.sheets).size + after.unplaced().size
-    == job.parts.sum(row => row.quantity)
+  Plan.of(plan.job, sheets)
 }
 
 // `repack` panics if a search proposes a layout that can't be sawn, so these look for one.
-test "any plan can be repacked, with its pins as they were" (drawn: AnyPlan, seed: u8) {
-  before = drawn.plan()
+test "any plan can be repacked, with its pins as they were" (
+  drawn: AnyPlan,
+  pin_bits: u32,
+  seed: u8,
+) {
+  before = each(drawn.plan(), pinned_by_bits(fill.complete(drawn.job.job(), []), pin_bits))
   after = repack(before, seed, 3000)
   expect after.pinned_sheets() == before.pinned_sheets()
   expect placed_panels(after.sheets).size + after.unplaced().size

@@ -1,4 +1,5 @@
-import ./helpers { AnyPart, AnyStock, any_job, job_of, part, placed, sheet_of, stock }
+import ./any_plan { AnyJob }
+import ./helpers { job_of, part, placed, sheet_of, stock }
 import ./job { Stock }
 import ./length { inch }
 import ./plan { Plan }
@@ -42,11 +43,7 @@ test "it packs right up to the trim, with or without a pin" {
   expect packed(job, pinned).sheets.map(sheet => sheet.placements.size) == [9]
 }
 
-test "every layout that it proposes can be sawn" (
-  parts: List<AnyPart>,
-  on_hand: List<AnyStock>,
-  seed: u8,
-) {
-  job = any_job(parts, on_hand)
+test "every layout that it proposes can be sawn" (drawn: AnyJob, seed: u8) {
+  job = drawn.job()
   _ = Plan.of(job, pack(job, "", [], seed, 5000))
 }

@@ -1,5 +1,6 @@
+import ./any_plan { AnyJob }
 import ./fill
-import ./helpers { AnyPart, AnyStock, any_job, job_of, part, placed, sheet_of, stock }
+import ./helpers { job_of, part, placed, sheet_of, stock }
 
 fn sentences(plan: Plan) -> List<Text> {
   all_steps(plan).map(step => step.instruction(plan).sentence())
@@ -22,8 +23,8 @@ test "a trim is measured on the side that's kept" {
     == ["Crosscut the 96 × 48 piece (whole sheet) at 94 from the right. Frees A1."]
 }
 
-test "the steps free each panel and offcut once" (parts: List<AnyPart>, on_hand: List<AnyStock>) {
-  plan = fill.complete(any_job(parts, on_hand), [])
+test "the steps free each panel and offcut once" (drawn: AnyJob) {
+  plan = fill.complete(drawn.job(), [])
   var expected: List<Text> = plan.all_offcuts().map(_ => "offcut")
   for index, sheet in plan.sheets {
     // A panel that's a whole sheet needs no step.

@@ -1,10 +1,8 @@
 import sim
 import system { FakeDisk }
-import ./any_plan { AnyPlan, MixedPlan }
+import ./any_plan { AnyJob, AnyPlan, MixedPlan }
 import ./fill
-import ./helpers {
-  AnyPart, AnyStock, any_job, birch, job_of, maple, part, placed, sheet_of, sides_and_back, stock,
-}
+import ./helpers { birch, job_of, maple, part, placed, sheet_of, sides_and_back, stock }
 import ./length { inch }
 
 with Fs, Disk, FileInfo, FileControl = FakeDisk.new()
@@ -21,8 +19,8 @@ fn doors(quantity: Int) -> Work {
   Work { plan: fill.complete(job_of([part(60, 48, quantity)], [stock(96, 48, 3)]), []) }
 }
 
-test "a job comes back as it was saved" (parts: List<AnyPart>, on_hand: List<AnyStock>) {
-  job = any_job(parts, on_hand)
+test "a job comes back as it was saved" (drawn: AnyJob) {
+  job = drawn.job()
   work = Work { plan: fill.complete(job, []), attempts: [Plan.empty(job)] }
   io.make_folders("job")
   expect load("job") is none

@@ -1,8 +1,7 @@
 // The view as a whole, and what has to hold whatever is typed. Each part of it has its own tests
 // beside it, and tester.tests has their helpers.
 import system { FakeDisk }
-import ./any_plan { AnyPlan }
-import ./helpers { AnyPart, AnyStock, any_job }
+import ./any_plan { AnyJob, AnyPlan }
 import ./home { Home }
 import ./reasons
 import ./storage { Work }
@@ -106,13 +105,12 @@ test "an empty job has nothing to pack, redo, cut or draw" {
 }
 
 test "whatever is typed, repacking keeps the pins, nothing goes missing and undo goes all the way back" (
-  parts: List<AnyPart>,
-  on_hand: List<AnyStock>,
+  drawn: AnyJob,
   actions: List<Action>,
   size: (Columns, Rows),
 ) {
   set_time_limit(120s)
-  var tester = start(any_job(parts, on_hand), size)
+  var tester = start(drawn.job(), size)
   first = tester.app.work()
   for action in actions.first_items(30) {
     before = copy tester.app.plan()
