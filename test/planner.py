@@ -143,7 +143,7 @@ def check(folder):
     assert trim == job["settings"]["trim"]
     offcuts = Counter(
         (stock["material"], stock["length"], stock["width"])
-        for stock in saved["stock_left"] if stock["name"] == "Ply offcut"
+        for stock in saved["stock_left"] if stock["name"].endswith(" offcut")
     )
     for section, sheet in zip(sections, saved["layout"]):
         stock = job["stock"][sheet["id"]["stock"]]
