@@ -50,7 +50,7 @@ const work_to_copy_bin = 20
 
 // Saving sheets gets this share of the effort again, so leftovers can make a repack take 1.6 times
 // as long. That's within the double that NOTES.md allows, and enough for slow/spare_sheets.py to
-// find no kitchen that loses a sheet.
+// find hardly any kitchen that loses a sheet.
 const sheet_saving_percent = 60
 
 // In the units of `Problem.reward`.
